@@ -1,0 +1,90 @@
+// Spans and sets of whole minutes, which is the unit that all the rules work in.
+
+// This is further from 1970 than any Moment, so it can stand for a span that never ends.
+pub const forever = 1 << 40
+
+// Minutes since the start of 1970, in UTC.
+pub type Minute = Int where -forever <= it <= forever
+
+pub fn minute_of(moment: Moment) -> Minute { moment.micros().floor_div(60_000_000) }
+
+// Returns the first minute that begins at or after the moment.
+pub fn minute_from(moment: Moment) -> Minute {
+  (moment.micros() + 59_999_999).floor_div(60_000_000)
+}
+
+// The minutes from `start` up to `end`, which isn't one of them.
+pub data Span { start: Minute, end: Minute } where start < end
+
+pub fn Span.length(self) -> Int { @end - @start }
+
+pub spec fn Span.has(self, minute: Int) -> Bool { @start <= minute < @end }
+
+// Returns the number of minutes that are in both spans.
+pub fn Span.overlap(self, other: Span) -> Int {
+  max(min(@end, other.end) - max(@start, other.start), 0)
+}
+
+pub spec fn any_has(spans: [Span], minute: Int) -> Bool {
+  any span in spans { span.has(minute) }
+}
+
+// A set of minutes. Its spans are in order and have gaps between them, so no minute is in it twice.
+pub type Timeline { pub readonly spans: List<Span> = [] }
+  claim every i in 0..@spans.size {
+    every j in 0..i { @spans[j].end < @spans[i].start }
+  }
+
+pub spec fn Timeline.has(self, minute: Int) -> Bool { any_has(@spans, minute) }
+
+// The spans may overlap, and may be in any order.
+pub fn Timeline.of(spans: [Span]) -> Timeline {
+  claim every minute: Int { result.has(minute) == any_has(spans, minute) }
+
+  var sorted = copy spans, timeline = Timeline {}
+  sorted.sort_by_int(span => span.start)
+  for at, span in sorted {
+    invariant every minute: Int { timeline.has(minute) == any_has(sorted[..at], minute) }
+    invariant at == 0 or every added in timeline.spans { added.start <= sorted[at - 1].start }
+
+    timeline.add_latest(span)
+  }
+
+  timeline
+}
+
+fn Timeline.add_latest(edit self, span: Span) {
+  proved require every added in @spans { added.start <= span.start }
+  claim every minute: Int { @has(minute) == ((old self).has(minute) or span.has(minute)) }
+  claim every added in @spans { added.start <= span.start }
+
+  if @spans.last() is some(last) and span.start <= last.end {
+    @spans[@spans.size - 1] = Span { start: last.start, end: max(last.end, span.end) }
+  } else {
+    @spans.push(span)
+  }
+}
+
+// Returns true if any minute of the span is in the set.
+pub fn Timeline.touches(self, span: Span) -> Bool {
+  claim if not result {
+    every minute in span.start..span.end { not @has(minute) }
+  }
+
+  claim if result {
+    any own in @spans { own.overlap(span) > 0 }
+  }
+
+  at = @spans.partition_point(own => own.end <= span.start)
+  at < @spans.size and @spans[at].start < span.end
+}
+
+// Returns the parts of the set that are inside the span.
+pub fn Timeline.within(self, span: Span) -> List<Span> {
+  first = @spans.partition_point(own => own.end <= span.start)
+  last = @spans.partition_point(own => own.start < span.end)
+  @spans[first..last].map(own => Span {
+    start: max(own.start, span.start),
+    end: min(own.end, span.end),
+  })
+}
