@@ -1,0 +1,58 @@
+// Reads the rows of the input files, and words what's wrong with one.
+import csv
+import unicode
+import zone
+
+pub data BadRow { line: Int, problem: Text }
+
+// What a person called a room, an organizer or a laptop. Names that differ only in case have the
+// same key.
+pub data Name { key: Text, shown: Text }
+
+pub fn Name.new(text: Str) -> Name { Name { key: unicode.name_key(text), shown: text } }
+
+pub type Row { reader: csv.Reader, local_zone: read zone.Zone }
+
+// Calls `handle` for each row after the header, which has to have the required columns.
+pub fn for_each_row(text: Str, required: [Str], local_zone: zone.Zone, handle: fn(Row) fails BadRow)
+    fails BadRow {
+  {
+    var row = Row { reader: csv.named_reader(text, ','), local_zone }
+    row.reader.rename_columns(name => name.trim().lower_ascii())
+    for column in required {
+      if not row.reader.names.has(column) {
+        fail BadRow { line: 1, problem: "the header has no column called {column}" }
+      }
+    }
+
+    while row.reader.next() {
+      // A spreadsheet often ends with rows of empty cells.
+      if row.reader.row.any(cell => not cell.is_blank()) { handle(row) }
+    }
+  } catch csv.ParseError(e) {
+    fail BadRow { line: e.line, problem: "{e.kind.message()}" }
+  }
+}
+
+pub fn Row.line(self) -> Int { @reader.line }
+
+pub fn Row.bad(self, problem: Str) -> BadRow { BadRow { line: @line(), problem } }
+
+// Returns none if the cell is empty, or the file has no such column.
+pub fn Row.optional(self, column: Str) -> Str? {
+  cell = (try @reader.get(column)).trim()
+  if cell.is_empty() { none } else { cell }
+}
+
+pub fn Row.required(self, column: Str) -> Str {
+  @optional(column) else fail @bad("{column} is empty")
+}
+
+pub fn Row.time(self, column: Str) -> Moment {
+  cell = @required(column)
+  parsed = zone.parse_iso8601(cell)
+    else fail @bad("{column} is \"{cell}\", which isn't a time like 2027-01-04 09:30")
+  match parsed.moment_in(@local_zone) {
+    :unique(moment) | :ambiguous(moment, _) | :skipped(_, moment) => moment
+  }
+}
