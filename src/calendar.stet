@@ -1,0 +1,99 @@
+// Replays the calendar's changes, to find how each booking ended up.
+import zone
+import ./rows { BadRow, Name, Row }
+import ./timeline { Minute, Span, minute_from, minute_of }
+
+pub data Slot { room: Name, span: Span }
+
+// A slot that a booking held until it was changed or canceled.
+pub data FormerSlot { slot: Slot, until: Minute }
+
+// A single meeting, or one occurrence of a series.
+pub data Booking {
+  id: Text,
+  slot: Slot,
+  title: Text,
+  organizer: Name? = none,
+  series: Text? = none,
+  is_canceled: Bool = false,
+  former_slots: List<FormerSlot> = [],
+}
+
+pub fn Booking.shares_organizer(self, other: Booking) -> Bool {
+  @organizer is some(own) and other.organizer is some(others) and own.key == others.key
+}
+
+type Version { booking: Booking, changed_at: Moment?, line: Int }
+
+// Returns the latest version of each booking, in order of their starts.
+pub fn read(text: Str, local_zone: zone.Zone) -> List<Booking> {
+  var histories = Map<Text, List<Version>>()
+  rows.for_each_row(text, ["booking", "room", "start", "end", "status"], local_zone, row => {
+    histories.get_or_insert(row.required("booking"), []).push(read_version(row))
+  })
+
+  histories
+    .map((_, versions) => replay(versions))
+    .sorted_by(booking => (booking.slot.span.start, booking.id[..]))
+}
+
+fn read_version(row: Row) -> Version {
+  start = row.time("start")
+  end = row.time("end")
+  if end <= start { fail row.bad("end isn't after start") }
+
+  id = row.required("booking")
+  booking = Booking {
+    id,
+    slot: Slot {
+      room: Name(row.required("room")),
+      span: Span { start: minute_of(start), end: minute_from(end) },
+    },
+    title: row.optional("title") else id,
+    organizer: row.optional("organizer").map(name => Name(name)),
+    series: row.optional("series"),
+    is_canceled: read_is_canceled(row),
+  }
+
+  changed_at = if row.optional("changed_at") is none { none } else { row.time("changed_at") }
+  Version { booking, changed_at, line: row.line() }
+}
+
+fn read_is_canceled(row: Row) -> Bool {
+  status = row.optional("status") else return false
+  match status.lower_ascii() {
+    "confirmed" | "tentative" => false
+    "canceled" | "cancelled" => true
+    else => fail row.bad("status is \"{status}\", and not confirmed, tentative or canceled")
+  }
+}
+
+// Orders a booking's versions. Where the file leaves it open, a cancellation comes last.
+fn Version.rank(self) -> (Int, Bool) {
+  undated = if @booking.is_canceled { Int.max_value() } else { Int.min_value() }
+  (@changed_at.map(moment => moment.micros()) else undated, @booking.is_canceled)
+}
+
+fn replay(unordered: [Version]) -> Booking {
+  versions = unordered.sorted_by(version => version.rank())
+  var former_slots = List<FormerSlot>()
+  for at in 1..versions.size {
+    earlier = versions[at - 1]
+    later = versions[at]
+    if earlier.booking == later.booking { continue }
+    if earlier.rank() == later.rank() {
+      fail BadRow {
+        line: later.line,
+        problem: "booking {later.booking.id} differs from line {earlier.line}, "
+          + "and changed_at doesn't say which is newer",
+      }
+    }
+
+    gave_up_slot = later.booking.is_canceled or later.booking.slot != earlier.booking.slot
+    if gave_up_slot and not earlier.booking.is_canceled and later.changed_at is some(changed_at) {
+      former_slots.push(FormerSlot { slot: earlier.booking.slot, until: minute_of(changed_at) })
+    }
+  }
+
+  Booking { ..versions[versions.size - 1].booking, former_slots }
+}
