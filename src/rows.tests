@@ -1,4 +1,3 @@
-import time
 import tzdata
 
 fn times_in_berlin(text: Str) -> List<Text> {
