@@ -1,5 +1,5 @@
 // Finds the minutes in which a sensor can't be trusted to have noticed people.
-import ./timeline { Minute, Span, any_has, forever, minute_of }
+import ./timeline { Minute, Span, any_has, forever, joined, minute_of }
 
 // What a sensor has logged about itself, in any order.
 pub data Health {
@@ -20,6 +20,19 @@ pub spec fn Health.is_heard_around(self, minute: Int, max_silence: Int) -> Bool 
   any before in @heard {
     any after in @heard { before <= minute <= after and after - before <= max_silence }
   }
+}
+
+pub spec fn Health.is_working(self, minute: Int, max_silence: Int) -> Bool {
+  @is_heard_around(minute, max_silence) and not @is_logged_offline(minute)
+}
+
+// Returns the outages of a sensor that's expected to report regularly.
+pub fn Health.outages(self, max_silence: Size) -> List<Span> {
+  claim every minute in -forever..forever {
+    any_has(result, minute) or @is_working(minute, max_silence)
+  }
+
+  joined(@logged_outages(), @silences(max_silence))
 }
 
 // An outage is logged some time after it begins, so it's taken back to the last sign of life.
@@ -48,7 +61,7 @@ fn outage_from(down: Moment, heard: [Minute], came_online: [Moment]) -> Span {
 
 // Returns the long silences, including all the time before the first sign of life and after the
 // last.
-pub fn Health.silences(self, max_silence: Size) -> List<Span> {
+fn Health.silences(self, max_silence: Size) -> List<Span> {
   claim every minute in -forever..forever {
     any_has(result, minute) or @is_heard_around(minute, max_silence)
   }

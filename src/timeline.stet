@@ -29,6 +29,16 @@ pub spec fn any_has(spans: [Span], minute: Int) -> Bool {
   any span in spans { span.has(minute) }
 }
 
+pub fn joined(first: [Span], second: [Span]) -> List<Span> {
+  claim every minute: Int {
+    any_has(result, minute) == (any_has(first, minute) or any_has(second, minute))
+  }
+
+  var all_spans = copy first
+  all_spans.extend(second)
+  all_spans
+}
+
 // A set of minutes. Its spans are in order and have gaps between them, so no minute is in it twice.
 pub type Timeline { pub readonly spans: List<Span> = [] }
   claim every i in 0..@spans.size {

@@ -1,0 +1,46 @@
+import ./helpers { clocks, span }
+import ./rows { BadRow }
+
+// Each line has a time of day, an event, and a sensor or a device.
+fn logs_of(motion: [Str], display: [Str]) -> Logs {
+  var logs = Logs {}
+  utc = zone.Zone.new_utc()
+  lines = motion.map(line => "Oak,1970-01-01 {line}\n").join("")
+  logs.read_motion("room,time,event,sensor\n{lines}", utc)
+  display_lines = display.map(line => "oak,1970-01-01 {line}\n").join("")
+  logs.read_displays("room,time,event,device\n{display_lines}", utc)
+  logs
+}
+
+fn unwatched(motion: [Str], display: [Str] = []) -> Text {
+  logs = logs_of(motion, display)
+  room = logs.rooms.get("oak") else panic("the room has events")
+  room.unwatched(120).within(span("9:00-11:00")).map(part => clocks(part)).join(", ")
+}
+
+test "both logs are gathered under one room" {
+  logs = logs_of(["09:10,Motion,", "09:00,heartbeat,"], ["09:20,connect,ann"])
+  expect logs.rooms.map((_, room) => (room.name.shown, room.motion.size, room.plugs.size))
+    == [("Oak", 1, 1)]
+  expect logs.span == span("9:00-9:21")
+  expect logs.has_heartbeats
+}
+
+test "a room is watched only while all its sensors work" {
+  expect unwatched(["09:00,heartbeat,a", "11:00,motion,a"]) == ""
+  expect unwatched(["09:00,heartbeat,a", "11:00,motion,a", "09:00,online,b", "10:00,motion,b"])
+    == "10:01-11:00"
+  expect unwatched(["09:00,heartbeat,", "11:00,heartbeat,"], ["09:30,offline,", "09:45,online,"])
+    == "9:30-9:46"
+  expect unwatched([], ["09:30,connect,ann"]) == "9:00-11:00"
+}
+
+test "a heartbeat doesn't end a logged outage" {
+  expect unwatched(["09:00,heartbeat,", "09:20,offline,", "10:00,heartbeat,", "11:00,heartbeat,"])
+    == "9:00-11:00"
+}
+
+test "an unknown event is refused" {
+  expect logs_of(["09:00,connect,"], []) fails BadRow { line: 2, .. }
+  expect logs_of([], ["09:00,motion,"]) fails BadRow { line: 2, .. }
+}
