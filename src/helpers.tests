@@ -1,4 +1,6 @@
 // Short ways to write times in tests. They're all on 1 January 1970, in UTC.
+import ./displays { Session }
+import ./rows { Name }
 import ./timeline { Minute, Span }
 
 // Reads a time such as 9:30.
@@ -16,3 +18,30 @@ pub fn span(clocks: Str) -> Span {
 pub fn clock(minute: Int) -> Text { "{minute / 60}:{(minute % 60).zero_pad(2)}" }
 
 pub fn clocks(shown: Span) -> Text { "{clock(shown.start)}-{clock(shown.end)}" }
+
+// Reads motion such as "9:00-9:30 9:40 10:00-11:00/5". A span has an event in each minute, or at
+// the interval after its slash.
+pub fn motion(words: Str) -> List<Minute> {
+  var minutes = List<Minute>()
+  for word in words.words() {
+    (times, interval) = word.cut('/')
+    if not times.has('-') {
+      minutes.push(at(times))
+      continue
+    }
+
+    moving = span(times)
+    step = (interval else "1").to_int() else panic("bad interval")
+    for minute in moving.start..moving.end by step { minutes.push(minute) }
+  }
+
+  minutes
+}
+
+// Reads display sessions such as "ann@9:00-9:30 bo@9:35-10:00".
+pub fn sessions(words: Str) -> List<Session> {
+  words.words().map(word => {
+    (laptop, some(times)) = word.cut('@') else panic("a session has an @")
+    Session { laptop: Name(laptop), span: span(times) }
+  })
+}

@@ -91,6 +91,8 @@ pub fn Timeline.touches(self, span: Span) -> Bool {
 
 // Returns the parts of the set that are inside the span.
 pub fn Timeline.within(self, span: Span) -> List<Span> {
+  claim every part in result { span.start <= part.start and part.end <= span.end }
+
   first = @spans.partition_point(own => own.end <= span.start)
   last = @spans.partition_point(own => own.start < span.end)
   @spans[first..last].map(own => Span {

@@ -1,0 +1,118 @@
+// Turns a room's motion and display sessions into periods of use.
+import ./displays { Session }
+import ./timeline { Minute, Span, Timeline }
+import ./tuning { Tuning }
+
+// A look through the door may straddle the end of a minute.
+const longest_look = 2
+
+// This many looks in a row are taken for people who sit still, or for a slow sensor.
+pub const looks_that_add_up = 3
+
+const shortest_lull = 3
+
+pub type Activity {
+  pub readonly signs: Timeline,  // These are the minutes with signs of people.
+  pub readonly sessions: List<Session>,
+  lull: Int,  // A pause of this many minutes is unusual while this room is in use.
+  pub readonly tuning: Tuning,
+}
+
+pub fn Activity.new(
+  unordered_motion: [Minute],
+  take sessions: List<Session>,
+  unwatched: Timeline,
+  tuning: Tuning,
+) -> Activity {
+  var motion = unordered_motion.sorted()
+  motion.dedup()
+
+  var spans = motion.map(minute => Span { start: minute, end: minute + 1 })
+  for session in sessions {
+    spans.append(attended_parts(session.span, motion, unwatched, tuning.max_still))
+  }
+
+  Activity { signs: Timeline.of(spans), sessions, lull: unusual_pause(motion, tuning), tuning }
+}
+
+// A connected laptop stands for its owner, until the sensors have seen nobody for too long.
+fn attended_parts(
+  session: Span,
+  motion: [Minute],
+  unwatched: Timeline,
+  max_still: Int,
+) -> List<Span> {
+  first = motion.partition_point(minute => minute < session.start)
+  last = motion.partition_point(minute => minute < session.end)
+  var parts: List<Span> = [Span { start: session.start, end: session.start + 1 }]
+  var previous = session.start
+  for minute in motion[first..last] + [session.end - 1] {
+    through = Span { start: previous, end: minute + 1 }
+    is_believable = minute - previous - 1 <= max_still or unwatched.touches(through)
+    parts.push(if is_believable { through } else { Span { start: minute, end: minute + 1 } })
+    previous = minute
+  }
+
+  parts
+}
+
+// Sensors differ in how often they report, so a lull is measured against the room's own pace. It's
+// over twice as long as the usual wait for the next event.
+fn unusual_pause(motion: [Minute], tuning: Tuning) -> Int {
+  var waits = List<Int>()
+  for at in 1..motion.size {
+    wait = motion[at] - motion[at - 1]
+    if wait - 1 <= tuning.max_pause { waits.push(wait) }
+  }
+
+  max(shortest_lull, 2 * (usual_high(waits) else 0))
+}
+
+// Returns the number that nine in ten of them don't exceed.
+fn usual_high(numbers: [Int]) -> Int? {
+  if numbers.is_empty() { none } else { numbers.sorted()[(numbers.size - 1) * 9 / 10] }
+}
+
+// Returns the stretches of signs that have no long pause in them. Some may be only looks.
+pub fn Activity.periods(self) -> List<Span> { bridged(@signs.spans, @tuning.max_pause) }
+
+// Joins the ordered spans that have at most this many minutes between them.
+fn bridged(spans: [Span], max_gap: Int) -> List<Span> {
+  var joined = List<Span>()
+  for span in spans {
+    if joined.last() is some(last) and span.start - last.end <= max_gap {
+      joined[joined.size - 1] = Span { start: last.start, end: span.end }
+    } else {
+      joined.push(span)
+    }
+  }
+
+  joined
+}
+
+// Returns the meeting that a part of a period amounts to, if any.
+pub fn Activity.meeting_in(self, part: Span) -> Span? {
+  claim if result is some(meeting) {
+    part.start <= meeting.start
+      and meeting.end <= part.end
+      and meeting.length() >= @tuning.min_meeting
+  }
+
+  meeting = try without_stray_looks(bridged(@signs.within(part), @lull - 1))
+  runs = @signs.within(meeting)
+  is_sustained =
+    runs.size >= looks_that_add_up or runs.sum(run => run.length()) >= @tuning.min_meeting
+  if is_sustained and meeting.length() >= @tuning.min_meeting { meeting } else { none }
+}
+
+// Someone who looks in a while before or after a meeting doesn't make it longer.
+fn without_stray_looks(stretches: [Span]) -> Span? {
+  leading = stretches.find_where(stretch => stretch.length() > longest_look) else stretches.size
+  trailing = stretches.size
+    - 1
+    - (stretches.find_last_where(stretch => stretch.length() > longest_look) else -1)
+  first = if leading < looks_that_add_up { leading } else { 0 }
+  last = stretches.size - 1 - if trailing < looks_that_add_up { trailing } else { 0 }
+  if first > last { return none }
+  Span { start: stretches[first].start, end: stretches[last].end }
+}

@@ -1,0 +1,51 @@
+import ./helpers { clocks, span }
+
+fn meetings(motion: Str, sessions: Str = "", unwatched: [Span] = []) -> Text {
+  activity =
+    Activity(helpers.motion(motion), helpers.sessions(sessions), Timeline.of(unwatched), Tuning {})
+  activity.periods()
+    .filter_map(period => activity.meeting_in(period))
+    .map(found => clocks(found))
+    .join(" ")
+}
+
+test "a pause of over ten minutes ends a meeting" {
+  expect meetings("9:00-9:20 9:30-9:50") == "9:00-9:50"
+  expect meetings("9:00-9:20 9:31-9:50") == "9:00-9:20 9:31-9:50"
+  expect meetings("") == ""
+}
+
+test "a meeting takes five minutes" {
+  expect meetings("9:00-9:04") == ""
+  expect meetings("9:00-9:05") == "9:00-9:05"
+  expect meetings("", "ann@9:00-9:04") == ""
+}
+
+test "one or two looks are never a meeting, however far apart" {
+  first = each("9:00", "9:00-9:02")
+  start = 9 * 60 + each(0..15)
+  second = clocks(Span { start, end: start + each(1, 2) })
+  expect meetings("{first} {second}") == ""
+}
+
+test "a look before or after a meeting doesn't lengthen it" {
+  expect meetings("8:52 9:00-9:58 10:03 10:09-10:11") == "9:00-9:58"
+}
+
+test "a slow sensor or a quiet person still makes a meeting" {
+  expect meetings("9:00-9:11/5") == "9:00-9:11"
+  expect meetings("1:00-8:00 9:00-9:31/6") == "1:00-8:00 9:00-9:31"
+}
+
+test "a laptop carries a meeting through a still stretch" {
+  expect meetings("9:00-9:10 9:40-9:50", "ann@9:02-9:48") == "9:00-9:50"
+}
+
+test "a laptop that's left behind doesn't" {
+  expect meetings("9:00-9:30 11:00", "ann@9:02-11:01") == "9:00-9:30"
+}
+
+test "a laptop is believed while the motion sensor is offline" {
+  expect meetings("", "ann@9:00-10:00") == ""
+  expect meetings("", "ann@9:00-10:00", [span("8:00-12:00")]) == "9:00-10:00"
+}
