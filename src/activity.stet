@@ -13,7 +13,7 @@ const shortest_lull = 3
 
 pub type Activity {
   pub readonly signs: Timeline,  // These are the minutes with signs of people.
-  pub readonly sessions: List<Session>,
+  sessions: List<Session>,
   lull: Int,  // A pause of this many minutes is unusual while this room is in use.
   pub readonly tuning: Tuning,
 }
@@ -71,6 +71,13 @@ fn unusual_pause(motion: [Minute], tuning: Tuning) -> Int {
 // Returns the number that nine in ten of them don't exceed.
 fn usual_high(numbers: [Int]) -> Int? {
   if numbers.is_empty() { none } else { numbers.sorted()[(numbers.size - 1) * 9 / 10] }
+}
+
+// Returns the sessions that began in the span.
+pub fn Activity.sessions_in(self, span: Span) -> [Session] {
+  first = @sessions.partition_point(session => session.span.start < span.start)
+  last = @sessions.partition_point(session => session.span.start < span.end)
+  @sessions[first..last]
 }
 
 // Returns the stretches of signs that have no long pause in them. Some may be only looks.

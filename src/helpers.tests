@@ -1,4 +1,5 @@
 // Short ways to write times in tests. They're all on 1 January 1970, in UTC.
+import ./calendar { Booking, Slot }
 import ./displays { Session }
 import ./rows { Name }
 import ./timeline { Minute, Span }
@@ -43,5 +44,18 @@ pub fn sessions(words: Str) -> List<Session> {
   words.words().map(word => {
     (laptop, some(times)) = word.cut('@') else panic("a session has an @")
     Session { laptop: Name(laptop), span: span(times) }
+  })
+}
+
+// Reads bookings such as "a@9:00-10:00 b@10:00-11:00". An id's first letter is its organizer.
+pub fn bookings(words: Str, room: Str = "Oak") -> List<Booking> {
+  words.words().map(word => {
+    (id, some(times)) = word.cut('@') else panic("a booking has an @")
+    Booking {
+      id,
+      slot: Slot { room: Name(room), span: span(times) },
+      title: id,
+      organizer: Name(id[..1]),
+    }
   })
 }

@@ -18,6 +18,9 @@ pub data Span { start: Minute, end: Minute } where start < end
 
 pub fn Span.length(self) -> Int { @end - @start }
 
+// Returns the first minute after the span's first half.
+pub fn Span.middle(self) -> Minute { @start + (@length() + 1) / 2 }
+
 pub spec fn Span.has(self, minute: Int) -> Bool { @start <= minute < @end }
 
 // Returns the number of minutes that are in both spans.

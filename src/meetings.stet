@@ -1,0 +1,80 @@
+// Finds one room's meetings, and attaches each to a booking or leaves it as a walk-in.
+import ./activity { Activity }
+import ./calendar { Booking }
+import ./fit { closeness, fits }
+import ./rows { Name }
+import ./timeline { Span }
+
+pub data Meeting {
+  room: Name,
+  span: Span,
+  laptops: List<Name> = [],
+  booking: Booking? = none,  // This is none for a walk-in.
+}
+
+// The bookings are the room's own, in order of their starts, and without the canceled ones.
+pub fn find(room: Name, activity: Activity, bookings: [Booking]) -> List<Meeting> {
+  periods = activity.periods()
+  nearby = bookings_during(periods, bookings)
+  var meetings = List<Meeting>(), laptops_by_booking = Map<Text, List<Name>>()
+  for at, period in periods {
+    span = activity.meeting_in(period) else continue
+    var meeting = Meeting { room, span, laptops: laptops_in(activity, span) }
+    previous = meetings.last().map(earlier => earlier.span)
+    meeting.booking = nearby[at]
+      .filter(booking => match laptops_by_booking.get(booking.id) {
+        some(laptops) => resumes(meeting, booking.slot.span, laptops)
+        none => fits(span, what_is_left(booking.slot.span, previous))
+      })
+      .min_by(booking => closeness(span, booking.slot.span))
+
+    if meeting.booking is some(booking) {
+      laptops_by_booking.get_or_insert(booking.id, []).extend(meeting.laptops)
+    }
+
+    meetings.push(meeting)
+  }
+
+  meetings
+}
+
+// Returns, for each of the ordered periods, the bookings that overlap it.
+fn bookings_during(periods: [Span], bookings: [Booking]) -> List<List<Booking>> {
+  var nearby = List.filled(periods.size, List<Booking>())
+  for booking in bookings {
+    first = periods.partition_point(period => period.end <= booking.slot.span.start)
+    last = periods.partition_point(period => period.start < booking.slot.span.end)
+    for at in first..last { nearby[at].push(booking) }
+  }
+
+  nearby
+}
+
+fn laptops_in(activity: Activity, span: Span) -> List<Name> {
+  var laptops = List<Name>()
+  for session in activity.sessions_in(span) {
+    laptop = session.laptop else continue
+    if not laptops.any(seen => seen.key == laptop.key) { laptops.push(laptop) }
+  }
+
+  laptops
+}
+
+// A group that had to wait for the room is judged by the time that was left for it.
+fn what_is_left(slot: Span, previous_meeting: Span?) -> Span {
+  if previous_meeting is some(previous) and previous.start < slot.start < previous.end < slot.end {
+    Span { start: previous.end, end: slot.end }
+  } else {
+    slot
+  }
+}
+
+// Says whether a later meeting in a slot is the booking's own group, back from a break.
+fn resumes(meeting: Meeting, slot: Span, earlier_laptops: [Name]) -> Bool {
+  overlap = meeting.span.overlap(slot)
+  if meeting.laptops.is_empty() or earlier_laptops.is_empty() {
+    return 4 * overlap >= 3 * meeting.span.length()
+  }
+
+  overlap > 0 and meeting.laptops.any(own => earlier_laptops.any(earlier => earlier.key == own.key))
+}

@@ -1,0 +1,41 @@
+import ./helpers { clocks }
+import ./timeline { Timeline }
+import ./tuning { Tuning }
+
+fn found(bookings: Str, motion: Str, sessions: Str = "") -> Text {
+  activity =
+    Activity(helpers.motion(motion), helpers.sessions(sessions), Timeline.of([]), Tuning {})
+  find(Name("Oak"), activity, helpers.bookings(bookings))
+    .map(meeting => "{meeting.booking?.id else "walk-in"} {clocks(meeting.span)}")
+    .join(", ")
+}
+
+test "a meeting belongs to the booking that it fits" {
+  expect found("a@9:00-10:00", "8:52-10:20") == "a 8:52-10:20"
+  expect found("a@9:00-10:00", "9:05-9:15") == "a 9:05-9:15"
+  expect found("a@9:00-10:00 b@10:00-11:00", "9:52-10:55") == "b 9:52-10:55"
+  expect found("", "9:00-9:30") == "walk-in 9:00-9:30"
+}
+
+test "people who come after half of the slot has gone are a walk-in" {
+  expect found("a@9:00-10:00", "9:29-9:55") == "a 9:29-9:55"
+  expect found("a@9:00-10:00", "9:30-9:55") == "walk-in 9:30-9:55"
+}
+
+test "a double booking's meeting goes to the closer slot" {
+  expect found("a@9:00-11:00 b@9:00-9:30", "9:02-9:33") == "b 9:02-9:33"
+}
+
+test "a group that had to wait keeps its booking" {
+  expect found("a@9:00-10:00 b@10:00-11:00", "9:00-10:24 10:35-11:20")
+    == "a 9:00-10:24, b 10:35-11:20"
+}
+
+test "a group comes back from a break, but other people are a walk-in" {
+  expect found("a@9:00-17:00", "9:00-12:00 13:30-17:10") == "a 9:00-12:00, a 13:30-17:10"
+  expect found("a@9:00-10:00", "9:00-9:20 9:40-9:58", "ann@9:01-9:19 bo@9:41-9:57")
+    == "a 9:00-9:20, walk-in 9:40-9:58"
+  expect found("a@9:00-10:00", "9:00-9:20 9:45-10:15") == "a 9:00-9:20, walk-in 9:45-10:15"
+  expect found("a@9:00-10:00", "9:00-9:20 9:45-10:15", "ann@9:01-9:19 ann@9:46-10:14")
+    == "a 9:00-9:20, a 9:45-10:15"
+}
