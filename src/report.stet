@@ -1,0 +1,62 @@
+// Lays out what was found as tables, for a terminal or a spreadsheet.
+import csv
+import unicode
+import zone { Zone }
+import ./history { History }
+import ./timeline { Minute }
+
+pub table Section | title: Str {
+  meetings        | "Meetings"
+}
+
+// A column whose heading begins with # holds numbers. The # isn't shown.
+type Table { headings: List<Text>, rows: List<List<Text>> }
+
+pub fn as_text(history: History, sections: [Section], local_zone: Zone) -> Text {
+  sections
+    .map(section => {
+      contents = table_of(section, history, local_zone)
+      if contents.rows.is_empty() { return "{section.title}: none\n" }
+      alignments: List<unicode.Align> = contents.headings.map(
+        heading => if heading.starts_with("#") { unicode.Align.right } else { :left }
+      )
+      "{section.title}\n{unicode.format_table(contents.with_headings(), alignments)}"
+    })
+    .join("\n")
+}
+
+pub fn as_csv(history: History, section: Section, local_zone: Zone) -> Text {
+  var writer = csv.Writer.for_people(',', line_ending: :lf)
+  for row in table_of(section, history, local_zone).with_headings() { writer.write_row(row) }
+  writer.take_text()
+}
+
+fn Table.with_headings(self) -> List<List<Text>> {
+  var lines: List<List<Text>> = [@headings.map(heading => "{heading.trim_prefix("#")}")]
+  lines.extend(@rows)
+  lines
+}
+
+fn table_of(section: Section, history: History, local_zone: Zone) -> Table {
+  match section {
+    :meetings => meetings_table(history, local_zone)
+  }
+}
+
+fn when(minute: Minute, local_zone: Zone) -> Text {
+  local_zone.format("%F %R", Moment.from_seconds(minute * 60))
+}
+
+fn meetings_table(history: History, local_zone: Zone) -> Table {
+  Table {
+    headings: ["Room", "Start", "End", "#Minutes", "Booking", "Title"],
+    rows: history.meetings.map(meeting => [
+      meeting.room.shown,
+      when(meeting.span.start, local_zone),
+      when(meeting.span.end, local_zone),
+      "{meeting.span.length()}",
+      meeting.booking?.id else "",
+      meeting.booking?.title else "(walk-in)",
+    ]),
+  }
+}
