@@ -11,8 +11,12 @@ pub const looks_that_add_up = 3
 
 const shortest_lull = 3
 
+// It takes this many motion events in one minute to suggest that a group is coming or going.
+const smallest_rush = 4
+
 pub type Activity {
-  pub readonly signs: Timeline,  // These are the minutes with signs of people.
+  pub readonly signs: Timeline,   // These are the minutes with signs of people.
+  pub readonly rushes: Timeline,  // These are the minutes with far more motion than usual.
   sessions: List<Session>,
   lull: Int,  // A pause of this many minutes is unusual while this room is in use.
   pub readonly tuning: Tuning,
@@ -25,6 +29,7 @@ pub fn Activity.new(
   tuning: Tuning,
 ) -> Activity {
   var motion = unordered_motion.sorted()
+  rushes = rushes_in(motion)
   motion.dedup()
 
   var spans = motion.map(minute => Span { start: minute, end: minute + 1 })
@@ -32,7 +37,13 @@ pub fn Activity.new(
     spans.append(attended_parts(session.span, motion, unwatched, tuning.max_still))
   }
 
-  Activity { signs: Timeline.of(spans), sessions, lull: unusual_pause(motion, tuning), tuning }
+  Activity {
+    signs: Timeline.of(spans),
+    rushes,
+    sessions,
+    lull: unusual_pause(motion, tuning),
+    tuning,
+  }
 }
 
 // A connected laptop stands for its owner, until the sensors have seen nobody for too long.
@@ -68,6 +79,13 @@ fn unusual_pause(motion: [Minute], tuning: Tuning) -> Int {
   max(shortest_lull, 2 * (usual_high(waits) else 0))
 }
 
+fn rushes_in(motion: [Minute]) -> Timeline {
+  by_minute = motion.chunks_by(minute => minute)
+  usual = usual_high(by_minute.map(events => events.size)) else return Timeline.of([])
+  rushed = by_minute.filter(events => events.size >= smallest_rush and events.size > 2 * usual)
+  Timeline.of(rushed.map(events => Span { start: events[0], end: events[0] + 1 }))
+}
+
 // Returns the number that nine in ten of them don't exceed.
 fn usual_high(numbers: [Int]) -> Int? {
   if numbers.is_empty() { none } else { numbers.sorted()[(numbers.size - 1) * 9 / 10] }
@@ -78,6 +96,17 @@ pub fn Activity.sessions_in(self, span: Span) -> [Session] {
   first = @sessions.partition_point(session => session.span.start < span.start)
   last = @sessions.partition_point(session => session.span.start < span.end)
   @sessions[first..last]
+}
+
+// Returns the unusually long pauses that begin and end inside the span.
+pub fn Activity.lulls_in(self, span: Span) -> List<Span> {
+  stretches = bridged(@signs.within(span), @lull - 1)
+  var lulls = List<Span>()
+  for at in 1..stretches.size {
+    lulls.push(Span { start: stretches[at - 1].end, end: stretches[at].start })
+  }
+
+  lulls
 }
 
 // Returns the stretches of signs that have no long pause in them. Some may be only looks.

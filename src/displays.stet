@@ -13,6 +13,11 @@ pub data Plug { at: Moment, is_connect: Bool, laptop: Name? }
 // A time when someone was using the display.
 pub data Session { laptop: Name?, span: Span }
 
+// If either laptop has no name, both this and `is_other_laptop` are false.
+pub fn Session.is_same_laptop(self, other: Session) -> Bool {
+  @laptop is some(own) and other.laptop is some(others) and own.key == others.key
+}
+
 pub fn Session.is_other_laptop(self, other: Session) -> Bool {
   @laptop is some(own) and other.laptop is some(others) and own.key != others.key
 }

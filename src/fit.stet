@@ -1,6 +1,9 @@
 // Judges by their times alone whether a meeting could be a booking's.
 import ./timeline { Span }
 
+// A group may come this many minutes before its slot.
+pub const max_early = 15
+
 // The meeting began before half of the slot had gone, and they share half of the shorter one.
 pub fn fits(meeting: Span, slot: Span) -> Bool {
   meeting.start < slot.middle()

@@ -33,7 +33,7 @@ test "meetings are listed in the office's time" with scenarios {
     expect run("--zone Europe/Berlin --show meetings") == CommandResult {
       stdout: """
           Meetings
-          Room  Start             End               Minutes  Booking  Title
+          Room  Start             End               Minutes  Booking  Title    Changeover
           Oak   2027-01-04 09:02  2027-01-04 09:13       11  b1       =Budget
 
           """,

@@ -1,6 +1,7 @@
 // Finds one room's meetings, and attaches each to a booking or leaves it as a walk-in.
 import ./activity { Activity }
 import ./calendar { Booking }
+import ./changeovers { Part, Sign }
 import ./fit { closeness, fits }
 import ./rows { Name }
 import ./timeline { Span }
@@ -8,6 +9,7 @@ import ./timeline { Span }
 pub data Meeting {
   room: Name,
   span: Span,
+  changeover: List<Sign> = [],  // This says how it was told from the meeting just before it.
   laptops: List<Name> = [],
   booking: Booking? = none,  // This is none for a walk-in.
 }
@@ -18,24 +20,36 @@ pub fn find(room: Name, activity: Activity, bookings: [Booking]) -> List<Meeting
   nearby = bookings_during(periods, bookings)
   var meetings = List<Meeting>(), laptops_by_booking = Map<Text, List<Name>>()
   for at, period in periods {
-    span = activity.meeting_in(period) else continue
-    var meeting = Meeting { room, span, laptops: laptops_in(activity, span) }
-    previous = meetings.last().map(earlier => earlier.span)
-    meeting.booking = nearby[at]
-      .filter(booking => match laptops_by_booking.get(booking.id) {
-        some(laptops) => resumes(meeting, booking.slot.span, laptops)
-        none => fits(span, what_is_left(booking.slot.span, previous))
-      })
-      .min_by(booking => closeness(span, booking.slot.span))
+    for part in changeovers.split(period, nearby[at], activity) {
+      span = activity.meeting_in(part.span) else continue
+      laptops = laptops_in(activity, span)
+      previous = meetings.last().map(earlier => earlier.span)
+      booking = booking_for(span, laptops, nearby[at], previous, laptops_by_booking)
+      if booking is some(held) {
+        laptops_by_booking.get_or_insert(held.id, []).extend(laptops)
+      }
 
-    if meeting.booking is some(booking) {
-      laptops_by_booking.get_or_insert(booking.id, []).extend(meeting.laptops)
+      meetings.push(Meeting { room, span, changeover: part.opened_by, laptops, booking })
     }
-
-    meetings.push(meeting)
   }
 
   meetings
+}
+
+// `laptops_by_booking` has an entry for each booking that has had a meeting already.
+fn booking_for(
+  span: Span,
+  laptops: [Name],
+  bookings: [Booking],
+  previous_meeting: Span?,
+  laptops_by_booking: Map<Text, List<Name>>,
+) -> Booking? {
+  bookings
+    .filter(booking => match laptops_by_booking.get(booking.id) {
+      some(earlier_laptops) => resumes(span, laptops, booking.slot.span, earlier_laptops)
+      none => fits(span, what_is_left(booking.slot.span, previous_meeting))
+    })
+    .min_by(booking => closeness(span, booking.slot.span))
 }
 
 // Returns, for each of the ordered periods, the bookings that overlap it.
@@ -70,11 +84,9 @@ fn what_is_left(slot: Span, previous_meeting: Span?) -> Span {
 }
 
 // Says whether a later meeting in a slot is the booking's own group, back from a break.
-fn resumes(meeting: Meeting, slot: Span, earlier_laptops: [Name]) -> Bool {
-  overlap = meeting.span.overlap(slot)
-  if meeting.laptops.is_empty() or earlier_laptops.is_empty() {
-    return 4 * overlap >= 3 * meeting.span.length()
-  }
+fn resumes(span: Span, laptops: [Name], slot: Span, earlier_laptops: [Name]) -> Bool {
+  overlap = span.overlap(slot)
+  if laptops.is_empty() or earlier_laptops.is_empty() { return 4 * overlap >= 3 * span.length() }
 
-  overlap > 0 and meeting.laptops.any(own => earlier_laptops.any(earlier => earlier.key == own.key))
+  overlap > 0 and laptops.any(own => earlier_laptops.any(earlier => earlier.key == own.key))
 }

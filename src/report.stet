@@ -49,7 +49,7 @@ fn when(minute: Minute, local_zone: Zone) -> Text {
 
 fn meetings_table(history: History, local_zone: Zone) -> Table {
   Table {
-    headings: ["Room", "Start", "End", "#Minutes", "Booking", "Title"],
+    headings: ["Room", "Start", "End", "#Minutes", "Booking", "Title", "Changeover"],
     rows: history.meetings.map(meeting => [
       meeting.room.shown,
       when(meeting.span.start, local_zone),
@@ -57,6 +57,7 @@ fn meetings_table(history: History, local_zone: Zone) -> Table {
       "{meeting.span.length()}",
       meeting.booking?.id else "",
       meeting.booking?.title else "(walk-in)",
+      meeting.changeover.map(sign => sign.words).join(", "),
     ]),
   }
 }

@@ -1,0 +1,121 @@
+// Splits a period of use where one group gave the room up to the next.
+import ./activity { Activity }
+import ./calendar { Booking }
+import ./displays { Session }
+import ./fit { closeness, fits, max_early }
+import ./timeline { Minute, Span }
+
+// Signs of a changeover are looked for until this many minutes after it was due.
+const max_late = 30
+
+pub table Sign | words: Str {
+  new_laptop   | "new laptop"
+  lull         | "lull"
+  rush         | "rush of motion"
+  unplugged    | "laptop unplugged"
+  calendar     | "calendar only"
+}
+
+pub data Part { span: Span, opened_by: List<Sign> }
+
+type Cut { at: Minute, signs: List<Sign> }
+
+// The bookings are those that overlap the period, in order of their starts.
+pub fn split(period: Span, bookings: [Booking], activity: Activity) -> List<Part> {
+  var cuts = List<Cut>(), rest = period
+  var owner: Booking? = none
+  for next in bookings {
+    if next.slot.span.start <= rest.start { continue }
+    if owner is none {
+      owner = owner_of(Span { start: rest.start, end: next.slot.span.start }, bookings)
+    }
+
+    cut = handover(period, rest, owner, next, activity) else continue
+    cuts.push(cut)
+    rest = Span { start: cut.at, end: period.end }
+    owner = next
+  }
+
+  parts_between(period, cuts)
+}
+
+fn parts_between(period: Span, cuts: [Cut]) -> List<Part> {
+  var parts = List<Part>(), rest = Part { span: period, opened_by: [] }
+  for cut in cuts {
+    parts.push(Part { ..rest, span: Span { start: rest.span.start, end: cut.at } })
+    rest = Part { span: Span { start: cut.at, end: period.end }, opened_by: cut.signs }
+  }
+
+  parts.push(rest)
+  parts
+}
+
+fn owner_of(span: Span, bookings: [Booking]) -> Booking? {
+  bookings
+    .filter(booking => fits(span, booking.slot.span))
+    .min_by(booking => closeness(span, booking.slot.span))
+}
+
+// Finds where the next booking's group took the room over from the people who began `rest`.
+fn handover(period: Span, rest: Span, owner: Booking?, next: Booking, activity: Activity) -> Cut? {
+  slot = next.slot.span
+  due = max(slot.start, owner?.slot.span.end else slot.start)
+  if due >= min(slot.end, rest.end) { return none }
+  if owner is none and due - rest.start <= max_early { return none }  // They only came early.
+
+  // Someone with two bookings in a row keeps the room and the laptop, and isn't overrunning.
+  stays_on = owner is some(current) and current.shares_organizer(next)
+  contested = Span { start: rest.start, end: min(rest.end, slot.end) }
+  cut = if stays_on {
+    Cut { at: due, signs: [:calendar] }
+  } else {
+    try likeliest_cut(period, contested, due, activity)
+  }
+
+  if cut.at <= rest.start { return none }
+
+  _ = try activity.meeting_in(Span { start: rest.start, end: cut.at })
+  arrival = try activity.meeting_in(Span { start: cut.at, end: min(rest.end, slot.end + max_late) })
+
+  // With no sign of new people, use that soon stops is the same group overrunning.
+  left = Span { start: max(cut.at, slot.start), end: slot.end }
+  if stays_on or cut.is_seen() or 2 * arrival.overlap(left) >= left.length() { cut } else { none }
+}
+
+fn Cut.is_seen(self) -> Bool { @signs.any(sign => sign is :new_laptop | :lull | :rush) }
+
+// Returns the minute near `due` with the most signs of a changeover. Of several it takes the
+// nearest, so that nobody is said to overrun for longer than the sensors show.
+fn likeliest_cut(period: Span, span: Span, due: Minute, activity: Activity) -> Cut? {
+  sessions = activity.sessions_in(Span { start: period.start, end: span.end })
+  last_at = sessions.find_last_where(session => is_earlier_groups(session, due))
+  last = last_at.map(at => sessions[at])
+  newcomer = sessions.get((last_at else -1) + 1)
+  is_new = newcomer is some(next) and not (last is some(own) and own.is_same_laptop(next))
+
+  // A group hasn't left while its laptop is on the display, and has once another's is.
+  unplugged_at = last?.span.end else span.start
+  plugged_at = if is_new { newcomer?.span.start } else { none }
+  earliest = max(max(due - max_early, unplugged_at), span.start + activity.tuning.min_meeting)
+  horizon = max(due + max_late, unplugged_at + max_early)
+  latest =
+    min(min(horizon, plugged_at else horizon), span.end - max(activity.tuning.min_meeting, 1))
+
+  lulls = activity.lulls_in(span)
+  var cuts = List<Cut>()
+  for at in earliest..=latest {
+    var signs = List<Sign>()
+    if plugged_at is some(plugged) and plugged <= horizon { signs.push(:new_laptop) }
+    if lulls.any(lull => lull.start <= at <= lull.end) { signs.push(:lull) }
+    if activity.rushes.touches(Span { start: at - 1, end: at + 1 }) { signs.push(:rush) }
+    cuts.push(Cut { at, signs })
+  }
+
+  best = try cuts.min_by(cut => (-cut.signs.size, (cut.at - due).abs()))
+  if best.is_seen() { return best }
+  Cut { at: best.at, signs: if unplugged_at > due { [:unplugged] } else { [:calendar] } }
+}
+
+fn is_earlier_groups(session: Session, due: Minute) -> Bool {
+  session.span.start < due - max_early or session.span.middle() <= due
+}

@@ -1,0 +1,67 @@
+import ./helpers { clocks }
+import ./timeline { Timeline }
+import ./tuning { Tuning }
+
+const back_to_back = "a@9:00-10:00 b@10:00-11:00"
+
+// The motion has to make one period.
+fn parts(bookings: Str, motion: Str, sessions: Str = "") -> Text {
+  activity =
+    Activity(helpers.motion(motion), helpers.sessions(sessions), Timeline.of([]), Tuning {})
+  [period] = activity.periods() else panic("there's one period")
+  split(period, helpers.bookings(bookings), activity)
+    .map(part => "{part.opened_by.map(sign => "{sign.name} ").join("")}{clocks(part.span)}")
+    .join(", ")
+}
+
+test "a lull, a rush or a new laptop shows a changeover" {
+  expect parts(back_to_back, "9:00-10:20 10:24-11:00") == "9:00-10:20, lull 10:20-11:00"
+  expect parts(back_to_back, "9:00-11:00 10:12 10:12 10:12") == "9:00-10:12, rush 10:12-11:00"
+  expect parts(back_to_back, "9:00-11:00", "ann@9:02-10:14 bo@10:17-10:55")
+    == "9:00-10:14, new_laptop 10:14-11:00"
+}
+
+test "a slow sensor's usual pause isn't a lull" {
+  expect parts(back_to_back, "9:02-11:00/5") == "9:02-10:00, calendar 10:00-10:58"
+}
+
+test "signs that agree beat a nearer one" {
+  expect parts(back_to_back, "9:00-10:02 10:05-10:15 10:19-11:00 10:19 10:19 10:19")
+    == "9:00-10:19, lull rush 10:19-11:00"
+}
+
+test "with no sign, the calendar decides, but only if the use goes on" {
+  expect parts(back_to_back, "9:00-10:30") == "9:00-10:00, calendar 10:00-10:30"
+  expect parts(back_to_back, "9:00-10:29") == "9:00-10:29"
+}
+
+test "a group stays while its laptop is connected" {
+  expect parts(back_to_back, "9:00-11:00", "ann@9:02-10:58") == "9:00-11:00"
+  expect parts(back_to_back, "9:00-11:00", "ann@9:02-10:40") == "9:00-10:40, unplugged 10:40-11:00"
+}
+
+test "a change of presenter isn't a changeover" {
+  expect parts("a@9:00-10:00", "9:00-10:00", "ann@9:02-9:30 al@9:31-9:58") == "9:00-10:00"
+  expect parts(
+    back_to_back,
+    "9:00-11:00",
+    "ann@9:02-9:48 al@9:48-9:59 bo@10:03-10:20 bea@10:21-10:50",
+  ) == "9:00-10:00, new_laptop 10:00-11:00"
+}
+
+test "a group that comes early isn't split" {
+  expect parts(back_to_back, "9:46-9:56 10:00-11:00") == "9:46-11:00"
+  expect parts("b@10:00-11:00", "9:30-11:00", "bo@9:32-10:58") == "9:30-11:00"
+}
+
+test "an organizer's second booking begins on time" {
+  expect parts("a1@9:00-10:00 a2@10:00-11:00", "9:00-10:10", "ann@9:02-10:09")
+    == "9:00-10:00, calendar 10:00-10:10"
+  expect parts("a1@9:00-10:00 a2@10:00-11:00 b@11:00-12:00", "9:00-12:00", "ann@9:02-11:20")
+    == "9:00-10:00, calendar 10:00-11:20, unplugged 11:20-12:00"
+}
+
+test "of two bookings that overlap, the first keeps the room to its end" {
+  expect parts("a@9:00-10:15 b@10:00-11:00", "9:00-11:00") == "9:00-10:15, calendar 10:15-11:00"
+  expect parts("a@9:00-11:00 b@10:00-10:30", "9:00-11:00") == "9:00-11:00"
+}
