@@ -31,11 +31,16 @@ pub fn split(period: Span, bookings: [Booking], activity: Activity) -> List<Part
     }
 
     cut = handover(period, rest, owner, next, activity) else continue
+    cuts.append(
+      walk_ins(period, Span { start: rest.start, end: cut.at }, owner, bookings, activity)
+    )
     cuts.push(cut)
     rest = Span { start: cut.at, end: period.end }
     owner = next
   }
 
+  if owner is none { owner = owner_of(rest, bookings) }
+  cuts.append(walk_ins(period, rest, owner, bookings, activity))
   parts_between(period, cuts)
 }
 
@@ -80,6 +85,50 @@ fn handover(period: Span, rest: Span, owner: Booking?, next: Booking, activity: 
   // With no sign of new people, use that soon stops is the same group overrunning.
   left = Span { start: max(cut.at, slot.start), end: slot.end }
   if stays_on or cut.is_seen() or 2 * arrival.overlap(left) >= left.length() { cut } else { none }
+}
+
+// Finds where people with no booking took over, in a span that no booked group took over.
+fn walk_ins(
+  period: Span,
+  span: Span,
+  owner: Booking?,
+  bookings: [Booking],
+  activity: Activity,
+) -> List<Cut> {
+  var proposed = List<Cut>()
+
+  // If another booking follows at once, the signs here have been weighed for its handover.
+  if owner?.slot.span.end is some(due)
+      and span.end - due > max_early
+      and not bookings.any(next => due <= next.slot.span.start <= due + max_early)
+      and likeliest_cut(period, span, due, activity) is some(cut)
+      and cut.is_seen() {
+    proposed.push(cut)
+  }
+
+  // Away from a booking's edge, a new laptop may be a new presenter, and a lull may be a break. So
+  // it takes both.
+  sessions = activity.sessions_in(span)
+  for at in 1..sessions.size {
+    unplugged_at = sessions[at - 1].span.end
+    plugged_at = sessions[at].span.start
+    if not sessions[at - 1].is_other_laptop(sessions[at]) or plugged_at <= unplugged_at { continue }
+    lulls = activity.lulls_in(Span { start: unplugged_at - 1, end: plugged_at + 1 })
+    lull = lulls.max_by(lull => lull.length()) else continue
+    proposed.push(Cut { at: lull.start, signs: [:new_laptop, :lull] })
+  }
+
+  var cuts = List<Cut>(), rest = span
+  for cut in proposed.sorted_by(cut => cut.at) {
+    if cut.at <= rest.start { continue }
+    after = Span { start: cut.at, end: span.end }
+    if activity.meeting_in(Span { start: rest.start, end: cut.at }) is none { continue }
+    if activity.meeting_in(after) is none { continue }
+    cuts.push(cut)
+    rest = after
+  }
+
+  cuts
 }
 
 fn Cut.is_seen(self) -> Bool { @signs.any(sign => sign is :new_laptop | :lull | :rush) }

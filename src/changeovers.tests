@@ -65,3 +65,20 @@ test "of two bookings that overlap, the first keeps the room to its end" {
   expect parts("a@9:00-10:15 b@10:00-11:00", "9:00-11:00") == "9:00-10:15, calendar 10:15-11:00"
   expect parts("a@9:00-11:00 b@10:00-10:30", "9:00-11:00") == "9:00-11:00"
 }
+
+test "a walk-in after a booking is split off only where there's a sign" {
+  expect parts("a@9:00-10:00", "9:00-9:58 10:03-10:40") == "9:00-10:00, lull 10:00-10:40"
+  expect parts("a@9:00-10:00", "9:00-10:40") == "9:00-10:40"
+}
+
+test "a walk-in between two bookings is split from both" {
+  expect parts("a@9:00-10:00 b@11:00-12:00", "9:00-9:58 10:03-10:55 11:02-12:00")
+    == "9:00-10:00, lull 10:00-11:00, lull 11:00-12:00"
+}
+
+test "two walk-ins are split by a lull together with a new laptop" {
+  laptops = "ann@9:02-9:28 bo@9:37-9:58"
+  expect parts("", "9:00-9:30 9:35-10:00", laptops) == "9:00-9:30, new_laptop lull 9:30-10:00"
+  expect parts("", "9:00-10:00", laptops) == "9:00-10:00"
+  expect parts("", "9:00-9:30 9:35-10:00") == "9:00-10:00"
+}
