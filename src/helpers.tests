@@ -1,7 +1,9 @@
 // Short ways to write times in tests. They're all on 1 January 1970, in UTC.
 import ./calendar { Booking, Slot }
-import ./displays { Session }
+import ./displays { Plug, Session }
+import ./outages { Health }
 import ./rows { Name }
+import ./sensors { Logs, RoomLog }
 import ./timeline { Minute, Span }
 
 // Reads a time such as 9:30.
@@ -58,4 +60,27 @@ pub fn bookings(words: Str, room: Str = "Oak") -> List<Booking> {
       organizer: Name(id[..1]),
     }
   })
+}
+
+pub fn moment(minute: Minute) -> Moment { Moment.from_seconds(minute * 60) }
+
+// Returns the log of a room whose motion sensor works all day.
+pub fn room(name: Str, moving: Str, connected: Str = "") -> RoomLog {
+  var log = RoomLog { name: Name(name), motion: motion(moving) }
+  log.motion_sensors[""] = Health { heard: motion("0:00-24:01/30") }
+  for session in sessions(connected) {
+    log.plugs.push(Plug {
+      at: moment(session.span.start),
+      is_connect: true,
+      laptop: session.laptop,
+    })
+
+    log.plugs.push(Plug { at: moment(session.span.end), is_connect: false, laptop: session.laptop })
+  }
+
+  log
+}
+
+pub fn logs(rooms: [RoomLog]) -> Logs {
+  Logs { rooms: Map.of(rooms, log => (log.name.key, log)), span: span("0:00-24:00") }
 }

@@ -3,13 +3,17 @@ import ./activity { Activity }
 import ./calendar { Booking }
 import ./displays
 import ./meetings { Meeting }
+import ./outcomes { Evidence, Outcome }
 import ./sensors { Logs, RoomLog }
-import ./timeline { Span }
+import ./timeline { Span, Timeline }
 import ./tuning { Tuning }
+
+pub data Verdict { booking: Booking, outcome: Outcome, meetings: List<Meeting> }
 
 pub data History {
   span: Span,               // This is the time that the logs cover.
-  meetings: List<Meeting>,  // These are in order of their starts.
+  meetings: List<Meeting>,  // These are in order of their starts, as the verdicts are.
+  verdicts: List<Verdict>,
 }
 
 pub data EmptyLogs {}
@@ -24,13 +28,43 @@ pub fn rebuild(bookings: [Booking], take logs: Logs, tuning: Tuning) -> History 
     if not booking.is_canceled { standing.get_or_insert(room.key, []).push(booking) }
   }
 
-  var found = List<Meeting>()
+  var found = List<Meeting>(), rooms = Map<Text, Evidence>()
   for key, log in logs.rooms {
     unwatched = log.unwatched(tuning.max_silence)
     activity = Activity(log.motion, displays.sessions(log.plugs), unwatched, tuning)
-    found.append(meetings.find(log.name, activity, standing.get_or_insert(key, [])))
+    own = meetings.find(log.name, activity, standing.get_or_insert(key, []))
+    rooms[key] = Evidence {
+      activity,
+      used: Timeline.of(own.map(meeting => meeting.span)),
+      unwatched,
+    }
+
+    found.append(own)
   }
 
   found.sort_by(meeting => (meeting.span.start, meeting.room.key[..]))
-  History { span, meetings: found }
+  verdicts = judge_all(bookings, found, rooms, span)
+  History { span, meetings: found, verdicts }
+}
+
+fn judge_all(
+  bookings: [Booking],
+  found: [Meeting],
+  rooms: Map<Text, Evidence>,
+  logged: Span,
+) -> List<Verdict> {
+  var by_booking = Map<Text, List<Meeting>>()
+  for meeting in found {
+    if meeting.booking is some(booking) { by_booking.get_or_insert(booking.id, []).push(meeting) }
+  }
+
+  var verdicts = List<Verdict>()
+  for booking in bookings {
+    own = by_booking.swap_remove(booking.id) else []
+    room = rooms.get(booking.slot.room.key) else panic("every booked room has evidence")
+    outcome = outcomes.judge(booking, own, room, logged)
+    verdicts.push(Verdict { booking, outcome, meetings: own })
+  }
+
+  verdicts
 }

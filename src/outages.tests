@@ -1,6 +1,6 @@
 import ./helpers { at, span }
 
-fn moment(clock: Str) -> Moment { Moment.from_seconds(at(clock) * 60) }
+fn moment(clock: Str) -> Moment { helpers.moment(at(clock)) }
 
 test "a logged outage runs from the last sign of life until the sensor is online" {
   health = Health {

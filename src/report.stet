@@ -7,6 +7,7 @@ import ./timeline { Minute }
 
 pub table Section | title: Str {
   meetings        | "Meetings"
+  bookings        | "Bookings"
 }
 
 // A column whose heading begins with # holds numbers. The # isn't shown.
@@ -40,6 +41,7 @@ fn Table.with_headings(self) -> List<List<Text>> {
 fn table_of(section: Section, history: History, local_zone: Zone) -> Table {
   match section {
     :meetings => meetings_table(history, local_zone)
+    :bookings => bookings_table(history, local_zone)
   }
 }
 
@@ -58,6 +60,21 @@ fn meetings_table(history: History, local_zone: Zone) -> Table {
       meeting.booking?.id else "",
       meeting.booking?.title else "(walk-in)",
       meeting.changeover.map(sign => sign.words).join(", "),
+    ]),
+  }
+}
+
+fn bookings_table(history: History, local_zone: Zone) -> Table {
+  Table {
+    headings: ["Booking", "Title", "Room", "Start", "#Booked", "#Used", "Outcome"],
+    rows: history.verdicts.map(verdict => [
+      verdict.booking.id,
+      verdict.booking.title,
+      verdict.booking.slot.room.shown,
+      when(verdict.booking.slot.span.start, local_zone),
+      "{verdict.booking.slot.span.length()}",
+      "{verdict.meetings.sum(meeting => meeting.span.length())}",
+      "{verdict.outcome.words}",
     ]),
   }
 }

@@ -1,0 +1,61 @@
+// Decides what became of each booking.
+import ./activity { Activity, looks_that_add_up }
+import ./calendar { Booking }
+import ./fit { max_early }
+import ./meetings { Meeting }
+import ./timeline { Span, Timeline }
+
+pub table Outcome | words: Str {
+  held            | "held"
+  moved           | "held in another room"
+  room_taken      | "room was taken"
+  no_show         | "no-show"
+  unclear         | "unclear"
+  unwatched       | "sensors offline"
+  outside_logs    | "outside the logs"
+  canceled        | "canceled"
+}
+
+// What one room's sensors showed.
+pub data Evidence {
+  activity: Activity,
+  used: Timeline,  // These are the minutes of the room's meetings.
+  unwatched: Timeline,
+}
+
+// `meetings` has the booking's own meetings, in any room.
+pub fn judge(booking: Booking, meetings: [Meeting], room: Evidence, logged: Span) -> Outcome {
+  claim if result is :no_show {
+    every minute in booking.slot.span.start..booking.slot.span.end {
+      not room.unwatched.has(minute)
+    }
+  }
+
+  claim if result is :no_show { meetings.is_empty() }
+  claim (result is :canceled) == booking.is_canceled
+
+  slot = booking.slot.span
+  if booking.is_canceled { return :canceled }
+  if meetings.first() is some(first) {
+    return if first.room.key == booking.slot.room.key { :held } else { :moved }
+  }
+
+  if room.was_taken(slot) { return :room_taken }
+  if slot.start < logged.start or slot.end > logged.end { return :outside_logs }
+  if room.unwatched.touches(slot) { return :unwatched }
+  if room.has_stray_signs(slot) { :unclear } else { :no_show }
+}
+
+// Other people were in the room when the slot's group would have come, so it may have turned back.
+pub fn Evidence.was_taken(self, slot: Span) -> Bool {
+  start = min(slot.start + @activity.tuning.grace, slot.end - 1)
+  @used.touches(Span { start, end: max(slot.middle(), start + 1) })
+}
+
+// Outside the room's meetings, there's too little to call a meeting, but more than a look or two.
+fn Evidence.has_stray_signs(self, slot: Span) -> Bool {
+  looks = @activity.signs.within(slot).count(run => not @used.touches(run))
+  looks >= looks_that_add_up
+    or @activity.sessions_in(Span { start: slot.start - max_early, end: slot.end })
+      .any(session => session.span.overlap(slot) > 0 and not @used.touches(session.span))
+}

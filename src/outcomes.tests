@@ -1,0 +1,54 @@
+import ./helpers { at, bookings, moment, room }
+import ./history
+import ./outages { Health }
+import ./sensors { RoomLog }
+import ./tuning { Tuning }
+
+fn outcomes_of(booked: [Booking], log: RoomLog) -> List<Outcome> {
+  history.rebuild(booked, helpers.logs([log]), Tuning {}).verdicts.map(verdict => verdict.outcome)
+}
+
+fn outcome_of(log: RoomLog) -> Outcome { outcomes_of(bookings("a@9:00-10:00"), log)[0] }
+
+test "an empty room is a no-show, even after a look or two" {
+  expect outcome_of(room("Oak", each("", "9:02", "9:02 9:09-9:11", "9:00-9:04"))) == :no_show
+  expect outcome_of(room("Oak", "9:00-9:05")) == :held
+}
+
+test "the meetings on either side don't hide a no-show" {
+  expect outcome_of(room("Oak", "8:00-9:05 9:50-11:00")) == :no_show
+}
+
+test "a group that found its room in use isn't a no-show" {
+  expect outcome_of(room("Oak", "8:00-9:06")) == :room_taken
+  expect outcomes_of(bookings("a@9:00-10:00 b@9:00-10:00"), room("Oak", "9:00-10:00"))
+    == [:held, :room_taken]
+}
+
+test "scattered motion, or a laptop with no motion, is unclear" {
+  expect outcome_of(room("Oak", "9:00-10:00/15")) == :unclear
+  expect outcome_of(room("Oak", "", "ann@8:58-9:55")) == :unclear
+}
+
+test "one minute offline keeps a booking from being a no-show" {
+  var log = room("Oak", "")
+  down = moment(at(each("9:00", "9:59")))
+  log.display = Health { went_offline: [down], came_online: [down + 1s] }
+  expect outcome_of(log) == :unwatched
+
+  log.motion = helpers.motion("9:00-9:30")
+  expect outcome_of(log) == :held
+}
+
+test "a room with no sensors, and a time with no logs, have no no-shows" {
+  expect outcome_of(room("Elm", "")) == :unwatched
+  expect outcomes_of(bookings("a@23:30-24:30 b@30:00-31:00"), room("Oak", ""))
+    == [:outside_logs, :outside_logs]
+}
+
+test "people in a canceled slot are a walk-in" {
+  canceled = Booking { ..bookings("a@9:00-10:00")[0], is_canceled: true }
+  rebuilt = history.rebuild([canceled], helpers.logs([room("Oak", "9:00-10:00")]), Tuning {})
+  expect rebuilt.verdicts[0].outcome == :canceled
+  expect rebuilt.meetings[0].booking is none
+}
