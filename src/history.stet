@@ -3,6 +3,7 @@ import ./activity { Activity }
 import ./calendar { Booking }
 import ./displays
 import ./meetings { Meeting }
+import ./moves { Missing }
 import ./outcomes { Evidence, Outcome }
 import ./sensors { Logs, RoomLog }
 import ./timeline { Span, Timeline }
@@ -43,8 +44,32 @@ pub fn rebuild(bookings: [Booking], take logs: Logs, tuning: Tuning) -> History 
   }
 
   found.sort_by(meeting => (meeting.span.start, meeting.room.key[..]))
+  missing = missing_groups(bookings, found, rooms)
+  moves.trace_groups(edit found, missing)
   verdicts = judge_all(bookings, found, rooms, span)
   History { span, meetings: found, verdicts }
+}
+
+fn room_of(booking: Booking, rooms: Map<Text, Evidence>) -> read Evidence {
+  rooms.get(booking.slot.room.key) else panic("every booked room has evidence")
+}
+
+fn missing_groups(
+  bookings: [Booking],
+  found: [Meeting],
+  rooms: Map<Text, Evidence>,
+) -> List<Missing> {
+  var attended = Set<Text>()
+  for meeting in found {
+    if meeting.booking is some(booking) { attended.add(booking.id) }
+  }
+
+  bookings
+    .filter(booking => not booking.is_canceled and not attended.has(booking.id))
+    .map(booking => Missing {
+      booking,
+      was_room_taken: room_of(booking, rooms).was_taken(booking.slot.span),
+    })
 }
 
 fn judge_all(
@@ -61,8 +86,7 @@ fn judge_all(
   var verdicts = List<Verdict>()
   for booking in bookings {
     own = by_booking.swap_remove(booking.id) else []
-    room = rooms.get(booking.slot.room.key) else panic("every booked room has evidence")
-    outcome = outcomes.judge(booking, own, room, logged)
+    outcome = outcomes.judge(booking, own, room_of(booking, rooms), logged)
     verdicts.push(Verdict { booking, outcome, meetings: own })
   }
 

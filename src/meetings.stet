@@ -6,12 +6,20 @@ import ./fit { closeness, fits }
 import ./rows { Name }
 import ./timeline { Span }
 
+// What ties a meeting to a booking when its room and time don't. The strongest comes first.
+pub table Clue | words: Str {
+  laptop       | "their laptop"
+  former_room  | "booked there before"
+  timing       | "timing only"
+}
+
 pub data Meeting {
   room: Name,
   span: Span,
   changeover: List<Sign> = [],  // This says how it was told from the meeting just before it.
   laptops: List<Name> = [],
   booking: Booking? = none,  // This is none for a walk-in.
+  traced_by: Clue? = none,
 }
 
 // The bookings are the room's own, in order of their starts, and without the canceled ones.

@@ -6,6 +6,7 @@ import ./history { History }
 import ./timeline { Minute }
 
 pub table Section | title: Str {
+  moves           | "Moves to other rooms"
   meetings        | "Meetings"
   bookings        | "Bookings"
 }
@@ -40,6 +41,7 @@ fn Table.with_headings(self) -> List<List<Text>> {
 
 fn table_of(section: Section, history: History, local_zone: Zone) -> Table {
   match section {
+    :moves => moves_table(history, local_zone)
     :meetings => meetings_table(history, local_zone)
     :bookings => bookings_table(history, local_zone)
   }
@@ -47,6 +49,33 @@ fn table_of(section: Section, history: History, local_zone: Zone) -> Table {
 
 fn when(minute: Minute, local_zone: Zone) -> Text {
   local_zone.format("%F %R", Moment.from_seconds(minute * 60))
+}
+
+fn moves_table(history: History, local_zone: Zone) -> Table {
+  Table {
+    headings: ["Start", "Booking", "Title", "From", "To", "Evidence"],
+    rows: history.verdicts.filter_map(verdict => {
+      meeting = try verdict.meetings.first()
+      booking = verdict.booking
+      (from, evidence) = if verdict.outcome is :moved {
+        (booking.slot.room, (meeting.traced_by else panic("only tracing moves a booking")).words)
+      } else {
+        former =
+          try booking.former_slots.last_where(former => former.slot.room.key != meeting.room.key)
+        (former.slot.room, "calendar change")
+      }
+
+      row: List<Text> = [
+        when(meeting.span.start, local_zone),
+        booking.id,
+        booking.title,
+        from.shown,
+        meeting.room.shown,
+        evidence,
+      ]
+      row
+    }),
+  }
 }
 
 fn meetings_table(history: History, local_zone: Zone) -> Table {

@@ -1,0 +1,75 @@
+// Traces the groups that didn't meet in their booked room to meetings elsewhere.
+import ./calendar { Booking }
+import ./fit { closeness, fits, max_early, shares_half }
+import ./laptops { Sightings }
+import ./meetings { Clue, Meeting }
+
+// A booking that has no meeting in its own room.
+pub data Missing { booking: Booking, was_room_taken: Bool }
+
+// This holds positions in the lists that `trace_groups` is given.
+type Lead { missing: Int, meeting: Int, clue: Clue }
+
+// The meetings are in order of their starts. Each booking is given at most one.
+pub fn trace_groups(edit meetings: List<Meeting>, missing: [Missing]) {
+  var leads = find_leads(meetings, missing)
+  leads.sort_by(
+    lead => (
+      Int(lead.clue),
+      closeness(meetings[lead.meeting].span, missing[lead.missing].booking.slot.span),
+    )
+  )
+
+  by_booking = leads.group_by(lead => lead.missing)
+  by_meeting = leads.group_by(lead => lead.meeting)
+  var traced = Set<Int>()
+  for lead in leads {
+    if traced.has(lead.missing) or meetings[lead.meeting].traced_by is not none { continue }
+
+    // In a busy office some walk-in often begins at the right time, so a rival rules timing out.
+    has_rival = by_booking.get(lead.missing)?.size != 1 or by_meeting.get(lead.meeting)?.size != 1
+    if lead.clue is :timing and has_rival { continue }
+
+    traced.add(lead.missing)
+    meetings[lead.meeting].booking = missing[lead.missing].booking
+    meetings[lead.meeting].traced_by = lead.clue
+  }
+}
+
+fn find_leads(meetings: [Meeting], missing: [Missing]) -> List<Lead> {
+  sightings = Sightings(meetings)
+  var leads = List<Lead>()
+  for missing_at, group in missing {
+    slot = group.booking.slot.span
+    first = meetings.partition_point(meeting => meeting.span.start < slot.start - max_early)
+    last = meetings.partition_point(meeting => meeting.span.start < slot.end)
+    for at in first..last {
+      clue = clue_for(group, meetings[at], sightings) else continue
+      leads.push(Lead { missing: missing_at, meeting: at, clue })
+    }
+  }
+
+  leads
+}
+
+fn clue_for(group: Missing, meeting: Meeting, sightings: Sightings) -> Clue? {
+  slot = group.booking.slot.span
+  if not shares_half(meeting.span, slot) { return none }
+  has_their_laptop = sightings.point_to(meeting, group.booking)
+
+  // A group that's shut out often finds a room that's booked but empty.
+  if meeting.booking is some(supposed) {
+    is_theirs =
+      group.was_room_taken and has_their_laptop and not sightings.point_to(meeting, supposed)
+    return if is_theirs { :laptop } else { none }
+  }
+
+  if has_their_laptop { return :laptop }
+  if not fits(meeting.span, slot) or meeting.room.key == group.booking.slot.room.key { return none }
+  if group.booking.former_slots.any(former => former.slot.room.key == meeting.room.key) {
+    return :former_room
+  }
+
+  (start_offset, end_offset) = closeness(meeting.span, slot)
+  if group.was_room_taken and max(start_offset, end_offset) <= max_early { :timing } else { none }
+}
