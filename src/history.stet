@@ -15,6 +15,7 @@ pub data History {
   span: Span,               // This is the time that the logs cover.
   meetings: List<Meeting>,  // These are in order of their starts, as the verdicts are.
   verdicts: List<Verdict>,
+  tuning: Tuning,
 }
 
 pub data EmptyLogs {}
@@ -47,7 +48,7 @@ pub fn rebuild(bookings: [Booking], take logs: Logs, tuning: Tuning) -> History 
   missing = missing_groups(bookings, found, rooms)
   moves.trace_groups(edit found, missing)
   verdicts = judge_all(bookings, found, rooms, span)
-  History { span, meetings: found, verdicts }
+  History { span, meetings: found, verdicts, tuning }
 }
 
 fn room_of(booking: Booking, rooms: Map<Text, Evidence>) -> read Evidence {

@@ -28,6 +28,7 @@ data Options {
   max_pause: Limit = 10m,  // a longer pause ends a meeting
   max_still: Limit = 30m,  // the same, while a laptop is on the display
   max_silence: Limit = 2h,  // a motion sensor that's silent for longer is offline
+  grace: Limit = 5m,  // an overrun this short displaces nobody
 } where not csv or show.size == 1, "--csv needs exactly one --show"
 
 Options is cli.Cli { show as "--show TABLE", zone as "--zone NAME" }
@@ -42,6 +43,7 @@ fn Options.tuning(self) -> Tuning {
     max_pause: minutes(@max_pause),
     max_still: minutes(@max_still),
     max_silence: minutes(@max_silence),
+    grace: minutes(@grace),
   }
 }
 

@@ -3,9 +3,11 @@ import csv
 import unicode
 import zone { Zone }
 import ./history { History }
+import ./overruns
 import ./timeline { Minute }
 
 pub table Section | title: Str {
+  overruns        | "Overruns that displaced the next group"
   moves           | "Moves to other rooms"
   meetings        | "Meetings"
   bookings        | "Bookings"
@@ -41,6 +43,7 @@ fn Table.with_headings(self) -> List<List<Text>> {
 
 fn table_of(section: Section, history: History, local_zone: Zone) -> Table {
   match section {
+    :overruns => overruns_table(history, local_zone)
     :moves => moves_table(history, local_zone)
     :meetings => meetings_table(history, local_zone)
     :bookings => bookings_table(history, local_zone)
@@ -49,6 +52,30 @@ fn table_of(section: Section, history: History, local_zone: Zone) -> Table {
 
 fn when(minute: Minute, local_zone: Zone) -> Text {
   local_zone.format("%F %R", Moment.from_seconds(minute * 60))
+}
+
+fn overruns_table(history: History, local_zone: Zone) -> Table {
+  Table {
+    headings: [
+      "Room", "Due out", "#Over", "Meeting", "Organizer", "Displaced", "#Lost", "What they did",
+    ],
+    rows: overruns.displacements(history).map(found => [
+      found.meeting.room.shown,
+      when(found.overran.slot.span.end, local_zone),
+      "{found.meeting.span.end - found.overran.slot.span.end}",
+      found.overran.title,
+      found.overran.organizer?.shown else "",
+      found.displaced.title,
+      "{found.minutes_lost}",
+      match found.fate {
+        :started_late => "started late"
+        :moved(room) => "moved to {room}"
+        :rebooked => "rebooked"
+        :canceled => "canceled"
+        :not_seen => "weren't seen"
+      },
+    ]),
+  }
 }
 
 fn moves_table(history: History, local_zone: Zone) -> Table {

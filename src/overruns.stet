@@ -1,0 +1,99 @@
+// Finds the overruns that kept the next group out of its room.
+import ./calendar { Booking, Slot }
+import ./history { History, Verdict }
+import ./meetings { Meeting }
+import ./timeline { Span }
+
+// What the displaced group did.
+pub type Fate = started_late | moved(room: Text) | rebooked | canceled | not_seen
+
+pub data Displacement {
+  meeting: Meeting,
+  overran: Booking,
+  displaced: Booking,
+  minutes_lost: Int,
+  fate: Fate,
+}
+
+type Overrun { meeting: Meeting, booking: Booking }
+
+// Returns the displacements in order of the displaced bookings' starts.
+pub fn displacements(history: History) -> List<Displacement> {
+  var by_room = Map<Text, List<Overrun>>()
+  for meeting in history.meetings {
+    if meeting.booking is some(booking) and meeting.span.end > booking.slot.span.end {
+      by_room.get_or_insert(meeting.room.key, []).push(Overrun { meeting, booking })
+    }
+  }
+
+  history.verdicts.filter_map(verdict => displacement_of(verdict, by_room, history.tuning.grace))
+}
+
+fn displacement_of(
+  verdict: Verdict,
+  by_room: Map<Text, List<Overrun>>,
+  grace: Size,
+) -> Displacement? {
+  next = verdict.booking
+
+  // A group that finds its room in use may change or cancel its booking on the spot.
+  for former in next.former_slots {
+    found = displaced_from(former.slot, next, by_room, grace) else continue
+    if found.overran.slot.span.end <= former.until <= found.meeting.span.end {
+      return Displacement { ..found, fate: if next.is_canceled { :canceled } else { :rebooked } }
+    }
+  }
+
+  if next.is_canceled { return none }
+  found = try displaced_from(next.slot, next, by_room, grace)
+  meeting = verdict.meetings.first() else return found
+  Displacement {
+    ..found,
+    fate: if verdict.outcome is :moved { :moved(meeting.room.shown) } else { :started_late },
+  }
+}
+
+fn displaced_from(
+  slot: Slot,
+  next: Booking,
+  by_room: Map<Text, List<Overrun>>,
+  grace: Size,
+) -> Displacement? {
+  overruns = try by_room.get(slot.room.key)
+  overrun = try overruns.get(
+    overruns.partition_point(earlier => earlier.meeting.span.end <= slot.span.start)
+  )
+  if overrun.booking.id == next.id or overrun.booking.shares_organizer(next) { return none }
+
+  minutes_lost =
+    try minutes_taken(overrun.meeting.span, overrun.booking.slot.span, slot.span, grace)
+  Displacement {
+    meeting: overrun.meeting,
+    overran: overrun.booking,
+    displaced: next,
+    minutes_lost,
+    fate: :not_seen,
+  }
+}
+
+// Returns how much of the next slot a meeting took after its own had ended, unless that's within
+// the grace.
+fn minutes_taken(meeting: Span, own: Span, next: Span, grace: Size) -> Int? {
+  // Nobody is blamed for a minute that they had booked, or weren't there for, or that wasn't the
+  // next group's.
+  claim if result is some(lost) {
+    lost > grace and every minute in min(meeting.end, next.end) - lost..min(meeting.end, next.end) {
+      meeting.has(minute) and next.has(minute) and not own.has(minute)
+    }
+  }
+
+  // A meeting that runs well into the slot after its own is always blamed.
+  claim if meeting.start < own.end <= next.start
+      and min(meeting.end, next.end) - next.start > grace {
+    result == min(meeting.end, next.end) - next.start
+  }
+
+  if next.start <= max(own.start, meeting.start) { return none }  // That's a double booking.
+  lost = min(meeting.end, next.end) - max(own.end, next.start)
+  if lost > grace { lost } else { none }
+}
