@@ -9,7 +9,7 @@ import ./history
 import ./report { Section }
 import ./rows { BadRow }
 import ./sensors { Logs }
-import ./tuning { Minutes, Tuning }
+import ./tuning { Count, Minutes, Tuning }
 
 type Limit = Duration
   where 0s <= it <= 8760h and it.micros() % 60_000_000 == 0,
@@ -29,6 +29,7 @@ data Options {
   max_still: Limit = 30m,  // the same, while a laptop is on the display
   max_silence: Limit = 2h,  // a motion sensor that's silent for longer is offline
   grace: Limit = 5m,  // an overrun this short displaces nobody
+  abandoned_after: Count = 3,  // this many no-shows since it last met abandon a series
 } where not csv or show.size == 1, "--csv needs exactly one --show"
 
 Options is cli.Cli { show as "--show TABLE", zone as "--zone NAME" }
@@ -44,6 +45,7 @@ fn Options.tuning(self) -> Tuning {
     max_still: minutes(@max_still),
     max_silence: minutes(@max_silence),
     grace: minutes(@grace),
+    abandoned_after: @abandoned_after,
   }
 }
 

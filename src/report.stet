@@ -4,11 +4,13 @@ import unicode
 import zone { Zone }
 import ./history { History }
 import ./overruns
+import ./series
 import ./timeline { Minute }
 
 pub table Section | title: Str {
   overruns        | "Overruns that displaced the next group"
   moves           | "Moves to other rooms"
+  abandoned       | "Series that appear to be abandoned"
   meetings        | "Meetings"
   bookings        | "Bookings"
 }
@@ -45,6 +47,7 @@ fn table_of(section: Section, history: History, local_zone: Zone) -> Table {
   match section {
     :overruns => overruns_table(history, local_zone)
     :moves => moves_table(history, local_zone)
+    :abandoned => abandoned_table(history, local_zone)
     :meetings => meetings_table(history, local_zone)
     :bookings => bookings_table(history, local_zone)
   }
@@ -102,6 +105,26 @@ fn moves_table(history: History, local_zone: Zone) -> Table {
       ]
       row
     }),
+  }
+}
+
+fn abandoned_table(history: History, local_zone: Zone) -> Table {
+  Table {
+    headings: [
+      "Series", "Title", "Organizer", "Room", "Last met", "#No-shows", "#Not judged", "#Upcoming",
+      "#Minutes to free",
+    ],
+    rows: series.abandoned(history).map(found => [
+      found.id,
+      found.latest.title,
+      found.latest.organizer?.shown else "",
+      found.latest.slot.room.shown,
+      found.last_met.map(minute => when(minute, local_zone)) else "not in the logs",
+      "{found.missed}",
+      "{found.not_judged}",
+      "{found.upcoming}",
+      "{found.upcoming_minutes}",
+    ]),
   }
 }
 

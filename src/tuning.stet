@@ -1,6 +1,7 @@
 // The thresholds that a user can change. All but the last are in minutes.
 
 pub type Minutes = Int where 0 <= it <= 1 << 36  // Every Duration fits in this.
+pub type Count = Int where it >= 1
 
 pub data Tuning {
   min_meeting: Minutes = 5,
@@ -8,5 +9,5 @@ pub data Tuning {
   max_still: Minutes = 30,
   max_silence: Minutes = 120,
   grace: Minutes = 5,
-  abandoned_after: Int = 3,
+  abandoned_after: Count = 3,
 }

@@ -1,0 +1,51 @@
+import ./helpers { bookings }
+import ./history { Verdict }
+import ./timeline { Span }
+import ./tuning { Tuning }
+
+// The series has a half-hour occurrence each hour, with these outcomes. The logs end at 10:00.
+fn abandoned_with(outcomes: [Outcome]) -> List<Abandoned> {
+  var verdicts = List<Verdict>()
+  for hour, outcome in outcomes {
+    booking = bookings("a{hour}@{hour}:00-{hour}:30")[0]
+    verdicts.push(Verdict { booking: Booking { ..booking, series: "s" }, outcome, meetings: [] })
+  }
+
+  abandoned(History {
+    span: Span { start: 0, end: 600 },
+    meetings: [],
+    verdicts,
+    tuning: Tuning {},
+  })
+}
+
+test "three no-shows since the group last met abandon a series" {
+  met = each(Outcome.held, Outcome.moved)
+  expect abandoned_with([:no_show, met, :no_show, :no_show, :no_show])
+      .map(s => (s.missed, s.last_met))
+    == [(3, 60)]
+  expect abandoned_with([:no_show, met, :no_show, :no_show]) == []
+  expect abandoned_with([:no_show, :no_show, :no_show, met]) == []
+}
+
+test "an occurrence that's canceled or can't be judged counts neither way" {
+  other = each(
+    Outcome.canceled, Outcome.unwatched, Outcome.unclear, Outcome.room_taken, Outcome.outside_logs,
+  )
+  expect abandoned_with([:no_show, other, other, :no_show]) == []
+  expect abandoned_with([:no_show, other, :no_show, :no_show, other]).map(s => s.missed) == [3]
+}
+
+test "the time that could be freed leaves out what's canceled already" {
+  outcomes = List.filled(9, Outcome.no_show) + [:unwatched, :outside_logs, :canceled, :outside_logs]
+  [series] = abandoned_with(outcomes) else panic("it's abandoned")
+  expect (series.last_met, series.missed, series.not_judged) == (none, 9, 1)
+  expect (series.upcoming, series.upcoming_minutes) == (2, 60)
+}
+
+test "a no-show in a second room doesn't count while the group meets in the first" {
+  expect missed_since_last_met([
+    Occurrence { start: 0, outcome: :held },
+    Occurrence { start: 0, outcome: :no_show },
+  ]) == 0
+}
