@@ -2,19 +2,24 @@
 import ./activity { Activity }
 import ./calendar { Booking }
 import ./displays
+import ./ledger { Timelines }
 import ./meetings { Meeting }
 import ./moves { Missing }
 import ./outcomes { Evidence, Outcome }
+import ./rows { Name }
 import ./sensors { Logs, RoomLog }
 import ./timeline { Span, Timeline }
 import ./tuning { Tuning }
 
 pub data Verdict { booking: Booking, outcome: Outcome, meetings: List<Meeting> }
 
+pub data Room { name: Name, timelines: Timelines }
+
 pub data History {
   span: Span,               // This is the time that the logs cover.
   meetings: List<Meeting>,  // These are in order of their starts, as the verdicts are.
   verdicts: List<Verdict>,
+  rooms: List<Room>,  // These are in order of their names.
   tuning: Tuning,
 }
 
@@ -30,25 +35,25 @@ pub fn rebuild(bookings: [Booking], take logs: Logs, tuning: Tuning) -> History 
     if not booking.is_canceled { standing.get_or_insert(room.key, []).push(booking) }
   }
 
-  var found = List<Meeting>(), rooms = Map<Text, Evidence>()
+  var found = List<Meeting>(), evidence = Map<Text, Evidence>(), rooms = List<Room>()
   for key, log in logs.rooms {
+    own_bookings = standing.swap_remove(key) else []
     unwatched = log.unwatched(tuning.max_silence)
     activity = Activity(log.motion, displays.sessions(log.plugs), unwatched, tuning)
-    own = meetings.find(log.name, activity, standing.get_or_insert(key, []))
-    rooms[key] = Evidence {
-      activity,
-      used: Timeline.of(own.map(meeting => meeting.span)),
-      unwatched,
-    }
-
-    found.append(own)
+    own_meetings = meetings.find(log.name, activity, own_bookings)
+    used = Timeline.of(own_meetings.map(meeting => meeting.span))
+    booked = Timeline.of(own_bookings.map(booking => booking.slot.span))
+    rooms.push(Room { name: log.name, timelines: Timelines { used, booked, unwatched } })
+    evidence[key] = Evidence { activity, used, unwatched }
+    found.append(own_meetings)
   }
 
+  rooms.sort_by(room => room.name.key[..])
   found.sort_by(meeting => (meeting.span.start, meeting.room.key[..]))
-  missing = missing_groups(bookings, found, rooms)
+  missing = missing_groups(bookings, found, evidence)
   moves.trace_groups(edit found, missing)
-  verdicts = judge_all(bookings, found, rooms, span)
-  History { span, meetings: found, verdicts, tuning }
+  verdicts = judge_all(bookings, found, evidence, span)
+  History { span, meetings: found, verdicts, rooms, tuning }
 }
 
 fn room_of(booking: Booking, rooms: Map<Text, Evidence>) -> read Evidence {

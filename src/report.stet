@@ -3,11 +3,13 @@ import csv
 import unicode
 import zone { Zone }
 import ./history { History }
+import ./ledger { Kind }
 import ./overruns
 import ./series
 import ./timeline { Minute }
 
 pub table Section | title: Str {
+  rooms           | "Minutes in each room"
   overruns        | "Overruns that displaced the next group"
   moves           | "Moves to other rooms"
   abandoned       | "Series that appear to be abandoned"
@@ -45,6 +47,7 @@ fn Table.with_headings(self) -> List<List<Text>> {
 
 fn table_of(section: Section, history: History, local_zone: Zone) -> Table {
   match section {
+    :rooms => rooms_table(history)
     :overruns => overruns_table(history, local_zone)
     :moves => moves_table(history, local_zone)
     :abandoned => abandoned_table(history, local_zone)
@@ -55,6 +58,26 @@ fn table_of(section: Section, history: History, local_zone: Zone) -> Table {
 
 fn when(minute: Minute, local_zone: Zone) -> Text {
   local_zone.format("%F %R", Moment.from_seconds(minute * 60))
+}
+
+table heading(kind: Kind) -> Str {
+  :used_booked      => "#Booked, used"
+  :used_unbooked    => "#Unbooked, used"
+  :booked_empty     => "#Booked, empty"
+  :booked_unwatched => "#Booked, offline"
+  :free             => "#Free"
+}
+
+fn rooms_table(history: History) -> Table {
+  var headings: List<Text> = ["Room"], rows = List<List<Text>>()
+  for kind in Kind.all { headings.push(heading(kind)) }
+  for room in history.rooms {
+    var row: List<Text> = [room.name.shown]
+    for kind in Kind.all { row.push("{room.timelines.minutes(kind, history.span)}") }
+    rows.push(row)
+  }
+
+  Table { headings, rows }
 }
 
 fn overruns_table(history: History, local_zone: Zone) -> Table {

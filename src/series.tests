@@ -15,6 +15,7 @@ fn abandoned_with(outcomes: [Outcome]) -> List<Abandoned> {
     span: Span { start: 0, end: 600 },
     meetings: [],
     verdicts,
+    rooms: [],
     tuning: Tuning {},
   })
 }

@@ -103,3 +103,13 @@ pub fn Timeline.within(self, span: Span) -> List<Span> {
     end: min(own.end, span.end),
   })
 }
+
+// Says whether the minute is in the set, and gives the first later minute for which that changes.
+pub fn Timeline.state_at(self, minute: Minute) -> (Bool, Minute) {
+  require minute < forever
+  claim minute < result.1 and every later in minute..result.1 { @has(later) == result.0 }
+
+  at = @spans.partition_point(own => own.end <= minute)
+  next = @spans.get(at) else return (false, forever)
+  if next.start <= minute { (true, next.end) } else { (false, next.start) }
+}

@@ -1,0 +1,67 @@
+// Accounts for each of a room's minutes.
+import ./timeline { Minute, Span, Timeline }
+
+pub type Kind = used_booked | used_unbooked | booked_empty | booked_unwatched | free
+
+pub data Timelines { used: Timeline, booked: Timeline, unwatched: Timeline }
+
+table kind_of(is_used: Bool, is_booked: Bool, is_unwatched: Bool) -> Kind {
+  true  | true  | _     => :used_booked
+  true  | false | _     => :used_unbooked
+  false | true  | false => :booked_empty
+  false | true  | true  => :booked_unwatched
+  false | false | _     => :free
+}
+
+// A minute is only called empty if the sensors were working.
+claim every is_used: Bool {
+  every is_booked: Bool { kind_of(is_used, is_booked, true) is not :booked_empty }
+}
+
+spec fn Timelines.count(self, kind: Kind, start: Int, end: Int) -> Int {
+  range_list(start, end).count(minute => @kind_at(minute) == kind)
+}
+
+spec fn Timelines.kind_at(self, minute: Int) -> Kind {
+  kind_of(@used.has(minute), @booked.has(minute), @unwatched.has(minute))
+}
+
+// Counts the span's minutes of one kind.
+pub fn Timelines.minutes(self, kind: Kind, span: Span) -> Int {
+  claim result == @count(kind, span.start, span.end)
+
+  var total = 0, at = span.start
+  while at < span.end {
+    invariant span.start <= at <= span.end and total == @count(kind, span.start, at)
+
+    (is_used, used_until) = @used.state_at(at)
+    (is_booked, booked_until) = @booked.state_at(at)
+    (is_unwatched, unwatched_until) = @unwatched.state_at(at)
+    until = min(min(used_until, booked_until), min(unwatched_until, span.end))
+    proof count_of_run(self, kind, span.start, at, until)
+    if kind_of(is_used, is_booked, is_unwatched) == kind { total += until - at }
+    at = until
+  }
+
+  total
+}
+
+proof fn count_of_run(room: Timelines, kind: Kind, start: Int, at: Int, until: Int) {
+  require start <= at <= until
+  require every minute in at..until { room.kind_at(minute) == room.kind_at(at) }
+  decreases until - at
+  claim room.count(kind, start, until)
+    == room.count(kind, start, at) + if room.kind_at(at) == kind { until - at } else { 0 }
+
+  if at < until { count_of_run(room, kind, start, at, until - 1) }
+}
+
+// However bookings, meetings and outages overlap, the five kinds add up to the whole time.
+pub proof fn each_minute_is_counted_once(room: Timelines, span: Span) {
+  claim room.minutes(:used_booked, span)
+      + room.minutes(:used_unbooked, span)
+      + room.minutes(:booked_empty, span)
+      + room.minutes(:booked_unwatched, span)
+      + room.minutes(:free, span)
+    == span.length()
+}
