@@ -21,7 +21,7 @@ data Options {
   bookings: cli.File,
   motion: cli.File,  // CSV: room, time, event, [sensor]
   displays: cli.File?,  // CSV: room, time, event, [device]
-  show: List<Section>,  // print only this table (may be repeated)
+  show: List<Section>,  // print only this table
   csv: Bool,  // print the one table that --show names as CSV
   zone: Text?,  // the office's time zone, such as Europe/Berlin, if it isn't this machine's
   min_meeting: Limit = 5m,  // shorter use is only a look through the door
@@ -33,6 +33,11 @@ data Options {
 } where not csv or show.size == 1, "--csv needs exactly one --show"
 
 Options is cli.Cli { show as "--show TABLE", zone as "--zone NAME" }
+
+const no_heartbeats = """
+  meetings: note: the motion log has no heartbeats, so a quiet room looks like a dead sensor.
+  If the log records every outage, allow a longer silence, as in --max-silence 96h.
+  """
 
 type Refusal { message: Text }
 
@@ -73,14 +78,19 @@ fn make_report(options: Options) -> Text {
     read_file(file, text => logs.read_displays(text, local_zone))
   }
 
+  has_heartbeats = logs.has_heartbeats
   rebuilt = history.rebuild(bookings, logs, options.tuning()) catch _ {
     fail Refusal { message: "the sensor logs have no events" }
+  }
+
+  if not has_heartbeats and rebuilt.verdicts.any(verdict => verdict.outcome is :unwatched) {
+    io.print_error(no_heartbeats)
   }
 
   if options.csv { return report.as_csv(rebuilt, options.show[0], local_zone) }
   report.as_text(
     rebuilt,
-    if options.show.is_empty() { Section.all } else { options.show },
+    if options.show.is_empty() { report.usual_sections } else { options.show },
     local_zone,
   )
 }

@@ -68,3 +68,45 @@ test "bad files are refused" with scenarios {
       == refused("m.csv, line 2: time is \"noon\", which isn't a time like 2027-01-04 09:30")
   })
 }
+
+const example_bookings: [u8] = embed "../example/bookings.csv"
+const example_motion: [u8] = embed "../example/motion.csv"
+const example_displays: [u8] = embed "../example/displays.csv"
+const example_report: [u8] = embed "../example/report.txt"
+
+fn run_example(options: Str) -> CommandResult {
+  write_file("b.csv", example_bookings)
+  write_file("m.csv", example_motion)
+  write_file("d.csv", example_displays)
+  run("--displays d.csv --zone America/New_York {options}")
+}
+
+test "the example's report" with scenarios {
+  with_tool(() => {
+    expect run_example("") == CommandResult { stdout: example_report.utf8_lossy() }
+    expect run_example("--show outages").stdout
+      .ends_with("Oak   2027-01-08 08:00  2027-01-08 12:16      256      60\n")
+    expect run_example("--show bookings").stdout.contains("10:00      60     0  sensors offline\n")
+  })
+}
+
+test "the thresholds can be changed" with scenarios {
+  with_tool(() => {
+    expect run_example("--show overruns --grace 20m").stdout.ends_with(": none\n")
+    expect run_example("--show abandoned --abandoned-after 4").stdout.ends_with(": none\n")
+    expect run_example("--show abandoned --max-silence 30m").stdout.ends_with(": none\n")
+  })
+}
+
+test "a log with no heartbeats gets a note, and no no-shows unless it's trusted" with scenarios {
+  with_tool(() => {
+    write_file(
+      "m.csv",
+      "room,time,event\nOak,2027-01-04 06:00,motion\nOak,2027-01-04 18:00,motion\n",
+    )
+    wary = run("--show bookings --zone UTC")
+    expect wary.stdout.contains("sensors offline") and wary.stderr.contains("no heartbeats")
+    trusting = run("--show bookings --zone UTC --max-silence 96h")
+    expect trusting.stdout.contains("no-show") and trusting.stderr == ""
+  })
+}

@@ -4,18 +4,23 @@ import unicode
 import zone { Zone }
 import ./history { History }
 import ./ledger { Kind }
+import ./outcomes { Outcome }
 import ./overruns
 import ./series
 import ./timeline { Minute }
 
 pub table Section | title: Str {
+  summary         | "Summary"
   rooms           | "Minutes in each room"
   overruns        | "Overruns that displaced the next group"
   moves           | "Moves to other rooms"
   abandoned       | "Series that appear to be abandoned"
   meetings        | "Meetings"
   bookings        | "Bookings"
+  outages         | "Sensor outages"
 }
+
+pub const usual_sections: List<Section> = [:summary, :rooms, :overruns, :moves, :abandoned]
 
 // A column whose heading begins with # holds numbers. The # isn't shown.
 type Table { headings: List<Text>, rows: List<List<Text>> }
@@ -47,17 +52,34 @@ fn Table.with_headings(self) -> List<List<Text>> {
 
 fn table_of(section: Section, history: History, local_zone: Zone) -> Table {
   match section {
+    :summary => summary_table(history, local_zone)
     :rooms => rooms_table(history)
     :overruns => overruns_table(history, local_zone)
     :moves => moves_table(history, local_zone)
     :abandoned => abandoned_table(history, local_zone)
     :meetings => meetings_table(history, local_zone)
     :bookings => bookings_table(history, local_zone)
+    :outages => outages_table(history, local_zone)
   }
 }
 
 fn when(minute: Minute, local_zone: Zone) -> Text {
   local_zone.format("%F %R", Moment.from_seconds(minute * 60))
+}
+
+fn summary_table(history: History, local_zone: Zone) -> Table {
+  walk_ins = history.meetings.count(meeting => meeting.booking is none)
+  var rows: List<List<Text>> = [
+    ["Meetings with a booking", "{history.meetings.size - walk_ins}"],
+    ["Walk-ins", "{walk_ins}"],
+  ]
+  for outcome in Outcome.all {
+    count = history.verdicts.count(verdict => verdict.outcome == outcome)
+    rows.push(["Bookings: {outcome.words}", "{count}"])
+  }
+
+  logged = "{when(history.span.start, local_zone)} to {when(history.span.end, local_zone)}"
+  Table { headings: [logged, "#Count"], rows }
 }
 
 table heading(kind: Kind) -> Str {
@@ -179,4 +201,21 @@ fn bookings_table(history: History, local_zone: Zone) -> Table {
       "{verdict.outcome.words}",
     ]),
   }
+}
+
+fn outages_table(history: History, local_zone: Zone) -> Table {
+  var rows = List<List<Text>>()
+  for room in history.rooms {
+    for outage in room.timelines.unwatched.within(history.span) {
+      rows.push([
+        room.name.shown,
+        when(outage.start, local_zone),
+        when(outage.end, local_zone),
+        "{outage.length()}",
+        "{room.timelines.booked.within(outage).sum(part => part.length())}",
+      ])
+    }
+  }
+
+  Table { headings: ["Room", "Start", "End", "#Minutes", "#Booked"], rows }
 }
