@@ -1,0 +1,132 @@
+// Checks the rules on whole offices: disorderly ones, and orderly ones whose truth is known.
+import random
+import zone
+import ./calendar
+import ./ledger { Kind }
+import ./overruns
+import ./report { Section }
+import ./series
+
+type Files { bookings: List<Text> = [], motion: List<Text> = [], displays: List<Text> = [] }
+
+fn stamp(minute: Int, second: Int = 0) -> Text {
+  zone.format("%F %T", Moment.from_seconds(minute * 60 + second))
+}
+
+fn Files.rebuild(self, tuning: Tuning) -> History {
+  utc = zone.Zone.new_utc()
+  var logs = Logs {}
+  logs.read_motion("room,time,event,sensor\n{@motion.join("\n")}", utc)
+  logs.read_displays("room,time,event,device\n{@displays.join("\n")}", utc)
+  header = "booking,room,start,end,organizer,series,status,changed_at"
+  rebuild(calendar.read("{header}\n{@bookings.join("\n")}", utc), logs, tuning)
+}
+
+// Four hours in which anything may overlap anything. `offline` has each room's true outages.
+type Chaos { files: Files = Files {}, offline: Set<(Text, Int)> = Set() }
+
+fn chaos(seed: u64) -> Chaos {
+  var rng = random.new(seed), made = Chaos {}
+  for room in ["elm", "oak"] {
+    for sensor in 0..1 + rng.below(2) {
+      down = rng.below(500)
+      up = down + rng.below(40)
+      for minute in 0..=240 by 20 {
+        made.files.motion.push("{room},{stamp(minute)},heartbeat,{sensor}")
+      }
+
+      for minute in down..=up { made.offline.add((room, minute)) }
+      made.files.motion.push("{room},{stamp(down, 10)},offline,{sensor}")
+      made.files.motion.push("{room},{stamp(up, 40)},online,{sensor}")
+    }
+
+    for _ in 0..rng.below(7) {
+      start = rng.below(200)
+      for minute in start..start + 1 + rng.below(each_of(edit rng, [2, 20, 90])) by 1
+          + rng.below(4) {
+        made.files.motion.push("{room},{stamp(minute, rng.below(60))},motion,0")
+      }
+    }
+
+    for _ in 0..rng.below(8) {
+      start = rng.below(220)
+      laptop = rng.below(3)
+      made.files.displays.push("{room},{stamp(start)},connect,{laptop}")
+      made.files.displays.push("{room},{stamp(start + rng.below(50))},disconnect,{laptop}")
+    }
+  }
+
+  for id in 0..rng.below(14) {
+    for version in 0..1 + rng.below(2) {
+      start = 15 * rng.below(15)
+      slot = "{if rng.below(2) == 0 { "elm" } else { "oak" }},{stamp(start)},{stamp(start + each_of(edit rng, [1, 15, 30, 60]))}"
+      status = if rng.below(5) == 0 { "canceled" } else { "" }
+      made.files.bookings.push(
+        "{id},{slot},{id % 3},s{id % 2},{status},{stamp(version * (1 + rng.below(240)))}"
+      )
+    }
+  }
+
+  made
+}
+
+fn each_of(edit rng: random.Rng, choices: [Int]) -> Int { choices[rng.below(choices.size)] }
+
+type Short = Int where 0 <= it <= 12
+
+test "the rules hold in a disorderly office" (
+  seed: u64,
+  min_meeting: Short,
+  max_pause: Short,
+  grace: Short,
+) {
+  made = chaos(seed)
+  history = made.files.rebuild(Tuning { min_meeting, max_pause, grace, abandoned_after: 2 })
+  var used = Set<(Text, Int)>(), booked = Set<(Text, Int)>()
+  for meeting in history.meetings {
+    expect meeting.span.length() >= min_meeting
+    expect meeting.booking?.is_canceled != true
+    for minute in meeting.span.start..meeting.span.end {
+      expect not used.has((meeting.room.key, minute))
+      used.add((meeting.room.key, minute))
+    }
+  }
+
+  for verdict in history.verdicts.filter(verdict => not verdict.booking.is_canceled) {
+    slot = verdict.booking.slot
+    for minute in slot.span.start..slot.span.end {
+      expect verdict.outcome != :no_show or not made.offline.has((slot.room.key, minute))
+      if minute < history.span.end { booked.add((slot.room.key, minute)) }
+    }
+  }
+
+  for room in history.rooms {
+    [used_booked, used_unbooked, empty, unwatched, _] = Kind.all.map(
+      kind => room.timelines.minutes(kind, history.span)
+    ) else panic("there are five kinds")
+    expect used_booked + used_unbooked == used.count(place => place.0 == room.name.key)
+    expect used_booked + empty + unwatched == booked.count(place => place.0 == room.name.key)
+  }
+
+  for found in overruns.displacements(history) {
+    expect found.meeting.span.end - found.overran.slot.span.end >= found.minutes_lost
+    verdict = history.verdicts.first_where(verdict => verdict.booking.id == found.displaced.id)
+    expect found.fate is :rebooked or verdict?.outcome != :no_show
+  }
+
+  for found in series.abandoned(history) {
+    expect found.missed <= history.verdicts.count(
+      verdict => verdict.booking.series == found.id and verdict.outcome is :no_show
+    )
+  }
+}
+
+test "the order of the rows doesn't change the report" (seed: u64) {
+  var files = chaos(seed).files, rng = random.new(seed)
+  utc = zone.Zone.new_utc()
+  in_order = report.as_text(files.rebuild(Tuning {}), Section.all, utc)
+  rng.shuffle(edit files.bookings)
+  rng.shuffle(edit files.motion)
+  rng.shuffle(edit files.displays)
+  expect report.as_text(files.rebuild(Tuning {}), Section.all, utc) == in_order
+}
