@@ -8,7 +8,7 @@ import ./moves { Missing }
 import ./outcomes { Evidence, Outcome }
 import ./rows { Name }
 import ./sensors { Logs, RoomLog }
-import ./timeline { Span, Timeline }
+import ./timeline { Span, Timeline, forever }
 import ./tuning { Tuning }
 
 pub data Verdict { booking: Booking, outcome: Outcome, meetings: List<Meeting> }
@@ -25,25 +25,59 @@ pub data History {
 
 pub data EmptyLogs {}
 
+// Every sensor in the booking's room was working, in every minute of its slot.
+spec fn was_watched(booking: Booking, logs: Logs, max_silence: Int) -> Bool {
+  logs.rooms.get(booking.slot.room.key) is some(log)
+    and every minute in booking.slot.span.start..booking.slot.span.end {
+      log.is_watched(minute, max_silence)
+    }
+}
+
+// The evidence has every minute that the logs leave unwatched.
+spec fn is_wary(room: Evidence, key: Str, logs: Logs, max_silence: Int) -> Bool {
+  every minute in -forever..forever {
+    room.unwatched.has(minute)
+      or (logs.rooms.get(key) is some(log) and log.is_watched(minute, max_silence))
+  }
+}
+
 // The bookings are in order of their starts.
-pub fn rebuild(bookings: [Booking], take logs: Logs, tuning: Tuning) -> History {
+pub fn rebuild(bookings: [Booking], logs: Logs, tuning: Tuning) -> History {
+  claim fails == (logs.span is none)
+  claim if succeeds {
+    every verdict in result.verdicts {
+      if verdict.outcome is :no_show { was_watched(verdict.booking, logs, tuning.max_silence) }
+    }
+  }
+
+  claim if succeeds {
+    every verdict in result.verdicts {
+      (verdict.outcome is :canceled) == verdict.booking.is_canceled
+    }
+  }
+
   span = logs.span else fail EmptyLogs {}
-  var standing = Map<Text, List<Booking>>()
+  var names = Map<Text, Name>(), standing = Map<Text, List<Booking>>()
+  for key, log in logs.rooms { names[key] = log.name }
   for booking in bookings {
     room = booking.slot.room
-    _ = logs.rooms.get_or_insert_by(room.key, () => RoomLog { name: room })
+    if not names.has(room.key) { names[room.key] = room }
     if not booking.is_canceled { standing.get_or_insert(room.key, []).push(booking) }
   }
 
   var found = List<Meeting>(), evidence = Map<Text, Evidence>(), rooms = List<Room>()
-  for key, log in logs.rooms {
+  for key, name in names {
+    invariant every done, room in evidence { is_wary(room, done, logs, tuning.max_silence) }
+
+    no_sensors = RoomLog { name }
+    log = logs.rooms.get(key) else no_sensors
     own_bookings = standing.swap_remove(key) else []
     unwatched = log.unwatched(tuning.max_silence)
     activity = Activity(log.motion, displays.sessions(log.plugs), unwatched, tuning)
-    own_meetings = meetings.find(log.name, activity, own_bookings)
+    own_meetings = meetings.find(name, activity, own_bookings)
     used = Timeline.of(own_meetings.map(meeting => meeting.span))
     booked = Timeline.of(own_bookings.map(booking => booking.slot.span))
-    rooms.push(Room { name: log.name, timelines: Timelines { used, booked, unwatched } })
+    rooms.push(Room { name, timelines: Timelines { used, booked, unwatched } })
     evidence[key] = Evidence { activity, used, unwatched }
     found.append(own_meetings)
   }
@@ -84,6 +118,19 @@ fn judge_all(
   rooms: Map<Text, Evidence>,
   logged: Span,
 ) -> List<Verdict> {
+  claim every verdict in result {
+    if verdict.outcome is :no_show {
+      rooms.get(verdict.booking.slot.room.key) is some(room)
+        and every minute in verdict.booking.slot.span.start..verdict.booking.slot.span.end {
+          not room.unwatched.has(minute)
+        }
+    }
+  }
+
+  claim every verdict in result {
+    (verdict.outcome is :canceled) == verdict.booking.is_canceled
+  }
+
   var by_booking = Map<Text, List<Meeting>>()
   for meeting in found {
     if meeting.booking is some(booking) { by_booking.get_or_insert(booking.id, []).push(meeting) }

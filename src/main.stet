@@ -78,12 +78,11 @@ fn make_report(options: Options) -> Text {
     read_file(file, text => logs.read_displays(text, local_zone))
   }
 
-  has_heartbeats = logs.has_heartbeats
   rebuilt = history.rebuild(bookings, logs, options.tuning()) catch _ {
     fail Refusal { message: "the sensor logs have no events" }
   }
 
-  if not has_heartbeats and rebuilt.verdicts.any(verdict => verdict.outcome is :unwatched) {
+  if not logs.has_heartbeats and rebuilt.verdicts.any(verdict => verdict.outcome is :unwatched) {
     io.print_error(no_heartbeats)
   }
 
