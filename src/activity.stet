@@ -1,6 +1,6 @@
 // Turns a room's motion and display sessions into periods of use.
 import ./displays { Session }
-import ./timeline { Minute, Span, Timeline }
+import ./timeline { Minute, Span, Timeline, are_in_order }
 import ./tuning { Tuning }
 
 // A look through the door may straddle the end of a minute.
@@ -110,12 +110,29 @@ pub fn Activity.lulls_in(self, span: Span) -> List<Span> {
 }
 
 // Returns the stretches of signs that have no long pause in them. Some may be only looks.
-pub fn Activity.periods(self) -> List<Span> { bridged(@signs.spans, @tuning.max_pause) }
+pub fn Activity.periods(self) -> List<Span> {
+  claim are_in_order(result)
+
+  bridged(@signs.spans, @tuning.max_pause)
+}
+
+spec fn has_edges_from(span: Span, spans: [Span]) -> Bool {
+  (any first in spans { first.start == span.start })
+    and (any last in spans { last.end == span.end })
+}
 
 // Joins the ordered spans that have at most this many minutes between them.
 fn bridged(spans: [Span], max_gap: Int) -> List<Span> {
+  claim if are_in_order(spans) { are_in_order(result) }
+  claim every span in result { has_edges_from(span, spans) }
+
   var joined = List<Span>()
-  for span in spans {
+  for at, span in spans {
+    invariant every done in joined { has_edges_from(done, spans) }
+    invariant if are_in_order(spans) {
+      are_in_order(joined) and every done in joined { at > 0 and done.end <= spans[at - 1].end }
+    }
+
     if joined.last() is some(last) and span.start - last.end <= max_gap {
       joined[joined.size - 1] = Span { start: last.start, end: span.end }
     } else {
@@ -134,6 +151,9 @@ pub fn Activity.meeting_in(self, part: Span) -> Span? {
       and meeting.length() >= @tuning.min_meeting
   }
 
+  // Its length isn't padded: someone was there in its first minute and in its last.
+  claim if result is some(meeting) { @signs.has(meeting.start) and @signs.has(meeting.end - 1) }
+
   meeting = try without_stray_looks(bridged(@signs.within(part), @lull - 1))
   runs = @signs.within(meeting)
   is_sustained =
@@ -143,6 +163,8 @@ pub fn Activity.meeting_in(self, part: Span) -> Span? {
 
 // Someone who looks in a while before or after a meeting doesn't make it longer.
 fn without_stray_looks(stretches: [Span]) -> Span? {
+  claim if result is some(span) { has_edges_from(span, stretches) }
+
   leading = stretches.find_where(stretch => stretch.length() > longest_look) else stretches.size
   trailing = stretches.size
     - 1

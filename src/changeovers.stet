@@ -20,8 +20,19 @@ pub data Part { span: Span, opened_by: List<Sign> }
 
 type Cut { at: Minute, signs: List<Sign> }
 
+// The parts are inside the period, and don't overlap.
+pub spec fn divide(parts: [Part], period: Span) -> Bool {
+  every i in 0..parts.size {
+    period.start <= parts[i].span.start
+      and parts[i].span.end <= period.end
+      and every j in 0..i { parts[j].span.end <= parts[i].span.start }
+  }
+}
+
 // The bookings are those that overlap the period, in order of their starts.
 pub fn split(period: Span, bookings: [Booking], activity: Activity) -> List<Part> {
+  claim divide(result, period)
+
   var cuts = List<Cut>(), rest = period
   var owner: Booking? = none
   for next in bookings {
@@ -45,8 +56,13 @@ pub fn split(period: Span, bookings: [Booking], activity: Activity) -> List<Part
 }
 
 fn parts_between(period: Span, cuts: [Cut]) -> List<Part> {
+  claim divide(result, period)
+
   var parts = List<Part>(), rest = Part { span: period, opened_by: [] }
   for cut in cuts {
+    invariant period.start <= rest.span.start and rest.span.end == period.end
+    invariant divide(parts, period) and every part in parts { part.span.end <= rest.span.start }
+
     parts.push(Part { ..rest, span: Span { start: rest.span.start, end: cut.at } })
     rest = Part { span: Span { start: cut.at, end: period.end }, opened_by: cut.signs }
   }

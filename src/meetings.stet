@@ -22,13 +22,38 @@ pub data Meeting {
   traced_by: Clue? = none,
 }
 
+spec fn never_overlap(meetings: [Meeting]) -> Bool {
+  every i in 0..meetings.size {
+    every j in 0..i { meetings[j].span.end <= meetings[i].span.start }
+  }
+}
+
+// There were signs of people in the first and the last minute of a long enough time.
+spec fn is_more_than_a_look(span: Span, activity: Activity) -> Bool {
+  span.end - span.start >= activity.tuning.min_meeting
+    and activity.signs.has(span.start)
+    and activity.signs.has(span.end - 1)
+}
+
 // The bookings are the room's own, in order of their starts, and without the canceled ones.
 pub fn find(room: Name, activity: Activity, bookings: [Booking]) -> List<Meeting> {
+  claim never_overlap(result)
+  claim every meeting in result { is_more_than_a_look(meeting.span, activity) }
+
   periods = activity.periods()
   nearby = bookings_during(periods, bookings)
   var meetings = List<Meeting>(), laptops_by_booking = Map<Text, List<Name>>()
   for at, period in periods {
-    for part in changeovers.split(period, nearby[at], activity) {
+    invariant never_overlap(meetings)
+    invariant every done in meetings { at > 0 and done.span.end <= periods[at - 1].end }
+
+    parts = changeovers.split(period, nearby[at], activity)
+    for part_at, part in parts {
+      invariant never_overlap(meetings)
+      invariant every done in meetings {
+        done.span.end <= if part_at == 0 { period.start } else { parts[part_at - 1].span.end }
+      }
+
       span = activity.meeting_in(part.span) else continue
       laptops = laptops_in(activity, span)
       previous = meetings.last().map(earlier => earlier.span)

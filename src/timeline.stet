@@ -32,6 +32,13 @@ pub spec fn any_has(spans: [Span], minute: Int) -> Bool {
   any span in spans { span.has(minute) }
 }
 
+// Each span ends before the next begins, or just as it does.
+pub spec fn are_in_order(spans: [Span]) -> Bool {
+  every i in 0..spans.size {
+    every j in 0..i { spans[j].end <= spans[i].start }
+  }
+}
+
 pub fn joined(first: [Span], second: [Span]) -> List<Span> {
   claim every minute: Int {
     any_has(result, minute) == (any_has(first, minute) or any_has(second, minute))
@@ -95,6 +102,7 @@ pub fn Timeline.touches(self, span: Span) -> Bool {
 // Returns the parts of the set that are inside the span.
 pub fn Timeline.within(self, span: Span) -> List<Span> {
   claim every part in result { span.start <= part.start and part.end <= span.end }
+  claim every part in result { @has(part.start) and @has(part.end - 1) }
 
   first = @spans.partition_point(own => own.end <= span.start)
   last = @spans.partition_point(own => own.start < span.end)
