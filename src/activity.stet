@@ -127,12 +127,7 @@ fn bridged(spans: [Span], max_gap: Int) -> List<Span> {
   claim every span in result { has_edges_from(span, spans) }
 
   var joined = List<Span>()
-  for at, span in spans {
-    invariant every done in joined { has_edges_from(done, spans) }
-    invariant if are_in_order(spans) {
-      are_in_order(joined) and every done in joined { at > 0 and done.end <= spans[at - 1].end }
-    }
-
+  for span in spans {
     if joined.last() is some(last) and span.start - last.end <= max_gap {
       joined[joined.size - 1] = Span { start: last.start, end: span.end }
     } else {

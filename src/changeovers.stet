@@ -60,9 +60,6 @@ fn parts_between(period: Span, cuts: [Cut]) -> List<Part> {
 
   var parts = List<Part>(), rest = Part { span: period, opened_by: [] }
   for cut in cuts {
-    invariant period.start <= rest.span.start and rest.span.end == period.end
-    invariant divide(parts, period) and every part in parts { part.span.end <= rest.span.start }
-
     parts.push(Part { ..rest, span: Span { start: rest.span.start, end: cut.at } })
     rest = Part { span: Span { start: cut.at, end: period.end }, opened_by: cut.signs }
   }

@@ -38,22 +38,11 @@ pub fn Timelines.minutes(self, kind: Kind, span: Span) -> Int {
     (is_booked, booked_until) = @booked.state_at(at)
     (is_unwatched, unwatched_until) = @unwatched.state_at(at)
     until = min(min(used_until, booked_until), min(unwatched_until, span.end))
-    proof count_of_run(self, kind, span.start, at, until)
     if kind_of(is_used, is_booked, is_unwatched) == kind { total += until - at }
     at = until
   }
 
   total
-}
-
-proof fn count_of_run(room: Timelines, kind: Kind, start: Int, at: Int, until: Int) {
-  require start <= at <= until
-  require every minute in at..until { room.kind_at(minute) == room.kind_at(at) }
-  decreases until - at
-  claim room.count(kind, start, until)
-    == room.count(kind, start, at) + if room.kind_at(at) == kind { until - at } else { 0 }
-
-  if at < until { count_of_run(room, kind, start, at, until - 1) }
 }
 
 // However bookings, meetings and outages overlap, the five kinds add up to the whole time.

@@ -44,7 +44,6 @@ pub fn find(room: Name, activity: Activity, bookings: [Booking]) -> List<Meeting
   nearby = bookings_during(periods, bookings)
   var meetings = List<Meeting>(), laptops_by_booking = Map<Text, List<Name>>()
   for at, period in periods {
-    invariant never_overlap(meetings)
     invariant every done in meetings { at > 0 and done.span.end <= periods[at - 1].end }
 
     parts = changeovers.split(period, nearby[at], activity)

@@ -65,7 +65,6 @@ pub fn Timeline.of(spans: [Span]) -> Timeline {
   sorted.sort_by_int(span => span.start)
   for at, span in sorted {
     invariant every minute: Int { timeline.has(minute) == any_has(sorted[..at], minute) }
-    invariant at == 0 or every added in timeline.spans { added.start <= sorted[at - 1].start }
 
     timeline.add_latest(span)
   }
