@@ -1,0 +1,46 @@
+#!/bin/sh
+# Runs the built program, $PROGRAM, on a year of a busy office: 20 rooms, or $ROOMS.
+set -e
+rooms=${ROOMS:-20}
+
+# Every room is booked from 9:00 to 17:00 on 28 days of each month. The 11:00 meeting runs until
+# 12:15, and nobody comes at 15:00. One more room has a stuck sensor, which never stops reporting.
+awk -v rooms="$rooms" '
+  function stamp(minute) { return sprintf("%s %02d:%02d", day, minute / 60, minute % 60) }
+  BEGIN {
+    print "booking,room,start,end,series,status" > "bookings.csv"
+    print "room,time,event" > "motion.csv"
+    print "room,time,event,device" > "displays.csv"
+    for (month = 1; month <= 12; month++) for (date = 1; date <= 28; date++) {
+      day = sprintf("2026-%02d-%02d", month, date)
+      for (minute = 0; minute < 1440; minute += 2) print "stuck," stamp(minute) ",motion" > "motion.csv"
+      for (room = 0; room < rooms; room++) for (hour = 0; hour < 24; hour++) {
+        start = hour * 60
+        print room "," stamp(start) ",heartbeat" > "motion.csv"
+        if (hour < 9 || hour > 16) continue
+        slot = stamp(start) "," stamp(start + 60)
+        series = room "-" hour
+        print series "-" day "," room "," slot "," series "," > "bookings.csv"
+        if (room == 0) print "stuck-" hour "-" day ",stuck," slot ",," > "bookings.csv"
+        if (hour == 15) continue
+        from = start + (hour == 12 ? 15 : 0)
+        to = start + (hour == 11 ? 75 : 60)
+        for (minute = from; minute < to; minute++) print room "," stamp(minute) ",motion" > "motion.csv"
+        print room "," stamp(from + 2) ",connect,pc" series > "displays.csv"
+        print room "," stamp(to) ",disconnect,pc" series > "displays.csv"
+      }
+    }
+  }'
+
+"$PROGRAM" --bookings bookings.csv --motion motion.csv --displays displays.csv --zone UTC > out
+
+expect_lines() {
+  found=$(grep -c -- "$2" out || true)
+  [ "$found" = "$1" ] || { echo "expected $1 lines with '$2', but got $found"; exit 1; }
+}
+
+days=336
+expect_lines 1 "^Bookings: held  *$((days * (rooms * 7 + 8)))$"
+expect_lines 1 "^Bookings: no-show  *$((days * rooms))$"
+expect_lines $((days * rooms)) " 15  started late$"
+expect_lines "$rooms" "not in the logs  *$days "
