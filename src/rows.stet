@@ -48,11 +48,18 @@ pub fn Row.required(self, column: Str) -> Str {
   @optional(column) else fail @bad("{column} is empty")
 }
 
-pub fn Row.time(self, column: Str) -> Moment {
+// Where the clocks went back, a time with no offset is taken as the first of the two.
+pub fn Row.time(self, column: Str) -> Moment { @possible_times(column).0 }
+
+// The same, but it takes the second.
+pub fn Row.latest_time(self, column: Str) -> Moment { @possible_times(column).1 }
+
+fn Row.possible_times(self, column: Str) -> (Moment, Moment) {
   cell = @required(column)
   parsed = zone.parse_iso8601(cell)
     else fail @bad("{column} is \"{cell}\", which isn't a time like 2027-01-04 09:30")
   match parsed.moment_in(@local_zone) {
-    :unique(moment) | :ambiguous(moment, _) | :skipped(_, moment) => moment
+    :unique(moment) | :skipped(_, moment) => (moment, moment)
+    :ambiguous(first, second) => (first, second)
   }
 }

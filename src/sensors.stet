@@ -25,10 +25,10 @@ type DisplayEvent = connect | disconnect | online | offline
 
 pub fn Logs.read_motion(edit self, text: Str, local_zone: zone.Zone) {
   rows.for_each_row(text, ["room", "time", "event"], local_zone, row => {
-    at = row.time("time")
     word = row.required("event")
     event = MotionEvent.from_name(word.lower_ascii())
       else fail row.bad("event is \"{word}\", and not motion, heartbeat, online or offline")
+    at = time_of(row, event is :online)
     if event is :heartbeat { @has_heartbeats = true }
 
     @change_room(Name(row.required("room")), at, room => {
@@ -47,10 +47,10 @@ pub fn Logs.read_motion(edit self, text: Str, local_zone: zone.Zone) {
 
 pub fn Logs.read_displays(edit self, text: Str, local_zone: zone.Zone) {
   rows.for_each_row(text, ["room", "time", "event"], local_zone, row => {
-    at = row.time("time")
     word = row.required("event")
     event = DisplayEvent.from_name(word.lower_ascii())
       else fail row.bad("event is \"{word}\", and not connect, disconnect, online or offline")
+    at = time_of(row, event is :online)
     laptop = row.optional("device").map(name => Name(name))
 
     @change_room(Name(row.required("room")), at, room => match event {
@@ -59,6 +59,11 @@ pub fn Logs.read_displays(edit self, text: Str, local_zone: zone.Zone) {
       :offline => room.display.went_offline.push(at)
     })
   })
+}
+
+// In the hour that the clocks repeat, an outage is taken to be as long as it could have been.
+fn time_of(row: Row, ends_outage: Bool) -> Moment {
+  if ends_outage { row.latest_time("time") } else { row.time("time") }
 }
 
 fn Logs.change_room(edit self, name: Name, at: Moment, change: fn(edit RoomLog)) {

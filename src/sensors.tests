@@ -1,3 +1,4 @@
+import tzdata
 import ./helpers { clocks, span }
 import ./rows { BadRow }
 
@@ -43,4 +44,15 @@ test "a heartbeat doesn't end a logged outage" {
 test "an unknown event is refused" {
   expect logs_of(["09:00,connect,"], []) fails BadRow { line: 2, .. }
   expect logs_of([], ["09:00,motion,"]) fails BadRow { line: 2, .. }
+}
+
+test "an outage in the hour that the clocks repeat isn't cut short, and still ends" {
+  berlin = tzdata.load("Europe/Berlin") else panic("Berlin has a time zone")
+  var logs = Logs {}
+  logs.read_displays(
+    "room,time,event\nOak,2027-10-31 02:40,offline\nOak,2027-10-31 02:10,online\n",
+    berlin,
+  )
+  room = logs.rooms.get("oak") else panic("the room has events")
+  expect room.display.logged_outages().map(outage => outage.length()) == [31]
 }
