@@ -110,3 +110,43 @@ test "a log with no heartbeats gets a note, and no no-shows unless it's trusted"
     expect trusting.stdout.contains("no-show") and trusting.stderr == ""
   })
 }
+
+test "times at both ends of the calendar are handled" with scenarios {
+  with_tool(() => {
+    write_file("b.csv", "booking,room,start,end,status\nall,Oak,0001-01-02,9999-12-31 23:59:59,\n")
+    var motion = "room,time,event\nOak,0001-01-02 00:00,heartbeat\n"
+    for minute in 50..60 { motion.add("Oak,9998-12-30 23:{minute},motion\n") }
+    write_file("m.csv", motion)
+    office_zone = each("UTC", "Asia/Tokyo", "America/Los_Angeles")
+    result = run("--zone {office_zone} --show rooms --show meetings --show outages")
+    expect result.exit_code == 0 and result.stdout.contains("9998-12-30 23:50")
+
+    write_file("m.csv", "room,time,event\nOak,9999-12-31 23:50,motion\n")
+    expect run("--zone {office_zone}") == refused("m.csv, line 2: the year isn't from 1 to 9998")
+  })
+}
+
+type Damaged = bookings | motion | displays
+
+test "a damaged file is read or refused, and never crashes the program" (
+  damaged: Damaged,
+  position: u16,
+  new_byte: u8?,
+) with scenarios {
+  var files: List<List<u8>> = [copy example_bookings, copy example_motion, copy example_displays]
+  edit file = files[Int(damaged)]
+  at = Int(position) % file.size
+  if new_byte is some(byte) { file[at] = byte } else { file.truncate(at) }
+
+  with_tool(() => {
+    for index, name in ["b.csv", "m.csv", "d.csv"] { write_file(name, files[index]) }
+    result = run("--displays d.csv --zone UTC")
+    if result.exit_code == 0 {
+      expect result.stdout.starts_with("Summary")
+    } else {
+      expect result.exit_code == 2
+        and result.stdout == ""
+        and result.stderr.starts_with("meetings: ")
+    }
+  })
+}

@@ -1,5 +1,6 @@
 // Reads the rows of the input files, and words what's wrong with one.
 import csv
+import time
 import unicode
 import zone
 
@@ -53,6 +54,12 @@ pub fn Row.time(self, column: Str) -> Moment { @possible_times(column).0 }
 
 // The same, but it takes the second.
 pub fn Row.latest_time(self, column: Str) -> Moment { @possible_times(column).1 }
+
+// Refuses a time that's so near an end of the calendar that some zone couldn't print it.
+pub fn Row.printable(self, moment: Moment) -> Moment {
+  if not (1 <= time.date(moment).year <= 9998) { fail @bad("the year isn't from 1 to 9998") }
+  moment
+}
 
 fn Row.possible_times(self, column: Str) -> (Moment, Moment) {
   cell = @required(column)

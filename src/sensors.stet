@@ -63,7 +63,7 @@ pub fn Logs.read_displays(edit self, text: Str, local_zone: zone.Zone) {
 
 // In the hour that the clocks repeat, an outage is taken to be as long as it could have been.
 fn time_of(row: Row, ends_outage: Bool) -> Moment {
-  if ends_outage { row.latest_time("time") } else { row.time("time") }
+  row.printable(if ends_outage { row.latest_time("time") } else { row.time("time") })
 }
 
 fn Logs.change_room(edit self, name: Name, at: Moment, change: fn(edit RoomLog)) {
