@@ -8,6 +8,9 @@
   heartbeats therefore gives few no-shows, unless the user allows a longer silence.
 - **Does an outage of one sensor, or for part of a booking, count?** Yes. One minute without one of
   the room's sensors is enough to keep a booking from being called a no-show.
+- **Who was in the room?** Motion can't say. People who use a booked room in the first half of its
+  slot are taken for its group, so squatters can hide an abandoned series. And an overrun into a
+  slot whose group never meant to come is still reported, with "weren't seen".
 
 ## Rules that must always hold
 1. A booking is never called a no-show if any of its room's sensors was offline during it.
@@ -17,3 +20,57 @@
 5. A series isn't called abandoned for anything that came before its group last met.
 6. Nobody is blamed for displacing a group unless they were still in the room in that group's time.
 7. The order of the rows in the files doesn't change the report.
+
+## Other rules
+The numbers are the defaults. Those with an option beside them can be changed.
+
+**Input**
+- Times are rounded to whole minutes, outward for a slot, a display session or an outage.
+- Rooms, organizers, sensors and devices are matched whatever their case. Ids are matched exactly.
+- A local time that the clocks repeat is the first of the two, but the second for `online`.
+- Events and starts have to be in the years 1 to 9998. Logs with no events at all are refused.
+- A cancellation wins a tie in `changed_at`, and is final if it has none. Other tied rows that
+  disagree are refused.
+
+**Outages**
+- A logged outage runs from the sensor's last sign of life until a strictly later `online`. A
+  heartbeat or motion doesn't end it. A display's outage begins when it's logged, and counts too.
+- A motion sensor is also offline before its first event and after its last. So give a replacement
+  sensor its predecessor's name.
+- Motion and display connections count as use even during an outage.
+
+**Meetings**
+- A pause of over 10 minutes (`--max-pause`) ends a meeting. A connected laptop carries it through
+  30 still minutes (`--max-still`), or through any stretch with an outage in it.
+- A connection that lasts over 4 hours, or never ends, counts only for its first minute.
+- A meeting lasts 5 minutes (`--min-meeting`), and has signs of people in that many minutes or in
+  three separate bursts.
+- A lull is a pause of 3 minutes or more that's also over twice the room's usual wait for motion. A
+  rush is a minute with 4 or more events, and over twice the room's usual number.
+- One or two looks of up to 2 minutes, beyond a lull at either end of a meeting, aren't part of it.
+
+**Changeovers**
+- The signs are a lull, a rush and a new laptop, from 15 minutes before the next booking to 30
+  minutes into it. The minute with the most signs wins, and then the one nearest to the booked time.
+- A group hasn't left while its laptop is on the display.
+- With no sign, use that covers half of the next slot is split by the calendar. Less is an overrun.
+- Use that begins up to 15 minutes before a booking is that group coming early.
+- An organizer's own consecutive bookings are split by the calendar, and don't displace each other.
+- A walk-in is split off a booking's end at any one sign, if the use goes on for over 15 minutes.
+  Elsewhere it takes both a lull and a different laptop.
+
+**Bookings**
+- A meeting fits a slot if it began in the first half, and they share half of the shorter one. For a
+  group that had to wait, the slot is what was left. Of several slots, the nearest start wins.
+- A later meeting in the slot is the same group if it shares a laptop. Where either had no laptop,
+  three quarters of it have to be in the slot.
+- An overrun displaces a group if it takes over 5 minutes (`--grace`) of its slot. That includes a
+  slot that was canceled or rebooked during the overrun.
+- A booking with no meeting is traced to a walk-in by a laptop, or else by a room that it was booked
+  in before. A laptop is a group's if it has the organizer's name, or if most of its other booked
+  meetings were that organizer's or that series'.
+- A group whose room was taken is also traced by its laptop to a room that others had booked, or by
+  timing to the only walk-in that starts and ends within 15 minutes of its slot.
+- Moves include the held bookings whose room was changed in the calendar.
+- The minutes in each room run from the first event in the logs to the last. "Free" is any minute
+  that's neither booked nor seen to be used.
