@@ -13,9 +13,13 @@ table kind_of(is_used: Bool, is_booked: Bool, is_unwatched: Bool) -> Kind {
   false | false | _     => :free
 }
 
-// A minute is only called empty if the sensors were working.
-claim every is_used: Bool {
-  every is_booked: Bool { kind_of(is_used, is_booked, true) is not :booked_empty }
+pub proof fn kinds_mean_what_they_say(is_used: Bool, is_booked: Bool, is_unwatched: Bool) {
+  claim (kind_of(is_used, is_booked, is_unwatched) is :used_booked | :used_unbooked) == is_used
+  claim (kind_of(is_used, is_booked, is_unwatched) is :used_unbooked | :free) == not is_booked
+
+  // A minute is only called empty if the sensors were working.
+  claim (kind_of(is_used, is_booked, is_unwatched) is :booked_empty)
+    == (is_booked and not is_used and not is_unwatched)
 }
 
 spec fn Timelines.count(self, kind: Kind, start: Int, end: Int) -> Int {

@@ -6,7 +6,11 @@ pub const forever = 1 << 40
 // Minutes since the start of 1970, in UTC.
 pub type Minute = Int where -forever <= it <= forever
 
-pub fn minute_of(moment: Moment) -> Minute { moment.micros().floor_div(60_000_000) }
+pub fn minute_of(moment: Moment) -> Minute {
+  claim result * 60 <= moment.seconds() < result * 60 + 60
+
+  moment.micros().floor_div(60_000_000)
+}
 
 // Returns the first minute that begins at or after the moment.
 pub fn minute_from(moment: Moment) -> Minute {
