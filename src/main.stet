@@ -44,6 +44,13 @@ type Refusal { message: Text }
 fn minutes(limit: Limit) -> Minutes { limit / 1m }
 
 fn Options.tuning(self) -> Tuning {
+  claim result.min_meeting * 60 == @min_meeting.seconds()
+  claim result.max_pause * 60 == @max_pause.seconds()
+  claim result.max_still * 60 == @max_still.seconds()
+  claim result.max_silence * 60 == @max_silence.seconds()
+  claim result.grace * 60 == @grace.seconds()
+  claim result.abandoned_after == @abandoned_after
+
   Tuning {
     min_meeting: minutes(@min_meeting),
     max_pause: minutes(@max_pause),

@@ -98,6 +98,55 @@ test "the thresholds can be changed" with scenarios {
   })
 }
 
+// Counts the meetings in a room that's still for some minutes after 9:10.
+fn meetings_around_pause(pause: Int, has_laptop: Bool, options: Str) -> Int {
+  var motion = "room,time,event\n", displays = "room,time,event\n"
+  for minute in 0..10 {
+    motion.add("Oak,2027-01-04 09:0{minute},motion\n")
+    motion.add("Oak,2027-01-04 09:{10 + pause + minute},motion\n")
+  }
+
+  if has_laptop {
+    displays.add("Oak,2027-01-04 09:00,connect\nOak,2027-01-04 10:00,disconnect\n")
+  }
+
+  write_file("m.csv", motion)
+  write_file("d.csv", displays)
+  run("--displays d.csv --zone UTC --show meetings {options}").stdout.count("\nOak")
+}
+
+test "a pause has one limit without a laptop, and another with one" with scenarios {
+  (options, has_laptop, limit) = each(
+    ("", false, 10),
+    ("", true, 30),
+    ("--max-pause 15m", false, 15),
+    ("--max-pause 15m", true, 30),
+    ("--max-still 20m", false, 10),
+    ("--max-still 20m", true, 20),
+  )
+  with_tool(() => {
+    expect meetings_around_pause(limit, has_laptop, options) == 1
+    expect meetings_around_pause(limit + 1, has_laptop, options) == 2
+  })
+}
+
+// The other modules' tests use `Tuning {}`, and so only stand for the command if this holds.
+test "the options' defaults are the thresholds' defaults" with scenarios {
+  with_tool(() => {
+    help = run_command("--help").stdout.lines()
+    tuning = Tuning {}
+    (option, usual) = each(
+      ("--min-meeting", "{tuning.min_meeting * 60}s"),
+      ("--max-pause", "{tuning.max_pause * 60}s"),
+      ("--max-still", "{tuning.max_still * 60}s"),
+      ("--max-silence", "{tuning.max_silence * 60}s"),
+      ("--grace", "{tuning.grace * 60}s"),
+      ("--abandoned-after", "{tuning.abandoned_after}"),
+    )
+    expect help.any(line => line.contains(option) and line.ends_with("({usual} by default)"))
+  })
+}
+
 test "a log with no heartbeats gets a note, and no no-shows unless it's trusted" with scenarios {
   with_tool(() => {
     write_file(
