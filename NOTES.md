@@ -6,6 +6,9 @@
 - **How do we know that a sensor was offline?** A dead battery logs nothing. So a sensor counts as
   offline when the log says so, and also when it has been silent for too long. A log without
   heartbeats therefore gives few no-shows, unless the user allows a longer silence.
+- **What does `online` mean with no `offline` before it?** It's all that a sensor logs after a power
+  cut, so the sensor counts as offline since its last sign of life. For a display, which has no
+  heartbeats, that's its last event, and may be days before.
 - **Does an outage of one sensor, or for part of a booking, count?** Yes. One minute without one of
   the room's sensors is enough to keep a booking from being called a no-show.
 - **Who was in the room?** Motion can't say. People who use a booked room in the first half of its
@@ -35,6 +38,8 @@ The numbers are the defaults. Those with an option beside them can be changed.
 **Outages**
 - A logged outage runs from the sensor's last sign of life until a strictly later `online`. A
   heartbeat or motion doesn't end it. A display's outage begins when it's logged, and counts too.
+- A motion sensor's `online` also ends an outage that began at its last sign of life in an earlier
+  minute. The minute of an `online` is part of the outage.
 - A motion sensor is also offline before its first event and after its last. So give a replacement
   sensor its predecessor's name.
 - Motion and display connections count as use even during an outage.

@@ -121,6 +121,43 @@ test "the rules hold in a disorderly office" (
   }
 }
 
+// How a sensor's outage shows in its log.
+type Trace = offline_late | offline_on_return | only_online
+
+// The truth here is when the sensor had no power, and not what the rules make of its log.
+test "no no-show falls in a power cut, whatever the sensor managed to log" {
+  trace = each(Trace.all)
+  is_display = each(false, true)
+  down = each(61, 75, 119, 120, 121)
+  up = down + each(1, 30, 59, 150)
+  if is_display and trace is not :only_online { return }  // A display's `offline` is believed.
+
+  var files = Files {}
+  for minute in 0..=360 by 60 {
+    if is_display or not (down <= minute <= up) {
+      files.motion.push("oak,{stamp(minute)},heartbeat,")
+    }
+  }
+
+  files.displays.push("oak,{stamp(40)},disconnect,")
+  edit log = if is_display { files.displays } else { files.motion }
+  log.push("oak,{stamp(up, 40)},online,")
+  match trace {
+    :offline_late => log.push("oak,{stamp((down + up) / 2, 10)},offline,")
+    :offline_on_return => log.push("oak,{stamp(up, 10)},offline,")
+    :only_online => {}
+  }
+
+  for minute in 0..360 {
+    files.bookings.push("{minute},oak,{stamp(minute)},{stamp(minute + 1)},,,,")
+  }
+
+  for minute, verdict in files.rebuild(Tuning {}).verdicts {
+    if down <= minute <= up { expect verdict.outcome == :unwatched }
+    if minute < 40 or minute > up { expect verdict.outcome == :no_show }
+  }
+}
+
 test "the order of the rows doesn't change the report" (seed: u64) {
   var files = chaos(seed).files, rng = random.new(seed)
   utc = zone.Zone.new_utc()

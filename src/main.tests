@@ -160,6 +160,31 @@ test "a log with no heartbeats gets a note, and no no-shows unless it's trusted"
   })
 }
 
+test "a booking during a power cut isn't a no-show, and the outage is listed" with scenarios {
+  with_tool(() => {
+    write_file(
+      "b.csv",
+      "booking,room,start,end,status\nb1,Oak,2027-01-04 09:10,2027-01-04 09:40,\n",
+    )
+    var motion = "room,time,event\n"
+    for hour in 8..12 {
+      motion.add("Oak,2027-01-04 {hour.zero_pad(2)}:00,heartbeat\n")
+    }
+
+    write_file("m.csv", motion)
+    expect run("--zone UTC --show bookings").stdout.ends_with("no-show\n")
+
+    write_file("m.csv", "{motion}Oak,2027-01-04 09:55,online\n")
+    expect run("--zone UTC --show bookings").stdout.ends_with("sensors offline\n")
+    expect run("--zone UTC --show outages").stdout == """
+        Sensor outages
+        Room  Start             End               Minutes  Booked
+        Oak   2027-01-04 09:00  2027-01-04 09:56       56      30
+
+        """
+  })
+}
+
 test "times at both ends of the calendar are handled" with scenarios {
   with_tool(() => {
     write_file("b.csv", "booking,room,start,end,status\nall,Oak,0001-01-02,9999-12-31 23:59:59,\n")

@@ -53,10 +53,14 @@ pub fn Logs.read_displays(edit self, text: Str, local_zone: zone.Zone) {
     at = time_of(row, event is :online)
     laptop = row.optional("device").map(name => Name(name))
 
-    @change_room(Name(row.required("room")), at, room => match event {
-      :connect | :disconnect => room.plugs.push(Plug { at, is_connect: event is :connect, laptop })
-      :online => room.display.came_online.push(at)
-      :offline => room.display.went_offline.push(at)
+    @change_room(Name(row.required("room")), at, room => {
+      if event is not :offline { room.display.heard.push(minute_of(at)) }
+      match event {
+        :connect | :disconnect =>
+          room.plugs.push(Plug { at, is_connect: event is :connect, laptop })
+        :online => room.display.came_online.push(at)
+        :offline => room.display.went_offline.push(at)
+      }
     })
   })
 }
@@ -81,7 +85,7 @@ fn Logs.change_room(edit self, name: Name, at: Moment, change: fn(edit RoomLog))
 // The room has a motion sensor, all of them are working, and its display isn't offline.
 pub spec fn RoomLog.is_watched(self, minute: Int, max_silence: Int) -> Bool {
   @motion_sensors.size > 0
-    and not @display.is_logged_offline(minute)
+    and @display.is_working_display(minute)
     and every sensor in @motion_sensors.values() { sensor.is_working(minute, max_silence) }
 }
 
@@ -92,11 +96,11 @@ pub fn RoomLog.unwatched(self, max_silence: Size) -> Timeline {
   sensors = @motion_sensors.values()
   if sensors.is_empty() { return Timeline.of([Span { start: -forever, end: forever }]) }
 
-  var spans = @display.logged_outages()
+  var spans = @display.display_outages()
   for at, sensor in sensors {
     invariant every minute in -forever..forever {
       any_has(spans, minute)
-        or (not @display.is_logged_offline(minute)
+        or (@display.is_working_display(minute)
           and every done in 0..at { sensors[done].is_working(minute, max_silence) })
     }
 

@@ -30,7 +30,7 @@ test "both logs are gathered under one room" {
 test "a room is watched only while all its sensors work" {
   expect unwatched(["09:00,heartbeat,a", "11:00,motion,a"]) == ""
   expect unwatched(["09:00,heartbeat,a", "11:00,motion,a", "09:00,online,b", "10:00,motion,b"])
-    == "10:01-11:00"
+    == "9:00-9:01, 10:01-11:00"
   expect unwatched(["09:00,heartbeat,", "11:00,heartbeat,"], ["09:30,offline,", "09:45,online,"])
     == "9:30-9:46"
   expect unwatched([], ["09:30,connect,ann"]) == "9:00-11:00"
@@ -39,6 +39,34 @@ test "a room is watched only while all its sensors work" {
 test "a heartbeat doesn't end a logged outage" {
   expect unwatched(["09:00,heartbeat,", "09:20,offline,", "10:00,heartbeat,", "11:00,heartbeat,"])
     == "9:00-11:00"
+}
+
+// The motion sensor has a heartbeat on every hour, as well as these events.
+fn unwatched_with(motion: [Str], display: [Str] = []) -> Text {
+  var lines: List<Str> = ["08:00,heartbeat,", "09:00,heartbeat,", "10:00,heartbeat,"]
+  lines.extend(["11:00,heartbeat,"])
+  lines.extend(motion)
+  unwatched(lines, display)
+}
+
+test "a sensor that comes online was down since its last sign of life" {
+  expect unwatched_with(["09:55,online,"]) == "9:00-9:56"
+  expect unwatched_with(["09:20,motion,", "09:55,online,"]) == "9:20-9:56"
+  expect unwatched_with(["09:55:01,heartbeat,", "09:55:02,online,"]) == "9:00-9:56"
+  expect unwatched_with(["09:10,offline,", "09:15,online,", "10:40,online,"])
+    == "9:00-9:16, 10:00-10:41"
+}
+
+test "an outage that's only logged as the sensor comes back isn't cut short" {
+  expect unwatched_with(["09:55:10,offline,", "09:55:40,online,"]) == "9:00-9:56"
+}
+
+test "a display that comes online with no offline was down since its last event" {
+  expect unwatched_with([], ["09:55,online,"]) == "9:00-9:56"
+  expect unwatched_with([], ["09:20,disconnect,", "09:55,online,"]) == "9:20-9:56"
+  expect unwatched_with([], ["09:10,offline,", "09:15,online,", "09:55,online,"]) == "9:10-9:56"
+  expect unwatched_with([], ["09:20,connect,", "09:50,offline,", "09:55,online,", "09:55,online,"])
+    == "9:50-9:56"
 }
 
 test "an unknown event is refused" {
@@ -54,5 +82,5 @@ test "an outage in the hour that the clocks repeat isn't cut short, and still en
     berlin,
   )
   room = logs.rooms.get("oak") else panic("the room has events")
-  expect room.display.logged_outages().map(outage => outage.length()) == [31]
+  expect room.display.display_outages().map(outage => outage.length()) == [31]
 }
