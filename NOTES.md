@@ -11,6 +11,9 @@
   heartbeats, that's its last event, and may be days before.
 - **Does an outage of one sensor, or for part of a booking, count?** Yes. One minute without one of
   the room's sensors is enough to keep a booking from being called a no-show.
+- **How many looks make a meeting?** People who sit still, and slow sensors, give the same events as
+  looks do. Five scattered looks are taken for a meeting, and so are three in a room whose sensor
+  has never reported much faster. Otherwise three or four leave a booking "unclear".
 - **Who was in the room?** Motion can't say. People who use a booked room in the first half of its
   slot are taken for its group, so squatters can hide an abandoned series. And an overrun into a
   slot whose group never meant to come is still reported, with "weren't seen".
@@ -50,6 +53,9 @@ The numbers are the defaults. Those with an option beside them can be changed.
 - A connection that lasts over 4 hours, or never ends, counts only for its first minute.
 - A meeting lasts 5 minutes (`--min-meeting`), and has signs of people in that many minutes or in
   three separate bursts.
+- A burst of up to 2 minutes is a look. Looks alone make a meeting only if there are five, or if
+  three keep the room's pace: the third comes within 6 minutes of the first, or within twice the
+  shortest time in which that room ever reported motion in three different minutes.
 - A lull is a pause of 3 minutes or more that's also over twice the room's usual wait for motion. A
   rush is a minute with 4 or more events, and over twice the room's usual number.
 - One or two looks of up to 2 minutes, beyond a lull at either end of a meeting, aren't part of it.

@@ -6,8 +6,11 @@ import ./tuning { Tuning }
 // A look through the door may straddle the end of a minute.
 const longest_look = 2
 
-// This many looks in a row are taken for people who sit still, or for a slow sensor.
+// This many looks in a row may be people who sit still, or a slow sensor.
 pub const looks_that_add_up = 3
+
+// This many are taken for people who sit still, however quick the sensor is.
+const looks_that_always_add_up = 5
 
 const shortest_lull = 3
 
@@ -19,6 +22,7 @@ pub type Activity {
   pub readonly rushes: Timeline,  // These are the minutes with far more motion than usual.
   sessions: List<Session>,
   lull: Int,  // A pause of this many minutes is unusual while this room is in use.
+  pace: Int,  // Three looks keep up with the sensors if the third comes this soon after the first.
   pub readonly tuning: Tuning,
 }
 
@@ -42,6 +46,7 @@ pub fn Activity.new(
     rushes,
     sessions,
     lull: unusual_pause(motion, tuning),
+    pace: pace_of(motion),
     tuning,
   }
 }
@@ -77,6 +82,18 @@ fn unusual_pause(motion: [Minute], tuning: Tuning) -> Int {
   }
 
   max(shortest_lull, 2 * (usual_high(waits) else 0))
+}
+
+// Returns twice the shortest time in which motion was reported in three different minutes. The
+// usual wait wouldn't do, since in a room that's seldom used the looks themselves would set it.
+fn pace_of(motion: [Minute]) -> Int {
+  var quickest: Int? = none
+  for at in 2..motion.size {
+    taken = motion[at] - motion[at - 2]
+    quickest = min(taken, quickest else taken)
+  }
+
+  2 * max(quickest else 0, shortest_lull)
 }
 
 fn rushes_in(motion: [Minute]) -> Timeline {
@@ -150,10 +167,18 @@ pub fn Activity.meeting_in(self, part: Span) -> Span? {
   claim if result is some(meeting) { @signs.has(meeting.start) and @signs.has(meeting.end - 1) }
 
   meeting = try without_stray_looks(bridged(@signs.within(part), @lull - 1))
-  runs = @signs.within(meeting)
-  is_sustained =
-    runs.size >= looks_that_add_up or runs.sum(run => run.length()) >= @tuning.min_meeting
-  if is_sustained and meeting.length() >= @tuning.min_meeting { meeting } else { none }
+  if meeting.length() < @tuning.min_meeting { return none }
+  if @is_sustained(@signs.within(meeting)) { meeting } else { none }
+}
+
+// Says whether these unbroken runs of signs are more than a few looks through the door.
+fn Activity.is_sustained(self, runs: [Span]) -> Bool {
+  if runs.any(run => run.length() > longest_look) {
+    return runs.size >= looks_that_add_up or runs.sum(run => run.length()) >= @tuning.min_meeting
+  }
+
+  runs.size >= looks_that_always_add_up
+    or any at in 2..runs.size { runs[at].start - (runs[at - 2].end - 1) <= @pace }
 }
 
 // Someone who looks in a while before or after a meeting doesn't make it longer.

@@ -28,6 +28,28 @@ test "one or two looks are never a meeting, however far apart" {
   expect meetings("{first} {second}") == ""
 }
 
+test "three or four scattered looks aren't a meeting where the sensor is quicker" {
+  // The last of these is so short that the looks make up most of the room's waits.
+  (earlier, its_meeting) =
+    each(("1:00-8:00", "1:00-8:00"), ("1:00-8:00/2", "1:00-7:59"), ("7:00-7:05", "7:00-7:05"))
+  looks = each("9:02 9:12 9:22", "9:02-9:04 9:12-9:14 9:22-9:24", "9:02 9:08 9:14 9:20")
+  expect meetings("{earlier} {looks}") == its_meeting
+}
+
+test "looks add up if three keep the sensor's pace, or there are five" {
+  expect meetings("7:00-8:00 9:00 9:03 9:06") == "7:00-8:00 9:00-9:07"
+  expect meetings("7:00-8:00 9:00 9:03 9:07") == "7:00-8:00"
+  expect meetings("7:00-8:01/5 9:00 9:10 9:20") == "7:00-8:01 9:00-9:21"
+  expect meetings("7:00-8:01/5 9:00 9:10 9:21") == "7:00-8:01"
+  expect meetings("7:00-8:00 9:00-9:41/10") == "7:00-8:00 9:00-9:41"
+  expect meetings("7:00-8:00 9:00-9:31/10") == "7:00-8:00"
+}
+
+test "someone who stays for over two minutes needs five minutes of signs, or three bursts" {
+  expect meetings("9:00-9:03 9:04-9:06") == "9:00-9:06"
+  expect meetings("9:00-9:03 9:04") == ""
+}
+
 test "a look before or after a meeting doesn't lengthen it" {
   expect meetings("8:52 9:00-9:58 10:03 10:09-10:11") == "9:00-9:58"
 }

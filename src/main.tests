@@ -185,6 +185,26 @@ test "a booking during a power cut isn't a no-show, and the outage is listed" wi
   })
 }
 
+test "three looks through the door don't clear an abandoned series" with scenarios {
+  with_tool(() => {
+    var bookings = "booking,room,start,end,series,status\n", motion = "room,time,event\n"
+    for day in 4..=8 {
+      bookings.add("{day},Oak,2027-01-0{day} 09:00,2027-01-0{day} 09:30,sync,\n")
+      for hour in 0..24 {
+        motion.add("Oak,2027-01-0{day} {hour.zero_pad(2)}:00,heartbeat\n")
+      }
+    }
+
+    for minute in 10..30 { motion.add("Oak,2027-01-04 09:{minute},motion\n") }
+    for minute in ["02", "12", "22"] { motion.add("Oak,2027-01-08 09:{minute},motion\n") }
+    write_file("b.csv", bookings)
+    write_file("m.csv", motion)
+    expect run("--zone UTC --show bookings").stdout.ends_with("unclear\n")
+    expect run("--zone UTC --show abandoned --csv").stdout
+      .ends_with("\nsync,7,,Oak,2027-01-04 09:00,3,1,0,0\n")
+  })
+}
+
 test "times at both ends of the calendar are handled" with scenarios {
   with_tool(() => {
     write_file("b.csv", "booking,room,start,end,status\nall,Oak,0001-01-02,9999-12-31 23:59:59,\n")
