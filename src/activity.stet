@@ -1,6 +1,7 @@
 // Turns a room's motion and display sessions into periods of use.
 import ./displays { Session }
-import ./timeline { Minute, Span, Timeline, are_in_order }
+import ./looks { Events }
+import ./timeline { Minute, Span, Timeline, any_has, are_in_order }
 import ./tuning { Tuning }
 
 // A look through the door may straddle the end of a minute.
@@ -24,7 +25,14 @@ pub type Activity {
   lull: Int,  // A pause of this many minutes is unusual while this room is in use.
   pace: Int,  // Three looks keep up with the sensors if the third comes this soon after the first.
   pub readonly tuning: Tuning,
+  pub readonly events: ProofOnly<Events>,  // This is what the rest was worked out from.
 }
+  // No sign is made up, and no motion is overlooked.
+  claim every minute: Int {
+    if @signs.has(minute) { @events.has_sign(minute) }
+  }
+  claim every minute in @events.motion { @signs.has(minute) }
+  claim if @events.are_quick() { @pace <= 6 }
 
 pub fn Activity.new(
   unordered_motion: [Minute],
@@ -32,12 +40,24 @@ pub fn Activity.new(
   unwatched: Timeline,
   tuning: Tuning,
 ) -> Activity {
+  claim result.tuning == tuning
+  claim result.events.motion == unordered_motion and result.events.sessions == sessions
+
+  spec events = Events { motion: unordered_motion, sessions }
   var motion = unordered_motion.sorted()
   rushes = rushes_in(motion)
   motion.dedup()
 
   var spans = motion.map(minute => Span { start: minute, end: minute + 1 })
+  prove every minute in motion { events.has_motion(minute) }
+  prove every minute in unordered_motion { motion.has(minute) }
   for session in sessions {
+    invariant every minute: Int {
+      if any_has(spans, minute) { events.has_sign(minute) }
+    }
+
+    invariant spans.size >= motion.size and every at, minute in motion { spans[at].has(minute) }
+
     spans.append(attended_parts(session.span, motion, unwatched, tuning.max_still))
   }
 
@@ -48,6 +68,7 @@ pub fn Activity.new(
     lull: unusual_pause(motion, tuning),
     pace: pace_of(motion),
     tuning,
+    events: proof_only(events),
   }
 }
 
@@ -58,6 +79,9 @@ fn attended_parts(
   unwatched: Timeline,
   max_still: Int,
 ) -> List<Span> {
+  proved require motion.is_sorted()
+  claim every part in result { session.start <= part.start and part.end <= session.end }
+
   first = motion.partition_point(minute => minute < session.start)
   last = motion.partition_point(minute => minute < session.end)
   var parts: List<Span> = [Span { start: session.start, end: session.start + 1 }]
@@ -87,6 +111,16 @@ fn unusual_pause(motion: [Minute], tuning: Tuning) -> Int {
 // Returns twice the shortest time in which motion was reported in three different minutes. The
 // usual wait wouldn't do, since in a room that's seldom used the looks themselves would set it.
 fn pace_of(motion: [Minute]) -> Int {
+  proved require every j in 0..motion.size {
+    every i in 0..j { motion[i] < motion[j] }
+  }
+
+  claim every minute in motion {
+    if motion.any(next => next == minute + 1) and motion.any(last => last == minute + 2) {
+      result <= 6
+    }
+  }
+
   var quickest: Int? = none
   for at in 2..motion.size {
     taken = motion[at] - motion[at - 2]
@@ -157,22 +191,23 @@ fn bridged(spans: [Span], max_gap: Int) -> List<Span> {
 
 // Returns the meeting that a part of a period amounts to, if any.
 pub fn Activity.meeting_in(self, part: Span) -> Span? {
-  claim if result is some(meeting) {
-    part.start <= meeting.start
-      and meeting.end <= part.end
-      and meeting.length() >= @tuning.min_meeting
-  }
-
-  // Its length isn't padded: someone was there in its first minute and in its last.
-  claim if result is some(meeting) { @signs.has(meeting.start) and @signs.has(meeting.end - 1) }
+  claim if result is some(meeting) { part.start <= meeting.start and meeting.end <= part.end }
+  claim if result is some(meeting) { @events.are_more_than_looks(meeting, @tuning.min_meeting) }
 
   meeting = try without_stray_looks(bridged(@signs.within(part), @lull - 1))
   if meeting.length() < @tuning.min_meeting { return none }
-  if @is_sustained(@signs.within(meeting)) { meeting } else { none }
+  if @is_sustained(meeting) { meeting } else { none }
 }
 
-// Says whether these unbroken runs of signs are more than a few looks through the door.
-fn Activity.is_sustained(self, runs: [Span]) -> Bool {
+// Says whether the signs in the span are more than a few looks through the door.
+fn Activity.is_sustained(self, span: Span) -> Bool {
+  claim if result and @tuning.min_meeting >= 5 { @events.has_apart(3, span.start, span.end) }
+  claim if result and @events.are_quick() {
+    @events.has_three_close(span) or @events.has_apart(5, span.start, span.end)
+  }
+
+  runs = @signs.within(span)
+  proof looks.runs_show(@events, span, runs)
   if runs.any(run => run.length() > longest_look) {
     return runs.size >= looks_that_add_up or runs.sum(run => run.length()) >= @tuning.min_meeting
   }

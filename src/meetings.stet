@@ -28,17 +28,14 @@ spec fn never_overlap(meetings: [Meeting]) -> Bool {
   }
 }
 
-// There were signs of people in the first and the last minute of a long enough time.
-spec fn is_more_than_a_look(span: Span, activity: Activity) -> Bool {
-  span.end - span.start >= activity.tuning.min_meeting
-    and activity.signs.has(span.start)
-    and activity.signs.has(span.end - 1)
-}
-
 // The bookings are the room's own, in order of their starts, and without the canceled ones.
 pub fn find(room: Name, activity: Activity, bookings: [Booking]) -> List<Meeting> {
   claim never_overlap(result)
-  claim every meeting in result { is_more_than_a_look(meeting.span, activity) }
+  claim every meeting in result {
+    activity.events.are_more_than_looks(meeting.span, activity.tuning.min_meeting)
+  }
+
+  claim every meeting in result { meeting.room == room }
 
   periods = activity.periods()
   nearby = bookings_during(periods, bookings)

@@ -105,7 +105,14 @@ pub fn Timeline.touches(self, span: Span) -> Bool {
 // Returns the parts of the set that are inside the span.
 pub fn Timeline.within(self, span: Span) -> List<Span> {
   claim every part in result { span.start <= part.start and part.end <= span.end }
-  claim every part in result { @has(part.start) and @has(part.end - 1) }
+  claim every part in result {
+    every minute in part.start..part.end { @has(minute) }
+  }
+
+  claim every minute in span.start..span.end { any_has(result, minute) == @has(minute) }
+  claim every i in 0..result.size {
+    every j in 0..i { result[j].end < result[i].start }
+  }
 
   first = @spans.partition_point(own => own.end <= span.start)
   last = @spans.partition_point(own => own.start < span.end)
