@@ -3,6 +3,7 @@ import ./activity { Activity }
 import ./calendar { Booking }
 import ./displays
 import ./ledger { Timelines }
+import ./looks { Events }
 import ./meetings { Meeting }
 import ./moves { Missing }
 import ./outcomes { Evidence, Outcome }
@@ -41,6 +42,24 @@ spec fn is_wary(room: Evidence, key: Str, logs: Logs, max_silence: Int) -> Bool 
   }
 }
 
+// The events in the meeting's own room show more than a few looks through the door.
+spec fn really_happened(meeting: Meeting, logs: Logs, min_meeting: Int) -> Bool {
+  logs.rooms.get(meeting.room.key) is some(log)
+    and Events { motion: log.motion, sessions: displays.sessions(log.plugs) }.are_more_than_looks(
+      meeting.span, min_meeting,
+    )
+}
+
+spec fn never_share_a_room(meetings: [Meeting]) -> Bool {
+  every i in 0..meetings.size {
+    every j in 0..i {
+      meetings[i].room.key != meetings[j].room.key
+        or meetings[i].span.end <= meetings[j].span.start
+        or meetings[j].span.end <= meetings[i].span.start
+    }
+  }
+}
+
 // The bookings are in order of their starts.
 pub fn rebuild(bookings: [Booking], logs: Logs, tuning: Tuning) -> History {
   claim fails == (logs.span is none)
@@ -56,9 +75,15 @@ pub fn rebuild(bookings: [Booking], logs: Logs, tuning: Tuning) -> History {
     }
   }
 
+  claim if succeeds {
+    every meeting in result.meetings { really_happened(meeting, logs, tuning.min_meeting) }
+  }
+
+  claim if succeeds { never_share_a_room(result.meetings) }
+
   span = logs.span else fail EmptyLogs {}
   var names = Map<Text, Name>(), standing = Map<Text, List<Booking>>()
-  for key, log in logs.rooms { names[key] = log.name }
+  for _, log in logs.rooms { names[log.name.key] = log.name }
   for booking in bookings {
     room = booking.slot.room
     if not names.has(room.key) { names[room.key] = room }
@@ -66,7 +91,11 @@ pub fn rebuild(bookings: [Booking], logs: Logs, tuning: Tuning) -> History {
   }
 
   var found = List<Meeting>(), evidence = Map<Text, Evidence>(), rooms = List<Room>()
+  prove every key, name in names { name.key == key }
   for key, name in names {
+    invariant every meeting in found { really_happened(meeting, logs, tuning.min_meeting) }
+    invariant every meeting in found { not _rest.has(meeting.room.key) }
+    invariant never_share_a_room(found)
     invariant every done, room in evidence { is_wary(room, done, logs, tuning.max_silence) }
 
     no_sensors = RoomLog { name }

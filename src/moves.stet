@@ -12,6 +12,12 @@ type Lead { missing: Int, meeting: Int, clue: Clue }
 
 // The meetings are in order of their starts. Each booking is given at most one.
 pub fn trace_groups(edit meetings: List<Meeting>, missing: [Missing]) {
+  // Tracing changes whose a meeting is, and never when or where it was.
+  claim meetings.size == old meetings.size
+  claim every at, meeting in meetings {
+    meeting.span == (old meetings)[at].span and meeting.room == (old meetings)[at].room
+  }
+
   var leads = find_leads(meetings, missing)
   leads.sort_by(
     lead => (
