@@ -34,10 +34,10 @@ spec fn was_watched(booking: Booking, logs: Logs, max_silence: Int) -> Bool {
     }
 }
 
-// The evidence has every minute that the logs leave unwatched.
-spec fn is_wary(room: Evidence, key: Str, logs: Logs, max_silence: Int) -> Bool {
+// The timeline has every minute that the logs leave unwatched in this room.
+spec fn is_wary(unwatched: Timeline, key: Str, logs: Logs, max_silence: Int) -> Bool {
   every minute in -forever..forever {
-    room.unwatched.has(minute)
+    unwatched.has(minute)
       or (logs.rooms.get(key) is some(log) and log.is_watched(minute, max_silence))
   }
 }
@@ -57,6 +57,38 @@ spec fn never_share_a_room(meetings: [Meeting]) -> Bool {
         or meetings[i].span.end <= meetings[j].span.start
         or meetings[j].span.end <= meetings[i].span.start
     }
+  }
+}
+
+spec fn is_used(key: Str, minute: Int, meetings: [Meeting]) -> Bool {
+  any meeting in meetings { meeting.room.key == key and meeting.span.has(minute) }
+}
+
+spec fn is_booked(key: Str, minute: Int, bookings: [Booking]) -> Bool {
+  any booking in bookings {
+    not booking.is_canceled and booking.slot.room.key == key and booking.slot.span.has(minute)
+  }
+}
+
+spec fn Room.is_used_for(self, meetings: [Meeting]) -> Bool {
+  every minute: Int {
+    @timelines.used.has(minute) == is_used(@name.key, minute, meetings)
+  }
+}
+
+spec fn Room.is_booked_for(self, bookings: [Booking]) -> Bool {
+  every minute: Int {
+    @timelines.booked.has(minute) == is_booked(@name.key, minute, bookings)
+  }
+}
+
+spec fn has_room(rooms: [Room], key: Str) -> Bool {
+  any room in rooms { room.name.key == key }
+}
+
+spec fn has_no_room_twice(rooms: [Room]) -> Bool {
+  every i in 0..rooms.size {
+    every j in 0..i { rooms[i].name.key != rooms[j].name.key }
   }
 }
 
@@ -81,26 +113,57 @@ pub fn rebuild(bookings: [Booking], logs: Logs, tuning: Tuning) -> History {
 
   claim if succeeds { never_share_a_room(result.meetings) }
 
-  span = logs.span else fail EmptyLogs {}
-  var names = Map<Text, Name>(), standing = Map<Text, List<Booking>>()
-  for _, log in logs.rooms { names[log.name.key] = log.name }
-  for booking in bookings {
-    room = booking.slot.room
-    if not names.has(room.key) { names[room.key] = room }
-    if not booking.is_canceled { standing.get_or_insert(room.key, []).push(booking) }
+  // Each room has one account, whose times are those of its meetings, bookings and outages.
+  claim if succeeds { has_no_room_twice(result.rooms) }
+  claim if succeeds {
+    every booking in bookings { has_room(result.rooms, booking.slot.room.key) }
   }
 
+  claim if succeeds {
+    every _, log in logs.rooms { has_room(result.rooms, log.name.key) }
+  }
+
+  claim if succeeds {
+    every room in result.rooms { room.is_used_for(result.meetings) }
+  }
+
+  claim if succeeds {
+    every room in result.rooms { room.is_booked_for(bookings) }
+  }
+
+  claim if succeeds {
+    every room in result.rooms {
+      is_wary(room.timelines.unwatched, room.name.key, logs, tuning.max_silence)
+    }
+  }
+
+  claim if succeeds { logs.span == result.span and result.tuning == tuning }
+
+  span = logs.span else fail EmptyLogs {}
+  names = room_names(bookings, logs)
+  standing = standing_by_room(bookings)
   var found = List<Meeting>(), evidence = Map<Text, Evidence>(), rooms = List<Room>()
-  prove every key, name in names { name.key == key }
   for key, name in names {
     invariant every meeting in found { really_happened(meeting, logs, tuning.min_meeting) }
     invariant every meeting in found { not _rest.has(meeting.room.key) }
     invariant never_share_a_room(found)
-    invariant every done, room in evidence { is_wary(room, done, logs, tuning.max_silence) }
+    invariant every room in rooms { not _rest.has(room.name.key) }
+    invariant every done, _ in names { _rest.has(done) or has_room(rooms, done) }
+    invariant has_no_room_twice(rooms)
+    invariant every room in rooms { room.is_used_for(found) }
+    invariant every room in rooms { room.is_booked_for(bookings) }
+    invariant every room in rooms {
+      is_wary(room.timelines.unwatched, room.name.key, logs, tuning.max_silence)
+    }
+
+    invariant every done, room in evidence {
+      is_wary(room.unwatched, done, logs, tuning.max_silence)
+    }
 
     no_sensors = RoomLog { name }
+    no_bookings = List<Booking>()
     log = logs.rooms.get(key) else no_sensors
-    own_bookings = standing.swap_remove(key) else []
+    own_bookings = standing.get(key) else no_bookings
     unwatched = log.unwatched(tuning.max_silence)
     activity = Activity(log.motion, displays.sessions(log.plugs), unwatched, tuning)
     own_meetings = meetings.find(name, activity, own_bookings)
@@ -117,6 +180,44 @@ pub fn rebuild(bookings: [Booking], logs: Logs, tuning: Tuning) -> History {
   moves.trace_groups(edit found, missing)
   verdicts = judge_all(bookings, found, evidence, span)
   History { span, meetings: found, verdicts, rooms, tuning }
+}
+
+// Returns every room's name, by its key. The logs' spelling is preferred.
+fn room_names(bookings: [Booking], logs: Logs) -> Map<Text, Name> {
+  claim every key, name in result { name.key == key }
+  claim every _, log in logs.rooms { result.has(log.name.key) }
+  claim every booking in bookings { result.has(booking.slot.room.key) }
+
+  var names = Map<Text, Name>()
+  for _, log in logs.rooms { names[log.name.key] = log.name }
+  for booking in bookings {
+    room = booking.slot.room
+    if not names.has(room.key) { names[room.key] = room }
+  }
+
+  names
+}
+
+// Returns the bookings that aren't canceled, by their rooms' keys.
+fn standing_by_room(bookings: [Booking]) -> Map<Text, List<Booking>> {
+  claim every key, own in result {
+    every booking in own {
+      bookings.has(booking) and not booking.is_canceled and booking.slot.room.key == key
+    }
+  }
+
+  claim every booking in bookings {
+    booking.is_canceled or (result.get(booking.slot.room.key) is some(own) and own.has(booking))
+  }
+
+  var standing = Map<Text, List<Booking>>()
+  for booking in bookings {
+    if not booking.is_canceled {
+      standing.get_or_insert(booking.slot.room.key, []).push(booking)
+    }
+  }
+
+  standing
 }
 
 fn room_of(booking: Booking, rooms: Map<Text, Evidence>) -> read Evidence {
