@@ -23,12 +23,24 @@ pub fn Booking.shares_organizer(self, other: Booking) -> Bool {
   @organizer is some(own) and other.organizer is some(others) and own.key == others.key
 }
 
+pub spec fn have_distinct_ids(bookings: [Booking]) -> Bool {
+  every i in 0..bookings.size {
+    every j in 0..i { bookings[i].id != bookings[j].id }
+  }
+}
+
 type Version { booking: Booking, changed_at: Moment?, line: Int }
 
 // Returns the latest version of each booking, in order of their starts.
 pub fn read(text: Str, local_zone: zone.Zone) -> List<Booking> {
+  claim if succeeds { have_distinct_ids(result) }
+
   var histories = Map<Text, List<Version>>()
   rows.for_each_row(text, ["booking", "room", "start", "end", "status"], local_zone, row => {
+    invariant every id, versions in histories {
+      every version in versions { version.booking.id == id }
+    }
+
     histories.get_or_insert(row.required("booking"), []).push(read_version(row))
   })
 
@@ -75,6 +87,10 @@ fn Version.rank(self) -> (Int, Bool) {
 }
 
 fn replay(unordered: [Version]) -> Booking {
+  claim if succeeds {
+    any version in unordered { version.booking.id == result.id }
+  }
+
   versions = unordered.sorted_by(version => version.rank())
   var former_slots = List<FormerSlot>()
   for at in 1..versions.size {

@@ -1,6 +1,6 @@
 // Puts the calendar and the sensor logs together, for the whole office.
 import ./activity { Activity }
-import ./calendar { Booking }
+import ./calendar { Booking, have_distinct_ids }
 import ./displays
 import ./ledger { Timelines }
 import ./looks { Events }
@@ -60,6 +60,20 @@ spec fn never_share_a_room(meetings: [Meeting]) -> Bool {
   }
 }
 
+spec fn has_meeting(booking: Booking, meetings: [Meeting]) -> Bool {
+  any meeting in meetings { meeting.booking is some(own) and own.id == booking.id }
+}
+
+// A booking that stands is called held, here or elsewhere, just if it has one of these meetings.
+spec fn Verdict.agrees_with(self, meetings: [Meeting]) -> Bool {
+  (@outcome is :held | :moved) == (not @booking.is_canceled and has_meeting(@booking, meetings))
+}
+
+spec fn are_verdicts_on(verdicts: [Verdict], bookings: [Booking]) -> Bool {
+  verdicts.size == bookings.size
+    and every at, verdict in verdicts { verdict.booking == bookings[at] }
+}
+
 spec fn is_used(key: Str, minute: Int, meetings: [Meeting]) -> Bool {
   any meeting in meetings { meeting.room.key == key and meeting.span.has(minute) }
 }
@@ -94,7 +108,13 @@ spec fn has_no_room_twice(rooms: [Room]) -> Bool {
 
 // The bookings are in order of their starts.
 pub fn rebuild(bookings: [Booking], logs: Logs, tuning: Tuning) -> History {
+  proved require have_distinct_ids(bookings)
   claim fails == (logs.span is none)
+  claim if succeeds { are_verdicts_on(result.verdicts, bookings) }
+  claim if succeeds {
+    every verdict in result.verdicts { verdict.agrees_with(result.meetings) }
+  }
+
   claim if succeeds {
     every verdict in result.verdicts {
       if verdict.outcome is :no_show { was_watched(verdict.booking, logs, tuning.max_silence) }
@@ -248,6 +268,9 @@ fn judge_all(
   rooms: Map<Text, Evidence>,
   logged: Span,
 ) -> List<Verdict> {
+  proved require have_distinct_ids(bookings)
+  claim are_verdicts_on(result, bookings)
+  claim every verdict in result { verdict.agrees_with(found) }
   claim every verdict in result {
     if verdict.outcome is :no_show {
       rooms.get(verdict.booking.slot.room.key) is some(room)
@@ -262,12 +285,25 @@ fn judge_all(
   }
 
   var by_booking = Map<Text, List<Meeting>>()
-  for meeting in found {
+  for at, meeting in found {
+    invariant every _, own in by_booking { own.size > 0 }
+    invariant every booking in bookings {
+      by_booking.has(booking.id) == has_meeting(booking, found[..at])
+    }
+
     if meeting.booking is some(booking) { by_booking.get_or_insert(booking.id, []).push(meeting) }
   }
 
   var verdicts = List<Verdict>()
-  for booking in bookings {
+  for at, booking in bookings {
+    invariant are_verdicts_on(verdicts, bookings[..at])
+    invariant every _, own in by_booking { own.size > 0 }
+    invariant every later in at..bookings.size {
+      by_booking.has(bookings[later].id) == has_meeting(bookings[later], found)
+    }
+
+    invariant every verdict in verdicts { verdict.agrees_with(found) }
+
     own = by_booking.swap_remove(booking.id) else []
     outcome = outcomes.judge(booking, own, room_of(booking, rooms), logged)
     verdicts.push(Verdict { booking, outcome, meetings: own })

@@ -31,7 +31,7 @@ pub fn judge(booking: Booking, meetings: [Meeting], room: Evidence, logged: Span
     }
   }
 
-  claim if result is :no_show { meetings.is_empty() }
+  claim (result is :held | :moved) == (not booking.is_canceled and not meetings.is_empty())
   claim (result is :canceled) == booking.is_canceled
 
   slot = booking.slot.span
