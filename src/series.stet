@@ -1,6 +1,6 @@
 // Finds the recurring bookings that nobody attends anymore.
 import ./calendar { Booking }
-import ./history { History }
+import ./history { History, Verdict }
 import ./outcomes { Outcome }
 import ./timeline { Minute }
 
@@ -64,38 +64,144 @@ pub proof fn canceled_never_counts(
   claim missed_since_last_met(with_it) == missed_since_last_met(without)
 }
 
+// This is a no-show of the series, and its group hasn't met since.
+spec fn is_strike(missed: Verdict, id: Text, verdicts: [Verdict]) -> Bool {
+  missed.booking.series == id and missed.outcome is :no_show and every met in verdicts {
+    met.booking.series != id
+      or met.outcome is not :held | :moved
+      or met.booking.slot.span.start < missed.booking.slot.span.start
+  }
+}
+
+pub spec fn strikes(id: Text, verdicts: [Verdict]) -> Int {
+  verdicts.count(missed => is_strike(missed, id, verdicts))
+}
+
+// Putting a canceled booking anywhere in the calendar changes no series' count.
+pub proof fn canceled_is_no_strike(
+  id: Text,
+  before: [Verdict],
+  after: [Verdict],
+  canceled: Verdict,
+) {
+  require canceled.outcome is :canceled
+  claim strikes(id, before + [canceled] + after) == strikes(id, before + after)
+}
+
 // Returns those that would free the most time first.
 pub fn abandoned(history: History) -> List<Abandoned> {
+  claim every series in result {
+    series.missed == strikes(series.id, history.verdicts)
+      and series.missed >= history.tuning.abandoned_after
+  }
+
+  claim every verdict in history.verdicts {
+    if verdict.booking.series is some(id)
+        and strikes(id, history.verdicts) >= history.tuning.abandoned_after {
+      any series in result { series.id == id }
+    }
+  }
+
+  claim every i in 0..result.size {
+    every j in 0..i { result[i].id != result[j].id }
+  }
+
   var found = List<Abandoned>()
-  recurring = history.verdicts.filter(verdict => verdict.booking.series is not none)
-  for series, verdicts in recurring.group_by(verdict => verdict.booking.series) {
-    occurrences = verdicts.map(verdict => Occurrence {
-      start: verdict.booking.slot.span.start,
-      outcome: verdict.outcome,
-    })
+  by_series = group_by_series(history.verdicts)
+  for id, verdicts in by_series {
+    invariant every series in found {
+      series.missed == strikes(series.id, history.verdicts)
+        and series.missed >= history.tuning.abandoned_after
+    }
 
-    missed = missed_since_last_met(occurrences)
-    if missed < history.tuning.abandoned_after { continue }
+    invariant every series in found { not _rest.has(series.id) }
+    invariant every i in 0..found.size {
+      every j in 0..i { found[i].id != found[j].id }
+    }
 
-    last = last_met(occurrences)
-    upcoming = verdicts.filter(
-      verdict => verdict.outcome is :outside_logs
-        and verdict.booking.slot.span.start >= history.span.end
-    )
-    found.push(Abandoned {
-      id: series else panic("only recurring bookings were kept"),
-      latest: (verdicts.last_where(verdict => verdict.outcome is :no_show)
-        else panic("at least one was missed")).booking,
-      last_met: last,
-      missed,
-      not_judged: occurrences.count(
-        other => other.outcome is :room_taken | :unclear | :unwatched
-          and is_after(other.start, last)
-      ),
-      upcoming: upcoming.size,
-      upcoming_minutes: upcoming.sum(verdict => verdict.booking.slot.span.length()),
-    })
+    invariant every done, _ in by_series {
+      _rest.has(done)
+        or strikes(done, history.verdicts) < history.tuning.abandoned_after
+        or any series in found { series.id == done }
+    }
+
+    proof other_series_are_ignored(id, verdicts, history.verdicts)
+    if if_abandoned(id, verdicts, history) is some(series) { found.push(series) }
   }
 
   found.sorted_by(series => (-series.upcoming_minutes, -series.missed, series.id[..]))
+}
+
+fn group_by_series(verdicts: [Verdict]) -> Map<Text, List<Verdict>> {
+  claim every id, own in result {
+    own == verdicts.filter(verdict => verdict.booking.series == id)
+  }
+
+  claim every verdict in verdicts {
+    if verdict.booking.series is some(id) { result.has(id) }
+  }
+
+  var by_series = Map<Text, List<Verdict>>()
+  for at, verdict in verdicts {
+    invariant every id, own in by_series {
+      own == verdicts[..at].filter(done => done.booking.series == id)
+    }
+
+    invariant every done in verdicts[..at] {
+      if done.booking.series is some(id) { by_series.has(id) }
+    }
+
+    if verdict.booking.series is some(id) { by_series.get_or_insert(id, []).push(verdict) }
+  }
+
+  by_series
+}
+
+proof fn other_series_are_ignored(id: Text, own: [Verdict], verdicts: [Verdict]) {
+  require own == verdicts.filter(verdict => verdict.booking.series == id)
+  claim strikes(id, own) == strikes(id, verdicts)
+
+  prove every missed in own {
+    is_strike(missed, id, own) == is_strike(missed, id, verdicts)
+  }
+
+  prove strikes(id, own) == own.count(missed => is_strike(missed, id, verdicts))
+}
+
+// The verdicts are the series' own, in order of their starts.
+fn if_abandoned(id: Text, verdicts: [Verdict], history: History) -> Abandoned? {
+  proved require every verdict in verdicts { verdict.booking.series == id }
+  claim (result is not none) == (strikes(id, verdicts) >= history.tuning.abandoned_after)
+  claim if result is some(series) { series.id == id and series.missed == strikes(id, verdicts) }
+
+  occurrences = verdicts.map(verdict => Occurrence {
+    start: verdict.booking.slot.span.start,
+    outcome: verdict.outcome,
+  })
+
+  prove every at, verdict in verdicts {
+    counts_against(occurrences[at], occurrences) == is_strike(verdict, id, verdicts)
+  }
+
+  missed = missed_since_last_met(occurrences)
+  prove missed == strikes(id, verdicts)
+  if missed < history.tuning.abandoned_after { return none }
+
+  last = last_met(occurrences)
+  upcoming = verdicts.filter(
+    verdict => verdict.outcome is :outside_logs
+      and verdict.booking.slot.span.start >= history.span.end
+  )
+  Abandoned {
+    id,
+    latest: (verdicts.last_where(verdict => verdict.outcome is :no_show)
+      else panic("at least one was missed")).booking,
+    last_met: last,
+    missed,
+    not_judged: occurrences.count(
+      other => other.outcome is :room_taken | :unclear | :unwatched and is_after(other.start, last)
+    ),
+    upcoming: upcoming.size,
+    upcoming_minutes: upcoming.sum(verdict => verdict.booking.slot.span.length()),
+  }
 }
