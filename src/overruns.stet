@@ -17,10 +17,48 @@ pub data Displacement {
 
 type Overrun { meeting: Meeting, booking: Booking }
 
+// The meeting was in this slot's room for the minutes that were lost, which were in this slot and
+// not in its own.
+spec fn Displacement.took_from(self, slot: Slot) -> Bool {
+  until = min(@meeting.span.end, slot.span.end)
+  @meeting.room.key == slot.room.key and every minute in until - @minutes_lost..until {
+    @meeting.span.has(minute) and slot.span.has(minute) and not @overran.slot.span.has(minute)
+  }
+}
+
+// A canceled booking was only displaced if it was still standing when the meeting was due out.
+spec fn Displacement.is_fair(self, grace: Int) -> Bool {
+  @minutes_lost > grace
+    and @meeting.booking == @overran
+    and @overran.id != @displaced.id
+    and ((not @displaced.is_canceled and @took_from(@displaced.slot))
+      or any former in @displaced.former_slots {
+        @took_from(former.slot) and former.until >= @overran.slot.span.end
+      })
+}
+
+spec fn are_filed_by_room(by_room: Map<Text, List<Overrun>>, meetings: [Meeting]) -> Bool {
+  every key, overruns in by_room {
+    every overrun in overruns {
+      overrun.meeting.room.key == key
+        and overrun.meeting.booking == overrun.booking
+        and meetings.has(overrun.meeting)
+    }
+  }
+}
+
 // Returns the displacements in order of the displaced bookings' starts.
 pub fn displacements(history: History) -> List<Displacement> {
+  claim every found in result { found.is_fair(history.tuning.grace) }
+  claim every found in result { history.meetings.has(found.meeting) }
+  claim every found in result {
+    any verdict in history.verdicts { verdict.booking == found.displaced }
+  }
+
   var by_room = Map<Text, List<Overrun>>()
   for meeting in history.meetings {
+    invariant are_filed_by_room(by_room, history.meetings)
+
     if meeting.booking is some(booking) and meeting.span.end > booking.slot.span.end {
       by_room.get_or_insert(meeting.room.key, []).push(Overrun { meeting, booking })
     }

@@ -91,6 +91,17 @@ table heading(kind: Kind) -> Str {
 }
 
 fn rooms_table(history: History) -> Table {
+  claim result.rows.size == history.rooms.size
+  claim every at, room in history.rooms {
+    result.rows[at].size == 6
+      and result.rows[at][0] == room.name.shown
+      and result.rows[at][1] == "{room.timelines.minutes(:used_booked, history.span)}"
+      and result.rows[at][2] == "{room.timelines.minutes(:used_unbooked, history.span)}"
+      and result.rows[at][3] == "{room.timelines.minutes(:booked_empty, history.span)}"
+      and result.rows[at][4] == "{room.timelines.minutes(:booked_unwatched, history.span)}"
+      and result.rows[at][5] == "{room.timelines.minutes(:free, history.span)}"
+  }
+
   var headings: List<Text> = ["Room"], rows = List<List<Text>>()
   for kind in Kind.all { headings.push(heading(kind)) }
   for room in history.rooms {
@@ -154,6 +165,11 @@ fn moves_table(history: History, local_zone: Zone) -> Table {
 }
 
 fn abandoned_table(history: History, local_zone: Zone) -> Table {
+  claim result.rows.size == series.abandoned(history).size
+  claim every at, found in series.abandoned(history) {
+    result.rows[at][0] == found.id and result.rows[at][5] == "{found.missed}"
+  }
+
   Table {
     headings: [
       "Series", "Title", "Organizer", "Room", "Last met", "#No-shows", "#Not judged", "#Upcoming",
@@ -174,6 +190,14 @@ fn abandoned_table(history: History, local_zone: Zone) -> Table {
 }
 
 fn meetings_table(history: History, local_zone: Zone) -> Table {
+  claim result.rows.size == history.meetings.size
+  claim every at, meeting in history.meetings {
+    result.rows[at][0] == meeting.room.shown
+      and result.rows[at][1] == when(meeting.span.start, local_zone)
+      and result.rows[at][2] == when(meeting.span.end, local_zone)
+      and result.rows[at][3] == "{meeting.span.end - meeting.span.start}"
+  }
+
   Table {
     headings: ["Room", "Start", "End", "#Minutes", "Booking", "Title", "Changeover"],
     rows: history.meetings.map(meeting => [
@@ -189,6 +213,12 @@ fn meetings_table(history: History, local_zone: Zone) -> Table {
 }
 
 fn bookings_table(history: History, local_zone: Zone) -> Table {
+  claim result.rows.size == history.verdicts.size
+  claim every at, verdict in history.verdicts {
+    result.rows[at][0] == verdict.booking.id
+      and (result.rows[at][6] == "no-show") == (verdict.outcome is :no_show)
+  }
+
   Table {
     headings: ["Booking", "Title", "Room", "Start", "#Booked", "#Used", "Outcome"],
     rows: history.verdicts.map(verdict => [
