@@ -2,6 +2,7 @@
 import random
 import zone
 import ./calendar
+import ./helpers
 import ./ledger { Kind }
 import ./overruns
 import ./report { Section }
@@ -119,6 +120,106 @@ test "the rules hold in a disorderly office" (
       verdict => verdict.booking.series == found.id and verdict.outcome is :no_show
     )
   }
+}
+
+test "a room's spelling doesn't split it, and the one that's shown doesn't depend on the order" (
+  seed: u64,
+) {
+  var files = chaos(seed).files, rng = random.new(seed)
+  utc = zone.Zone.new_utc()
+  plain = report.as_text(files.rebuild(Tuning {}), Section.all, utc)
+  for edit line in files.motion {
+    if rng.below(2) == 0 { line = line.replace("oak", "Oak") }
+  }
+
+  files.motion.push("OAK,{stamp(0)},heartbeat,0")
+  rng.shuffle(edit files.motion)
+  expect report.as_csv(files.rebuild(Tuning {}), :rooms, utc).contains("\nOAK,")
+  expect report.as_text(files.rebuild(Tuning {}), Section.all, utc).lower_ascii()
+    == plain.lower_ascii()
+}
+
+// Returns the cells of a printed table, without its headings. Only a last column has commas.
+fn printed(history: History, section: Section) -> List<List<Text>> {
+  report.as_csv(history, section, zone.Zone.new_utc())
+    .lines()[1..]
+    .map(line => line.split(',').map(cell => cell.replace(`"`, "")))
+}
+
+fn number(cell: Str) -> Int { cell.to_int() else panic("the cell holds a number") }
+
+// Reads a printed time on 1 January 1970.
+fn minute_in(cell: Str) -> Int { helpers.at(cell[11..]) }
+
+// Returns the minutes of a room's rows, in a table that begins with a room, a start and an end.
+fn minutes_listed(rows: [List<Text>], room: Str) -> Set<Int> {
+  var minutes = Set<Int>()
+  for row in rows.filter(row => row[0] == room) {
+    expect number(row[3]) == minute_in(row[2]) - minute_in(row[1])
+    for minute in minute_in(row[1])..minute_in(row[2]) {
+      expect not minutes.has(minute)
+      minutes.add(minute)
+    }
+  }
+
+  minutes
+}
+
+test "the printed minutes are those of the printed meetings, bookings and outages" (seed: u64) {
+  history = chaos(seed).files.rebuild(Tuning {})
+  rooms = printed(history, :rooms)
+  expect rooms.map(row => row[0]) == ["elm", "oak"]
+  for room in rooms {
+    used = minutes_listed(printed(history, :meetings), room[0])
+    offline = minutes_listed(printed(history, :outages), room[0])
+    var booked = Set<Int>()
+    for row in printed(history, :bookings).filter(row => row[2] == room[0]) {
+      for minute in minute_in(row[3])..minute_in(row[3]) + number(row[4]) {
+        expect row[6] != "no-show" or not offline.has(minute)
+        if row[6] != "canceled" and minute < history.span.end { booked.add(minute) }
+      }
+    }
+
+    empty = booked.difference(used)
+    expect room[1..].map(cell => number(cell)) == [
+      used.intersection(booked).size,
+      used.difference(booked).size,
+      empty.difference(offline).size,
+      empty.intersection(offline).size,
+      history.span.length() - used.union(booked).size,
+    ]
+    expect printed(history, :outages).filter(row => row[0] == room[0]).sum(row => number(row[4]))
+      == booked.intersection(offline).size
+  }
+}
+
+test "the printed series are those with enough printed no-shows since they last met" (seed: u64) {
+  abandoned_after = each(1, 2)
+  history = chaos(seed).files.rebuild(Tuning { abandoned_after })
+  var expected = List<(Text, Int)>()
+  for parity in 0..2 {
+    own = printed(history, :bookings).filter(row => number(row[0]) % 2 == parity)
+    met = own.filter(row => row[6].starts_with("held")).map(row => minute_in(row[3])).max()
+    missed = own.count(row => row[6] == "no-show" and minute_in(row[3]) > (met else -1))
+    if missed >= abandoned_after { expected.push(("s{parity}", missed)) }
+  }
+
+  expect printed(history, :abandoned).map(row => (row[0], number(row[5]))).sorted() == expected
+}
+
+test "canceled occurrences change nothing but the list of bookings" (seed: u64) {
+  var files = chaos(seed).files, rng = random.new(seed)
+  utc = zone.Zone.new_utc()
+  tuning = Tuning { abandoned_after: 1 }
+  sections = Section.all.filter(section => section is not :summary | :bookings)
+  without = report.as_text(files.rebuild(tuning), sections, utc)
+  for id in 100..110 {
+    start = 15 * rng.below(40)
+    slot = "{if rng.below(2) == 0 { "elm" } else { "oak" }},{stamp(start)},{stamp(start + 30)}"
+    files.bookings.push("{id},{slot},{id % 3},s{id % 2},canceled,")
+  }
+
+  expect report.as_text(files.rebuild(tuning), sections, utc) == without
 }
 
 // How a sensor's outage shows in its log.
