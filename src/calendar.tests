@@ -41,3 +41,40 @@ test "an unknown status and an empty slot are refused" {
   text = "booking,room,start,end,status\na,Oak,2027-01-04 09:00,2027-01-04 09:00,\n"
   expect read(text, zone.Zone.new_utc()) fails BadRow { line: 2, problem: "end isn't after start" }
 }
+
+test "only a cancellation cancels" {
+  status = each("", "confirmed", "Tentative")
+  expect bookings_of(["a,Oak,{status},"]).map(booking => booking.is_canceled) == [false]
+}
+
+test "a slot is given up when it's canceled or changed, and only while it was held" {
+  former = bookings_of([
+    "a,Oak,,1970-01-01 05:00",
+    "a,Oak,canceled,1970-01-01 06:00",
+    "a,Elm,,1970-01-01 07:00",
+    "a,Ash,,1970-01-01 08:00",
+  ])[0].former_slots
+  expect former.map(given_up => (given_up.slot.room.shown, given_up.until))
+    == [("Oak", at("6:00")), ("Elm", at("8:00"))]
+}
+
+test "a new title doesn't give up the slot" {
+  text = """
+      booking,room,start,end,status,title,changed_at
+      a,Oak,1970-01-01 09:00,1970-01-01 10:00,,Plan,
+      a,Oak,1970-01-01 09:00,1970-01-01 10:00,,Budget,1970-01-01 08:00
+      """
+  expect read(text, zone.Zone.new_utc()).map(booking => (booking.title, booking.former_slots.size))
+    == [("Budget", 0)]
+}
+
+test "a slot is rounded outward, and an organizer's case is ignored but an id's isn't" {
+  text = """
+      booking,room,start,end,status,organizer
+      A,Oak,1970-01-01 09:00:40,1970-01-01 09:59:10,,Ann
+      a,Oak,1970-01-01 10:00,1970-01-01 11:00,,ANN
+      """
+  [first, second] = read(text, zone.Zone.new_utc()) else panic("there are two bookings")
+  expect first.slot.span == span("9:00-10:00")
+  expect first.shares_organizer(second)
+}

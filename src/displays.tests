@@ -37,3 +37,15 @@ test "a loose cable doesn't end a session" {
   expect sessions_of(["9:00 +ann", "9:30 -ann", "9:33 +ann", "9:50 -ann"])
     == "ann 9:00-9:30, ann 9:33-9:50"
 }
+
+test "a session is rounded outward" {
+  plugs = [
+    Plug { at: Moment.from_seconds(at("9:00") * 60 + 50), is_connect: true, laptop: none },
+    Plug { at: Moment.from_seconds(at("9:30") * 60 + 10), is_connect: false, laptop: none },
+  ]
+  expect sessions(plugs).map(session => clocks(session.span)) == ["9:00-9:31"]
+}
+
+test "a disconnection comes before a connection at the same time" {
+  expect sessions_of(["9:00 +", "9:30 +", "9:30 -", "9:50 -"]) == "? 9:00-9:30, ? 9:30-9:50"
+}

@@ -84,3 +84,25 @@ test "an outage in the hour that the clocks repeat isn't cut short, and still en
   room = logs.rooms.get("oak") else panic("the room has events")
   expect room.display.display_outages().map(outage => outage.length()) == [31]
 }
+
+test "a motion sensor's outage in the hour that the clocks repeat isn't cut short either" {
+  berlin = tzdata.load("Europe/Berlin") else panic("Berlin has a time zone")
+  var logs = Logs {}
+  logs.read_motion(
+    """
+      room,time,event
+      Oak,2027-10-31 02:30,heartbeat
+      Oak,2027-10-31 02:40,offline
+      Oak,2027-10-31 02:10,online
+      Oak,2027-10-31 03:00,heartbeat
+      """,
+    berlin,
+  )
+  room = logs.rooms.get("oak") else panic("the room has events")
+  logged = logs.span else panic("the logs have events")
+  expect room.unwatched(120).within(logged).map(outage => outage.length()) == [41]
+}
+
+test "a sensor's name is matched whatever its case" {
+  expect unwatched(["09:00,heartbeat,Door", "11:00,heartbeat,DOOR"]) == ""
+}
