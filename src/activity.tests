@@ -71,3 +71,31 @@ test "a laptop is believed while the motion sensor is offline" {
   expect meetings("", "ann@9:00-10:00") == ""
   expect meetings("", "ann@9:00-10:00", [span("8:00-12:00")]) == "9:00-10:00"
 }
+
+test "two looks before a meeting aren't part of it, but three are" {
+  expect meetings("8:44 8:52 9:00-9:58") == "9:00-9:58"
+  expect meetings("8:36 8:44 8:52 9:00-9:58") == "8:36-9:58"
+}
+
+test "three bursts make a meeting that has too few minutes of signs" {
+  activity = Activity(helpers.motion("9:00-9:04 9:06-9:10 9:12"), [], Timeline.of([]), Tuning {
+    min_meeting: 12,
+  })
+
+  expect activity.meeting_in(span("9:00-10:00")) == span("9:00-9:13")
+}
+
+fn activity_of(motion: Str) -> Activity {
+  Activity(helpers.motion(motion), [], Timeline.of([]), Tuning {})
+}
+
+test "a rush is four events in a minute, and over twice the usual number" {
+  expect activity_of("9:00-10:00 9:10 9:10 9:20 9:20 9:20").rushes.spans == [span("9:20-9:21")]
+  busy = "9:00-10:00 9:00-10:00"
+  expect activity_of("{busy} 9:10 9:10 9:20 9:20 9:20").rushes.spans == [span("9:20-9:21")]
+}
+
+test "the pauses between meetings aren't part of the usual wait" {
+  expect activity_of("6:00-9:00/15 9:00-9:20 9:23-9:40").lulls_in(span("9:00-9:40"))
+    == [span("9:20-9:23")]
+}

@@ -82,3 +82,21 @@ test "two walk-ins are split by a lull together with a new laptop" {
   expect parts("", "9:00-10:00", laptops) == "9:00-10:00"
   expect parts("", "9:00-9:30 9:35-10:00") == "9:00-10:00"
 }
+
+test "signs count from 15 minutes before the next booking to 30 minutes into it" {
+  booked = "a@9:00-10:00 b@10:00-12:00"
+  expect parts(booked, "9:00-9:42 9:45-12:00") == "9:00-9:45, lull 9:45-12:00"
+  expect parts(booked, "9:00-9:41 9:44-12:00") == "9:00-10:00, calendar 10:00-12:00"
+  expect parts(booked, "9:00-10:30 10:33-12:00") == "9:00-10:30, lull 10:30-12:00"
+  expect parts(booked, "9:00-10:31 10:34-12:00") == "9:00-10:00, calendar 10:00-12:00"
+}
+
+test "a walk-in is split off a booking's end only if the use goes on for over 15 minutes" {
+  expect parts("a@9:00-10:00", "9:00-9:58 10:03-10:15") == "9:00-10:15"
+  expect parts("a@9:00-10:00", "9:00-9:58 10:03-10:16") == "9:00-10:00, lull 10:00-10:16"
+}
+
+test "a laptop that comes back isn't a new one" {
+  expect parts("", "9:00-9:30 9:35-10:00", "ann@9:02-9:28 ann@9:37-9:58") == "9:00-10:00"
+  expect parts(back_to_back, "9:00-10:20", "ann@9:02-9:58 ann@10:05-10:18") == "9:00-10:20"
+}

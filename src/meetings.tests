@@ -39,3 +39,13 @@ test "a group comes back from a break, but other people are a walk-in" {
   expect found("a@9:00-10:00", "9:00-9:20 9:45-10:15", "ann@9:01-9:19 ann@9:46-10:14")
     == "a 9:00-9:20, a 9:45-10:15"
 }
+
+test "a meeting has to share half of the shorter of itself and the slot" {
+  expect found("a@9:00-10:00", "8:50-9:10") == "a 8:50-9:10"
+  expect found("a@9:00-10:00", "8:50-9:09") == "walk-in 8:50-9:09"
+}
+
+test "a group's laptop doesn't give it a meeting outside its slot" {
+  expect found("a@9:00-10:00", "9:00-9:20 9:55 10:02-10:30", "ann@9:01-9:19 ann@10:03-10:29")
+    == "a 9:00-9:20, walk-in 10:02-10:30"
+}
