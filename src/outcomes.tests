@@ -52,3 +52,15 @@ test "people in a canceled slot are a walk-in" {
   expect rebuilt.verdicts[0].outcome == :canceled
   expect rebuilt.meetings[0].booking is none
 }
+
+test "a slot that begins before the logs do is outside them" {
+  var logs = helpers.logs([room("Oak", "")])
+  logs.span = helpers.span("9:01-24:00")
+  expect history.rebuild(bookings("a@9:00-10:00"), logs, Tuning {}).verdicts[0].outcome
+    == :outside_logs
+}
+
+test "a later walk-in's motion and laptop don't make a no-show unclear" {
+  expect outcome_of(room("Oak", "9:40-10:30/2")) == :no_show
+  expect outcome_of(room("Oak", "9:40-10:30", "zed@9:42-10:28")) == :no_show
+}

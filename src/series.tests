@@ -50,3 +50,37 @@ test "a no-show in a second room doesn't count while the group meets in the firs
     Occurrence { start: 0, outcome: :no_show },
   ]) == 0
 }
+
+test "only what follows the last meeting is unjudged, and only what follows the logs is upcoming" {
+  [series] = abandoned_with([
+    :outside_logs,
+    :unclear,
+    :held,
+    :no_show,
+    :unclear,
+    :no_show,
+    :no_show,
+  ]) else panic("it's abandoned")
+  expect (series.not_judged, series.upcoming, series.latest.id) == (1, 0, "a6")
+}
+
+test "the series that would free the most time comes first, and then the most missed" {
+  var verdicts = List<Verdict>()
+  for booking in bookings("a@1:00-2:00 b1@2:00-3:00 b2@3:00-4:00 c1@4:00-5:00 c2@11:00-12:00") {
+    verdicts.push(Verdict {
+      booking: Booking { ..booking, series: booking.id[..1] },
+      outcome: if booking.id == "c2" { :outside_logs } else { :no_show },
+      meetings: [],
+    })
+  }
+
+  history = History {
+    span: Span { start: 0, end: 600 },
+    meetings: [],
+    verdicts,
+    rooms: [],
+    tuning: Tuning { abandoned_after: 1 },
+  }
+
+  expect abandoned(history).map(series => series.id) == ["c", "b", "a"]
+}
