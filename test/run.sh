@@ -15,3 +15,11 @@ code=0
 "$PROGRAM" --bookings missing.csv --motion motion.csv --zone UTC 2> err || code=$?
 [ "$code" = 2 ]
 grep -q 'missing.csv: no such file' err
+
+# Output that can't be written is reported, where there's a device that's always full.
+if [ -w /dev/full ]; then
+  code=0
+  "$PROGRAM" --bookings bookings.csv --motion motion.csv --zone UTC > /dev/full 2> err || code=$?
+  [ "$code" = 3 ]
+  grep -q 'the output is incomplete' err
+fi
