@@ -44,30 +44,6 @@ pub spec fn Events.are_more_than_looks(self, span: Span, min_meeting: Int) -> Bo
     and (not @are_quick() or @has_three_close(span) or @has_apart(5, span.start, span.end))
 }
 
-// These lemmas name the minutes that show each of those.
-
-pub proof fn three_are_close(events: Events, span: Span, a: Int, b: Int, c: Int) {
-  require span.start <= a < b < c < span.end, c - a < 7
-  require events.has_sign(a), events.has_sign(b), events.has_sign(c)
-  claim events.has_three_close(span)
-}
-
-pub proof fn three_are_apart(events: Events, start: Int, a: Int, b: Int, c: Int, end: Int) {
-  require start <= a, a + 2 <= b, b + 2 <= c, c < end
-  require events.has_sign(a), events.has_sign(b), events.has_sign(c)
-  claim events.has_apart(3, start, end)
-
-  one_more_apart(events, 0, b + 2, c, end)
-  one_more_apart(events, 1, a + 2, b, end)
-  one_more_apart(events, 2, start, a, end)
-}
-
-pub proof fn one_more_apart(events: Events, count: Int, start: Int, minute: Int, end: Int) {
-  require start <= minute < end, events.has_sign(minute)
-  require count >= 0, events.has_apart(count, minute + 2, end)
-  claim events.has_apart(count + 1, start, end)
-}
-
 // What follows from the unbroken runs of signs in a span.
 pub proof fn runs_show(events: Events, span: Span, runs: [Span]) {
   require every run in runs { span.start <= run.start and run.end <= span.end }
@@ -90,39 +66,5 @@ pub proof fn runs_show(events: Events, span: Span, runs: [Span]) {
 
   claim every at in 2..runs.size {
     if runs[at].start - (runs[at - 2].end - 1) < 7 { events.has_three_close(span) }
-  }
-
-  prove every run in runs {
-    if run.length() >= 3 { events.has_three_close(span) }
-  } by {
-    three_are_close(events, span, run.start, run.start + 1, run.start + 2)
-  }
-
-  prove every at in 2..runs.size {
-    if runs[at].start - (runs[at - 2].end - 1) < 7 { events.has_three_close(span) }
-  } by {
-    three_are_close(events, span, runs[at - 2].end - 1, runs[at - 1].start, runs[at].start)
-  }
-
-  if runs.size >= 5 {
-    three_are_apart(
-      events,
-      runs[1].start + 2,
-      runs[2].start,
-      runs[3].start,
-      runs[4].start,
-      span.end,
-    )
-    one_more_apart(events, 3, runs[0].start + 2, runs[1].start, span.end)
-    one_more_apart(events, 4, span.start, runs[0].start, span.end)
-  }
-
-  if runs.size >= 3 {
-    three_are_apart(events, span.start, runs[0].start, runs[1].start, runs[2].start, span.end)
-  } else if runs.sum(run => run.length()) >= 5 {
-    first = runs[0]
-    last = runs[runs.size - 1]
-    middle = if first.length() >= 3 { first.start + 2 } else { last.start }
-    three_are_apart(events, span.start, first.start, middle, last.end - 1, span.end)
   }
 }

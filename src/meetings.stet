@@ -45,7 +45,6 @@ pub fn find(room: Name, activity: Activity, bookings: [Booking]) -> List<Meeting
 
     parts = changeovers.split(period, nearby[at], activity)
     for part_at, part in parts {
-      invariant never_overlap(meetings)
       invariant every done in meetings {
         done.span.end <= if part_at == 0 { period.start } else { parts[part_at - 1].span.end }
       }

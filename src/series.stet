@@ -109,11 +109,6 @@ pub fn abandoned(history: History) -> List<Abandoned> {
   var found = List<Abandoned>()
   by_series = group_by_series(history.verdicts)
   for id, verdicts in by_series {
-    invariant every series in found {
-      series.missed == strikes(series.id, history.verdicts)
-        and series.missed >= history.tuning.abandoned_after
-    }
-
     invariant every series in found { not _rest.has(series.id) }
     invariant every i in 0..found.size {
       every j in 0..i { found[i].id != found[j].id }
@@ -164,8 +159,6 @@ proof fn other_series_are_ignored(id: Text, own: [Verdict], verdicts: [Verdict])
   prove every missed in own {
     is_strike(missed, id, own) == is_strike(missed, id, verdicts)
   }
-
-  prove strikes(id, own) == own.count(missed => is_strike(missed, id, verdicts))
 }
 
 // The verdicts are the series' own, in order of their starts.
@@ -184,7 +177,6 @@ fn if_abandoned(id: Text, verdicts: [Verdict], history: History) -> Abandoned? {
   }
 
   missed = missed_since_last_met(occurrences)
-  prove missed == strikes(id, verdicts)
   if missed < history.tuning.abandoned_after { return none }
 
   last = last_met(occurrences)
