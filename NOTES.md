@@ -40,7 +40,7 @@ The numbers are the defaults. Those with an option beside them can be changed.
 
 **Outages**
 - A logged outage runs from the sensor's last sign of life until a strictly later `online`. A
-  heartbeat or motion doesn't end it. A display's outage begins when it's logged, and counts too.
+  heartbeat or motion doesn't end it. A display's outage begins at its `offline`, and counts too.
 - A motion sensor's `online` also ends an outage that began at its last sign of life in an earlier
   minute. The minute of an `online` is part of the outage.
 - A motion sensor is also offline before its first event and after its last. So give a replacement
