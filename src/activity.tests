@@ -67,6 +67,11 @@ test "a laptop that's left behind doesn't" {
   expect meetings("9:00-9:30 11:00", "ann@9:02-11:01") == "9:00-9:30"
 }
 
+test "a look or two at a laptop that was left behind aren't a meeting" {
+  expect meetings("9:00-9:55 11:02 11:20", "ann@9:02-12:30") == "9:00-9:55"
+  expect meetings("9:00-9:55 11:02", "ann@9:02-11:25") == "9:00-9:55"
+}
+
 test "a laptop is believed while the motion sensor is offline" {
   expect meetings("", "ann@9:00-10:00") == ""
   expect meetings("", "ann@9:00-10:00", [span("8:00-12:00")]) == "9:00-10:00"
