@@ -72,6 +72,26 @@ test "a look or two at a laptop that was left behind aren't a meeting" {
   expect meetings("9:00-9:55 11:02", "ann@9:02-11:25") == "9:00-9:55"
 }
 
+type Wait = Int where 0 <= it <= 35
+data Visit { wait: Wait, is_long: Bool }
+type Visits = List<Visit> where it.size <= 5
+
+test "a laptop that was left behind makes no meeting out of visits that aren't one" (
+  visits: Visits,
+  last_wait: Wait,
+) {
+  var moving = "9:00-9:55", now = helpers.at("10:26")
+  for visit in visits {
+    start = now + visit.wait
+    now = start + if visit.is_long { 2 } else { 1 }
+    moving.add(" {clocks(Span { start, end: now })}")
+  }
+
+  if meetings(moving) != "9:00-9:55" { return }
+  unplugged = min(now + last_wait + 1, helpers.at("13:00"))
+  expect meetings(moving, "ann@9:02-{helpers.clock(unplugged)}") == "9:00-9:55"
+}
+
 test "a laptop is believed while the motion sensor is offline" {
   expect meetings("", "ann@9:00-10:00") == ""
   expect meetings("", "ann@9:00-10:00", [span("8:00-12:00")]) == "9:00-10:00"
