@@ -50,6 +50,8 @@ The numbers are the defaults. Those with an option beside them can be changed.
 **Meetings**
 - A pause of over 10 minutes (`--max-pause`) ends a meeting. A connected laptop carries it through
   30 still minutes (`--max-still`), or through any stretch with an outage in it.
+- After a longer stillness the laptop was left behind. It counts again once motion alone shows a
+  meeting.
 - A connection that lasts over 4 hours, or never ends, counts only for its first minute.
 - A meeting lasts 5 minutes (`--min-meeting`), and has signs of people in that many minutes or in
   three separate bursts.

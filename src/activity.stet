@@ -51,17 +51,7 @@ pub fn Activity.new(
   var spans = motion.map(minute => Span { start: minute, end: minute + 1 })
   prove every minute in motion { events.has_motion(minute) }
   prove every minute in unordered_motion { motion.has(minute) }
-  for session in sessions {
-    invariant every minute: Int {
-      if any_has(spans, minute) { events.has_sign(minute) }
-    }
-
-    invariant spans.size >= motion.size and every at, minute in motion { spans[at].has(minute) }
-
-    spans.append(attended_parts(session.span, motion, unwatched, tuning.max_still))
-  }
-
-  Activity {
+  by_motion = Activity {
     signs: Timeline.of(spans),
     rushes,
     sessions,
@@ -70,12 +60,27 @@ pub fn Activity.new(
     tuning,
     events: proof_only(events),
   }
+
+  occupied = Timeline.of(by_motion.periods().filter_map(period => by_motion.meeting_in(period)))
+  for session in by_motion.sessions {
+    invariant every minute: Int {
+      if any_has(spans, minute) { events.has_sign(minute) }
+    }
+
+    invariant spans.size >= motion.size and every at, minute in motion { spans[at].has(minute) }
+
+    spans.append(attended_parts(session.span, motion, occupied, unwatched, tuning.max_still))
+  }
+
+  Activity { ..by_motion, signs: Timeline.of(spans) }
 }
 
-// A connected laptop stands for its owner, until the sensors have seen nobody for too long.
+// A connected laptop stands for its owner, until the sensors have seen nobody for too long. It
+// has then been left behind, until the room is `occupied` by a meeting that motion alone shows.
 fn attended_parts(
   session: Span,
   motion: [Minute],
+  occupied: Timeline,
   unwatched: Timeline,
   max_still: Int,
 ) -> List<Span> {
@@ -85,11 +90,13 @@ fn attended_parts(
   first = motion.partition_point(minute => minute < session.start)
   last = motion.partition_point(minute => minute < session.end)
   var parts: List<Span> = [Span { start: session.start, end: session.start + 1 }]
-  var previous = session.start
+  var previous = session.start, is_attended = true
   for minute in motion[first..last] + [session.end - 1] {
     through = Span { start: previous, end: minute + 1 }
     is_believable = minute - previous - 1 <= max_still or unwatched.touches(through)
-    parts.push(if is_believable { through } else { Span { start: minute, end: minute + 1 } })
+    is_attended = is_believable
+      and (is_attended or occupied.touches(Span { start: previous, end: previous + 1 }))
+    if is_attended { parts.push(through) }
     previous = minute
   }
 

@@ -72,6 +72,11 @@ test "a look or two at a laptop that was left behind aren't a meeting" {
   expect meetings("9:00-9:55 11:02", "ann@9:02-11:25") == "9:00-9:55"
 }
 
+test "a laptop stands for its owner again once the group is back" {
+  expect meetings("9:00-9:55 11:00-11:05 11:30", "ann@9:02-11:31") == "9:00-9:55 11:00-11:31"
+  expect meetings("9:00-9:55 11:00-11:04 11:30", "ann@9:02-11:31") == "9:00-9:55"
+}
+
 type Wait = Int where 0 <= it <= 35
 data Visit { wait: Wait, is_long: Bool }
 type Visits = List<Visit> where it.size <= 5
