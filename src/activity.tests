@@ -102,6 +102,10 @@ test "a laptop is believed while the motion sensor is offline" {
   expect meetings("", "ann@9:00-10:00", [span("8:00-12:00")]) == "9:00-10:00"
 }
 
+test "a short outage doesn't make a meeting of the hours that a laptop was left behind" {
+  expect meetings("9:00-9:55 12:30", "ann@9:02-12:31", [span("11:00-11:02")]) == "9:00-9:55"
+}
+
 test "two looks before a meeting aren't part of it, but three are" {
   expect meetings("8:44 8:52 9:00-9:58") == "9:00-9:58"
   expect meetings("8:36 8:44 8:52 9:00-9:58") == "8:36-9:58"
