@@ -106,6 +106,26 @@ test "a short outage doesn't make a meeting of the hours that a laptop was left 
   expect meetings("9:00-9:55 12:30", "ann@9:02-12:31", [span("11:00-11:02")]) == "9:00-9:55"
 }
 
+type Stretch = Int where 1 <= it <= 40
+data Spell { length: Stretch, is_offline: Bool }
+type Spells = List<Spell> where it.size <= 5
+
+test "a laptop bridges a stillness just if the sensors watched at most 30 minutes of it" (
+  spells: Spells,
+) {
+  var outages = List<Span>(), now = helpers.at("9:10")
+  for spell in spells {
+    if spell.is_offline { outages.push(Span { start: now, end: now + spell.length }) }
+    now += spell.length
+  }
+
+  back = Span { start: now, end: now + 10 }
+  whole = clocks(Span { start: helpers.at("9:00"), end: back.end })
+  watched = spells.filter(spell => not spell.is_offline).sum(spell => spell.length)
+  expect meetings("9:00-9:10 {clocks(back)}", "ann@{whole}", outages)
+    == if watched <= 30 { whole } else { "9:00-9:10 {clocks(back)}" }
+}
+
 test "two looks before a meeting aren't part of it, but three are" {
   expect meetings("8:44 8:52 9:00-9:58") == "9:00-9:58"
   expect meetings("8:36 8:44 8:52 9:00-9:58") == "8:36-9:58"
