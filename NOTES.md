@@ -49,7 +49,7 @@ The numbers are the defaults. Those with an option beside them can be changed.
 
 **Meetings**
 - A pause of over 10 minutes (`--max-pause`) ends a meeting. A connected laptop carries it through
-  30 still minutes (`--max-still`), or through any stretch with an outage in it.
+  30 still minutes (`--max-still`), not counting those in an outage.
 - After a longer stillness the laptop was left behind. It counts again once motion alone shows a
   meeting.
 - A connection that lasts over 4 hours, or never ends, counts only for its first minute.

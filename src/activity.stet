@@ -93,14 +93,20 @@ fn attended_parts(
   var previous = session.start, is_attended = true
   for minute in motion[first..last] + [session.end - 1] {
     through = Span { start: previous, end: minute + 1 }
-    is_believable = minute - previous - 1 <= max_still or unwatched.touches(through)
-    is_attended = is_believable
+    is_attended = watched_between(previous, minute, unwatched) <= max_still
       and (is_attended or occupied.touches(Span { start: previous, end: previous + 1 }))
     if is_attended { parts.push(through) }
     previous = minute
   }
 
   parts
+}
+
+// Counts the minutes strictly between two others in which the sensors would have noticed people.
+fn watched_between(earlier: Minute, later: Minute, unwatched: Timeline) -> Int {
+  if later - earlier <= 1 { return 0 }
+  between = Span { start: earlier + 1, end: later }
+  between.length() - unwatched.within(between).sum(outage => outage.length())
 }
 
 // Sensors differ in how often they report, so a lull is measured against the room's own pace. It's

@@ -54,6 +54,11 @@ test "a look before or after a meeting doesn't lengthen it" {
   expect meetings("8:52 9:00-9:58 10:03 10:09-10:11") == "9:00-9:58"
 }
 
+test "nor do two looks that come close together" {
+  expect meetings("9:00-9:58 10:07 10:09") == "9:00-9:58"
+  expect meetings("8:50 8:52-8:54 9:00-9:58") == "9:00-9:58"
+}
+
 test "a slow sensor or a quiet person still makes a meeting" {
   expect meetings("9:00-9:11/5") == "9:00-9:11"
   expect meetings("1:00-8:00 9:00-9:31/6") == "1:00-8:00 9:00-9:31"
