@@ -1,3 +1,4 @@
+import sim
 import ./helpers { clocks, span }
 
 fn meetings(motion: Str, sessions: Str = "", unwatched: [Span] = []) -> Text {
@@ -57,6 +58,30 @@ test "a look before or after a meeting doesn't lengthen it" {
 test "nor do two looks that come close together" {
   expect meetings("9:00-9:58 10:07 10:09") == "9:00-9:58"
   expect meetings("8:50 8:52-8:54 9:00-9:58") == "9:00-9:58"
+}
+
+// Returns a look, and perhaps a second one, which begin this many minutes from an edge. They're
+// before the edge if the direction is -1.
+fn looks_from(edge: Str, direction: Int, wait: Int) -> Text {
+  var looks = "", distance = wait
+  for _ in 0..1 + Sim.below(2) {
+    near = helpers.at(edge) + direction * distance
+    far = near + direction * (1 + Sim.below(2))
+    looks.add(" {clocks(Span { start: min(near, far), end: max(near, far) })}")
+    distance += (far - near).abs() + 1 + Sim.below(12)
+  }
+
+  looks
+}
+
+type Lull = Int where 3 <= it <= 12
+
+test "one or two looks beyond a lull at each end never change a meeting" (
+  before: Lull,
+  after: Lull,
+) {
+  looks = looks_from("9:00", -1, before) + looks_from("10:00", 1, after)
+  expect meetings("9:00-10:00{looks}") == "9:00-10:00"
 }
 
 test "a slow sensor or a quiet person still makes a meeting" {
