@@ -207,7 +207,7 @@ pub fn Activity.meeting_in(self, part: Span) -> Span? {
   claim if result is some(meeting) { part.start <= meeting.start and meeting.end <= part.end }
   claim if result is some(meeting) { @events.are_more_than_looks(meeting, @tuning.min_meeting) }
 
-  meeting = try without_stray_looks(bridged(@signs.within(part), @lull - 1))
+  meeting = try @without_stray_looks(bridged(@signs.within(part), @lull - 1))
   if meeting.length() < @tuning.min_meeting { return none }
   if @is_sustained(meeting) { meeting } else { none }
 }
@@ -230,15 +230,20 @@ fn Activity.is_sustained(self, span: Span) -> Bool {
 }
 
 // Someone who looks in a while before or after a meeting doesn't make it longer.
-fn without_stray_looks(stretches: [Span]) -> Span? {
+fn Activity.without_stray_looks(self, stretches: [Span]) -> Span? {
   claim if result is some(span) { has_edges_from(span, stretches) }
 
-  leading = stretches.find_where(stretch => stretch.length() > longest_look) else stretches.size
-  trailing = stretches.size
-    - 1
-    - (stretches.find_last_where(stretch => stretch.length() > longest_look) else -1)
-  first = if leading < looks_that_add_up { leading } else { 0 }
-  last = stretches.size - 1 - if trailing < looks_that_add_up { trailing } else { 0 }
-  if first > last { return none }
-  Span { start: stretches[first].start, end: stretches[last].end }
+  if stretches.is_empty() { return none }
+  first = stretches.find_where(stretch => not @are_stray_looks([stretch])) else 0
+  last =
+    stretches.find_last_where(stretch => not @are_stray_looks([stretch])) else (stretches.size - 1)
+  opening = if @are_stray_looks(stretches[..first]) { first } else { 0 }
+  closing = if @are_stray_looks(stretches[last + 1..]) { last } else { stretches.size - 1 }
+  Span { start: stretches[opening].start, end: stretches[closing].end }
+}
+
+// Says whether the signs in these stretches come to no more than a look or two.
+fn Activity.are_stray_looks(self, stretches: [Span]) -> Bool {
+  runs = stretches.flat_map(stretch => @signs.within(stretch))
+  runs.size < looks_that_add_up and runs.all(run => run.length() <= longest_look)
 }
