@@ -259,6 +259,35 @@ test "no no-show falls in a power cut, whatever the sensor managed to log" {
   }
 }
 
+// Oak is booked at 9:00 and at 10:00. Its sensor misses the motion in the outage, which it logs
+// unless it never comes back. Returns the minutes that the first group is blamed for.
+fn blamed(moving: Str, outage: Span? = none) -> Int {
+  var files = Files {}
+  for hour in [9, 10] {
+    files.bookings.push("{hour},oak,{stamp(hour * 60)},{stamp(hour * 60 + 60)},{hour},,,")
+  }
+
+  for (event, times) in [("motion", moving), ("heartbeat", "8:00-13:00/30")] {
+    for minute in helpers.motion(times) {
+      is_missed = outage is some(down) and down.start <= minute < down.end
+      if not is_missed { files.motion.push("oak,{stamp(minute, 30)},{event},") }
+    }
+  }
+
+  if outage is some(down) and down.end < forever {
+    files.motion.push("oak,{stamp(down.start)},offline,")
+    files.motion.push("oak,{stamp(down.end)},online,")
+  }
+
+  overruns.displacements(files.rebuild(Tuning {})).sum(found => found.minutes_lost)
+}
+
+test "neither an outage nor the end of the logs is taken for the end of an overrun" {
+  expect blamed("9:00-11:00") == 0
+  expect blamed("9:00-11:00", helpers.span(each("10:20-10:26", "10:20-10:40"))) == 0
+  expect blamed("9:00-11:00", Span { start: helpers.at("10:20"), end: forever }) == 0
+}
+
 test "the order of the rows doesn't change the report" (seed: u64) {
   var files = chaos(seed).files, rng = random.new(seed)
   utc = zone.Zone.new_utc()
