@@ -288,6 +288,23 @@ test "neither an outage nor the end of the logs is taken for the end of an overr
   expect blamed("9:00-11:00", Span { start: helpers.at("10:20"), end: forever }) == 0
 }
 
+test "an outage never adds to what a group is blamed for" (seed: u64) {
+  var rng = random.new(seed)
+  left = helpers.at("9:40") + rng.below(50)
+  came = left + rng.below(8)
+  first = helpers.clocks(Span { start: helpers.at("9:00"), end: left })
+  second = helpers.clocks(Span { start: came, end: came + 5 + rng.below(60) })
+  rush = if rng.below(3) == 0 { " {helpers.clock(came)}".repeat(4) } else { "" }
+  moving = "{first} {second}{rush}"
+
+  without_outage = blamed(moving)
+  for _ in 0..10 {
+    start = helpers.at("9:30") + rng.below(75)
+    end = if rng.below(5) == 0 { forever } else { start + 1 + rng.below(25) }
+    expect blamed(moving, Span { start, end }) <= without_outage
+  }
+}
+
 test "the order of the rows doesn't change the report" (seed: u64) {
   var files = chaos(seed).files, rng = random.new(seed)
   utc = zone.Zone.new_utc()
