@@ -67,6 +67,9 @@ The numbers are the defaults. Those with an option beside them can be changed.
   minutes into it. The minute with the most signs wins, and then the one nearest to the booked time.
 - A group hasn't left while its laptop is on the display.
 - With no sign, use that covers half of the next slot is split by the calendar. Less is an overrun.
+- An outage may hide a changeover, or look like one. So if one begins before the sign that would
+  win, the split is at the booked time, or when the earlier group's laptop was unplugged. Use that
+  runs into an outage, or into the end of the logs, isn't taken to have stopped there.
 - Use that begins up to 15 minutes before a booking is that group coming early.
 - An organizer's own consecutive bookings are split by the calendar, and don't displace each other.
 - A walk-in is split off a booking's end at any one sign, if the use goes on for over 15 minutes.

@@ -21,6 +21,7 @@ const smallest_rush = 4
 pub type Activity {
   pub readonly signs: Timeline,   // These are the minutes with signs of people.
   pub readonly rushes: Timeline,  // These are the minutes with far more motion than usual.
+  pub readonly blind: Timeline,   // These are the minutes in which a sign may have been missed.
   sessions: List<Session>,
   lull: Int,  // A pause of this many minutes is unusual while this room is in use.
   pace: Int,  // Three looks keep up with the sensors if the third comes this soon after the first.
@@ -54,6 +55,7 @@ pub fn Activity.new(
   by_motion = Activity {
     signs: Timeline.of(spans),
     rushes,
+    blind: blind_spells(unwatched, motion),
     sessions,
     lull: unusual_pause(motion, tuning),
     pace: pace_of(motion),
@@ -107,6 +109,15 @@ fn watched_between(earlier: Minute, later: Minute, unwatched: Timeline) -> Int {
   if later - earlier <= 1 { return 0 }
   between = Span { start: earlier + 1, end: later }
   between.length() - unwatched.within(between).sum(outage => outage.length())
+}
+
+// An outage can last for months, as when one of two sensors dies. Once there's motion again, the
+// room can be seen well enough to split its meetings.
+fn blind_spells(unwatched: Timeline, motion: [Minute]) -> Timeline {
+  Timeline.of(unwatched.spans.map(outage => {
+    next_motion = motion.get(motion.partition_point(minute => minute <= outage.start))
+    Span { start: outage.start, end: min(outage.end, next_motion else outage.end) }
+  }))
 }
 
 // Sensors differ in how often they report, so a lull is measured against the room's own pace. It's

@@ -12,6 +12,7 @@ pub table Sign | words: Str {
   new_laptop   | "new laptop"
   lull         | "lull"
   rush         | "rush of motion"
+  outage       | "sensors offline"
   unplugged    | "laptop unplugged"
   calendar     | "calendar only"
 }
@@ -93,11 +94,20 @@ fn handover(period: Span, rest: Span, owner: Booking?, next: Booking, activity: 
   if cut.at <= rest.start { return none }
 
   _ = try activity.meeting_in(Span { start: rest.start, end: cut.at })
+
+  // If the sensors lost sight of what followed, nothing says that it was slight or soon stopped.
+  followed = Span { start: cut.at, end: rest.end + activity.tuning.max_pause + 1 }
+  if rest.end < slot.end and activity.blind.touches(followed) { return cut }
+
   arrival = try activity.meeting_in(Span { start: cut.at, end: min(rest.end, slot.end + max_late) })
 
   // With no sign of new people, use that soon stops is the same group overrunning.
   left = Span { start: max(cut.at, slot.start), end: slot.end }
-  if stays_on or cut.is_seen() or 2 * arrival.overlap(left) >= left.length() { cut } else { none }
+  if stays_on or cut.has_evidence() or 2 * arrival.overlap(left) >= left.length() {
+    cut
+  } else {
+    none
+  }
 }
 
 // Finds where people with no booking took over, in a span that no booked group took over.
@@ -115,7 +125,7 @@ fn walk_ins(
       and span.end - due > max_early
       and not bookings.any(next => due <= next.slot.span.start <= due + max_early)
       and likeliest_cut(period, span, due, activity) is some(cut)
-      and cut.is_seen() {
+      and cut.has_evidence() {
     proposed.push(cut)
   }
 
@@ -144,7 +154,10 @@ fn walk_ins(
   cuts
 }
 
-fn Cut.is_seen(self) -> Bool { @signs.any(sign => sign is :new_laptop | :lull | :rush) }
+// There's a sign of new people here, or an outage that may have hidden one.
+fn Cut.has_evidence(self) -> Bool {
+  @signs.any(sign => sign is :new_laptop | :lull | :rush | :outage)
+}
 
 // Returns the minute near `due` with the most signs of a changeover. Of several it takes the
 // nearest, so that nobody is said to overrun for longer than the sensors show.
@@ -174,7 +187,16 @@ fn likeliest_cut(period: Span, span: Span, due: Minute, activity: Activity) -> C
   }
 
   best = try cuts.min_by(cut => (-cut.signs.size, (cut.at - due).abs()))
-  if best.is_seen() { return best }
+
+  // An outage may have hidden an earlier changeover, or be all that there is to this lull.
+  lull = lulls.first_where(lull => lull.start <= best.at <= lull.end)
+  weighed_until = if best.has_evidence() { lull?.end else best.at } else { latest }
+  if activity.blind.touches(Span { start: earliest - 1, end: weighed_until + 1 }) {
+    at = min(best.at, max(due, earliest))
+    return Cut { at, signs: cuts[at - earliest].signs + [:outage] }
+  }
+
+  if best.has_evidence() { return best }
   Cut { at: best.at, signs: if unplugged_at > due { [:unplugged] } else { [:calendar] } }
 }
 

@@ -5,9 +5,9 @@ import ./tuning { Tuning }
 const back_to_back = "a@9:00-10:00 b@10:00-11:00"
 
 // The motion has to make one period.
-fn parts(bookings: Str, motion: Str, sessions: Str = "") -> Text {
-  activity =
-    Activity(helpers.motion(motion), helpers.sessions(sessions), Timeline.of([]), Tuning {})
+fn parts(bookings: Str, motion: Str, sessions: Str = "", offline: Str = "") -> Text {
+  unwatched = Timeline.of(offline.words().map(word => helpers.span(word)))
+  activity = Activity(helpers.motion(motion), helpers.sessions(sessions), unwatched, Tuning {})
   [period] = activity.periods() else panic("there's one period")
   split(period, helpers.bookings(bookings), activity)
     .map(part => "{part.opened_by.map(sign => "{sign.name} ").join("")}{clocks(part.span)}")
@@ -99,4 +99,17 @@ test "a walk-in is split off a booking's end only if the use goes on for over 15
 test "a laptop that comes back isn't a new one" {
   expect parts("", "9:00-9:30 9:35-10:00", "ann@9:02-9:28 ann@9:37-9:58") == "9:00-10:00"
   expect parts(back_to_back, "9:00-10:20", "ann@9:02-9:58 ann@10:05-10:18") == "9:00-10:20"
+}
+
+test "an outage near a changeover leaves it to the laptops and the calendar" {
+  moving = "9:00-10:20 10:26-11:00"
+  expect parts(back_to_back, moving, offline: "10:19-10:27") == "9:00-10:00, outage 10:00-11:00"
+  expect parts(back_to_back, moving, "ann@9:02-10:12", "10:19-10:27")
+    == "9:00-10:12, outage 10:12-11:00"
+}
+
+test "an outage elsewhere, or one that motion has been seen since, hides no lull" {
+  offline = each("9:20-9:22", "10:35-10:37", "2:00-12:00")
+  expect parts(back_to_back, "9:00-10:20 10:26-11:00", offline: offline)
+    == "9:00-10:20, lull 10:20-11:00"
 }

@@ -288,6 +288,11 @@ test "neither an outage nor the end of the logs is taken for the end of an overr
   expect blamed("9:00-11:00", Span { start: helpers.at("10:20"), end: forever }) == 0
 }
 
+test "a short meeting that an outage breaks up isn't added to the one before" {
+  expect blamed("9:00-10:11 10:18-10:28", helpers.span("10:22-10:27")) == 11
+  expect blamed("9:00-9:44 9:51-10:07", helpers.span("9:56-10:03")) == 0
+}
+
 test "an outage never adds to what a group is blamed for" (seed: u64) {
   var rng = random.new(seed)
   left = helpers.at("9:40") + rng.below(50)
