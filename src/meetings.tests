@@ -49,3 +49,14 @@ test "a group's laptop doesn't give it a meeting outside its slot" {
   expect found("a@9:00-10:00", "9:00-9:20 9:55 10:02-10:30", "ann@9:01-9:19 ann@10:03-10:29")
     == "a 9:00-9:20, walk-in 10:02-10:30"
 }
+
+test "a group that's back from a break keeps its overrun" {
+  laptops = "ann@9:02-10:29 ann@10:46-12:39"
+  expect found("a@9:00-12:00 b@12:00-13:00", "9:00-10:30 10:45-12:40", laptops)
+    == "a 9:00-10:30, a 10:45-12:40"
+}
+
+test "a walk-in is split off a group that's back from a break" {
+  expect found("a@9:00-12:00", "9:00-10:30 10:45-11:58 12:03-12:45")
+    == "a 9:00-10:30, a 10:45-11:58, walk-in 12:03-12:45"
+}
