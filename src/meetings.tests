@@ -1,4 +1,5 @@
-import ./helpers { clocks }
+import random
+import ./helpers { at, clock, clocks }
 import ./timeline { Timeline }
 import ./tuning { Tuning }
 
@@ -59,4 +60,26 @@ test "a group that's back from a break keeps its overrun" {
 test "a walk-in is split off a group that's back from a break" {
   expect found("a@9:00-12:00", "9:00-10:30 10:45-11:58 12:03-12:45")
     == "a 9:00-10:30, a 10:45-11:58, walk-in 12:03-12:45"
+}
+
+test "a break changes nothing about how a group's meeting ends, or about who follows it" (
+  seed: u64,
+) {
+  var rng = random.new(seed)
+  booked = "a@9:00-12:00 {each("", "b@12:00-13:00", "b@12:30-13:00", "a2@12:00-13:00")}"
+  left = at("11:50") + rng.below(55)
+  came = left + rng.below(9)
+  next = clocks(Span { start: came, end: came + 5 + rng.below(60) })
+  (next_motion, next_laptop) = each(("", ""), (next, ""), (next, "bo@{next}"))
+  until = clock(left)
+  unbroken = found(booked, "9:00-{until} {next_motion}", "ann@9:00-{until} {next_laptop}")
+
+  paused = at("9:10") + rng.below(120)
+  before = "9:00-{clock(paused)}"
+  back = clock(paused + 11 + rng.below(15))
+  expect found(
+    booked,
+    "{before} {back}-{until} {next_motion}",
+    "ann@{before} ann@{back}-{until} {next_laptop}",
+  ) == unbroken.replace("a 9:00-", "a {before}, a {back}-")
 }
