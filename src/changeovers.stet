@@ -30,12 +30,18 @@ pub spec fn divide(parts: [Part], period: Span) -> Bool {
   }
 }
 
-// The bookings are those that overlap the period, in order of their starts.
-pub fn split(period: Span, bookings: [Booking], activity: Activity) -> List<Part> {
+// The bookings are those that overlap the period, in order of their starts. The `holder` has the
+// room as the period begins, even if it's too late in its slot for the times to show that.
+pub fn split(
+  period: Span,
+  bookings: [Booking],
+  holder: Booking?,
+  activity: Activity,
+) -> List<Part> {
   claim divide(result, period)
 
   var cuts = List<Cut>(), rest = period
-  var owner: Booking? = none
+  var owner = holder
   for next in bookings {
     if next.slot.span.start <= rest.start { continue }
     if owner is none {

@@ -2,7 +2,7 @@
 import ./activity { Activity }
 import ./calendar { Booking }
 import ./changeovers { Part, Sign }
-import ./fit { closeness, fits }
+import ./fit { closeness, fits, max_early }
 import ./rows { Name }
 import ./timeline { Span }
 
@@ -43,7 +43,9 @@ pub fn find(room: Name, activity: Activity, bookings: [Booking]) -> List<Meeting
   for at, period in periods {
     invariant every done in meetings { at > 0 and done.span.end <= periods[at - 1].end }
 
-    parts = changeovers.split(period, nearby[at], activity)
+    before = meetings.last().map(earlier => earlier.span)
+    holder = holder_of(period, activity, nearby[at], before, laptops_by_booking)
+    parts = changeovers.split(period, nearby[at], holder, activity)
     for part_at, part in parts {
       invariant every done in meetings {
         done.span.end <= if part_at == 0 { period.start } else { parts[part_at - 1].span.end }
@@ -77,7 +79,32 @@ fn booking_for(
       some(earlier_laptops) => resumes(span, laptops, booking.slot.span, earlier_laptops)
       none => fits(span, what_is_left(booking.slot.span, previous_meeting))
     })
-    .min_by(booking => closeness(span, booking.slot.span))
+    .min_by(booking => {
+      // A group that comes back late in its slot and overruns is nearer to the next slot's start.
+      slot = booking.slot.span
+      (span.start < slot.start - max_early, closeness(span, slot))
+    })
+}
+
+// Returns the booking whose group begins the period, going by the use until that booking ends.
+fn holder_of(
+  period: Span,
+  activity: Activity,
+  bookings: [Booking],
+  previous_meeting: Span?,
+  laptops_by_booking: Map<Text, List<Name>>,
+) -> Booking? {
+  // If another booking is about to begin, this may be its group coming early.
+  if bookings.any(next => 0 < next.slot.span.start - period.start <= max_early) { return none }
+
+  bookings
+    .filter(booking => booking.slot.span.start <= period.start)
+    .filter_map(booking => {
+      opening = Span { start: period.start, end: min(period.end, booking.slot.span.end) }
+      laptops = laptops_in(activity, opening)
+      booking_for(opening, laptops, [booking], previous_meeting, laptops_by_booking)
+    })
+    .min_by(booking => closeness(period, booking.slot.span))
 }
 
 // Returns, for each of the ordered periods, the bookings that overlap it.

@@ -62,6 +62,12 @@ test "a walk-in is split off a group that's back from a break" {
     == "a 9:00-10:30, a 10:45-11:58, walk-in 12:03-12:45"
 }
 
+test "so is the next group, if it comes very early" {
+  laptops = "ann@9:00-10:47 ann@11:10-12:14 bo@12:14-12:55"
+  expect found("a@9:00-12:00 b@12:30-13:00", "9:00-10:47 11:10-12:55", laptops)
+    == "a 9:00-10:47, a 11:10-12:14, b 12:14-12:55"
+}
+
 test "a break changes nothing about how a group's meeting ends, or about who follows it" (
   seed: u64,
 ) {
