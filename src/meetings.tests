@@ -32,6 +32,12 @@ test "a group that had to wait keeps its booking" {
     == "a 9:00-10:24, b 10:35-11:20"
 }
 
+test "a group that had to wait keeps its booking when it overruns in turn" {
+  booked = "a@9:00-10:00 b@10:00-10:30 c@10:30-11:00"
+  expect found(booked, "9:00-10:16 10:19-10:46 10:50-11:15")
+    == "a 9:00-10:16, b 10:19-10:46, c 10:50-11:15"
+}
+
 test "a group comes back from a break, but other people are a walk-in" {
   expect found("a@9:00-17:00", "9:00-12:00 13:30-17:10") == "a 9:00-12:00, a 13:30-17:10"
   expect found("a@9:00-10:00", "9:00-9:20 9:40-9:58", "ann@9:01-9:19 bo@9:41-9:57")
