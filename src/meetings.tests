@@ -95,3 +95,21 @@ test "a break changes nothing about how a group's meeting ends, or about who fol
     "ann@{before} ann@{back}-{until} {next_laptop}",
   ) == unbroken.replace("a 9:00-", "a {before}, a {back}-")
 }
+
+test "in a chain of overruns with a lull at each changeover, every group has its own booking" (
+  seed: u64,
+) {
+  var rng = random.new(seed), booked = "", moving = "", expected = List<Text>()
+  var due = at("9:00"), start = due
+  for id in ["a", "b", "c", "d"] {
+    slot = Span { start: due, end: due + 30 * (1 + rng.below(2)) }
+    meeting = Span { start, end: slot.end + rng.below(21) }
+    booked.add(" {id}@{clocks(slot)}")
+    moving.add(" {clocks(meeting)}")
+    expected.push("{id} {clocks(meeting)}")
+    due = slot.end
+    start = meeting.end + 3 + rng.below(2)
+  }
+
+  expect found(booked, moving) == expected.join(", ")
+}
