@@ -78,7 +78,8 @@ The numbers are the defaults. Those with an option beside them can be changed.
 **Bookings**
 - A meeting fits a slot if it began in the first half, and they share half of the shorter one. For a
   group that had to wait, the slot is what was left. Of several slots, the nearest start wins,
-  but one that the meeting began over 15 minutes before comes last.
+  but a slot comes last if the meeting began over 15 minutes before it, or ended with a changeover
+  to its group.
 - A later meeting in the slot is the same group if it shares a laptop. Where either had no laptop,
   three quarters of it have to be in the slot.
 - An overrun displaces a group if it takes over 5 minutes (`--grace`) of its slot. That includes a

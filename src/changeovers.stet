@@ -17,9 +17,13 @@ pub table Sign | words: Str {
   calendar     | "calendar only"
 }
 
-pub data Part { span: Span, opened_by: List<Sign> }
+pub data Part {
+  span: Span,
+  opened_by: List<Sign>,
+  handed_to: Text? = none,  // This is the id of the booking whose group took over at its end.
+}
 
-type Cut { at: Minute, signs: List<Sign> }
+type Cut { at: Minute, signs: List<Sign>, handed_to: Text? = none }
 
 // The parts are inside the period, and don't overlap.
 pub spec fn divide(parts: [Part], period: Span) -> Bool {
@@ -52,7 +56,7 @@ pub fn split(
     cuts.append(
       walk_ins(period, Span { start: rest.start, end: cut.at }, owner, bookings, activity)
     )
-    cuts.push(cut)
+    cuts.push(Cut { ..cut, handed_to: next.id })
     rest = Span { start: cut.at, end: period.end }
     owner = next
   }
@@ -67,7 +71,8 @@ fn parts_between(period: Span, cuts: [Cut]) -> List<Part> {
 
   var parts = List<Part>(), rest = Part { span: period, opened_by: [] }
   for cut in cuts {
-    parts.push(Part { ..rest, span: Span { start: rest.span.start, end: cut.at } })
+    span = Span { start: rest.span.start, end: cut.at }
+    parts.push(Part { ..rest, span, handed_to: cut.handed_to })
     rest = Part { span: Span { start: cut.at, end: period.end }, opened_by: cut.signs }
   }
 

@@ -54,7 +54,7 @@ pub fn find(room: Name, activity: Activity, bookings: [Booking]) -> List<Meeting
       span = activity.meeting_in(part.span) else continue
       laptops = laptops_in(activity, span)
       previous = meetings.last().map(earlier => earlier.span)
-      booking = booking_for(span, laptops, nearby[at], previous, laptops_by_booking)
+      booking = booking_for(span, laptops, nearby[at], previous, laptops_by_booking, part.handed_to)
       if booking is some(held) {
         laptops_by_booking.get_or_insert(held.id, []).extend(laptops)
       }
@@ -73,6 +73,7 @@ fn booking_for(
   bookings: [Booking],
   previous_meeting: Span?,
   laptops_by_booking: Map<Text, List<Name>>,
+  handed_to: Text? = none,
 ) -> Booking? {
   bookings
     .filter(booking => match laptops_by_booking.get(booking.id) {
@@ -80,9 +81,10 @@ fn booking_for(
       none => fits(span, what_is_left(booking.slot.span, previous_meeting))
     })
     .min_by(booking => {
-      // A group that comes back late in its slot and overruns is nearer to the next slot's start.
+      // After a wait or a break, a group that overruns may be nearer to the next slot's start.
       slot = booking.slot.span
-      (span.start < slot.start - max_early, closeness(span, slot))
+      came_later = handed_to == booking.id or span.start < slot.start - max_early
+      (came_later, closeness(span, slot))
     })
 }
 
