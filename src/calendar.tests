@@ -68,6 +68,12 @@ test "a new title doesn't give up the slot" {
     == [("Budget", 0)]
 }
 
+test "another spelling of the room neither gives up the slot nor disagrees" {
+  changed_at = each("1970-01-01 09:05", "")
+  expect bookings_of(["a,Oak,,", "a,OAK,,{changed_at}"]).map(booking => booking.former_slots.size)
+    == [0]
+}
+
 test "a slot is rounded outward, and an organizer's case is ignored but an id's isn't" {
   text = """
       booking,room,start,end,status,organizer
