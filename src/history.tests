@@ -139,6 +139,31 @@ test "a room's spelling doesn't split it, and the one that's shown doesn't depen
     == plain.lower_ascii()
 }
 
+// Puts about half of the lines in upper case.
+fn respelled(lines: [Text], edit rng: random.Rng) -> List<Text> {
+  lines.map(line => if rng.below(2) == 0 { line.upper_ascii() } else { copy line })
+}
+
+test "the case of the names in any file changes nothing but how they're shown" (seed: u64) {
+  var files = chaos(seed).files, rng = random.new(seed)
+  utc = zone.Zone.new_utc()
+
+  // Each row is repeated. One organizer gets a name, and the series lose their letter, since ids
+  // are matched exactly.
+  files.bookings =
+    (files.bookings + files.bookings).map(line => line.replace(",0,s", ",ann,s").replace(",s", ","))
+  plain = files.rebuild(Tuning {})
+  files.bookings = respelled(files.bookings, edit rng)
+  files.motion = respelled(files.motion, edit rng)
+  files.displays = respelled(files.displays, edit rng)
+  mixed = files.rebuild(Tuning {})
+  shown = report.as_text(mixed, Section.all, utc)
+  expect shown.lower_ascii() == report.as_text(plain, Section.all, utc).lower_ascii()
+
+  rng.shuffle(edit files.bookings)
+  expect report.as_text(files.rebuild(Tuning {}), Section.all, utc) == shown
+}
+
 // Returns the cells of a printed table, without its headings. Only a last column has commas.
 fn printed(history: History, section: Section) -> List<List<Text>> {
   report.as_csv(history, section, zone.Zone.new_utc())
