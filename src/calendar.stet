@@ -86,27 +86,42 @@ fn Version.rank(self) -> (Int, Bool) {
   (@changed_at.map(moment => moment.micros()) else undated, @booking.is_canceled)
 }
 
+// Returns the booking with its names reduced to their keys, so that it can be compared.
+fn Version.content(self) -> Booking {
+  Booking {
+    ..@booking,
+    slot: Slot { ..@booking.slot, room: Name(@booking.slot.room.key) },
+    organizer: @booking.organizer.map(organizer => Name(organizer.key)),
+  }
+}
+
+// This orders repeated rows, so that the spelling that's shown doesn't depend on the file's order.
+fn Version.spelling(self) -> (Str, Str) {
+  (@booking.slot.room.shown, @booking.organizer?.shown else "")
+}
+
 fn replay(unordered: [Version]) -> Booking {
   claim if succeeds {
     any version in unordered { version.booking.id == result.id }
   }
 
-  versions = unordered.sorted_by(version => version.rank())
+  versions = unordered.sorted_by(version => (version.rank(), version.spelling()))
   var former_slots = List<FormerSlot>()
   for at in 1..versions.size {
     earlier = versions[at - 1]
     later = versions[at]
-    if earlier.booking == later.booking { continue }
+    (was, now) = (earlier.content(), later.content())
+    if was == now { continue }
     if earlier.rank() == later.rank() {
       fail BadRow {
-        line: later.line,
-        problem: "booking {later.booking.id} differs from line {earlier.line}, "
+        line: max(earlier.line, later.line),
+        problem: "booking {later.booking.id} differs from line {min(earlier.line, later.line)}, "
           + "and changed_at doesn't say which is newer",
       }
     }
 
-    gave_up_slot = later.booking.is_canceled or later.booking.slot != earlier.booking.slot
-    if gave_up_slot and not earlier.booking.is_canceled and later.changed_at is some(changed_at) {
+    gave_up_slot = now.is_canceled or now.slot != was.slot
+    if gave_up_slot and not was.is_canceled and later.changed_at is some(changed_at) {
       former_slots.push(FormerSlot { slot: earlier.booking.slot, until: minute_of(changed_at) })
     }
   }
