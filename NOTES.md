@@ -17,6 +17,22 @@
 - **Who was in the room?** Motion can't say. People who use a booked room in the first half of its
   slot are taken for its group, so squatters can hide an abandoned series. And an overrun into a
   slot whose group never meant to come is still reported, with "weren't seen".
+- **Is a connected laptop enough to blame a group?** For now, yes. One that's left behind at 9:55 and
+  goes to sleep at 10:20 gives a 20-minute overrun, and more if the next group meets around it or
+  the sensor is offline. Up to half an hour on the display with no motion at all is a meeting. The
+  alternative is to require motion, and lose the ends of meetings where people sit still.
+- **How long may an overrun with no sign be?** Up to half of the next slot. So if a 10:00-17:00
+  workshop follows without a sign and stops for lunch at 13:00, the group before it is blamed for
+  three hours. The alternative is a limit, past which the calendar decides.
+- **Is a group that comes in the second half of a long booking a no-show?** Yes, unless a laptop
+  shows who it is. That includes an all-day booking that's only used in the afternoon. The
+  alternative is "unclear".
+- **What about an occurrence that's canceled after it was held?** Its meeting becomes a walk-in, so
+  it no longer clears the series' earlier no-shows. The alternative is to ignore a cancellation that
+  comes after the start, but some systems cancel no-shows that way.
+- **Which came first, of an `offline` and an `online` with the same time?** The `online` is taken
+  to. So in a log without seconds, a quick restart leaves the room offline until its next `online`,
+  whatever heartbeats follow. The alternative is to let a later heartbeat end the outage.
 
 ## Rules that must always hold
 1. A booking is never called a no-show if any of its room's sensors was offline during it.
