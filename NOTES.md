@@ -17,9 +17,9 @@
 - **Who was in the room?** Motion can't say. People who use a booked room in the first half of its
   slot are taken for its group, so squatters can hide an abandoned series. And an overrun into a
   slot whose group never meant to come is still reported, with "weren't seen".
-- **Is a connected laptop enough to blame a group?** For now, yes. One that's left behind at 9:55 and
-  goes to sleep at 10:20 gives a 20-minute overrun, and more if the next group meets around it or
-  the sensor is offline. Up to half an hour on the display with no motion at all is a meeting. The
+- **Is a connected laptop enough to blame a group?** Yes. One that's left behind at 9:55 and goes to
+  sleep at 10:20 gives a 20-minute overrun, and more if the next group meets around it or the
+  sensor is offline. Up to half an hour on the display with no motion at all is a meeting. The
   alternative is to require motion, and lose the ends of meetings where people sit still.
 - **How long may an overrun with no sign be?** Up to half of the next slot. So if a 10:00-17:00
   workshop follows without a sign and stops for lunch at 13:00, the group before it is blamed for
@@ -77,6 +77,7 @@ The numbers are the defaults. Those with an option beside them can be changed.
 - A lull is a pause of 3 minutes or more that's also over twice the room's usual wait for motion. A
   rush is a minute with 4 or more events, and over twice the room's usual number.
 - One or two looks of up to 2 minutes, beyond a lull at either end of a meeting, aren't part of it.
+  Three are.
 
 **Changeovers**
 - The signs are a lull, a rush and a new laptop, from 15 minutes before the next booking to 30
