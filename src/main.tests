@@ -1,5 +1,6 @@
 // These tests run the real main on a simulated machine.
 import server/scenarios { CommandResult, run_command, write_file }
+import ./helpers
 
 const bookings_file = """
     booking,room,start,end,title,status
@@ -202,6 +203,65 @@ test "three looks through the door don't clear an abandoned series" with scenari
     expect run("--zone UTC --show bookings").stdout.ends_with("unclear\n")
     expect run("--zone UTC --show abandoned --csv").stdout
       .ends_with("\nsync,7,,Oak,2027-01-04 09:00,3,1,0,0\n")
+  })
+}
+
+// Returns a motion log's rows for a day in January 2027. `helpers.motion` reads the times.
+fn day_of(room: Str, day: Int, heartbeats: Str, moving: Str = "") -> Text {
+  var lines = ""
+  for (event, times) in [("heartbeat", heartbeats), ("motion", moving)] {
+    for minute in helpers.motion(times) {
+      lines.add("{room},2027-01-0{day} {helpers.clock(minute).pad_start(5, '0')},{event}\n")
+    }
+  }
+
+  lines
+}
+
+// Returns a calendar's row for a day in January 2027. The id is also the title, with a capital.
+fn booked(
+  id: Str,
+  room: Str,
+  day: Int,
+  times: Str,
+  organizer: Str,
+  series: Str = "",
+  change: Str = "confirmed,",
+) -> Text {
+  slot = times.split('-').map(time => "2027-01-0{day} {time}").join(",")
+  "{id},{room},{slot},{id[..1].upper_ascii()}{id[1..]},{organizer},{series},{change}\n"
+}
+
+// Returns the rows of one table, as CSV.
+fn shown(name: Str, bookings: [Text], motion: [Text], displays: [Text] = []) -> List<Text> {
+  header = "booking,room,start,end,title,organizer,series,status,changed_at"
+  write_file("b.csv", "{header}\n{bookings.join("")}")
+  write_file("m.csv", "room,time,event\n{motion.join("")}")
+  write_file("d.csv", "room,time,event,device\n{displays.join("")}")
+  result = run("--displays d.csv --zone UTC --show {name} --csv")
+  expect result.exit_code == 0
+  result.stdout.lines()[1..].map(line => "{line}")
+}
+
+test "a meeting clears its series if it was canceled afterward, but not beforehand" with scenarios {
+  var bookings = List<Text>(), motion = List<Text>()
+  for (series, room, organizer, canceled_at) in [
+    ("early", "Elm", "Bob", "08:00"),
+    ("late", "Oak", "Ann", "11:00"),
+  ] {
+    var changes: List<(Int, Text)> = [(7, "canceled,2027-01-07 {canceled_at}")]
+    for day in 4..=7 {
+      changes.push((day, "confirmed,2027-01-01 12:00"))
+      motion.push(day_of(room, day, "8:00 9:00 10:00", if day == 7 { "9:01-9:28" } else { "" }))
+    }
+
+    for (day, change) in changes {
+      bookings.push(booked("{series}{day}", room, day, "09:00-09:30", organizer, series, change))
+    }
+  }
+
+  with_tool(() => {
+    expect shown("abandoned", bookings, motion) == ["early,Early6,Bob,Elm,not in the logs,3,0,0,0"]
   })
 }
 
