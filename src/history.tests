@@ -247,6 +247,84 @@ test "canceled occurrences change nothing but the list of bookings" (seed: u64) 
   expect report.as_text(files.rebuild(tuning), sections, utc) == without
 }
 
+// What really became of one day's occurrence. On the last four, other people use a room.
+type Day =
+  | missed
+  | met
+  | met_then_canceled
+  | waited_then_canceled
+  | canceled_before_walk_in
+  | canceled_at_no_time
+  | canceled_after_late_walk_in
+  | canceled_after_walk_in_elsewhere
+
+type Days = List<Day> where it.size <= 6
+
+fn Files.add_motion(edit self, room: Str, start: Int, end: Int) {
+  for minute in start..end { @motion.push("{room},{stamp(minute)},motion,") }
+}
+
+// Adds a day of a series that's booked in Oak for an hour from `due`.
+fn Files.add_occurrence(edit self, edit rng: random.Rng, day: Day, due: Int) {
+  for hour in -2..=2 { @motion.push("oak,{stamp(due + 60 * hour)},heartbeat,") }
+  came = due + match day {
+    :waited_then_canceled => 31 + rng.below(9)
+    :canceled_after_late_walk_in => 30 + rng.below(10)
+    else => rng.below(40) - 10
+  }
+
+  if day is not :missed {
+    room = if day is :canceled_after_walk_in_elsewhere { "elm" } else { "oak" }
+    @add_motion(room, came, due + 50 + rng.below(15))
+  }
+
+  if day is :waited_then_canceled {
+    @bookings.push("before{due},oak,{stamp(due - 60)},{stamp(due)},bo,,,")
+    @add_motion("oak", due - 60, due + 20)
+  }
+
+  row = "{due},oak,{stamp(due)},{stamp(due + 60)},ann,sync"
+  if day is :missed | :met or rng.below(2) == 0 { @bookings.push("{row},,{stamp(0)}") }
+  margin = each_of(edit rng, [0, 1, 20, 2000])
+  match day {
+    :missed | :met => {}
+    :canceled_at_no_time => @bookings.push("{row},canceled,")
+    else => {
+      canceled = if day is :canceled_before_walk_in { came - margin } else { came + 1 + margin }
+      @bookings.push("{row},canceled,{stamp(canceled, rng.below(60))}")
+
+      // Some calendars list a canceled booking again whenever it's touched.
+      if rng.below(2) == 0 { @bookings.push("{row},canceled,{stamp(canceled + 3000)}") }
+    }
+  }
+}
+
+test "a series is charged with just the no-shows since its group really last met" (
+  days: Days,
+  seed: u64,
+) {
+  var files = Files {}, rng = random.new(seed), missed = 0, last_met: Int? = none
+  all_days = days + [:missed]
+  for at, day in all_days {
+    due = (at + 2) * 24 * 60
+    files.add_occurrence(edit rng, day, due)
+    if day is :missed { missed += 1 }
+    if day is :met | :met_then_canceled | :waited_then_canceled {
+      missed = 0
+      last_met = due
+    }
+  }
+
+  history = files.rebuild(Tuning { abandoned_after: 1 })
+  expect series.abandoned(history).map(found => (found.missed, found.last_met))
+    == [(missed, last_met)]
+
+  // A canceled occurrence is still listed as that, and whoever came as a walk-in.
+  canceled = days.count(day => day is not :missed | :met)
+  expect history.verdicts.count(verdict => verdict.outcome is :canceled) == canceled
+  expect history.meetings.count(meeting => meeting.booking is none) == canceled
+}
+
 // How a sensor's outage shows in its log.
 type Trace = offline_late | offline_on_return | only_online
 
