@@ -27,9 +27,6 @@
 - **Is a group that comes in the second half of a long booking a no-show?** Yes, unless a laptop
   shows who it is. That includes an all-day booking that's only used in the afternoon. The
   alternative is "unclear".
-- **What about an occurrence that's canceled after it was held?** Its meeting becomes a walk-in, so
-  it no longer clears the series' earlier no-shows. The alternative is to ignore a cancellation that
-  comes after the start, but some systems cancel no-shows that way.
 - **Which came first, of an `offline` and an `online` with the same time?** The `online` is taken
   to. So in a log without seconds, a quick restart leaves the room offline until its next `online`,
   whatever heartbeats follow. The alternative is to let a later heartbeat end the outage.
@@ -39,7 +36,8 @@
 2. A brief look through the door doesn't make a meeting.
 3. Each room's minutes are counted once, even if it was double-booked.
 4. A canceled occurrence never counts against its series.
-5. A series isn't called abandoned for anything that came before its group last met.
+5. A series isn't called abandoned for anything before its group last met, even if that occurrence
+   was canceled afterward.
 6. Nobody is blamed for displacing a group unless they were still in the room in that group's time.
 7. The order of the rows in the files doesn't change the report.
 
@@ -106,6 +104,9 @@ The numbers are the defaults. Those with an option beside them can be changed.
   meetings were that organizer's or that series'.
 - A group whose room was taken is also traced by its laptop to a room that others had booked, or by
   timing to the only walk-in that starts and ends within 15 minutes of its slot.
+- A canceled occurrence counts as its group having met, at its slot's start, if a walk-in in its room
+  fits the slot and began in an earlier minute than the cancellation's `changed_at`. With no
+  `changed_at` it never does. Of several canceled rows running, the first is the cancellation.
 - Moves include the held bookings whose room was changed in the calendar.
 - The minutes in each room run from the first event in the logs to the last. "Free" is any minute
   that's neither booked nor seen to be used.

@@ -16,6 +16,7 @@ pub data Booking {
   organizer: Name? = none,
   series: Text? = none,
   is_canceled: Bool = false,
+  canceled_at: Minute? = none,  // This is none if it stands, or if its cancellation has no time.
   former_slots: List<FormerSlot> = [],
 }
 
@@ -126,5 +127,8 @@ fn replay(unordered: [Version]) -> Booking {
     }
   }
 
-  Booking { ..versions[versions.size - 1].booking, former_slots }
+  // Further rows for a booking that's canceled already don't cancel it again.
+  last_standing = versions.find_last_where(version => not version.booking.is_canceled) else -1
+  canceled_at = versions.get(last_standing + 1)?.changed_at.map(moment => minute_of(moment))
+  Booking { ..versions[versions.size - 1].booking, canceled_at, former_slots }
 }

@@ -31,6 +31,18 @@ test "a canceled booking can be restored" {
   expect bookings.map(booking => booking.is_canceled) == [false]
 }
 
+test "a booking is canceled at the first such row since it last stood" {
+  lines: List<Str> = [
+    "a,Oak,canceled,1970-01-01 06:00",
+    "a,Oak,,1970-01-01 07:00",
+    "a,Oak,canceled,1970-01-01 08:00:59",
+    "a,Oak,canceled,1970-01-01 11:00",
+  ]
+  expect bookings_of(lines)[0].canceled_at == at("8:00")
+  expect bookings_of(lines[..2])[0].canceled_at is none
+  expect bookings_of(lines[..2] + ["a,Oak,canceled,"])[0].canceled_at is none
+}
+
 test "a repeated row is one booking, but two that disagree are refused" {
   expect bookings_of(["a,Oak,,", "a,Oak,,"]).size == 1
   expect bookings_of(["a,Oak,,", "a,Elm,,"]) fails BadRow { line: 3, .. }

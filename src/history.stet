@@ -11,8 +11,14 @@ import ./rows { Name }
 import ./sensors { Logs, RoomLog }
 import ./timeline { Span, Timeline, forever }
 import ./tuning { Tuning }
+import ./walk_ins { WalkIns }
 
-pub data Verdict { booking: Booking, outcome: Outcome, meetings: List<Meeting> }
+pub data Verdict {
+  booking: Booking,
+  outcome: Outcome,
+  meetings: List<Meeting>,
+  met_before_canceling: Bool = false,  // That meeting is a walk-in, and so isn't in `meetings`.
+}
 
 pub data Room { name: Name, timelines: Timelines }
 
@@ -294,6 +300,7 @@ fn judge_all(
     if meeting.booking is some(booking) { by_booking.get_or_insert(booking.id, []).push(meeting) }
   }
 
+  walk_ins = WalkIns(found)
   var verdicts = List<Verdict>()
   for at, booking in bookings {
     invariant are_verdicts_on(verdicts, bookings[..at])
@@ -306,7 +313,8 @@ fn judge_all(
 
     own = by_booking.swap_remove(booking.id) else []
     outcome = outcomes.judge(booking, own, room_of(booking, rooms), logged)
-    verdicts.push(Verdict { booking, outcome, meetings: own })
+    met_before_canceling = walk_ins.met_before_canceling(booking)
+    verdicts.push(Verdict { booking, outcome, meetings: own, met_before_canceling })
   }
 
   verdicts

@@ -218,13 +218,34 @@ test "the printed minutes are those of the printed meetings, bookings and outage
   }
 }
 
+// Says whether a printed booking was canceled after a printed walk-in began that fits its slot.
+fn was_canceled_afterward(booking: [Text], history: History) -> Bool {
+  verdict = history.verdicts.first_where(verdict => verdict.booking.id == booking[0])
+  canceled_at = verdict?.booking.canceled_at else return false
+  due = minute_in(booking[3])
+  end = due + number(booking[4])
+  var start = due
+  for row in printed(history, :meetings).filter(row => row[0] == booking[2]) {
+    (came, left) = (minute_in(row[1]), minute_in(row[2]))
+    fits = 2 * came < start + end
+      and 2 * (min(left, end) - max(came, start)) >= min(left - came, end - start)
+    if row[5] == "(walk-in)" and fits and came < canceled_at { return true }
+    start = if came < due < left < end { left } else { due }  // The next people had to wait.
+  }
+
+  false
+}
+
 test "the printed series are those with enough printed no-shows since they last met" (seed: u64) {
   abandoned_after = each(1, 2)
   history = chaos(seed).files.rebuild(Tuning { abandoned_after })
   var expected = List<(Text, Int)>()
   for parity in 0..2 {
     own = printed(history, :bookings).filter(row => number(row[0]) % 2 == parity)
-    met = own.filter(row => row[6].starts_with("held")).map(row => minute_in(row[3])).max()
+    met = own
+      .filter(row => row[6].starts_with("held") or was_canceled_afterward(row, history))
+      .map(row => minute_in(row[3]))
+      .max()
     missed = own.count(row => row[6] == "no-show" and minute_in(row[3]) > (met else -1))
     if missed >= abandoned_after { expected.push(("s{parity}", missed)) }
   }
@@ -232,7 +253,7 @@ test "the printed series are those with enough printed no-shows since they last 
   expect printed(history, :abandoned).map(row => (row[0], number(row[5]))).sorted() == expected
 }
 
-test "canceled occurrences change nothing but the list of bookings" (seed: u64) {
+test "occurrences canceled at no time change nothing but the list of bookings" (seed: u64) {
   var files = chaos(seed).files, rng = random.new(seed)
   utc = zone.Zone.new_utc()
   tuning = Tuning { abandoned_after: 1 }

@@ -132,7 +132,7 @@ fn laptops_in(activity: Activity, span: Span) -> List<Name> {
 }
 
 // A group that had to wait for the room is judged by the time that was left for it.
-fn what_is_left(slot: Span, previous_meeting: Span?) -> Span {
+pub fn what_is_left(slot: Span, previous_meeting: Span?) -> Span {
   if previous_meeting is some(previous) and previous.start < slot.start < previous.end < slot.end {
     Span { start: previous.end, end: slot.end }
   } else {

@@ -4,9 +4,9 @@ import ./history { History, Verdict }
 import ./outcomes { Outcome }
 import ./timeline { Minute }
 
-pub data Occurrence { start: Minute, outcome: Outcome }
+pub data Occurrence { start: Minute, outcome: Outcome, met_before_canceling: Bool = false }
 
-fn Occurrence.is_attended(self) -> Bool { @outcome is :held | :moved }
+fn Occurrence.is_attended(self) -> Bool { @outcome is :held | :moved or @met_before_canceling }
 
 pub data Abandoned {
   id: Text,
@@ -20,11 +20,11 @@ pub data Abandoned {
 
 fn last_met(occurrences: [Occurrence]) -> Minute? {
   claim every met in occurrences {
-    if met.outcome is :held | :moved { result is some(last) and met.start <= last }
+    if met.is_attended() { result is some(last) and met.start <= last }
   }
 
   claim if result is some(last) {
-    any met in occurrences { met.outcome is :held | :moved and met.start == last }
+    any met in occurrences { met.is_attended() and met.start == last }
   }
 
   var last: Minute? = none
@@ -36,9 +36,8 @@ fn last_met(occurrences: [Occurrence]) -> Minute? {
 }
 
 spec fn counts_against(missed: Occurrence, occurrences: [Occurrence]) -> Bool {
-  missed.outcome is :no_show and every met in occurrences {
-    met.outcome is not :held | :moved or met.start < missed.start
-  }
+  missed.outcome is :no_show
+    and every met in occurrences { not met.is_attended() or met.start < missed.start }
 }
 
 // Counts the no-shows since the group last met. The occurrences may be in any order.
@@ -51,7 +50,8 @@ pub fn missed_since_last_met(occurrences: [Occurrence]) -> Int {
 
 fn is_after(start: Minute, last: Minute?) -> Bool { last is not some(met) or met < start }
 
-// Putting a canceled occurrence anywhere in a series changes nothing.
+// Putting a canceled occurrence anywhere in a series never adds to its count, and changes nothing
+// unless its group met.
 pub proof fn canceled_never_counts(
   before: [Occurrence],
   after: [Occurrence],
@@ -61,14 +61,16 @@ pub proof fn canceled_never_counts(
 ) {
   require canceled.outcome is :canceled
   require with_it == before + [canceled] + after, without == before + after
-  claim missed_since_last_met(with_it) == missed_since_last_met(without)
+  claim missed_since_last_met(with_it) <= missed_since_last_met(without)
+  claim canceled.met_before_canceling
+    or missed_since_last_met(with_it) == missed_since_last_met(without)
 }
 
 // This is a no-show of the series, and its group hasn't met since.
 spec fn is_strike(missed: Verdict, id: Text, verdicts: [Verdict]) -> Bool {
   missed.booking.series == id and missed.outcome is :no_show and every met in verdicts {
     met.booking.series != id
-      or met.outcome is not :held | :moved
+      or (met.outcome is not :held | :moved and not met.met_before_canceling)
       or met.booking.slot.span.start < missed.booking.slot.span.start
   }
 }
@@ -77,7 +79,7 @@ pub spec fn strikes(id: Text, verdicts: [Verdict]) -> Int {
   verdicts.count(missed => is_strike(missed, id, verdicts))
 }
 
-// Putting a canceled booking anywhere in the calendar changes no series' count.
+// The same goes for a canceled booking anywhere in the calendar, and any series' count.
 pub proof fn canceled_is_no_strike(
   id: Text,
   before: [Verdict],
@@ -85,7 +87,9 @@ pub proof fn canceled_is_no_strike(
   canceled: Verdict,
 ) {
   require canceled.outcome is :canceled
-  claim strikes(id, before + [canceled] + after) == strikes(id, before + after)
+  claim strikes(id, before + [canceled] + after) <= strikes(id, before + after)
+  claim canceled.met_before_canceling
+    or strikes(id, before + [canceled] + after) == strikes(id, before + after)
 }
 
 // Returns those that would free the most time first.
@@ -170,6 +174,7 @@ fn if_abandoned(id: Text, verdicts: [Verdict], history: History) -> Abandoned? {
   occurrences = verdicts.map(verdict => Occurrence {
     start: verdict.booking.slot.span.start,
     outcome: verdict.outcome,
+    met_before_canceling: verdict.met_before_canceling,
   })
 
   prove every at, verdict in verdicts {
