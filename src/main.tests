@@ -265,6 +265,33 @@ test "a meeting clears its series if it was canceled afterward, but not beforeha
   })
 }
 
+test "a forgotten laptop neither gets its group blamed nor hides a no-show" with scenarios {
+  oak = [
+    booked("budget", "Oak", 4, "09:00-10:00", "Ann"),
+    booked("design", "Oak", 4, "10:00-11:00", "Bob"),
+  ]
+  elm = [
+    booked("sales", "Elm", 4, "09:00-10:00", "Cat"),
+    booked("hiring", "Elm", 4, "10:00-11:00", "Dev"),
+  ]
+  laptops = [("Oak", "ann-pc"), ("Elm", "cat-pc")].map(
+    ((room, laptop)) => "{room},2027-01-04 09:02,connect,{laptop}\n"
+      + "{room},2027-01-04 10:20,disconnect,{laptop}\n"
+  )
+  hourly = "8:00-12:01/60"
+
+  with_tool(() => {
+    left = [day_of("Oak", 4, hourly, "9:00-9:55")]
+    expect shown("meetings", oak, left, laptops[..1])
+      == ["Oak,2027-01-04 09:00,2027-01-04 10:00,60,budget,Budget,"]
+    expect shown("bookings", oak, left, laptops[..1])[1].ends_with(",no-show")
+
+    motion = [day_of("Oak", 4, hourly, "9:00-9:55 10:15"), day_of("Elm", 4, hourly, "9:00-10:12")]
+    expect shown("overruns", oak[..] + elm, motion, laptops)
+      == ["Elm,2027-01-04 10:00,12,Sales,Cat,Hiring,12,weren't seen"]
+  })
+}
+
 test "times at both ends of the calendar are handled" with scenarios {
   with_tool(() => {
     write_file("b.csv", "booking,room,start,end,status\nall,Oak,0001-01-02,9999-12-31 23:59:59,\n")
