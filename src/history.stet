@@ -56,6 +56,13 @@ spec fn really_happened(meeting: Meeting, logs: Logs, min_meeting: Int) -> Bool 
     )
 }
 
+// If the meeting goes past its booked end, its room's sensors saw motion in its last minute.
+spec fn overruns_in_person(meeting: Meeting, logs: Logs) -> Bool {
+  meeting.booking is not some(booking)
+    or meeting.span.end <= booking.slot.span.end
+    or (logs.rooms.get(meeting.room.key) is some(log) and log.motion.has(meeting.span.end - 1))
+}
+
 spec fn never_share_a_room(meetings: [Meeting]) -> Bool {
   every i in 0..meetings.size {
     every j in 0..i {
@@ -135,6 +142,10 @@ pub fn rebuild(bookings: [Booking], logs: Logs, tuning: Tuning) -> History {
 
   claim if succeeds {
     every meeting in result.meetings { really_happened(meeting, logs, tuning.min_meeting) }
+  }
+
+  claim if succeeds {
+    every meeting in result.meetings { overruns_in_person(meeting, logs) }
   }
 
   claim if succeeds { never_share_a_room(result.meetings) }

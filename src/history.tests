@@ -111,6 +111,8 @@ test "the rules hold in a disorderly office" (
 
   for found in overruns.displacements(history) {
     expect found.meeting.span.end - found.overran.slot.span.end >= found.minutes_lost
+    last_minute = "{found.meeting.room.key},{stamp(found.meeting.span.end - 1)[..16]}"
+    expect made.files.motion.any(line => line.starts_with(last_minute) and line.contains("motion"))
     verdict = history.verdicts.first_where(verdict => verdict.booking.id == found.displaced.id)
     expect found.fate is :rebooked or verdict?.outcome != :no_show
   }
@@ -432,6 +434,56 @@ test "an outage never adds to what a group is blamed for" (seed: u64) {
     end = if rng.below(5) == 0 { forever } else { start + 1 + rng.below(25) }
     expect blamed(moving, Span { start, end }) <= without_outage
   }
+}
+
+// A group that's booked until 10:00 meets in Oak, and another is booked there next. Elm has a
+// walk-in that the next group could be taken for.
+data Morning { group: Group, next: Next, is_replugged: Bool, leaves_in_a_rush: Bool }
+type Group = booked_here | booked_elsewhere | shut_out
+type Next = none_booked | absent | absent_from_half_hour | very_late
+
+// Returns the tables that say who met, who overran and who didn't come.
+fn Morning.report(self, left: Int, looks: Str, unplugged: Int) -> Text {
+  var booked = match @group {
+    :booked_here => helpers.bookings("a@9:00-10:00")
+    :booked_elsewhere => helpers.bookings("a@9:00-10:00", "Ash")
+    :shut_out =>
+      helpers.bookings("z@8:00-9:00 a@9:00-10:00", "Ash") + helpers.bookings("y@9:00-9:45")
+  }
+
+  if @next is not :none_booked {
+    booked += helpers.bookings(
+      "b@10:00-{if @next is :absent_from_half_hour { "10:30" } else { "11:30" }}"
+    )
+  }
+
+  moving = "9:00-{helpers.clock(left)} {looks}"
+    + (if @leaves_in_a_rush { " {helpers.clock(left - 1)}".repeat(4) } else { "" })
+    + (if @next is :very_late { " 10:52-11:30" } else { "" })
+  connected =
+    (if @is_replugged { "a@9:02-9:40 a@9:46" } else { "a@9:02" }) + "-{helpers.clock(unplugged)}"
+  logs = helpers.logs([
+    helpers.room("Oak", moving, connected),
+    helpers.room("Elm", "10:02-11:28"),
+    helpers.room("Ash", if @group is :shut_out { "8:00-9:20" } else { "" }),
+  ])
+  sections = Section.all.filter(section => section is not :outages)
+  report.as_text(rebuild(booked, logs, Tuning {}), sections, zone.Zone.new_utc())
+}
+
+test "a laptop that's left behind counts as if it were unplugged once its group was out" (
+  morning: Morning,
+  seed: u64,
+) {
+  var rng = random.new(seed), looks = ""
+  left = helpers.at("9:52") + rng.below(20)
+  for _ in 0..rng.below(3) {
+    looks.add(" {helpers.clock(max(left, 600) + 3 + rng.below(25))}")
+  }
+
+  due_out = max(left, helpers.at("10:00"))
+  expect morning.report(left, looks, due_out + 1 + rng.below(left + 30 - due_out))
+    == morning.report(left, looks, due_out)
 }
 
 test "the order of the rows doesn't change the report" (seed: u64) {
