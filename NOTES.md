@@ -17,10 +17,6 @@
 - **Who was in the room?** Motion can't say. People who use a booked room in the first half of its
   slot are taken for its group, so squatters can hide an abandoned series. And an overrun into a
   slot whose group never meant to come is still reported, with "weren't seen".
-- **Is a connected laptop enough to blame a group?** Yes. One that's left behind at 9:55 and goes to
-  sleep at 10:20 gives a 20-minute overrun, and more if the next group meets around it or the
-  sensor is offline. Up to half an hour on the display with no motion at all is a meeting. The
-  alternative is to require motion, and lose the ends of meetings where people sit still.
 - **How long may an overrun with no sign be?** Up to half of the next slot. So if a 10:00-17:00
   workshop follows without a sign and stops for lunch at 13:00, the group before it is blamed for
   three hours. The alternative is a limit, past which the calendar decides.
@@ -38,7 +34,8 @@
 4. A canceled occurrence never counts against its series.
 5. A series isn't called abandoned for anything before its group last met, even if that occurrence
    was canceled afterward.
-6. Nobody is blamed for displacing a group unless they were still in the room in that group's time.
+6. Nobody is blamed for displacing a group unless they were still in the room in that group's time,
+   nor for a minute after the last motion in their meeting.
 7. The order of the rows in the files doesn't change the report.
 
 ## Other rules
@@ -76,6 +73,10 @@ The numbers are the defaults. Those with an option beside them can be changed.
   rush is a minute with 4 or more events, and over twice the room's usual number.
 - One or two looks of up to 2 minutes, beyond a lull at either end of a meeting, aren't part of it.
   Three are.
+- Past its booked end, a meeting lasts only through its last minute of motion, leaving out one or two
+  looks beyond a lull. With no such motion it ends at its booked end, even in an outage. If that
+  leaves too little for a meeting, it isn't listed. A traced meeting has its own booking's end.
+- The laptop's remaining minutes make no walk-in, no look and no meeting for another organizer.
 
 **Changeovers**
 - The signs are a lull, a rush and a new laptop, from 15 minutes before the next booking to 30

@@ -22,6 +22,7 @@ pub type Activity {
   pub readonly signs: Timeline,   // These are the minutes with signs of people.
   pub readonly rushes: Timeline,  // These are the minutes with far more motion than usual.
   pub readonly blind: Timeline,   // These are the minutes in which a sign may have been missed.
+  motion: Timeline,
   sessions: List<Session>,
   lull: Int,  // A pause of this many minutes is unusual while this room is in use.
   pace: Int,  // Three looks keep up with the sensors if the third comes this soon after the first.
@@ -33,6 +34,9 @@ pub type Activity {
     if @signs.has(minute) { @events.has_sign(minute) }
   }
   claim every minute in @events.motion { @signs.has(minute) }
+  claim every minute: Int {
+    if @motion.has(minute) { @events.has_motion(minute) }
+  }
   claim if @events.are_quick() { @pace <= 6 }
 
 pub fn Activity.new(
@@ -52,10 +56,12 @@ pub fn Activity.new(
   var spans = motion.map(minute => Span { start: minute, end: minute + 1 })
   prove every minute in motion { events.has_motion(minute) }
   prove every minute in unordered_motion { motion.has(minute) }
+  moving = Timeline.of(spans)
   by_motion = Activity {
-    signs: Timeline.of(spans),
+    signs: moving,
     rushes,
     blind: blind_spells(unwatched, motion),
+    motion: moving,
     sessions,
     lull: unusual_pause(motion, tuning),
     pace: pace_of(motion),
@@ -173,6 +179,13 @@ pub fn Activity.sessions_in(self, span: Span) -> [Session] {
   @sessions[first..last]
 }
 
+// Returns the runs of minutes in the span in which someone moved, or plugged a laptop in.
+pub fn Activity.stirs_in(self, span: Span) -> List<Span> {
+  plugged = @sessions_in(span)
+    .map(session => Span { start: session.span.start, end: session.span.start + 1 })
+  Timeline.of(@motion.within(span) + plugged).spans
+}
+
 // Returns the unusually long pauses that begin and end inside the span.
 pub fn Activity.lulls_in(self, span: Span) -> List<Span> {
   stretches = bridged(@signs.within(span), @lull - 1)
@@ -216,11 +229,54 @@ fn bridged(spans: [Span], max_gap: Int) -> List<Span> {
 // Returns the meeting that a part of a period amounts to, if any.
 pub fn Activity.meeting_in(self, part: Span) -> Span? {
   claim if result is some(meeting) { part.start <= meeting.start and meeting.end <= part.end }
-  claim if result is some(meeting) { @events.are_more_than_looks(meeting, @tuning.min_meeting) }
+  claim if result is some(meeting) {
+    @events.are_more_than_looks(meeting, @tuning.min_meeting) and @events.has_sign(meeting.end - 1)
+  }
 
-  meeting = try @without_stray_looks(bridged(@signs.within(part), @lull - 1))
+  meeting = try without_stray_looks(@signs, bridged(@signs.within(part), @lull - 1))
   if meeting.length() < @tuning.min_meeting { return none }
   if @is_sustained(meeting) { meeting } else { none }
+}
+
+// Returns a meeting without the minutes past `due` that only a laptop speaks for, or none if that
+// leaves too little for a meeting.
+pub fn Activity.without_left_laptop(self, meeting: Span, due: Minute) -> Span? {
+  claim if result is some(kept) {
+    kept.start == meeting.start
+      and kept.end <= meeting.end
+      and (kept.end <= due or @events.has_motion(kept.end - 1))
+  }
+
+  claim if result is some(kept) { kept.end >= min(meeting.end, due) }
+  claim if result is some(kept) and @events.are_more_than_looks(meeting, @tuning.min_meeting) {
+    @events.are_more_than_looks(kept, @tuning.min_meeting)
+  }
+
+  if meeting.end <= due { return meeting }
+  end = max(due, @motion_ends(meeting))
+  if end == meeting.end { return meeting }
+  if end <= meeting.start { return none }
+  kept = Span { start: meeting.start, end }
+  if kept.length() >= @tuning.min_meeting and @is_sustained(kept) { kept } else { none }
+}
+
+// Returns when the use of the span ends, for weighing a changeover at the cut. A laptop that was
+// connected before the cut doesn't show that anyone else stayed.
+pub fn Activity.used_until(self, span: Span, cut: Minute) -> Minute {
+  claim result <= span.end
+
+  after = Span { start: cut, end: span.end }
+  has_left_laptop = @sessions_in(after).is_empty() and @signs.within(after) != @motion.within(after)
+  if has_left_laptop { @motion_ends(span) } else { span.end }
+}
+
+// Returns the end of a meeting's last motion but for stray looks, or its start if there's none.
+fn Activity.motion_ends(self, meeting: Span) -> Minute {
+  claim result == meeting.start or (result <= meeting.end and @events.has_motion(result - 1))
+
+  stretches = bridged(@motion.within(meeting), @lull - 1)
+  if are_stray_looks(@motion, stretches) { return meeting.start }
+  without_stray_looks(@motion, stretches)?.end else meeting.start
 }
 
 // Says whether the signs in the span are more than a few looks through the door.
@@ -241,20 +297,20 @@ fn Activity.is_sustained(self, span: Span) -> Bool {
 }
 
 // Someone who looks in a while before or after a meeting doesn't make it longer.
-fn Activity.without_stray_looks(self, stretches: [Span]) -> Span? {
+fn without_stray_looks(signs: Timeline, stretches: [Span]) -> Span? {
   claim if result is some(span) { has_edges_from(span, stretches) }
 
   if stretches.is_empty() { return none }
-  first = stretches.find_where(stretch => not @are_stray_looks([stretch])) else 0
-  last =
-    stretches.find_last_where(stretch => not @are_stray_looks([stretch])) else (stretches.size - 1)
-  opening = if @are_stray_looks(stretches[..first]) { first } else { 0 }
-  closing = if @are_stray_looks(stretches[last + 1..]) { last } else { stretches.size - 1 }
+  first = stretches.find_where(stretch => not are_stray_looks(signs, [stretch])) else 0
+  last = stretches.find_last_where(stretch => not are_stray_looks(signs, [stretch]))
+    else (stretches.size - 1)
+  opening = if are_stray_looks(signs, stretches[..first]) { first } else { 0 }
+  closing = if are_stray_looks(signs, stretches[last + 1..]) { last } else { stretches.size - 1 }
   Span { start: stretches[opening].start, end: stretches[closing].end }
 }
 
 // Says whether the signs in these stretches come to no more than a look or two.
-fn Activity.are_stray_looks(self, stretches: [Span]) -> Bool {
-  runs = stretches.flat_map(stretch => @signs.within(stretch))
+fn are_stray_looks(signs: Timeline, stretches: [Span]) -> Bool {
+  runs = stretches.flat_map(stretch => signs.within(stretch))
   runs.size < looks_that_add_up and runs.all(run => run.length() <= longest_look)
 }

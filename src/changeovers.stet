@@ -106,11 +106,15 @@ fn handover(period: Span, rest: Span, owner: Booking?, next: Booking, activity: 
 
   _ = try activity.meeting_in(Span { start: rest.start, end: cut.at })
 
+  weighed = Span { start: rest.start, end: min(rest.end, slot.end + max_late) }
+  until = if owner is none or stays_on { weighed.end } else { activity.used_until(weighed, cut.at) }
+  if until <= max(due, cut.at) { return none }
+
   // If the sensors lost sight of what followed, nothing says that it was slight or soon stopped.
   followed = Span { start: cut.at, end: rest.end + activity.tuning.max_pause + 1 }
   if rest.end < slot.end and activity.blind.touches(followed) { return cut }
 
-  arrival = try activity.meeting_in(Span { start: cut.at, end: min(rest.end, slot.end + max_late) })
+  arrival = try activity.meeting_in(Span { start: cut.at, end: until })
 
   // With no sign of new people, use that soon stops is the same group overrunning.
   left = Span { start: max(cut.at, slot.start), end: slot.end }
@@ -136,7 +140,8 @@ fn walk_ins(
       and span.end - due > max_early
       and not bookings.any(next => due <= next.slot.span.start <= due + max_early)
       and likeliest_cut(period, span, due, activity) is some(cut)
-      and cut.has_evidence() {
+      and cut.has_evidence()
+      and activity.used_until(span, cut.at) - due > max_early {
     proposed.push(cut)
   }
 

@@ -51,9 +51,27 @@ spec fn is_wary(unwatched: Timeline, key: Str, logs: Logs, max_silence: Int) -> 
 // The events in the meeting's own room show more than a few looks through the door.
 spec fn really_happened(meeting: Meeting, logs: Logs, min_meeting: Int) -> Bool {
   logs.rooms.get(meeting.room.key) is some(log)
-    and Events { motion: log.motion, sessions: displays.sessions(log.plugs) }.are_more_than_looks(
-      meeting.span, min_meeting,
+    and meeting.is_shown_by(
+      Events { motion: log.motion, sessions: displays.sessions(log.plugs) },
+      min_meeting,
     )
+}
+
+// The evidence was worked out from this room's own log. With no log, it has no events.
+spec fn is_evidence_from(room: Evidence, key: Str, logs: Logs, tuning: Tuning) -> Bool {
+  is_wary(room.unwatched, key, logs, tuning.max_silence)
+    and room.activity.tuning == tuning
+    and match logs.rooms.get(key) {
+      some(log) => room.activity.events.motion == log.motion
+        and room.activity.events.sessions == displays.sessions(log.plugs)
+      none => room.activity.events.motion.size == 0 and room.activity.events.sessions.size == 0
+    }
+}
+
+spec fn is_found_in(meeting: Meeting, rooms: Map<Text, Evidence>) -> Bool {
+  rooms.get(meeting.room.key) is some(room)
+    and room.activity.events.are_more_than_looks(meeting.span, room.activity.tuning.min_meeting)
+    and room.activity.events.has_sign(meeting.span.end - 1)
 }
 
 // If the meeting goes past its booked end, its room's sensors saw motion in its last minute.
@@ -179,44 +197,74 @@ pub fn rebuild(bookings: [Booking], logs: Logs, tuning: Tuning) -> History {
   span = logs.span else fail EmptyLogs {}
   names = room_names(bookings, logs)
   standing = standing_by_room(bookings)
-  var found = List<Meeting>(), evidence = Map<Text, Evidence>(), rooms = List<Room>()
+  var found = List<Meeting>(), evidence = Map<Text, Evidence>()
   for key, name in names {
-    invariant every meeting in found { really_happened(meeting, logs, tuning.min_meeting) }
+    invariant every meeting in found { is_found_in(meeting, evidence) }
     invariant every meeting in found { not _rest.has(meeting.room.key) }
     invariant never_share_a_room(found)
-    invariant every room in rooms { not _rest.has(room.name.key) }
-    invariant every done, _ in names { _rest.has(done) or has_room(rooms, done) }
-    invariant has_no_room_twice(rooms)
-    invariant every room in rooms { room.is_used_for(found) }
-    invariant every room in rooms { room.is_booked_for(bookings) }
-    invariant every room in rooms {
-      is_wary(room.timelines.unwatched, room.name.key, logs, tuning.max_silence)
-    }
-
-    invariant every done, room in evidence {
-      is_wary(room.unwatched, done, logs, tuning.max_silence)
-    }
+    invariant every done, room in evidence { is_evidence_from(room, done, logs, tuning) }
 
     no_sensors = RoomLog { name }
     no_bookings = List<Booking>()
     log = logs.rooms.get(key) else no_sensors
-    own_bookings = standing.get(key) else no_bookings
     unwatched = log.unwatched(tuning.max_silence)
     activity = Activity(log.motion, displays.sessions(log.plugs), unwatched, tuning)
-    own_meetings = meetings.find(name, activity, own_bookings)
-    used = Timeline.of(own_meetings.map(meeting => meeting.span))
-    booked = Timeline.of(own_bookings.map(booking => booking.slot.span))
-    rooms.push(Room { name, timelines: Timelines { used, booked, unwatched } })
+    own_meetings = meetings.find(name, activity, standing.get(key) else no_bookings)
+    used = Timeline.of(own_meetings.filter_map(meeting => meeting.listed_span(activity)))
     evidence[key] = Evidence { activity, used, unwatched }
     found.append(own_meetings)
   }
 
-  rooms.sort_by(room => room.name.key[..])
   found.sort_by(meeting => (meeting.span.start, meeting.room.key[..]))
   missing = missing_groups(bookings, found, evidence)
+  var listed = trace_and_list(found, missing, edit evidence)
+
+  // A traced meeting has a new booked end, so a room that it seemed to take may have been free.
+  revised = missing_groups(bookings, found, evidence)
+  if revised != missing { listed = trace_and_list(found, revised, edit evidence) }
+
+  rooms = accounts(names, standing, evidence)
+  verdicts = judge_all(bookings, listed, evidence, span)
+  History { span, meetings: listed, verdicts, rooms, tuning }
+}
+
+// Returns the meetings as they're listed, and brings the minutes that each room was used into line.
+fn trace_and_list(
+  take found: List<Meeting>,
+  missing: [Missing],
+  edit rooms: Map<Text, Evidence>,
+) -> List<Meeting> {
   moves.trace_groups(edit found, missing)
-  verdicts = judge_all(bookings, found, evidence, span)
-  History { span, meetings: found, verdicts, rooms, tuning }
+  var listed = List<Meeting>(), used = Map<Text, List<Span>>()
+  for meeting in take found {
+    span = meeting.listed_span(room_of(meeting.room, rooms).activity) else continue
+    used.get_or_insert(meeting.room.key, []).push(span)
+    listed.push(Meeting { ..meeting, span })
+  }
+
+  for key, edit room in rooms { room.used = Timeline.of(used.swap_remove(key) else []) }
+  listed
+}
+
+// Returns the rooms in order of their names.
+fn accounts(
+  names: Map<Text, Name>,
+  standing: Map<Text, List<Booking>>,
+  evidence: Map<Text, Evidence>,
+) -> List<Room> {
+  var rooms = List<Room>()
+  for key, name in names {
+    no_bookings = List<Booking>()
+    booked = Timeline.of((standing.get(key) else no_bookings).map(booking => booking.slot.span))
+    seen = room_of(name, evidence)
+    rooms.push(Room {
+      name,
+      timelines: Timelines { used: seen.used, booked, unwatched: seen.unwatched },
+    })
+  }
+
+  rooms.sort_by(room => room.name.key[..])
+  rooms
 }
 
 // Returns every room's name, by its key. The logs' spelling is preferred.
@@ -257,8 +305,8 @@ fn standing_by_room(bookings: [Booking]) -> Map<Text, List<Booking>> {
   standing
 }
 
-fn room_of(booking: Booking, rooms: Map<Text, Evidence>) -> read Evidence {
-  rooms.get(booking.slot.room.key) else panic("every booked room has evidence")
+fn room_of(name: Name, rooms: Map<Text, Evidence>) -> read Evidence {
+  rooms.get(name.key) else panic("every booked or logged room has evidence")
 }
 
 fn missing_groups(
@@ -275,7 +323,7 @@ fn missing_groups(
     .filter(booking => not booking.is_canceled and not attended.has(booking.id))
     .map(booking => Missing {
       booking,
-      was_room_taken: room_of(booking, rooms).was_taken(booking.slot.span),
+      was_room_taken: room_of(booking.slot.room, rooms).was_taken(booking.slot.span),
     })
 }
 
@@ -323,7 +371,7 @@ fn judge_all(
     invariant every verdict in verdicts { verdict.agrees_with(found) }
 
     own = by_booking.swap_remove(booking.id) else []
-    outcome = outcomes.judge(booking, own, room_of(booking, rooms), logged)
+    outcome = outcomes.judge(booking, own, room_of(booking.slot.room, rooms), logged)
     met_before_canceling = walk_ins.met_before_canceling(booking)
     verdicts.push(Verdict { booking, outcome, meetings: own, met_before_canceling })
   }

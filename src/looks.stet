@@ -39,7 +39,6 @@ pub spec fn Events.has_three_close(self, span: Span) -> Bool {
 pub spec fn Events.are_more_than_looks(self, span: Span, min_meeting: Int) -> Bool {
   span.end - span.start >= min_meeting
     and @has_sign(span.start)
-    and @has_sign(span.end - 1)
     and (min_meeting < 5 or @has_apart(3, span.start, span.end))
     and (not @are_quick() or @has_three_close(span) or @has_apart(5, span.start, span.end))
 }

@@ -3,6 +3,7 @@ import ./activity { Activity }
 import ./calendar { Booking }
 import ./changeovers { Part, Sign }
 import ./fit { closeness, fits, max_early }
+import ./looks { Events }
 import ./rows { Name }
 import ./timeline { Span }
 
@@ -22,17 +23,32 @@ pub data Meeting {
   traced_by: Clue? = none,
 }
 
+// It's more than a few looks, and ends with a sign of people or at its booked end.
+pub spec fn Meeting.is_shown_by(self, events: Events, min_meeting: Int) -> Bool {
+  events.are_more_than_looks(@span, min_meeting)
+    and (events.has_sign(@span.end - 1) or @booking?.slot.span.end == @span.end)
+}
+
+// Returns the minutes that the meeting is listed with, if any. A laptop doesn't take it past its
+// booked end.
+pub fn Meeting.listed_span(self, activity: Activity) -> Span? {
+  booking = @booking else return @span
+  activity.without_left_laptop(@span, booking.slot.span.end)
+}
+
 spec fn never_overlap(meetings: [Meeting]) -> Bool {
   every i in 0..meetings.size {
     every j in 0..i { meetings[j].span.end <= meetings[i].span.start }
   }
 }
 
-// The bookings are the room's own, in order of their starts, and without the canceled ones.
+// The bookings are the room's own, in order of their starts, and without the canceled ones. A
+// meeting still has all its laptop's minutes, since tracing may give it another booked end.
 pub fn find(room: Name, activity: Activity, bookings: [Booking]) -> List<Meeting> {
   claim never_overlap(result)
   claim every meeting in result {
     activity.events.are_more_than_looks(meeting.span, activity.tuning.min_meeting)
+      and activity.events.has_sign(meeting.span.end - 1)
   }
 
   claim every meeting in result { meeting.room == room }
@@ -40,11 +56,11 @@ pub fn find(room: Name, activity: Activity, bookings: [Booking]) -> List<Meeting
   periods = activity.periods()
   nearby = bookings_during(periods, bookings)
   var meetings = List<Meeting>(), laptops_by_booking = Map<Text, List<Name>>()
+  var previous: Span? = none
   for at, period in periods {
     invariant every done in meetings { at > 0 and done.span.end <= periods[at - 1].end }
 
-    before = meetings.last().map(earlier => earlier.span)
-    holder = holder_of(period, activity, nearby[at], before, laptops_by_booking)
+    holder = holder_of(period, activity, nearby[at], previous, laptops_by_booking)
     parts = changeovers.split(period, nearby[at], holder, activity)
     for part_at, part in parts {
       invariant every done in meetings {
@@ -53,13 +69,14 @@ pub fn find(room: Name, activity: Activity, bookings: [Booking]) -> List<Meeting
 
       span = activity.meeting_in(part.span) else continue
       laptops = laptops_in(activity, span)
-      previous = meetings.last().map(earlier => earlier.span)
       booking = booking_for(span, laptops, nearby[at], previous, laptops_by_booking, part.handed_to)
+      meeting = Meeting { room, span, changeover: part.opened_by, laptops, booking }
+      previous = meeting.listed_span(activity) else continue
       if booking is some(held) {
         laptops_by_booking.get_or_insert(held.id, []).extend(laptops)
       }
 
-      meetings.push(Meeting { room, span, changeover: part.opened_by, laptops, booking })
+      meetings.push(meeting)
     }
   }
 

@@ -7,7 +7,9 @@ fn found(bookings: Str, motion: Str, sessions: Str = "") -> Text {
   activity =
     Activity(helpers.motion(motion), helpers.sessions(sessions), Timeline.of([]), Tuning {})
   find(Name("Oak"), activity, helpers.bookings(bookings))
-    .map(meeting => "{meeting.booking?.id else "walk-in"} {clocks(meeting.span)}")
+    .filter_map(
+      meeting => "{meeting.booking?.id else "walk-in"} {clocks(try meeting.listed_span(activity))}"
+    )
     .join(", ")
 }
 
@@ -112,4 +114,40 @@ test "in a chain of overruns with a lull at each changeover, every group has its
   }
 
   expect found(booked, moving) == expected.join(", ")
+}
+
+test "past its booked end, a meeting lasts through its last motion, but for a look or two" {
+  (moving, end) = each(
+    ("9:00-9:55", "10:00"),
+    ("9:00-10:12", "10:12"),
+    ("9:00-9:55 10:01", "10:00"),
+    ("9:00-9:55 10:08 10:15-10:17", "10:00"),
+    ("9:00-10:12 10:14", "10:15"),
+    ("9:00-9:55 10:05 10:10 10:15", "10:16"),
+    ("9:00-9:55 10:15-10:18", "10:18"),
+  )
+  expect found("a@9:00-10:00", moving, "ann@9:02-10:20") == "a 9:00-{end}"
+}
+
+test "a meeting that only a laptop shows ends at its booked end, if it's still long enough" {
+  expect found("a@9:30-10:00", each("", "10:05"), "ann@9:40-10:10") == "a 9:40-10:00"
+  expect found("a@9:00-10:00", "9:00-9:20", "ann@9:01-9:19 ann@9:56-10:20") == "a 9:00-9:20"
+  expect found("a@9:00-10:00", "9:00-9:55", "ann@9:02-9:58 ann@10:02-10:14") == "a 9:00-10:00"
+}
+
+test "a laptop counts in full inside a slot, and for a walk-in" {
+  expect found("a@9:00-10:00", "9:00-9:30", "ann@9:02-9:50") == "a 9:00-9:50"
+  expect found("", "9:00-9:55", "ann@9:02-10:20") == "walk-in 9:00-10:20"
+  expect found("a1@9:00-10:00 a2@10:00-11:00", "9:00-9:55", "ann@9:02-10:20")
+    == "a1 9:00-10:00, a2 10:00-10:20"
+}
+
+test "what's left of a laptop's minutes is neither a walk-in nor the next group's meeting" {
+  booked = "a@9:00-10:00 {each("", "b@10:00-10:30")}"
+  expect found(booked, "9:00-9:55 9:54 9:54 9:54", "ann@9:02-9:40 ann@9:50-10:20") == "a 9:00-10:00"
+}
+
+test "a new laptop still shows a group that sits still" {
+  expect found("a@9:00-10:00 b@10:00-11:00", "9:00-9:55", "ann@9:02-9:54 bo@10:02-10:30")
+    == "a 9:00-9:55, b 10:02-10:30"
 }

@@ -54,7 +54,7 @@ pub fn Evidence.was_taken(self, slot: Span) -> Bool {
 
 // Outside the room's meetings, there's too little to call a meeting, but more than a look or two.
 fn Evidence.has_stray_signs(self, slot: Span) -> Bool {
-  looks = @activity.signs.within(slot).count(run => not @used.touches(run))
+  looks = @activity.stirs_in(slot).count(run => not @used.touches(run))
   looks >= looks_that_add_up
     or @activity.sessions_in(Span { start: slot.start - max_early, end: slot.end })
       .any(session => session.span.overlap(slot) > 0 and not @used.touches(session.span))

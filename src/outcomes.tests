@@ -64,3 +64,9 @@ test "a later walk-in's motion and laptop don't make a no-show unclear" {
   expect outcome_of(room("Oak", "9:40-10:30/2")) == :no_show
   expect outcome_of(room("Oak", "9:40-10:30", "zed@9:42-10:28")) == :no_show
 }
+
+test "the laptop that the last group left is no look, and hides none" {
+  booked = bookings("a@9:00-10:00 b@10:00-11:00")
+  (looks, outcome) = each(("10:35 10:50", Outcome.no_show), ("10:05 10:15 10:50", Outcome.unclear))
+  expect outcomes_of(booked, room("Oak", "9:00-9:55 {looks}", "ann@9:02-10:20")) == [:held, outcome]
+}
