@@ -292,6 +292,24 @@ test "a forgotten laptop neither gets its group blamed nor hides a no-show" with
   })
 }
 
+test "a group isn't blamed for the workshop that follows it" with scenarios {
+  bookings = [
+    booked("budget", "Oak", 4, "09:00-10:00", "Ann"),
+    booked("workshop", "Oak", 4, "10:00-17:00", "Bob"),
+    booked("sales", "Elm", 4, "09:00-10:00", "Cat"),
+    booked("training", "Elm", 4, "10:00-17:00", "Dev"),
+  ]
+  hourly = "8:00-18:01/60"
+  motion = [day_of("Elm", 4, hourly, "9:00-10:29"), day_of("Oak", 4, hourly, "9:00-13:00")]
+  with_tool(() => {
+    expect shown("meetings", bookings, motion) == [
+      "Elm,2027-01-04 09:00,2027-01-04 10:29,89,sales,Sales,",
+      "Oak,2027-01-04 09:00,2027-01-04 10:00,60,budget,Budget,",
+      "Oak,2027-01-04 10:00,2027-01-04 13:00,180,workshop,Workshop,calendar only",
+    ]
+  })
+}
+
 test "times at both ends of the calendar are handled" with scenarios {
   with_tool(() => {
     write_file("b.csv", "booking,room,start,end,status\nall,Oak,0001-01-02,9999-12-31 23:59:59,\n")
