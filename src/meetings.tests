@@ -151,3 +151,24 @@ test "a new laptop still shows a group that sits still" {
   expect found("a@9:00-10:00 b@10:00-11:00", "9:00-9:55", "ann@9:02-9:54 bo@10:02-10:30")
     == "a 9:00-9:55, b 10:02-10:30"
 }
+
+type SlotLength = Int where 10 <= it <= 480
+type Gap = Int where 0 <= it <= 10
+
+test "with no sign, an overrun takes under 30 minutes of the next slot, and under half" (
+  length: SlotLength,
+  gap: Gap,
+) {
+  due = at("10:00") + gap
+  booked = "a@9:00-10:00 b@{clocks(Span { start: due, end: due + length })}"
+  for covered in [5, 29, 30, 31, (length - 1) / 2, (length + 1) / 2, length] {
+    if covered > length { continue }
+    left = clock(due + covered)
+    expect found(booked, "9:00-{left}")
+      == if covered < 30 and 2 * covered < length {
+        "a 9:00-{left}"
+      } else {
+        "a 9:00-{clock(due)}, b {clock(due)}-{left}"
+      }
+  }
+}
