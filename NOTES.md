@@ -17,9 +17,6 @@
 - **Who was in the room?** Motion can't say. People who use a booked room in the first half of its
   slot are taken for its group, so squatters can hide an abandoned series. And an overrun into a
   slot whose group never meant to come is still reported, with "weren't seen".
-- **How long may an overrun with no sign be?** Up to half of the next slot. So if a 10:00-17:00
-  workshop follows without a sign and stops for lunch at 13:00, the group before it is blamed for
-  three hours. The alternative is a limit, past which the calendar decides.
 - **Is a group that comes in the second half of a long booking a no-show?** Yes, unless a laptop
   shows who it is. That includes an all-day booking that's only used in the afternoon. The
   alternative is "unclear".
@@ -82,7 +79,9 @@ The numbers are the defaults. Those with an option beside them can be changed.
 - The signs are a lull, a rush and a new laptop, from 15 minutes before the next booking to 30
   minutes into it. The minute with the most signs wins, and then the one nearest to the booked time.
 - A group hasn't left while its laptop is on the display.
-- With no sign, use that covers half of the next slot is split by the calendar. Less is an overrun.
+- With no sign, use that covers 30 minutes of the next slot, or half of it, is split by the calendar.
+  Less than both is an overrun. Both are measured from when the earlier group's laptop was unplugged,
+  if that's in the slot.
 - An outage may hide a changeover, or look like one. So if one begins before the sign that would
   win, the split is at the booked time, or when the earlier group's laptop was unplugged. Use that
   runs into an outage, or into the end of the logs, isn't taken to have stopped there.

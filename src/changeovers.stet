@@ -8,6 +8,9 @@ import ./timeline { Minute, Span }
 // Signs of a changeover are looked for until this many minutes after it was due.
 const max_late = 30
 
+// With no sign of a changeover, use that covers this much of the next slot is that slot's meeting.
+const too_long_for_overrun = 30
+
 pub table Sign | words: Str {
   new_laptop   | "new laptop"
   lull         | "lull"
@@ -118,11 +121,9 @@ fn handover(period: Span, rest: Span, owner: Booking?, next: Booking, activity: 
 
   // With no sign of new people, use that soon stops is the same group overrunning.
   left = Span { start: max(cut.at, slot.start), end: slot.end }
-  if stays_on or cut.has_evidence() or 2 * arrival.overlap(left) >= left.length() {
-    cut
-  } else {
-    none
-  }
+  covered = arrival.overlap(left)
+  goes_on = covered >= too_long_for_overrun or 2 * covered >= left.length()
+  if stays_on or cut.has_evidence() or goes_on { cut } else { none }
 }
 
 // Finds where people with no booking took over, in a span that no booked group took over.
