@@ -310,6 +310,21 @@ test "a group isn't blamed for the workshop that follows it" with scenarios {
   })
 }
 
+test "an all-day booking that's used for an hour of the afternoon is unclear" with scenarios {
+  bookings = [
+    booked("audit", "Elm", 4, "09:00-17:00", "Cat"),
+    booked("workshop", "Oak", 4, "09:00-17:00", "Bob"),
+  ]
+  hourly = "8:00-18:01/60"
+  motion = [day_of("Elm", 4, hourly, "13:05-14:04"), day_of("Oak", 4, hourly, "13:05-14:05")]
+  with_tool(() => {
+    expect shown("bookings", bookings, motion) == [
+      "audit,Audit,Elm,2027-01-04 09:00,480,0,no-show",
+      "workshop,Workshop,Oak,2027-01-04 09:00,480,0,unclear",
+    ]
+  })
+}
+
 test "times at both ends of the calendar are handled" with scenarios {
   with_tool(() => {
     write_file("b.csv", "booking,room,start,end,status\nall,Oak,0001-01-02,9999-12-31 23:59:59,\n")
