@@ -70,3 +70,32 @@ test "the laptop that the last group left is no look, and hides none" {
   (looks, outcome) = each(("10:35 10:50", Outcome.no_show), ("10:05 10:15 10:50", Outcome.unclear))
   expect outcomes_of(booked, room("Oak", "9:00-9:55 {looks}", "ann@9:02-10:20")) == [:held, outcome]
 }
+
+type Pause = Int where 11 <= it <= 60
+type Length = Int where 5 <= it <= 70
+data Visit { pause: Pause, length: Length, is_traced: Bool }
+type Visits = List<Visit> where it.size <= 4
+
+test "a booking whose group wasn't seen is unclear just if walk-ins take an hour of its slot" (
+  visits: Visits,
+) {
+  slot = helpers.span("9:00-{each("14:30", "17:00")}")
+  var booked = bookings("a@{helpers.clocks(slot)}"), moving = "8:30-9:04", connected = ""
+  var now = at("13:00"), taken = 4
+  for index, visit in visits {
+    stay = Span { start: now + visit.pause, end: now + visit.pause + visit.length }
+    now = stay.end
+    moving.add(" {helpers.clocks(stay)}")
+
+    // A group that moved here from another room is no walk-in.
+    if visit.is_traced {
+      booked += bookings("{index}@{helpers.clocks(stay)}", "Elm")
+      connected.add(" {index}@{helpers.clocks(stay)}")
+    } else {
+      taken += stay.overlap(slot)
+    }
+  }
+
+  expect outcomes_of(booked, room("Oak", moving, connected))[0]
+    == if taken >= 60 { :unclear } else { :no_show }
+}
