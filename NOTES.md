@@ -17,9 +17,6 @@
 - **Who was in the room?** Motion can't say. People who use a booked room in the first half of its
   slot are taken for its group, so squatters can hide an abandoned series. And an overrun into a
   slot whose group never meant to come is still reported, with "weren't seen".
-- **Is a group that comes in the second half of a long booking a no-show?** Yes, unless a laptop
-  shows who it is. That includes an all-day booking that's only used in the afternoon. The
-  alternative is "unclear".
 - **Which came first, of an `offline` and an `online` with the same time?** The `online` is taken
   to. So in a log without seconds, a quick restart leaves the room offline until its next `online`,
   whatever heartbeats follow. The alternative is to let a later heartbeat end the outage.

@@ -371,7 +371,7 @@ fn judge_all(
     invariant every verdict in verdicts { verdict.agrees_with(found) }
 
     own = by_booking.swap_remove(booking.id) else []
-    outcome = outcomes.judge(booking, own, room_of(booking.slot.room, rooms), logged)
+    outcome = outcomes.judge(booking, own, room_of(booking.slot.room, rooms), walk_ins, logged)
     met_before_canceling = walk_ins.met_before_canceling(booking)
     verdicts.push(Verdict { booking, outcome, meetings: own, met_before_canceling })
   }

@@ -4,6 +4,10 @@ import ./calendar { Booking }
 import ./fit { max_early }
 import ./meetings { Meeting }
 import ./timeline { Span, Timeline }
+import ./walk_ins { WalkIns }
+
+// Walk-ins that take this many minutes of a slot may have been its own group, coming late.
+const doubtful_use = 60
 
 pub table Outcome | words: Str {
   held            | "held"
@@ -24,7 +28,13 @@ pub data Evidence {
 }
 
 // `meetings` has the booking's own meetings, in any room.
-pub fn judge(booking: Booking, meetings: [Meeting], room: Evidence, logged: Span) -> Outcome {
+pub fn judge(
+  booking: Booking,
+  meetings: [Meeting],
+  room: Evidence,
+  walk_ins: WalkIns,
+  logged: Span,
+) -> Outcome {
   claim if result is :no_show {
     every minute in booking.slot.span.start..booking.slot.span.end {
       not room.unwatched.has(minute)
@@ -43,6 +53,7 @@ pub fn judge(booking: Booking, meetings: [Meeting], room: Evidence, logged: Span
   if room.was_taken(slot) { return :room_taken }
   if slot.start < logged.start or slot.end > logged.end { return :outside_logs }
   if room.unwatched.touches(slot) { return :unwatched }
+  if walk_ins.minutes_in(booking.slot) >= doubtful_use { return :unclear }
   if room.has_stray_signs(slot) { :unclear } else { :no_show }
 }
 

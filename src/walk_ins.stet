@@ -31,6 +31,11 @@ fn WalkIns.during(self, slot: Slot) -> [WalkIn] {
   in_room[first..last]
 }
 
+// Counts the slot's minutes that walk-ins take.
+pub fn WalkIns.minutes_in(self, slot: Slot) -> Int {
+  @during(slot).sum(walk_in => walk_in.span.overlap(slot.span))
+}
+
 // Says whether the booking's group seems to have met, and only then to have canceled it.
 pub fn WalkIns.met_before_canceling(self, booking: Booking) -> Bool {
   canceled_at = booking.canceled_at else return false
