@@ -325,6 +325,15 @@ test "an all-day booking that's used for an hour of the afternoon is unclear" wi
   })
 }
 
+test "a display's restart doesn't hide the no-shows before it" with scenarios {
+  bookings = [4, 5, 6].map(day => booked("sync{day}", "Oak", day, "09:00-09:30", "Ann", "sync"))
+  motion = [4, 5, 6, 7].map(day => day_of("Oak", day, "8:00 9:00 10:00"))
+  with_tool(() => {
+    expect shown("abandoned", bookings, motion, ["Oak,2027-01-07 08:30,online,\n"])
+      == ["sync,Sync6,Ann,Oak,not in the logs,3,0,0,0"]
+  })
+}
+
 test "times at both ends of the calendar are handled" with scenarios {
   with_tool(() => {
     write_file("b.csv", "booking,room,start,end,status\nall,Oak,0001-01-02,9999-12-31 23:59:59,\n")
