@@ -68,6 +68,9 @@ pub fn Health.outages(self, max_silence: Size) -> List<Span> {
 // A display's last event may be days old, so a logged outage begins when it's logged.
 pub fn Health.display_outages(self) -> List<Span> {
   claim every minute in -forever..forever { any_has(result, minute) or @is_working_display(minute) }
+  claim every minute in -forever..forever {
+    if any_has(result, minute) { @is_logged_offline(minute) }
+  }
 
   came_online = @came_online.sorted()
   logged = @went_offline.map(down => outage_from(down, [], came_online))
