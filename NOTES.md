@@ -6,9 +6,6 @@
 - **How do we know that a sensor was offline?** A dead battery logs nothing. So a sensor counts as
   offline when the log says so, and also when it has been silent for too long. A log without
   heartbeats therefore gives few no-shows, unless the user allows a longer silence.
-- **What does `online` mean with no `offline` before it?** It's all that a sensor logs after a power
-  cut, so the sensor counts as offline since its last sign of life. For a display, which has no
-  heartbeats, that's its last event, and may be days before.
 - **Does an outage of one sensor, or for part of a booking, count?** Yes. One minute without one of
   the room's sensors is enough to keep a booking from being called a no-show.
 - **How many looks make a meeting?** People who sit still, and slow sensors, give the same events as
@@ -22,7 +19,8 @@
   whatever heartbeats follow. The alternative is to let a later heartbeat end the outage.
 
 ## Rules that must always hold
-1. A booking is never called a no-show if any of its room's sensors was offline during it.
+1. A booking is never called a no-show if a motion sensor in its room was offline during it, or its
+   display was logged as offline.
 2. A brief look through the door doesn't make a meeting.
 3. Each room's minutes are counted once, even if it was double-booked.
 4. A canceled occurrence never counts against its series.

@@ -352,7 +352,7 @@ test "a series is charged with just the no-shows since its group really last met
 type Trace = offline_late | offline_on_return | only_online
 
 // The truth here is when the sensor had no power, and not what the rules make of its log.
-test "no no-show falls in a power cut, whatever the sensor managed to log" {
+test "no no-show falls in a motion sensor's power cut, whatever it managed to log" {
   trace = each(Trace.all)
   is_display = each(false, true)
   down = each(61, 75, 119, 120, 121)
@@ -380,8 +380,11 @@ test "no no-show falls in a power cut, whatever the sensor managed to log" {
   }
 
   for minute, verdict in files.rebuild(Tuning {}).verdicts {
-    if down <= minute <= up { expect verdict.outcome == :unwatched }
-    if minute < 40 or minute > up { expect verdict.outcome == :no_show }
+    if is_display or minute < 40 or minute > up {
+      expect verdict.outcome == :no_show  // A display's lone `online` is no outage.
+    } else if minute >= down {
+      expect verdict.outcome == :unwatched
+    }
   }
 }
 

@@ -35,13 +35,6 @@ spec fn Health.is_coming_online(self, minute: Int, up: Moment) -> Bool {
   minute <= minute_of(up) and every sign in @heard { sign <= minute or sign >= minute_of(up) }
 }
 
-// An `offline` came before this `online`, with no other `online` between them.
-spec fn Health.ends_logged_outage(self, up: Moment) -> Bool {
-  any down in @went_offline {
-    down < up and every other in @came_online { other <= down or other >= up }
-  }
-}
-
 // This is for a motion sensor, which is expected to report regularly.
 pub spec fn Health.is_working(self, minute: Int, max_silence: Int) -> Bool {
   @is_heard_around(minute, max_silence)
@@ -50,11 +43,8 @@ pub spec fn Health.is_working(self, minute: Int, max_silence: Int) -> Bool {
     and every up in @came_online { not @is_coming_online(minute, up) }
 }
 
-// A display is silent unless it's used, so only `offline` and `online` tell against it.
-pub spec fn Health.is_working_display(self, minute: Int) -> Bool {
-  not @is_logged_offline(minute)
-    and every up in @came_online { @ends_logged_outage(up) or not @is_coming_online(minute, up) }
-}
+// A display is silent unless it's used, so only an `offline` tells against it.
+pub spec fn Health.is_working_display(self, minute: Int) -> Bool { not @is_logged_offline(minute) }
 
 // Returns the outages of a sensor that's expected to report regularly.
 pub fn Health.outages(self, max_silence: Size) -> List<Span> {
@@ -62,45 +52,26 @@ pub fn Health.outages(self, max_silence: Size) -> List<Span> {
     any_has(result, minute) or @is_working(minute, max_silence)
   }
 
-  joined(joined(@logged_outages(), @outages_before(@came_online)), @silences(max_silence))
+  joined(joined(@logged_outages(), @power_cuts()), @silences(max_silence))
 }
 
 // A display's last event may be days old, so a logged outage begins when it's logged.
 pub fn Health.display_outages(self) -> List<Span> {
-  claim every minute in -forever..forever { any_has(result, minute) or @is_working_display(minute) }
-  claim every minute in -forever..forever {
-    if any_has(result, minute) { @is_logged_offline(minute) }
-  }
+  claim every minute in -forever..forever { any_has(result, minute) != @is_working_display(minute) }
 
   came_online = @came_online.sorted()
-  logged = @went_offline.map(down => outage_from(down, [], came_online))
-  joined(logged, @outages_before(@unexplained_returns()))
-}
-
-// Returns the times when it came online with no `offline` to explain that.
-fn Health.unexplained_returns(self) -> List<Moment> {
-  claim every up in @came_online { @ends_logged_outage(up) or result.has(up) }
-
-  went_offline = @went_offline.sorted()
-  came_online = @came_online.sorted()
-  @came_online.filter(up => not is_explained(up, went_offline, came_online))
-}
-
-fn is_explained(up: Moment, went_offline: [Moment], came_online: [Moment]) -> Bool {
-  downs = went_offline.partition_point(down => down < up)
-  ups = came_online.partition_point(other => other < up)
-  downs > 0 and (ups == 0 or came_online[ups - 1] <= went_offline[downs - 1])
+  @went_offline.map(down => outage_from(down, [], came_online))
 }
 
 // After a power cut, a sensor logs only `online`. It may have been down since it was last heard.
-fn Health.outages_before(self, ups: [Moment]) -> List<Span> {
+fn Health.power_cuts(self) -> List<Span> {
   claim every minute in -forever..forever {
-    any_has(result, minute) or every up in ups { not @is_coming_online(minute, up) }
+    any_has(result, minute) or every up in @came_online { not @is_coming_online(minute, up) }
   }
 
-  if ups.is_empty() { return [] }
+  if @came_online.is_empty() { return [] }
   heard = @heard.sorted()
-  ups.map(up => outage_until(up, heard))
+  @came_online.map(up => outage_until(up, heard))
 }
 
 fn outage_until(up: Moment, heard: [Minute]) -> Span {

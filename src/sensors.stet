@@ -54,7 +54,6 @@ pub fn Logs.read_displays(edit self, text: Str, local_zone: zone.Zone) {
     laptop = row.optional("device").map(name => Name(name))
 
     @change_room(Name(row.required("room")), at, room => {
-      if event is not :offline { room.display.heard.push(minute_of(at)) }
       match event {
         :connect | :disconnect =>
           room.plugs.push(Plug { at, is_connect: event is :connect, laptop })

@@ -61,10 +61,10 @@ test "an outage that's only logged as the sensor comes back isn't cut short" {
   expect unwatched_with(["09:55:10,offline,", "09:55:40,online,"]) == "9:00-9:56"
 }
 
-test "a display that comes online with no offline was down since its last event" {
-  expect unwatched_with([], ["09:55,online,"]) == "9:00-9:56"
-  expect unwatched_with([], ["09:20,disconnect,", "09:55,online,"]) == "9:20-9:56"
-  expect unwatched_with([], ["09:10,offline,", "09:15,online,", "09:55,online,"]) == "9:10-9:56"
+test "a display that comes online with no offline has no outage" {
+  expect unwatched_with([], ["09:55,online,"]) == ""
+  expect unwatched_with([], ["09:20,disconnect,", "09:55,online,"]) == ""
+  expect unwatched_with([], ["09:10,offline,", "09:15,online,", "09:55,online,"]) == "9:10-9:16"
   expect unwatched_with([], ["09:20,connect,", "09:50,offline,", "09:55,online,", "09:55,online,"])
     == "9:50-9:56"
 }
