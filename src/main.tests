@@ -334,6 +334,42 @@ test "a display's restart doesn't hide the no-shows before it" with scenarios {
   })
 }
 
+test "a quick restart's outage ends, but any other lasts until an online" with scenarios {
+  heartbeats = [day_of("Elm", 4, "8:00-15:01/60"), day_of("Oak", 4, "8:00-15:01/60")]
+  oak_down = heartbeats[..] + ["Oak,2027-01-04 09:10,offline\n"]
+  with_tool(() => {
+    expect shown(
+      "bookings",
+      [
+        booked("first", "Oak", 4, "09:30-10:00", "Ann"),
+        booked("second", "Oak", 4, "11:00-12:00", "Bob"),
+        booked("third", "Elm", 4, "13:00-14:00", "Cat"),
+      ],
+      oak_down + ["Oak,2027-01-04 09:10,online\n"],
+      ["Elm,2027-01-04 09:10,offline,\n", "Elm,2027-01-04 09:10,online,\n"],
+    )
+      == [
+        "first,First,Oak,2027-01-04 09:30,30,0,sensors offline",
+        "second,Second,Oak,2027-01-04 11:00,60,0,no-show",
+        "third,Third,Elm,2027-01-04 13:00,60,0,no-show",
+      ]
+
+    expect shown(
+      "bookings",
+      [
+        booked("first", "Oak", 4, "11:00-12:00", "Ann"),
+        booked("second", "Elm", 4, "13:00-14:00", "Bob"),
+      ],
+      oak_down,
+      ["Elm,2027-01-04 09:10,offline,\n", "Elm,2027-01-04 13:30,online,\n"],
+    )
+      == [
+        "first,First,Oak,2027-01-04 11:00,60,0,sensors offline",
+        "second,Second,Elm,2027-01-04 13:00,60,0,sensors offline",
+      ]
+  })
+}
+
 test "times at both ends of the calendar are handled" with scenarios {
   with_tool(() => {
     write_file("b.csv", "booking,room,start,end,status\nall,Oak,0001-01-02,9999-12-31 23:59:59,\n")
