@@ -8,10 +8,17 @@ pub data Health {
   came_online: List<Moment> = [],
 }
 
-// The log says that the sensor went offline, and doesn't say that it was back before this minute.
-pub spec fn Health.is_logged_offline(self, minute: Int) -> Bool {
+// The `offline` has come by this minute, and no later `online` says that it was back before it.
+spec fn Health.is_down_since(self, down: Moment, minute: Int) -> Bool {
+  minute_of(down) <= minute and every up in @came_online { up <= down or minute_of(up) >= minute }
+}
+
+// An `offline` with an `online` at the very same time is a restart. A motion sensor is back from
+// one at its next sign of life in a later minute.
+spec fn Health.is_logged_offline(self, minute: Int) -> Bool {
   any down in @went_offline {
-    minute_of(down) <= minute and every up in @came_online { up <= down or minute_of(up) >= minute }
+    @is_down_since(down, minute)
+      and not (@came_online.has(down) and any sign in @heard { minute_of(down) < sign <= minute })
   }
 }
 
@@ -43,8 +50,13 @@ pub spec fn Health.is_working(self, minute: Int, max_silence: Int) -> Bool {
     and every up in @came_online { not @is_coming_online(minute, up) }
 }
 
-// A display is silent unless it's used, so only an `offline` tells against it.
-pub spec fn Health.is_working_display(self, minute: Int) -> Bool { not @is_logged_offline(minute) }
+// A display is silent unless it's used, so only an `offline` tells against it, and a restart only
+// for its own minute.
+pub spec fn Health.is_working_display(self, minute: Int) -> Bool {
+  every down in @went_offline {
+    not @is_down_since(down, minute) or (@came_online.has(down) and minute_of(down) < minute)
+  }
+}
 
 // Returns the outages of a sensor that's expected to report regularly.
 pub fn Health.outages(self, max_silence: Size) -> List<Span> {
@@ -85,7 +97,7 @@ fn outage_until(up: Moment, heard: [Minute]) -> Span {
 // An outage is logged some time after it begins, so it's taken back to the last sign of life.
 fn Health.logged_outages(self) -> List<Span> {
   claim every minute in -forever..forever {
-    if @is_logged_offline(minute) or @is_going_offline(minute) { any_has(result, minute) }
+    any_has(result, minute) == (@is_logged_offline(minute) or @is_going_offline(minute))
   }
 
   heard = @heard.sorted()
