@@ -14,9 +14,6 @@
 - **Who was in the room?** Motion can't say. People who use a booked room in the first half of its
   slot are taken for its group, so squatters can hide an abandoned series. And an overrun into a
   slot whose group never meant to come is still reported, with "weren't seen".
-- **Which came first, of an `offline` and an `online` with the same time?** The `online` is taken
-  to. So in a log without seconds, a quick restart leaves the room offline until its next `online`,
-  whatever heartbeats follow. The alternative is to let a later heartbeat end the outage.
 
 ## Rules that must always hold
 1. A booking is never called a no-show if a motion sensor in its room was offline during it, or its
@@ -44,6 +41,9 @@ The numbers are the defaults. Those with an option beside them can be changed.
 **Outages**
 - A logged outage runs from the sensor's last sign of life until a strictly later `online`. A
   heartbeat or motion doesn't end it. A display's outage begins at its `offline`, and counts too.
+- An `offline` and an `online` with the very same time are a restart. Unless a later `online` ends
+  it first, a motion sensor's outage then ends at its next sign of life in a later minute, which
+  isn't part of it. A display's ends with the restart's minute.
 - A motion sensor's `online` also ends an outage that began at its last sign of life in an earlier
   minute. The minute of an `online` is part of the outage.
 - A motion sensor is also offline before its first event and after its last. So give a replacement

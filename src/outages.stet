@@ -72,7 +72,10 @@ pub fn Health.display_outages(self) -> List<Span> {
   claim every minute in -forever..forever { any_has(result, minute) != @is_working_display(minute) }
 
   came_online = @came_online.sorted()
-  @went_offline.map(down => outage_from(down, [], came_online))
+  @went_offline.map(down => Span {
+    start: minute_of(down),
+    end: end_of_outage(down, came_online, minute_of(down) + 1),
+  })
 }
 
 // After a power cut, a sensor logs only `online`. It may have been down since it was last heard.
@@ -106,16 +109,19 @@ fn Health.logged_outages(self) -> List<Span> {
 }
 
 fn outage_from(down: Moment, heard: [Minute], came_online: [Moment]) -> Span {
-  claim result.start <= minute_of(down)
-  claim result.end == forever
-    or any up in came_online { up > down and result.end == minute_of(up) + 1 }
-
   heard_before = heard.partition_point(minute => minute <= minute_of(down))
-  next_up = came_online.partition_point(up => up <= down)
   Span {
     start: if heard_before > 0 { heard[heard_before - 1] } else { minute_of(down) },
-    end: if next_up < came_online.size { minute_of(came_online[next_up]) + 1 } else { forever },
+    end: end_of_outage(down, came_online, heard.get(heard_before) else forever),
   }
+}
+
+// An outage lasts until a later `online`. After one at the very same time, it's over by
+// `end_of_restart`.
+fn end_of_outage(down: Moment, came_online: [Moment], end_of_restart: Minute) -> Minute {
+  next_up = came_online.partition_point(up => up <= down)
+  end = if next_up < came_online.size { minute_of(came_online[next_up]) + 1 } else { forever }
+  if next_up > 0 and came_online[next_up - 1] == down { min(end, end_of_restart) } else { end }
 }
 
 // Returns the long silences, including all the time before the first sign of life and after the

@@ -61,6 +61,21 @@ test "an outage that's only logged as the sensor comes back isn't cut short" {
   expect unwatched_with(["09:55:10,offline,", "09:55:40,online,"]) == "9:00-9:56"
 }
 
+test "a restart's outage ends at that sensor's next sign of life in a later minute" {
+  restart: List<Str> = ["09:10,offline,", "09:10,online,"]
+  expect unwatched_with(restart + ["09:10:30,motion,"]) == "9:00-10:00"
+  expect unwatched_with(restart + ["09:25,motion,"]) == "9:00-9:25"
+  expect unwatched_with(restart + ["09:00,motion,b", "09:25,motion,b", "11:00,motion,b"])
+    == "9:00-10:00"
+  expect unwatched_with([], restart) == "9:10-9:11"
+}
+
+test "an offline that's a second after an online is no restart" {
+  events: List<Str> = ["09:10:00,online,", "09:10:01,offline,"]
+  expect unwatched_with(events) == "9:00-11:00"
+  expect unwatched_with([], events) == "9:10-11:00"
+}
+
 test "a display that comes online with no offline has no outage" {
   expect unwatched_with([], ["09:55,online,"]) == ""
   expect unwatched_with([], ["09:20,disconnect,", "09:55,online,"]) == ""
