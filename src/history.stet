@@ -9,7 +9,7 @@ import ./moves { Missing }
 import ./outcomes { Evidence, Outcome }
 import ./rows { Name }
 import ./sensors { Logs, RoomLog }
-import ./timeline { Span, Timeline, forever }
+import ./timeline { Span, Timeline, any_has, forever }
 import ./tuning { Tuning }
 import ./walk_ins { WalkIns }
 
@@ -57,21 +57,27 @@ spec fn really_happened(meeting: Meeting, logs: Logs, min_meeting: Int) -> Bool 
     )
 }
 
-// The evidence was worked out from this room's own log. With no log, it has no events.
-spec fn is_evidence_from(room: Evidence, key: Str, logs: Logs, tuning: Tuning) -> Bool {
-  is_wary(room.unwatched, key, logs, tuning.max_silence)
-    and room.activity.tuning == tuning
-    and match logs.rooms.get(key) {
-      some(log) => room.activity.events.motion == log.motion
-        and room.activity.events.sessions == displays.sessions(log.plugs)
-      none => room.activity.events.motion.size == 0 and room.activity.events.sessions.size == 0
-    }
+// The activity was worked out from the room's own log, if it has one.
+spec fn is_from_log(activity: Activity, key: Str, logs: Logs) -> Bool {
+  logs.rooms.get(key) is not some(log)
+    or (activity.events.motion == log.motion
+      and activity.events.sessions == displays.sessions(log.plugs))
 }
 
+// The meeting is as `meetings.find` gave it, in its room's activity.
 spec fn is_found_in(meeting: Meeting, rooms: Map<Text, Evidence>) -> Bool {
   rooms.get(meeting.room.key) is some(room)
     and room.activity.events.are_more_than_looks(meeting.span, room.activity.tuning.min_meeting)
     and room.activity.events.has_sign(meeting.span.end - 1)
+}
+
+// The same once it's listed, when a laptop no longer takes it past its booked end.
+spec fn is_listed_from(meeting: Meeting, rooms: Map<Text, Evidence>) -> Bool {
+  rooms.get(meeting.room.key) is some(room)
+    and meeting.is_shown_by(room.activity.events, room.activity.tuning.min_meeting)
+    and (meeting.booking is not some(booking)
+      or meeting.span.end <= booking.slot.span.end
+      or room.activity.events.has_motion(meeting.span.end - 1))
 }
 
 // If the meeting goes past its booked end, its room's sensors saw motion in its last minute.
@@ -200,9 +206,16 @@ pub fn rebuild(bookings: [Booking], logs: Logs, tuning: Tuning) -> History {
   var found = List<Meeting>(), evidence = Map<Text, Evidence>()
   for key, name in names {
     invariant every meeting in found { is_found_in(meeting, evidence) }
+    invariant every meeting in found { logs.rooms.has(meeting.room.key) }
     invariant every meeting in found { not _rest.has(meeting.room.key) }
     invariant never_share_a_room(found)
-    invariant every done, room in evidence { is_evidence_from(room, done, logs, tuning) }
+    invariant every done, room in evidence {
+      is_from_log(room.activity, done, logs) and room.activity.tuning == tuning
+    }
+
+    invariant every done, room in evidence {
+      is_wary(room.unwatched, done, logs, tuning.max_silence)
+    }
 
     no_sensors = RoomLog { name }
     no_bookings = List<Booking>()
@@ -210,6 +223,9 @@ pub fn rebuild(bookings: [Booking], logs: Logs, tuning: Tuning) -> History {
     unwatched = log.unwatched(tuning.max_silence)
     activity = Activity(log.motion, displays.sessions(log.plugs), unwatched, tuning)
     own_meetings = meetings.find(name, activity, standing.get(key) else no_bookings)
+    prove every meeting in own_meetings { activity.events.has_sign(meeting.span.start) }
+    prove logs.rooms.has(key) or activity.events.sessions.size == 0
+    prove logs.rooms.has(key) or own_meetings.size == 0
     used = Timeline.of(own_meetings.filter_map(meeting => meeting.listed_span(activity)))
     evidence[key] = Evidence { activity, used, unwatched }
     found.append(own_meetings)
@@ -223,8 +239,18 @@ pub fn rebuild(bookings: [Booking], logs: Logs, tuning: Tuning) -> History {
   revised = missing_groups(bookings, found, evidence)
   if revised != missing { listed = trace_and_list(found, revised, edit evidence) }
 
-  rooms = accounts(names, standing, evidence)
+  prove every key, room in evidence { is_wary(room.unwatched, key, logs, tuning.max_silence) }
+  rooms = accounts(names, bookings, evidence)
   verdicts = judge_all(bookings, listed, evidence, span)
+  prove every verdict in verdicts {
+    if verdict.outcome is :no_show {
+      every minute in verdict.booking.slot.span.start..verdict.booking.slot.span.end {
+        logs.rooms.get(verdict.booking.slot.room.key) is some(log)
+          and log.is_watched(minute, tuning.max_silence)
+      }
+    }
+  }
+
   History { span, meetings: listed, verdicts, rooms, tuning }
 }
 
@@ -234,26 +260,107 @@ fn trace_and_list(
   missing: [Missing],
   edit rooms: Map<Text, Evidence>,
 ) -> List<Meeting> {
+  proved require never_share_a_room(found)
+  proved require every meeting in found { is_found_in(meeting, rooms) }
+  claim never_share_a_room(result)
+  claim every meeting in result {
+    is_listed_from(meeting, old rooms)
+      and any whole in old found { whole.room.key == meeting.room.key }
+  }
+
+  claim every key, _ in old rooms { rooms.has(key) }
+  claim every key, room in rooms {
+    (old rooms).get(key) is some(was) and identical(room, Evidence { ..was, used: room.used })
+  }
+
+  claim every key, room in rooms {
+    every minute: Int { room.used.has(minute) == is_used(key, minute, result) }
+  }
+
   moves.trace_groups(edit found, missing)
-  var listed = List<Meeting>(), used = Map<Text, List<Span>>()
-  for meeting in take found {
+  listed = as_listed(found, rooms)
+  used = spans_by_room(listed)
+  for key, edit room in rooms {
+    no_spans = List<Span>()
+    room.used = Timeline.of(used.get(key) else no_spans)
+  }
+
+  listed
+}
+
+fn as_listed(found: [Meeting], rooms: Map<Text, Evidence>) -> List<Meeting> {
+  proved require never_share_a_room(found)
+  proved require every meeting in found { is_found_in(meeting, rooms) }
+  claim never_share_a_room(result)
+  claim every meeting in result {
+    is_listed_from(meeting, rooms) and any whole in found { whole.room.key == meeting.room.key }
+  }
+
+  var listed = List<Meeting>()
+  for at, meeting in found {
+    invariant never_share_a_room(listed)
+    invariant every done in listed { is_listed_from(done, rooms) }
+    invariant every done in listed {
+      any whole in found[..at] {
+        whole.room.key == done.room.key
+          and whole.span.start == done.span.start
+          and done.span.end <= whole.span.end
+      }
+    }
+
     span = meeting.listed_span(room_of(meeting.room, rooms).activity) else continue
-    used.get_or_insert(meeting.room.key, []).push(span)
     listed.push(Meeting { ..meeting, span })
   }
 
-  for key, edit room in rooms { room.used = Timeline.of(used.swap_remove(key) else []) }
   listed
+}
+
+fn spans_by_room(listed: [Meeting]) -> Map<Text, List<Span>> {
+  claim every key: Text {
+    every minute: Int {
+      (result.get(key) is some(spans) and any_has(spans, minute)) == is_used(key, minute, listed)
+    }
+  }
+
+  var by_room = Map<Text, List<Span>>()
+  for at, meeting in listed {
+    invariant every key: Text {
+      every minute: Int {
+        (by_room.get(key) is some(spans) and any_has(spans, minute))
+          == is_used(key, minute, listed[..at])
+      }
+    }
+
+    by_room.get_or_insert(meeting.room.key, []).push(meeting.span)
+  }
+
+  by_room
 }
 
 // Returns the rooms in order of their names.
 fn accounts(
   names: Map<Text, Name>,
-  standing: Map<Text, List<Booking>>,
+  bookings: [Booking],
   evidence: Map<Text, Evidence>,
 ) -> List<Room> {
+  proved require every key, name in names { name.key == key }
+  claim has_no_room_twice(result)
+  claim every key, _ in names { has_room(result, key) }
+  claim every room in result { room.is_booked_for(bookings) }
+  claim every room in result {
+    evidence.get(room.name.key) is some(seen)
+      and room.timelines.used == seen.used
+      and room.timelines.unwatched == seen.unwatched
+  }
+
+  standing = standing_by_room(bookings)
   var rooms = List<Room>()
   for key, name in names {
+    invariant every room in rooms { not _rest.has(room.name.key) }
+    invariant every done, _ in names { _rest.has(done) or has_room(rooms, done) }
+    invariant has_no_room_twice(rooms)
+    invariant every room in rooms { room.is_booked_for(bookings) }
+
     no_bookings = List<Booking>()
     booked = Timeline.of((standing.get(key) else no_bookings).map(booking => booking.slot.span))
     seen = room_of(name, evidence)

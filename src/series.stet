@@ -8,6 +8,9 @@ pub data Occurrence { start: Minute, outcome: Outcome, met_before_canceling: Boo
 
 fn Occurrence.is_attended(self) -> Bool { @outcome is :held | :moved or @met_before_canceling }
 
+// The claims have their own wording of that, so that a slip in the code breaks a proof.
+spec fn Occurrence.has_met(self) -> Bool { @outcome is :held | :moved or @met_before_canceling }
+
 pub data Abandoned {
   id: Text,
   latest: Booking,  // This is its last no-show, which gives the series its title and room.
@@ -20,11 +23,11 @@ pub data Abandoned {
 
 fn last_met(occurrences: [Occurrence]) -> Minute? {
   claim every met in occurrences {
-    if met.is_attended() { result is some(last) and met.start <= last }
+    if met.has_met() { result is some(last) and met.start <= last }
   }
 
   claim if result is some(last) {
-    any met in occurrences { met.is_attended() and met.start == last }
+    any met in occurrences { met.has_met() and met.start == last }
   }
 
   var last: Minute? = none
@@ -37,7 +40,7 @@ fn last_met(occurrences: [Occurrence]) -> Minute? {
 
 spec fn counts_against(missed: Occurrence, occurrences: [Occurrence]) -> Bool {
   missed.outcome is :no_show
-    and every met in occurrences { not met.is_attended() or met.start < missed.start }
+    and every met in occurrences { not met.has_met() or met.start < missed.start }
 }
 
 // Counts the no-shows since the group last met. The occurrences may be in any order.
