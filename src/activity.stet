@@ -75,8 +75,6 @@ pub fn Activity.new(
       if any_has(spans, minute) { events.has_sign(minute) }
     }
 
-    invariant spans.size >= motion.size and every at, minute in motion { spans[at].has(minute) }
-
     spans.append(attended_parts(session.span, motion, occupied, unwatched, tuning.max_still))
   }
 

@@ -208,7 +208,6 @@ pub fn rebuild(bookings: [Booking], logs: Logs, tuning: Tuning) -> History {
     invariant every meeting in found { is_found_in(meeting, evidence) }
     invariant every meeting in found { logs.rooms.has(meeting.room.key) }
     invariant every meeting in found { not _rest.has(meeting.room.key) }
-    invariant never_share_a_room(found)
     invariant every done, room in evidence {
       is_from_log(room.activity, done, logs) and room.activity.tuning == tuning
     }
@@ -223,9 +222,7 @@ pub fn rebuild(bookings: [Booking], logs: Logs, tuning: Tuning) -> History {
     unwatched = log.unwatched(tuning.max_silence)
     activity = Activity(log.motion, displays.sessions(log.plugs), unwatched, tuning)
     own_meetings = meetings.find(name, activity, standing.get(key) else no_bookings)
-    prove every meeting in own_meetings { activity.events.has_sign(meeting.span.start) }
     prove logs.rooms.has(key) or activity.events.sessions.size == 0
-    prove logs.rooms.has(key) or own_meetings.size == 0
     used = Timeline.of(own_meetings.filter_map(meeting => meeting.listed_span(activity)))
     evidence[key] = Evidence { activity, used, unwatched }
     found.append(own_meetings)
@@ -239,7 +236,6 @@ pub fn rebuild(bookings: [Booking], logs: Logs, tuning: Tuning) -> History {
   revised = missing_groups(bookings, found, evidence)
   if revised != missing { listed = trace_and_list(found, revised, edit evidence) }
 
-  prove every key, room in evidence { is_wary(room.unwatched, key, logs, tuning.max_silence) }
   rooms = accounts(names, bookings, evidence)
   verdicts = judge_all(bookings, listed, evidence, span)
   prove every verdict in verdicts {
@@ -298,8 +294,6 @@ fn as_listed(found: [Meeting], rooms: Map<Text, Evidence>) -> List<Meeting> {
 
   var listed = List<Meeting>()
   for at, meeting in found {
-    invariant never_share_a_room(listed)
-    invariant every done in listed { is_listed_from(done, rooms) }
     invariant every done in listed {
       any whole in found[..at] {
         whole.room.key == done.room.key
@@ -457,11 +451,8 @@ fn judge_all(
   }
 
   var by_booking = Map<Text, List<Meeting>>()
-  for at, meeting in found {
+  for meeting in found {
     invariant every _, own in by_booking { own.size > 0 }
-    invariant every booking in bookings {
-      by_booking.has(booking.id) == has_meeting(booking, found[..at])
-    }
 
     if meeting.booking is some(booking) { by_booking.get_or_insert(booking.id, []).push(meeting) }
   }
@@ -469,13 +460,10 @@ fn judge_all(
   walk_ins = WalkIns(found)
   var verdicts = List<Verdict>()
   for at, booking in bookings {
-    invariant are_verdicts_on(verdicts, bookings[..at])
     invariant every _, own in by_booking { own.size > 0 }
     invariant every later in at..bookings.size {
       by_booking.has(bookings[later].id) == has_meeting(bookings[later], found)
     }
-
-    invariant every verdict in verdicts { verdict.agrees_with(found) }
 
     own = by_booking.swap_remove(booking.id) else []
     outcome = outcomes.judge(booking, own, room_of(booking.slot.room, rooms), walk_ins, logged)

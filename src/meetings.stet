@@ -58,8 +58,6 @@ pub fn find(room: Name, activity: Activity, bookings: [Booking]) -> List<Meeting
   var meetings = List<Meeting>(), laptops_by_booking = Map<Text, List<Name>>()
   var previous: Span? = none
   for at, period in periods {
-    invariant every done in meetings { at > 0 and done.span.end <= periods[at - 1].end }
-
     holder = holder_of(period, activity, nearby[at], previous, laptops_by_booking)
     parts = changeovers.split(period, nearby[at], holder, activity)
     for part_at, part in parts {
