@@ -8,12 +8,13 @@
   heartbeats therefore gives few no-shows, unless the user allows a longer silence.
 - **Does an outage of one sensor, or for part of a booking, count?** Yes. One minute without one of
   the room's sensors is enough to keep a booking from being called a no-show.
-- **How many looks make a meeting?** People who sit still, and slow sensors, give the same events as
-  looks do. Five scattered looks are taken for a meeting, and so are three in a room whose sensor
-  has never reported much faster. Otherwise three or four leave a booking "unclear".
 - **Who was in the room?** Motion can't say. People who use a booked room in the first half of its
   slot are taken for its group, so squatters can hide an abandoned series. And an overrun into a
   slot whose group never meant to come is still reported, with "weren't seen".
+- **Does a forgotten laptop hold its organizer's next booking?** Yes, since it's then inside a slot of
+  their own. The alternative is to ask for motion there, and lose the meetings where people sit still.
+- **Is a restarted sensor working in the minute of its next sign of life?** Yes, as it is after a
+  long silence. So with a heartbeat at 10:00, a booking that begins then can be a no-show.
 
 ## Rules that must always hold
 1. A booking is never called a no-show if a motion sensor in its room was offline during it, or its
@@ -42,8 +43,8 @@ The numbers are the defaults. Those with an option beside them can be changed.
 - A logged outage runs from the sensor's last sign of life until a strictly later `online`. A
   heartbeat or motion doesn't end it. A display's outage begins at its `offline`, and counts too.
 - An `offline` and an `online` with the very same time are a restart. Unless a later `online` ends
-  it first, a motion sensor's outage then ends at its next sign of life in a later minute, which
-  isn't part of it. A display's ends with the restart's minute.
+  it first, a motion sensor's outage then ends at its next sign of life in a later minute. A
+  display's ends with the restart's minute.
 - A motion sensor's `online` also ends an outage that began at its last sign of life in an earlier
   minute. The minute of an `online` is part of the outage.
 - A motion sensor is also offline before its first event and after its last. So give a replacement
@@ -68,7 +69,7 @@ The numbers are the defaults. Those with an option beside them can be changed.
 - Past its booked end, a meeting lasts only through its last minute of motion, leaving out one or two
   looks beyond a lull. With no such motion it ends at its booked end, even in an outage. If that
   leaves too little for a meeting, it isn't listed. A traced meeting has its own booking's end.
-- The laptop's remaining minutes make no walk-in, no look and no meeting for another organizer.
+- The laptop's remaining minutes make no walk-in, and are no look in the next slot.
 
 **Changeovers**
 - The signs are a lull, a rush and a new laptop, from 15 minutes before the next booking to 30
