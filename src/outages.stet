@@ -109,6 +109,11 @@ fn Health.logged_outages(self) -> List<Span> {
 }
 
 fn outage_from(down: Moment, heard: [Minute], came_online: [Moment]) -> Span {
+  claim result.start <= minute_of(down)
+  claim result.end == forever
+    or (any up in came_online { up > down and result.end == minute_of(up) + 1 })
+    or (came_online.has(down) and heard.has(result.end))
+
   heard_before = heard.partition_point(minute => minute <= minute_of(down))
   Span {
     start: if heard_before > 0 { heard[heard_before - 1] } else { minute_of(down) },
