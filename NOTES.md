@@ -11,10 +11,6 @@
 - **Who was in the room?** Motion can't say. People who use a booked room in the first half of its
   slot are taken for its group, so squatters can hide an abandoned series. And an overrun into a
   slot whose group never meant to come is still reported, with "weren't seen".
-- **Does a forgotten laptop hold its organizer's next booking?** Yes, since it's then inside a slot of
-  their own. The alternative is to ask for motion there, and lose the meetings where people sit still.
-- **Is a restarted sensor working in the minute of its next sign of life?** Yes, as it is after a
-  long silence. So with a heartbeat at 10:00, a booking that begins then can be a no-show.
 
 ## Rules that must always hold
 1. A booking is never called a no-show if a motion sensor in its room was offline during it, or its
@@ -27,6 +23,12 @@
 6. Nobody is blamed for displacing a group unless they were still in the room in that group's time,
    nor for a minute after the last motion in their meeting.
 7. The order of the rows in the files doesn't change the report.
+8. A minute in which a room's sensors were offline never enters a rate, and never counts as a spare
+   room in "Most possible".
+9. `--hours`, `--closed`, `--from` and `--to` only choose what's shown. No meeting, outcome, overrun
+   or abandoned series comes out differently because of them.
+10. Each open minute of a room is counted once, so two adjoining periods' minutes add up to the
+    whole's.
 
 ## Other rules
 The numbers are the defaults. Those with an option beside them can be changed.
@@ -44,7 +46,8 @@ The numbers are the defaults. Those with an option beside them can be changed.
   heartbeat or motion doesn't end it. A display's outage begins at its `offline`, and counts too.
 - An `offline` and an `online` with the very same time are a restart. Unless a later `online` ends
   it first, a motion sensor's outage then ends at its next sign of life in a later minute. A
-  display's ends with the restart's minute.
+  display's ends with the restart's minute. The sensor is working in the minute of that sign, so
+  with a heartbeat at 10:00, a booking that begins then can be a no-show.
 - A motion sensor's `online` also ends an outage that began at its last sign of life in an earlier
   minute. The minute of an `online` is part of the outage.
 - A motion sensor is also offline before its first event and after its last. So give a replacement
@@ -69,7 +72,8 @@ The numbers are the defaults. Those with an option beside them can be changed.
 - Past its booked end, a meeting lasts only through its last minute of motion, leaving out one or two
   looks beyond a lull. With no such motion it ends at its booked end, even in an outage. If that
   leaves too little for a meeting, it isn't listed. A traced meeting has its own booking's end.
-- The laptop's remaining minutes make no walk-in, and are no look in the next slot.
+- The laptop's remaining minutes make no walk-in, and are no look in the next slot. They do hold
+  its organizer's own next booking, with or without motion.
 
 **Changeovers**
 - The signs are a lull, a rush and a new laptop, from 15 minutes before the next booking to 30
@@ -104,5 +108,20 @@ The numbers are the defaults. Those with an option beside them can be changed.
   fits the slot and began in an earlier minute than the cancellation's `changed_at`. With no
   `changed_at` it never does. Of several canceled rows running, the first is the cancellation.
 - Moves include the held bookings whose room was changed in the calendar.
-- The minutes in each room run from the first event in the logs to the last. "Free" is any minute
-  that's neither booked nor seen to be used.
+
+**Open minutes and rates**
+- The minutes in each room are the open ones from the first event in the logs to the last. "Free" is
+  any of them that's neither booked nor seen to be used.
+- A minute is open by the clock and date that the report's zone shows as it begins. So an hour that
+  the clocks repeat counts both times, in the same row of `week`, and one that they skip doesn't.
+- In `--hours`, a day is its first three letters, and an hour may have one digit. `Mon-Mon` is just
+  Monday. Hours that pass midnight take two `--hours`.
+- A closed day is closed whatever `--hours` says. One outside the period or the logs is allowed.
+- A booking is listed by its latest slot, even if it's canceled or outside the logs. An outage is
+  listed by its minutes inside the logs.
+- A move is listed by the meeting in its row, which is its booking's first. An overrun is listed by
+  the whole meeting that overran, even if the lost minutes aren't open.
+- The heading of `summary` is cut by `--from` and `--to`, but not by `--hours` or `--closed`.
+- Rates leave out a minute in an outage even if a meeting was seen in it.
+- A room with no motion sensor is always in an outage. So it's in no rate, and always counts in
+  "Most possible". An hour in which no room was watched still has its row in `week`.
