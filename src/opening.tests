@@ -1,0 +1,92 @@
+import tzdata
+import ./timeline { minute_of }
+
+fn date(text: Str) -> Date { Date.parse(text) else panic("a bad date") }
+
+fn zone_called(name: Str) -> Zone { tzdata.load(name) else panic("no such zone") }
+
+// Returns the five days, in UTC, that have this one in their middle.
+fn days_around(middle: Date) -> Span {
+  midnight = minute_of(middle.start_of_day())
+  Span { start: midnight - 2 * 1440, end: midnight + 3 * 1440 }
+}
+
+fn Opening.minutes_around(self, middle: Date, local_zone: Zone) -> Int {
+  @within(days_around(middle), local_zone).spans.sum(span => span.length())
+}
+
+// Each has a zone, a day on which its clocks did something odd, and that day's minutes.
+const odd_days: List<(Text, Text, Int)> = [
+  ("UTC", "1970-01-01", 1440),
+  ("Asia/Kathmandu", "2027-01-04", 1440),
+  ("Europe/Berlin", "2026-10-25", 1500),
+  ("Europe/Berlin", "2027-03-28", 1380),
+  ("Australia/Lord_Howe", "2026-04-05", 1470),
+  ("America/Sao_Paulo", "2017-10-15", 1380),  // Its midnight was skipped.
+  ("America/St_Johns", "2010-11-06", 1499),   // It came back a minute after it had ended.
+  ("Pacific/Apia", "2011-12-30", 0),
+  ("Africa/Monrovia", "1972-01-07", 1395),  // Until then, the offset wasn't whole minutes.
+]
+
+test "a day has the minutes in which the clock shows its date" {
+  (name, text, minutes) = odd_days[each(0..odd_days.size)]
+  (day, local_zone) = (date(text), zone_called(name))
+  expect Opening { from: day, to: day }.minutes_around(day, local_zone) == minutes
+  expect Opening { closed: [day, day] }.minutes_around(day, local_zone) == 5 * 1440 - minutes
+}
+
+test "a span is cut at the period's midnights, and not at a closed day" {
+  day = date("2027-01-05")
+  logged = days_around(day)
+  midnight = minute_of(day.start_of_day()) - 60
+  berlin = zone_called("Europe/Berlin")
+  expect Opening { from: day, closed: [day] }.cut_to_period(logged, berlin)
+    == Span { start: midnight, end: logged.end }
+  expect Opening { to: day }.cut_to_period(logged, berlin)
+    == Span { start: logged.start, end: midnight + 1440 }
+  expect Opening { from: date("0000-01-01"), to: date("9999-12-31") }.cut_to_period(logged, berlin)
+    == logged
+  expect Opening { from: date("2028-01-01") }.cut_to_period(logged, berlin) is none
+}
+
+// The slow way, which asks the zone for each minute's date and time.
+fn Opening.is_open_by_calendar(self, minute: Minute, local_zone: Zone) -> Bool {
+  shown = local_zone.to_local(Moment.from_seconds(minute * 60))
+  not shown.date.is_before(@from else shown.date)
+    and not shown.date.is_after(@to else shown.date)
+    and not @closed.has(shown.date)
+}
+
+type Shift = Int where -3 <= it <= 3
+
+fn shifted(day: Date, shift: Shift) -> Date { day.plus_days(shift) else panic("out of range") }
+
+test "the open minutes are those that the zone's calendar gives" (
+  which: u8,
+  from: Shift?,
+  to: Shift?,
+  closed: List<Shift>,
+  asked: (u16, u8),
+) {
+  (name, text, _) = odd_days[Int(which) % odd_days.size]
+  (day, local_zone) = (date(text), zone_called(name))
+  opening = Opening {
+    closed: closed.first_items(3).map(shift => shifted(day, shift)),
+    from: from.map(shift => shifted(day, shift)),
+    to: to.map(shift => shifted(day, shift)),
+  }
+
+  logged = days_around(day)
+  var minutes = List<Span>()
+  for minute in logged.start..logged.end {
+    if opening.is_open_by_calendar(minute, local_zone) {
+      minutes.push(Span { start: minute, end: minute + 1 })
+    }
+  }
+
+  expected = Timeline.of(minutes)
+  expect opening.within(logged, local_zone).spans == expected.spans
+  start = logged.start + Int(asked.0) % (4 * 1440)
+  slot = Span { start, end: start + 1 + 5 * Int(asked.1) }
+  expect opening.touches(slot, local_zone) == expected.touches(slot)
+}
