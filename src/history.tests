@@ -103,7 +103,7 @@ test "the rules hold in a disorderly office" (
 
   for room in history.rooms {
     [used_booked, used_unbooked, empty, unwatched, _] = Kind.all.map(
-      kind => room.timelines.minutes(kind, history.span)
+      kind => room.timelines.minutes(kind, Timeline.of([history.span]), history.span)
     ) else panic("there are five kinds")
     expect used_booked + used_unbooked == used.count(place => place.0 == room.name.key)
     expect used_booked + empty + unwatched == booked.count(place => place.0 == room.name.key)

@@ -22,39 +22,42 @@ pub proof fn kinds_mean_what_they_say(is_used: Bool, is_booked: Bool, is_unwatch
     == (is_booked and not is_used and not is_unwatched)
 }
 
-spec fn Timelines.count(self, kind: Kind, start: Int, end: Int) -> Int {
-  range_list(start, end).count(minute => @kind_at(minute) == kind)
+spec fn Timelines.count(self, kind: Kind, open: Timeline, start: Int, end: Int) -> Int {
+  range_list(start, end).count(minute => open.has(minute) and @kind_at(minute) == kind)
 }
 
 spec fn Timelines.kind_at(self, minute: Int) -> Kind {
   kind_of(@used.has(minute), @booked.has(minute), @unwatched.has(minute))
 }
 
-// Counts the span's minutes of one kind.
-pub fn Timelines.minutes(self, kind: Kind, span: Span) -> Int {
-  claim result == @count(kind, span.start, span.end)
+// Counts the span's open minutes of one kind.
+pub fn Timelines.minutes(self, kind: Kind, open: Timeline, span: Span) -> Int {
+  claim result == @count(kind, open, span.start, span.end)
 
   var total = 0, at = span.start
   while at < span.end {
-    invariant span.start <= at <= span.end and total == @count(kind, span.start, at)
+    invariant span.start <= at <= span.end and total == @count(kind, open, span.start, at)
 
     (is_used, used_until) = @used.state_at(at)
     (is_booked, booked_until) = @booked.state_at(at)
     (is_unwatched, unwatched_until) = @unwatched.state_at(at)
     until = min(min(used_until, booked_until), min(unwatched_until, span.end))
-    if kind_of(is_used, is_booked, is_unwatched) == kind { total += until - at }
+    if kind_of(is_used, is_booked, is_unwatched) == kind {
+      total += open.minutes_in(Span { start: at, end: until })
+    }
+
     at = until
   }
 
   total
 }
 
-// However bookings, meetings and outages overlap, the five kinds add up to the whole time.
-pub proof fn each_minute_is_counted_once(room: Timelines, span: Span) {
-  claim room.minutes(:used_booked, span)
-      + room.minutes(:used_unbooked, span)
-      + room.minutes(:booked_empty, span)
-      + room.minutes(:booked_unwatched, span)
-      + room.minutes(:free, span)
-    == span.length()
+// However bookings, meetings and outages overlap, the five kinds add up to the open time.
+pub proof fn each_minute_is_counted_once(room: Timelines, open: Timeline, span: Span) {
+  claim room.minutes(:used_booked, open, span)
+      + room.minutes(:used_unbooked, open, span)
+      + room.minutes(:booked_empty, open, span)
+      + room.minutes(:booked_unwatched, open, span)
+      + room.minutes(:free, open, span)
+    == open.minutes_in(span)
 }

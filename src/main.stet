@@ -2,10 +2,12 @@
 import cli
 import io
 import system
+import time { Date }
 import tzdata
 import zone { Zone }
 import ./calendar
 import ./history
+import ./opening { Opening }
 import ./report { Section }
 import ./rows { BadRow }
 import ./sensors { Logs }
@@ -24,15 +26,27 @@ data Options {
   show: List<Section>,  // print only this table
   csv: Bool,  // print the one table that --show names as CSV
   zone: Text?,  // the office's time zone, such as Europe/Berlin, if it isn't this machine's
+  closed: List<Date>,  // leave out this day, such as 2027-01-05
+  from: Date?,  // the first day to report on
+  to: Date?,  // the last day to report on
   min_meeting: Limit = 5m,  // shorter use is only a look through the door
   max_pause: Limit = 10m,  // a longer pause ends a meeting
   max_still: Limit = 30m,  // the same, while a laptop is on the display
   max_silence: Limit = 2h,  // a motion sensor that's silent for longer is offline
   grace: Limit = 5m,  // an overrun this short displaces nobody
   abandoned_after: Count = 3,  // this many no-shows since it last met abandon a series
-} where not csv or show.size == 1, "--csv needs exactly one --show"
+}
+  where not csv or show.size == 1, "--csv needs exactly one --show",
+    from is not some(first) or to is not some(last) or not last.is_before(first),
+    "--to is before --from"
 
-Options is cli.Cli { show as "--show TABLE", zone as "--zone NAME" }
+Options is cli.Cli {
+  show as "--show TABLE",
+  zone as "--zone NAME",
+  closed as "--closed DATE",
+  from as "--from DATE",
+  to as "--to DATE"
+}
 
 const no_heartbeats = """
   meetings: note: the motion log has no heartbeats, so a quiet room looks like a dead sensor.
@@ -89,15 +103,24 @@ fn make_report(options: Options) -> Text {
     fail Refusal { message: "the sensor logs have no events" }
   }
 
+  opening = Opening { closed: options.closed, from: options.from, to: options.to }
+  if not opening.touches(rebuilt.span, local_zone) {
+    fail Refusal { message: "the sensor logs cover no open minute" }
+  }
+
   if not logs.has_heartbeats and rebuilt.verdicts.any(verdict => verdict.outcome is :unwatched) {
     io.print_error(no_heartbeats)
   }
 
-  if options.csv { return report.as_csv(rebuilt, options.show[0], local_zone) }
+  if options.csv {
+    return report.as_csv(rebuilt, options.show[0], local_zone, opening)
+  }
+
   report.as_text(
     rebuilt,
     if options.show.is_empty() { report.usual_sections } else { options.show },
     local_zone,
+    opening,
   )
 }
 

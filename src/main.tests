@@ -232,12 +232,16 @@ fn booked(
   "{id},{room},{slot},{id[..1].upper_ascii()}{id[1..]},{organizer},{series},{change}\n"
 }
 
-// Returns the rows of one table, as CSV.
-fn shown(name: Str, bookings: [Text], motion: [Text], displays: [Text] = []) -> List<Text> {
+fn write_files(bookings: [Text], motion: [Text], displays: [Text] = []) {
   header = "booking,room,start,end,title,organizer,series,status,changed_at"
   write_file("b.csv", "{header}\n{bookings.join("")}")
   write_file("m.csv", "room,time,event\n{motion.join("")}")
   write_file("d.csv", "room,time,event,device\n{displays.join("")}")
+}
+
+// Returns the rows of one table, as CSV.
+fn shown(name: Str, bookings: [Text], motion: [Text], displays: [Text] = []) -> List<Text> {
+  write_files(bookings, motion, displays)
   result = run("--displays d.csv --zone UTC --show {name} --csv")
   expect result.exit_code == 0
   result.stdout.lines()[1..].map(line => "{line}")
@@ -367,6 +371,79 @@ test "a quick restart's outage ends, but any other lasts until an online" with s
         "first,First,Oak,2027-01-04 11:00,60,0,sensors offline",
         "second,Second,Elm,2027-01-04 13:00,60,0,sensors offline",
       ]
+  })
+}
+
+test "the summary counts what has a minute in the period" with scenarios {
+  bookings = [
+    booked("before", "Oak", 4, "20:00-21:00", "Ann"),
+    "late,Oak,2027-01-04 23:30,2027-01-05 00:00,Late,Ann,,confirmed,\n",
+    booked("night", "Oak", 5, "00:00-01:00", "Bob"),
+    booked("after", "Oak", 6, "00:00-01:00", "Cat"),
+  ]
+  motion = [
+    "Oak,1970-01-01 00:00,heartbeat\n",
+    day_of("Oak", 4, "18:00-24:00/120", "23:30-24:00"),
+    day_of("Oak", 5, "0:00-24:00/120", "0:00-0:12"),
+    day_of("Oak", 6, "0:00-4:01/120"),
+  ]
+  with_tool(() => {
+    write_files(bookings, motion)
+    expect run("--zone UTC --from 2027-01-05 --to 2027-01-05 --show summary --csv").stdout == """
+        2027-01-05 00:00 to 2027-01-06 00:00,Count
+        Meetings with a booking,1
+        Walk-ins,0
+        Bookings: held,0
+        Bookings: held in another room,0
+        Bookings: room was taken,1
+        Bookings: no-show,0
+        Bookings: unclear,0
+        Bookings: sensors offline,0
+        Bookings: outside the logs,0
+        Bookings: canceled,0
+
+        """
+  })
+}
+
+// Returns one column of a table for the example's week.
+fn example_column(options: Str, column: Int) -> Text {
+  result = run_example("--csv {options}")
+  expect result.exit_code == 0
+  result.stdout.lines()[1..].map(line => line.split(',').list()[column]).join(" ")
+}
+
+test "a period and closed days choose the rows that are listed" with scenarios {
+  with_tool(() => {
+    expect example_column("--show bookings --from 2027-01-08 --closed 2027-01-11", 0)
+      == "sync-8 retro sync-12"
+    expect example_column("--show meetings --to 2027-01-04", 4) == "sync-4 budget design"
+    expect example_column("--show overruns --closed 2027-01-04", 3) == "Board prep"
+    expect example_column("--show moves --closed 2027-01-04 --closed 2027-01-05", 1) == "vendor"
+    expect example_column("--show outages --from 2027-01-08", 3) == "256"
+    expect example_column("--show outages --to 2027-01-07", 3) == ""
+    expect example_column("--show rooms --from 2027-01-07 --to 2027-01-07", 5) == "1410 1415"
+    expect run_example("--show abandoned --to 2027-01-04") == run_example("--show abandoned")
+  })
+}
+
+test "a bad date or period is refused, and its option is named" with scenarios {
+  (options, named) = each(
+    ("--closed 2027-02-29", "--closed"),
+    ("--from 2027-1-5", "--from"),
+    ("--to tomorrow", "--to"),
+    ("--from 2027-01-05 --to 2027-01-04", "--to is before --from"),
+  )
+  with_tool(() => {
+    result = run(options)
+    expect result.exit_code == 2 and result.stdout == "" and result.stderr.contains(named)
+  })
+}
+
+test "logs that cover no open minute are refused" with scenarios {
+  options = each("--closed 2027-01-04", "--from 2027-01-05", "--to 2027-01-03 --show abandoned")
+  with_tool(() => {
+    expect run("--zone UTC {options}") == refused("the sensor logs cover no open minute")
   })
 }
 

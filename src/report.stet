@@ -2,12 +2,14 @@
 import csv
 import unicode
 import zone { Zone }
-import ./history { History }
+import ./history { History, Verdict }
 import ./ledger { Kind }
+import ./meetings { Meeting }
+import ./opening { Opening }
 import ./outcomes { Outcome }
 import ./overruns
 import ./series
-import ./timeline { Minute }
+import ./timeline { Minute, Timeline }
 
 pub table Section | title: Str {
   summary         | "Summary"
@@ -25,10 +27,16 @@ pub const usual_sections: List<Section> = [:summary, :rooms, :overruns, :moves, 
 // A column whose heading begins with # holds numbers. The # isn't shown.
 type Table { headings: List<Text>, rows: List<List<Text>> }
 
-pub fn as_text(history: History, sections: [Section], local_zone: Zone) -> Text {
+// The logs have to cover an open minute.
+pub fn as_text(
+  history: History,
+  sections: [Section],
+  local_zone: Zone,
+  opening: Opening = Opening {},
+) -> Text {
   sections
     .map(section => {
-      contents = table_of(section, history, local_zone)
+      contents = table_of(section, history, local_zone, opening)
       if contents.rows.is_empty() { return "{section.title}: none\n" }
       alignments: List<unicode.Align> = contents.headings.map(
         heading => if heading.starts_with("#") { unicode.Align.right } else { :left }
@@ -38,9 +46,17 @@ pub fn as_text(history: History, sections: [Section], local_zone: Zone) -> Text 
     .join("\n")
 }
 
-pub fn as_csv(history: History, section: Section, local_zone: Zone) -> Text {
+pub fn as_csv(
+  history: History,
+  section: Section,
+  local_zone: Zone,
+  opening: Opening = Opening {},
+) -> Text {
   var writer = csv.Writer.for_people(',', line_ending: :lf)
-  for row in table_of(section, history, local_zone).with_headings() { writer.write_row(row) }
+  for row in table_of(section, history, local_zone, opening).with_headings() {
+    writer.write_row(row)
+  }
+
   writer.take_text()
 }
 
@@ -50,16 +66,16 @@ fn Table.with_headings(self) -> List<List<Text>> {
   lines
 }
 
-fn table_of(section: Section, history: History, local_zone: Zone) -> Table {
+fn table_of(section: Section, history: History, local_zone: Zone, opening: Opening) -> Table {
   match section {
-    :summary => summary_table(history, local_zone)
-    :rooms => rooms_table(history)
-    :overruns => overruns_table(history, local_zone)
-    :moves => moves_table(history, local_zone)
+    :summary => summary_table(history, local_zone, opening)
+    :rooms => rooms_table(history, opening.within(history.span, local_zone))
+    :overruns => overruns_table(history, local_zone, opening)
+    :moves => moves_table(history, local_zone, opening)
     :abandoned => abandoned_table(history, local_zone)
-    :meetings => meetings_table(history, local_zone)
-    :bookings => bookings_table(history, local_zone)
-    :outages => outages_table(history, local_zone)
+    :meetings => meetings_table(history, local_zone, opening)
+    :bookings => bookings_table(history, local_zone, opening)
+    :outages => outages_table(history, local_zone, opening)
   }
 }
 
@@ -67,18 +83,30 @@ fn when(minute: Minute, local_zone: Zone) -> Text {
   local_zone.format("%F %R", Moment.from_seconds(minute * 60))
 }
 
-fn summary_table(history: History, local_zone: Zone) -> Table {
-  walk_ins = history.meetings.count(meeting => meeting.booking is none)
+fn listed_meetings(history: History, local_zone: Zone, opening: Opening) -> List<Meeting> {
+  history.meetings.filter(meeting => opening.touches(meeting.span, local_zone))
+}
+
+fn listed_verdicts(history: History, local_zone: Zone, opening: Opening) -> List<Verdict> {
+  history.verdicts.filter(verdict => opening.touches(verdict.booking.slot.span, local_zone))
+}
+
+fn summary_table(history: History, local_zone: Zone, opening: Opening) -> Table {
+  listed = listed_meetings(history, local_zone, opening)
+  verdicts = listed_verdicts(history, local_zone, opening)
+  walk_ins = listed.count(meeting => meeting.booking is none)
   var rows: List<List<Text>> = [
-    ["Meetings with a booking", "{history.meetings.size - walk_ins}"],
+    ["Meetings with a booking", "{listed.size - walk_ins}"],
     ["Walk-ins", "{walk_ins}"],
   ]
   for outcome in Outcome.all {
-    count = history.verdicts.count(verdict => verdict.outcome == outcome)
+    count = verdicts.count(verdict => verdict.outcome == outcome)
     rows.push(["Bookings: {outcome.words}", "{count}"])
   }
 
-  logged = "{when(history.span.start, local_zone)} to {when(history.span.end, local_zone)}"
+  period =
+    opening.cut_to_period(history.span, local_zone) else panic("the logs have an open minute")
+  logged = "{when(period.start, local_zone)} to {when(period.end, local_zone)}"
   Table { headings: [logged, "#Count"], rows }
 }
 
@@ -90,35 +118,40 @@ table heading(kind: Kind) -> Str {
   :free             => "#Free"
 }
 
-fn rooms_table(history: History) -> Table {
+fn rooms_table(history: History, open: Timeline) -> Table {
   claim result.rows.size == history.rooms.size
   claim every at, room in history.rooms {
     result.rows[at].size == 6
       and result.rows[at][0] == room.name.shown
-      and result.rows[at][1] == "{room.timelines.minutes(:used_booked, history.span)}"
-      and result.rows[at][2] == "{room.timelines.minutes(:used_unbooked, history.span)}"
-      and result.rows[at][3] == "{room.timelines.minutes(:booked_empty, history.span)}"
-      and result.rows[at][4] == "{room.timelines.minutes(:booked_unwatched, history.span)}"
-      and result.rows[at][5] == "{room.timelines.minutes(:free, history.span)}"
+      and result.rows[at][1] == "{room.timelines.minutes(:used_booked, open, history.span)}"
+      and result.rows[at][2] == "{room.timelines.minutes(:used_unbooked, open, history.span)}"
+      and result.rows[at][3] == "{room.timelines.minutes(:booked_empty, open, history.span)}"
+      and result.rows[at][4] == "{room.timelines.minutes(:booked_unwatched, open, history.span)}"
+      and result.rows[at][5] == "{room.timelines.minutes(:free, open, history.span)}"
   }
 
   var headings: List<Text> = ["Room"], rows = List<List<Text>>()
   for kind in Kind.all { headings.push(heading(kind)) }
   for room in history.rooms {
     var row: List<Text> = [room.name.shown]
-    for kind in Kind.all { row.push("{room.timelines.minutes(kind, history.span)}") }
+    for kind in Kind.all {
+      row.push("{room.timelines.minutes(kind, open, history.span)}")
+    }
+
     rows.push(row)
   }
 
   Table { headings, rows }
 }
 
-fn overruns_table(history: History, local_zone: Zone) -> Table {
+fn overruns_table(history: History, local_zone: Zone, opening: Opening) -> Table {
+  listed =
+    overruns.displacements(history).filter(found => opening.touches(found.meeting.span, local_zone))
   Table {
     headings: [
       "Room", "Due out", "#Over", "Meeting", "Organizer", "Displaced", "#Lost", "What they did",
     ],
-    rows: overruns.displacements(history).map(found => [
+    rows: listed.map(found => [
       found.meeting.room.shown,
       when(found.overran.slot.span.end, local_zone),
       "{found.meeting.span.end - found.overran.slot.span.end}",
@@ -137,7 +170,7 @@ fn overruns_table(history: History, local_zone: Zone) -> Table {
   }
 }
 
-fn moves_table(history: History, local_zone: Zone) -> Table {
+fn moves_table(history: History, local_zone: Zone, opening: Opening) -> Table {
   Table {
     headings: ["Start", "Booking", "Title", "From", "To", "Evidence"],
     rows: history.verdicts.filter_map(verdict => {
@@ -151,6 +184,7 @@ fn moves_table(history: History, local_zone: Zone) -> Table {
         (former.slot.room, "calendar change")
       }
 
+      if not opening.touches(meeting.span, local_zone) { return none }
       row: List<Text> = [
         when(meeting.span.start, local_zone),
         booking.id,
@@ -164,6 +198,7 @@ fn moves_table(history: History, local_zone: Zone) -> Table {
   }
 }
 
+// This takes no Opening, since a series is judged by all its history.
 fn abandoned_table(history: History, local_zone: Zone) -> Table {
   claim result.rows.size == series.abandoned(history).size
   claim every at, found in series.abandoned(history) {
@@ -189,9 +224,9 @@ fn abandoned_table(history: History, local_zone: Zone) -> Table {
   }
 }
 
-fn meetings_table(history: History, local_zone: Zone) -> Table {
-  claim result.rows.size == history.meetings.size
-  claim every at, meeting in history.meetings {
+fn meetings_table(history: History, local_zone: Zone, opening: Opening) -> Table {
+  claim result.rows.size == listed_meetings(history, local_zone, opening).size
+  claim every at, meeting in listed_meetings(history, local_zone, opening) {
     result.rows[at][0] == meeting.room.shown
       and result.rows[at][1] == when(meeting.span.start, local_zone)
       and result.rows[at][2] == when(meeting.span.end, local_zone)
@@ -200,7 +235,7 @@ fn meetings_table(history: History, local_zone: Zone) -> Table {
 
   Table {
     headings: ["Room", "Start", "End", "#Minutes", "Booking", "Title", "Changeover"],
-    rows: history.meetings.map(meeting => [
+    rows: listed_meetings(history, local_zone, opening).map(meeting => [
       meeting.room.shown,
       when(meeting.span.start, local_zone),
       when(meeting.span.end, local_zone),
@@ -212,16 +247,16 @@ fn meetings_table(history: History, local_zone: Zone) -> Table {
   }
 }
 
-fn bookings_table(history: History, local_zone: Zone) -> Table {
-  claim result.rows.size == history.verdicts.size
-  claim every at, verdict in history.verdicts {
+fn bookings_table(history: History, local_zone: Zone, opening: Opening) -> Table {
+  claim result.rows.size == listed_verdicts(history, local_zone, opening).size
+  claim every at, verdict in listed_verdicts(history, local_zone, opening) {
     result.rows[at][0] == verdict.booking.id
       and (result.rows[at][6] == "no-show") == (verdict.outcome is :no_show)
   }
 
   Table {
     headings: ["Booking", "Title", "Room", "Start", "#Booked", "#Used", "Outcome"],
-    rows: history.verdicts.map(verdict => [
+    rows: listed_verdicts(history, local_zone, opening).map(verdict => [
       verdict.booking.id,
       verdict.booking.title,
       verdict.booking.slot.room.shown,
@@ -233,10 +268,11 @@ fn bookings_table(history: History, local_zone: Zone) -> Table {
   }
 }
 
-fn outages_table(history: History, local_zone: Zone) -> Table {
+fn outages_table(history: History, local_zone: Zone, opening: Opening) -> Table {
   var rows = List<List<Text>>()
   for room in history.rooms {
     for outage in room.timelines.unwatched.within(history.span) {
+      if not opening.touches(outage, local_zone) { continue }
       rows.push([
         room.name.shown,
         when(outage.start, local_zone),

@@ -6,7 +6,7 @@ import ./tuning { Tuning }
 // Returns a table's rows, without its headings.
 fn rows_of(section: Section, booked: [Booking], rooms: [RoomLog]) -> List<Text> {
   rebuilt = history.rebuild(booked, helpers.logs(rooms), Tuning {})
-  table_of(section, rebuilt, Zone.new_utc()).rows.map(row => row.join("|"))
+  table_of(section, rebuilt, Zone.new_utc(), Opening {}).rows.map(row => row.join("|"))
 }
 
 fn given_up(room_name: Str, until: Str) -> FormerSlot {

@@ -122,6 +122,15 @@ pub fn Timeline.within(self, span: Span) -> List<Span> {
   })
 }
 
+// Counts the span's minutes that are in the set.
+pub fn Timeline.minutes_in(self, span: Span) -> Int {
+  claim result == range_list(span.start, span.end).count(minute => @has(minute))
+
+  first = @spans.partition_point(own => own.end <= span.start)
+  last = @spans.partition_point(own => own.start < span.end)
+  @spans[first..last].sum(own => own.overlap(span))
+}
+
 // Says whether the minute is in the set, and gives the first later minute for which that changes.
 pub fn Timeline.state_at(self, minute: Minute) -> (Bool, Minute) {
   require minute < forever

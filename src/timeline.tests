@@ -25,4 +25,5 @@ test "a timeline agrees with a plain set of minutes" (
   timeline = Timeline.of(spans)
   expect timeline.touches(window) == (minutes.size > 0)
   expect timeline.within(window).sum(part => part.length()) == minutes.size
+  expect timeline.minutes_in(window) == minutes.size
 }
