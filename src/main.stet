@@ -7,6 +7,7 @@ import tzdata
 import zone { Zone }
 import ./calendar
 import ./history
+import ./hours { Hours }
 import ./opening { Opening }
 import ./report { Section }
 import ./rows { BadRow }
@@ -26,6 +27,7 @@ data Options {
   show: List<Section>,  // print only this table
   csv: Bool,  // print the one table that --show names as CSV
   zone: Text?,  // the office's time zone, such as Europe/Berlin, if it isn't this machine's
+  hours: List<Hours>,  // report only on these times, such as "Mon-Fri 08:00-18:00"
   closed: List<Date>,  // leave out this day, such as 2027-01-05
   from: Date?,  // the first day to report on
   to: Date?,  // the last day to report on
@@ -43,6 +45,7 @@ data Options {
 Options is cli.Cli {
   show as "--show TABLE",
   zone as "--zone NAME",
+  hours as "--hours HOURS",
   closed as "--closed DATE",
   from as "--from DATE",
   to as "--to DATE"
@@ -103,7 +106,13 @@ fn make_report(options: Options) -> Text {
     fail Refusal { message: "the sensor logs have no events" }
   }
 
-  opening = Opening { closed: options.closed, from: options.from, to: options.to }
+  opening = Opening {
+    hours: options.hours,
+    closed: options.closed,
+    from: options.from,
+    to: options.to,
+  }
+
   if not opening.touches(rebuilt.span, local_zone) {
     fail Refusal { message: "the sensor logs cover no open minute" }
   }

@@ -406,6 +406,64 @@ test "the summary counts what has a minute in the period" with scenarios {
   })
 }
 
+// Returns one table as CSV, for the files that were last written.
+fn csv_of(name: Str, options: Str) -> Text {
+  result = run("--zone UTC --show {name} --csv {options}")
+  expect result.exit_code == 0
+  result.stdout
+}
+
+const all_day = "0:00-24:00/120"
+
+test "a room's open minutes are counted once, though hours overlap" with scenarios {
+  bookings = [
+    booked("early", "Oak", 4, "07:45-08:15", "Ann"),
+    booked("holiday", "Oak", 5, "09:00-10:00", "Ann"),
+    booked("empty", "Oak", 6, "17:30-18:30", "Ann"),
+  ]
+  motion = [
+    day_of("Oak", 4, "6:00-24:00/120", "7:45-8:15 20:00-20:08"),
+    day_of("Oak", 5, all_day),
+    day_of("Oak", 6, all_day, "12:00-12:10"),
+  ]
+  options = `--hours "Mon-Fri 08:00-13:00" --hours "sun-WED 12:00-18:00" --closed 2027-01-05`
+  with_tool(() => {
+    write_files(bookings, motion)
+    expect csv_of("rooms", options).lines()[1..] == ["Oak,15,10,30,0,1145"]
+  })
+}
+
+test "a meeting with an open minute is listed whole" with scenarios {
+  with_tool(() => {
+    write_files(
+      [booked("early", "Oak", 4, "07:45-08:15", "Ann")],
+      [day_of("Oak", 4, "6:00-24:00/120", "7:45-8:15 18:00-18:08")],
+    )
+    expect csv_of("meetings", `--hours "Mon 08:00-18:00"`).lines()[1..]
+      == ["Oak,2027-01-04 07:45,2027-01-04 08:15,30,early,Early,"]
+  })
+}
+
+test "a series is judged by all its history, whatever is open" with scenarios {
+  var bookings = List<Text>()
+  for day in 4..=7 {
+    bookings.push(booked("back{day}", "Oak", day, "09:00-09:15", "Ann", "back"))
+    bookings.push(booked("gone{day + 1}", "Oak", day + 1, "19:00-19:15", "Bob", "gone"))
+  }
+
+  motion = [
+    day_of("Oak", 4, "8:00-24:00/120"),
+    day_of("Oak", 5, all_day),
+    day_of("Oak", 6, all_day),
+    day_of("Oak", 7, all_day, "9:00-9:15"),
+  ]
+  with_tool(() => {
+    write_files(bookings, motion)
+    expect csv_of("abandoned", `--hours "Mon-Fri 08:00-18:00" --to 2027-01-06`).lines()[1..]
+      == ["gone,Gone7,Bob,Oak,not in the logs,3,0,1,15"]
+  })
+}
+
 // Returns one column of a table for the example's week.
 fn example_column(options: Str, column: Int) -> Text {
   result = run_example("--csv {options}")
@@ -427,8 +485,18 @@ test "a period and closed days choose the rows that are listed" with scenarios {
   })
 }
 
-test "a bad date or period is refused, and its option is named" with scenarios {
+test "an overrun or a move is listed by its meeting, and not by the slot" with scenarios {
+  with_tool(() => {
+    expect example_column(`--show overruns --hours "Mon 10:10-10:20"`, 3) == "Budget review"
+    expect example_column(`--show overruns --hours "Mon 11:30-12:00"`, 3) == ""
+    expect example_column(`--show moves --hours "Tue 14:00-14:07"`, 1) == "hiring"
+    expect example_column(`--show moves --hours "Tue 14:00-14:06"`, 1) == ""
+  })
+}
+
+test "bad hours, a bad date or a bad period is refused, and its option is named" with scenarios {
   (options, named) = each(
+    (`--hours "Mon-Fri 18:00-08:00"`, "--hours"),
     ("--closed 2027-02-29", "--closed"),
     ("--from 2027-1-5", "--from"),
     ("--to tomorrow", "--to"),
@@ -441,7 +509,12 @@ test "a bad date or period is refused, and its option is named" with scenarios {
 }
 
 test "logs that cover no open minute are refused" with scenarios {
-  options = each("--closed 2027-01-04", "--from 2027-01-05", "--to 2027-01-03 --show abandoned")
+  options = each(
+    `--hours "Mon 09:00-18:00"`,
+    "--closed 2027-01-04",
+    "--from 2027-01-05",
+    "--to 2027-01-03 --show abandoned",
+  )
   with_tool(() => {
     expect run("--zone UTC {options}") == refused("the sensor logs cover no open minute")
   })

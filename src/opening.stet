@@ -2,10 +2,12 @@
 import time { Date }
 import zone { Zone }
 import ./clock { minutes_per_day }
+import ./hours { Hours }
 import ./timeline { Minute, Span, Timeline, any_has, forever }
 
 // With nothing set, every minute is open.
 pub data Opening {
+  hours: List<Hours> = [],  // With none, a day is open around the clock.
   closed: List<Date> = [],
   from: Date? = none,  // This is the period's first day, and `to` is its last.
   to: Date? = none,
@@ -16,6 +18,7 @@ spec fn Opening.is_open_when(self, reading: Int) -> Bool {
   (@from is not some(first) or first.day_number() <= day)
     and (@to is not some(last) or day <= last.day_number())
     and every date in @closed { date.day_number() != day }
+    and (@hours.size == 0 or any own in @hours { own.has(reading) })
 }
 
 pub spec fn Opening.is_open(self, minute: Int, local_zone: Zone) -> Bool {
@@ -74,8 +77,12 @@ fn Opening.state_at(self, minute: Minute, local_zone: Zone) -> (Bool, Minute) {
   claim every later in minute..result.1 { @is_open(later, local_zone) == result.0 }
 
   (lead, lead_until) = clock.lead_at(minute, local_zone)
-  (is_open, until) = @date_state(minute + lead)
-  (is_open, min(until - lead, lead_until))
+  (is_open_day, day_until) = @date_state(minute + lead)
+  until = min(day_until - lead, lead_until)
+  if not is_open_day or @hours.is_empty() { return (is_open_day, until) }
+
+  (is_open, hours_until) = hours.state_at(@hours, minute + lead)
+  (is_open, min(hours_until - lead, until))
 }
 
 // The same for a reading of the clock, going by its date.

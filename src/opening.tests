@@ -35,6 +35,18 @@ test "a day has the minutes in which the clock shows its date" {
   expect Opening { closed: [day, day] }.minutes_around(day, local_zone) == 5 * 1440 - minutes
 }
 
+test "an hour that the clocks repeat counts twice, and one that they skip doesn't count" {
+  (text, day, minutes) = each(
+    ("Sun 01:00-04:00", "2026-10-25", 240),
+    ("Sun 02:15-02:45", "2026-10-25", 60),
+    ("Sun 01:00-04:00", "2027-03-28", 120),
+    ("Sun 02:00-03:00", "2027-03-28", 0),
+    ("Sun 02:30-03:10", "2027-03-28", 10),
+  )
+  opening = Opening { hours: [Hours.read(text) else panic("bad hours")] }
+  expect opening.minutes_around(date(day), zone_called("Europe/Berlin")) == minutes
+}
+
 test "a span is cut at the period's midnights, and not at a closed day" {
   day = date("2027-01-05")
   logged = days_around(day)
@@ -55,6 +67,17 @@ fn Opening.is_open_by_calendar(self, minute: Minute, local_zone: Zone) -> Bool {
   not shown.date.is_before(@from else shown.date)
     and not shown.date.is_after(@to else shown.date)
     and not @closed.has(shown.date)
+    and (@hours.is_empty() or @hours.any(own => is_during(own, shown)))
+}
+
+fn is_during(own: Hours, shown: zone.LocalTime) -> Bool {
+  var weekday = own.first
+  while weekday + 1 != shown.date.weekday() {
+    if weekday == own.last { return false }
+    weekday = (weekday + 1) % 7
+  }
+
+  own.start <= shown.time.hour * 60 + shown.time.minute < own.end
 }
 
 type Shift = Int where -3 <= it <= 3
@@ -63,6 +86,7 @@ fn shifted(day: Date, shift: Shift) -> Date { day.plus_days(shift) else panic("o
 
 test "the open minutes are those that the zone's calendar gives" (
   which: u8,
+  all_hours: List<Hours>,
   from: Shift?,
   to: Shift?,
   closed: List<Shift>,
@@ -71,6 +95,7 @@ test "the open minutes are those that the zone's calendar gives" (
   (name, text, _) = odd_days[Int(which) % odd_days.size]
   (day, local_zone) = (date(text), zone_called(name))
   opening = Opening {
+    hours: all_hours.first_items(4),
     closed: closed.first_items(3).map(shift => shifted(day, shift)),
     from: from.map(shift => shifted(day, shift)),
     to: to.map(shift => shifted(day, shift)),
