@@ -1,9 +1,26 @@
 // Accounts for each of a room's minutes.
-import ./timeline { Minute, Span, Timeline }
+import ./timeline { Minute, Span, Timeline, forever }
 
 pub type Kind = used_booked | used_unbooked | booked_empty | booked_unwatched | free
 
 pub data Timelines { used: Timeline, booked: Timeline, unwatched: Timeline }
+
+pub data State { is_used: Bool, is_booked: Bool, is_unwatched: Bool }
+
+// Returns the room's state in this minute, and a later minute up to which it stays so.
+pub fn Timelines.state_at(self, minute: Minute) -> (State, Minute) {
+  require minute < forever
+  claim minute < result.1 and every later in minute..result.1 {
+    @used.has(later) == result.0.is_used
+      and @booked.has(later) == result.0.is_booked
+      and @unwatched.has(later) == result.0.is_unwatched
+  }
+
+  (is_used, used_until) = @used.state_at(minute)
+  (is_booked, booked_until) = @booked.state_at(minute)
+  (is_unwatched, unwatched_until) = @unwatched.state_at(minute)
+  (State { is_used, is_booked, is_unwatched }, min(min(used_until, booked_until), unwatched_until))
+}
 
 table kind_of(is_used: Bool, is_booked: Bool, is_unwatched: Bool) -> Kind {
   true  | true  | _     => :used_booked
@@ -38,11 +55,9 @@ pub fn Timelines.minutes(self, kind: Kind, open: Timeline, span: Span) -> Int {
   while at < span.end {
     invariant span.start <= at <= span.end and total == @count(kind, open, span.start, at)
 
-    (is_used, used_until) = @used.state_at(at)
-    (is_booked, booked_until) = @booked.state_at(at)
-    (is_unwatched, unwatched_until) = @unwatched.state_at(at)
-    until = min(min(used_until, booked_until), min(unwatched_until, span.end))
-    if kind_of(is_used, is_booked, is_unwatched) == kind {
+    (state, state_until) = @state_at(at)
+    until = min(state_until, span.end)
+    if kind_of(state.is_used, state.is_booked, state.is_unwatched) == kind {
       total += open.minutes_in(Span { start: at, end: until })
     }
 

@@ -127,7 +127,7 @@ fn make_report(options: Options) -> Text {
 
   report.as_text(
     rebuilt,
-    if options.show.is_empty() { report.usual_sections } else { options.show },
+    if options.show.is_empty() { report.usual_sections(opening) } else { options.show },
     local_zone,
     opening,
   )

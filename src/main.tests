@@ -464,6 +464,60 @@ test "a series is judged by all its history, whatever is open" with scenarios {
   })
 }
 
+// Oak is double-booked, and Elm's sensor is offline from 10:20 to 11:00.
+fn write_busy_morning(other_bookings: [Text]) {
+  bookings = [
+    booked("a", "Oak", 4, "09:00-09:30", "Ann"),
+    booked("twice", "Oak", 4, "09:00-09:15", "Ann"),
+    booked("b", "Elm", 4, "09:30-10:00", "Bob"),
+    booked("c", "Oak", 4, "10:00-11:00", "Cat"),
+    booked("d", "Elm", 4, "10:00-11:00", "Dev"),
+    booked("off", "Oak", 4, "09:30-10:00", "Eve", change: "canceled,"),
+  ]
+  write_files(bookings[..] + other_bookings, [
+    day_of("Elm", 4, "8:00 10:00 10:20 12:00", "9:30-9:50"),
+    "Elm,2027-01-04 10:20,offline\nElm,2027-01-04 10:59,online\n",
+    day_of("Oak", 4, "8:00 10:00 12:00", "9:00-9:15 10:00-10:30"),
+  ])
+}
+
+test "rates of use go by the watched minutes" with scenarios {
+  with_tool(() => {
+    write_busy_morning([booked("e", "Yew", 4, "09:00-10:00", "Fay")])
+    expect csv_of("use", `--hours "Mon-Fri 09:00-11:00"`) == """
+        Room,Open,Watched,Booked %,Used %,Wasted %
+        Elm,120,80,63,25,60
+        Oak,120,120,75,38,50
+        Yew,120,0,n/a,n/a,n/a
+        All rooms,360,200,70,33,54
+
+        """
+  })
+}
+
+test "the hour that the clocks repeat is in the rates twice" with scenarios {
+  with_tool(() => {
+    write_files(
+      ["night,Oak,2026-10-25 01:00,2026-10-25 01:30,,,,confirmed,\n"],
+      ["24 20", "24 22", "25 00", "25 02", "25 04", "25 06"].map(
+        time => "Oak,2026-10-{time}:00Z,heartbeat\n"
+      ),
+    )
+    expect run(`--zone Europe/Berlin --hours "Sun 01:00-04:00" --show use --csv`).stdout
+        .lines()[1..]
+      == ["Oak,240,240,13,0,100", "All rooms,240,240,13,0,100"]
+  })
+}
+
+test "the usual report has the rates after the rooms, but only with --hours" with scenarios {
+  with_tool(() => {
+    tables = run_example(`--hours "Mon-Fri 08:00-18:00"`).stdout.split_text("\n\n").list()
+    expect tables.size == 6 and tables[1].starts_with("Minutes in each room\n")
+    expect tables[2].starts_with("Rate of use\n")
+    expect not run_example("--from 2027-01-05 --closed 2027-01-06").stdout.contains("Rate of use")
+  })
+}
+
 // Returns one column of a table for the example's week.
 fn example_column(options: Str, column: Int) -> Text {
   result = run_example("--csv {options}")

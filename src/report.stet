@@ -8,12 +8,14 @@ import ./meetings { Meeting }
 import ./opening { Opening }
 import ./outcomes { Outcome }
 import ./overruns
+import ./rates { Tally }
 import ./series
 import ./timeline { Minute, Timeline }
 
 pub table Section | title: Str {
   summary         | "Summary"
   rooms           | "Minutes in each room"
+  use             | "Rate of use"
   overruns        | "Overruns that displaced the next group"
   moves           | "Moves to other rooms"
   abandoned       | "Series that appear to be abandoned"
@@ -22,7 +24,11 @@ pub table Section | title: Str {
   outages         | "Sensor outages"
 }
 
-pub const usual_sections: List<Section> = [:summary, :rooms, :overruns, :moves, :abandoned]
+pub fn usual_sections(opening: Opening) -> List<Section> {
+  var sections: List<Section> = [:summary, :rooms]
+  if not opening.hours.is_empty() { sections.push(:use) }
+  sections + [:overruns, :moves, :abandoned]
+}
 
 // A column whose heading begins with # holds numbers. The # isn't shown.
 type Table { headings: List<Text>, rows: List<List<Text>> }
@@ -70,6 +76,7 @@ fn table_of(section: Section, history: History, local_zone: Zone, opening: Openi
   match section {
     :summary => summary_table(history, local_zone, opening)
     :rooms => rooms_table(history, opening.within(history.span, local_zone))
+    :use => use_table(history, opening.within(history.span, local_zone))
     :overruns => overruns_table(history, local_zone, opening)
     :moves => moves_table(history, local_zone, opening)
     :abandoned => abandoned_table(history, local_zone)
@@ -142,6 +149,33 @@ fn rooms_table(history: History, open: Timeline) -> Table {
   }
 
   Table { headings, rows }
+}
+
+fn rate(part: Int, whole: Int) -> Text {
+  rates.percent(part, whole).map(share => "{share}") else "n/a"
+}
+
+fn use_row(name: Str, tally: Tally) -> List<Text> {
+  [
+    name,
+    "{tally.open}",
+    "{tally.watched}",
+    rate(tally.booked, tally.watched),
+    rate(tally.used, tally.watched),
+    rate(tally.wasted, tally.booked),
+  ]
+}
+
+fn use_table(history: History, open: Timeline) -> Table {
+  var rows = List<List<Text>>(), total = Tally {}
+  for room in history.rooms {
+    tally = Tally.of(room.timelines, open, history.span)
+    rows.push(use_row(room.name.shown, tally))
+    total.add(tally)
+  }
+
+  rows.push(use_row("All rooms", total))
+  Table { headings: ["Room", "#Open", "#Watched", "#Booked %", "#Used %", "#Wasted %"], rows }
 }
 
 fn overruns_table(history: History, local_zone: Zone, opening: Opening) -> Table {
