@@ -495,6 +495,21 @@ test "rates of use go by the watched minutes" with scenarios {
   })
 }
 
+test "the week has a row for each open hour, and an offline room may have been in use"
+    with scenarios {
+  with_tool(() => {
+    write_busy_morning([])
+    expect csv_of("week", `--hours "Mon-Fri 09:00-11:30"`) == """
+        Day,Hour,Booked %,Used %,Most booked,Most used,Most possible
+        Mon,09:00,50,29,1,1,1
+        Mon,10:00,100,38,2,1,2
+        Mon,11:00,0,0,0,0,0
+
+        """
+    expect run("--zone UTC --show week").stdout.starts_with("Use through the week\nDay  Hour ")
+  })
+}
+
 test "the hour that the clocks repeat is in the rates twice" with scenarios {
   with_tool(() => {
     write_files(

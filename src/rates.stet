@@ -64,12 +64,12 @@ pub fn Tally.add_minutes(edit self, state: ledger.State, minutes: Int) {
   if state.is_booked and not state.is_used { @wasted += minutes }
 }
 
-pub fn Tally.add(edit self, other: Tally) {
-  @open += other.open
-  @watched += other.watched
-  @booked += other.booked
-  @used += other.used
-  @wasted += other.wasted
+pub fn Tally.add(edit self, other: Tally, times: Int = 1) {
+  @open += other.open * times
+  @watched += other.watched * times
+  @booked += other.booked * times
+  @used += other.used * times
+  @wasted += other.wasted * times
 }
 
 // Returns a whole percentage, with a half rounded up, or none if there's nothing to divide by.

@@ -2,6 +2,7 @@
 import csv
 import unicode
 import zone { Zone }
+import ./clock
 import ./history { History, Verdict }
 import ./ledger { Kind }
 import ./meetings { Meeting }
@@ -11,11 +12,13 @@ import ./overruns
 import ./rates { Tally }
 import ./series
 import ./timeline { Minute, Timeline }
+import ./week
 
 pub table Section | title: Str {
   summary         | "Summary"
   rooms           | "Minutes in each room"
   use             | "Rate of use"
+  week            | "Use through the week"
   overruns        | "Overruns that displaced the next group"
   moves           | "Moves to other rooms"
   abandoned       | "Series that appear to be abandoned"
@@ -77,6 +80,7 @@ fn table_of(section: Section, history: History, local_zone: Zone, opening: Openi
     :summary => summary_table(history, local_zone, opening)
     :rooms => rooms_table(history, opening.within(history.span, local_zone))
     :use => use_table(history, opening.within(history.span, local_zone))
+    :week => week_table(history, opening.within(history.span, local_zone), local_zone)
     :overruns => overruns_table(history, local_zone, opening)
     :moves => moves_table(history, local_zone, opening)
     :abandoned => abandoned_table(history, local_zone)
@@ -176,6 +180,29 @@ fn use_table(history: History, open: Timeline) -> Table {
 
   rows.push(use_row("All rooms", total))
   Table { headings: ["Room", "#Open", "#Watched", "#Booked %", "#Used %", "#Wasted %"], rows }
+}
+
+fn week_table(history: History, open: Timeline, local_zone: Zone) -> Table {
+  var rows = List<List<Text>>()
+  for hour, load in week.loads(history.rooms, open, history.span, local_zone) {
+    if load.tally.open == 0 { continue }
+    rows.push([
+      clock.day_names[hour / 24],
+      clock.time_text(hour % 24 * 60),
+      rate(load.tally.booked, load.tally.watched),
+      rate(load.tally.used, load.tally.watched),
+      "{load.most_booked}",
+      "{load.most_used}",
+      "{load.most_possible}",
+    ])
+  }
+
+  Table {
+    headings: [
+      "Day", "Hour", "#Booked %", "#Used %", "#Most booked", "#Most used", "#Most possible",
+    ],
+    rows,
+  }
 }
 
 fn overruns_table(history: History, local_zone: Zone, opening: Opening) -> Table {
