@@ -1,6 +1,9 @@
 // Short ways to write times in tests. They're all on 1 January 1970, in UTC.
+import zone { LocalTime, Zone }
 import ./calendar { Booking, Slot }
 import ./displays { Plug, Session }
+import ./hours { Hours }
+import ./opening { Opening }
 import ./outages { Health }
 import ./rows { Name }
 import ./sensors { Logs, RoomLog }
@@ -83,4 +86,23 @@ pub fn room(name: Str, moving: Str, connected: Str = "") -> RoomLog {
 
 pub fn logs(rooms: [RoomLog]) -> Logs {
   Logs { rooms: Map.of(rooms, log => (log.name.key, log)), span: span("0:00-24:00") }
+}
+
+// Says whether a minute is open the slow way, by asking the zone for its date and time.
+pub fn is_open(opening: Opening, minute: Minute, local_zone: Zone) -> Bool {
+  shown = local_zone.to_local(moment(minute))
+  not shown.date.is_before(opening.from else shown.date)
+    and not shown.date.is_after(opening.to else shown.date)
+    and not opening.closed.has(shown.date)
+    and (opening.hours.is_empty() or opening.hours.any(own => is_during(own, shown)))
+}
+
+fn is_during(own: Hours, shown: LocalTime) -> Bool {
+  var weekday = own.first
+  while weekday + 1 != shown.date.weekday() {
+    if weekday == own.last { return false }
+    weekday = (weekday + 1) % 7
+  }
+
+  own.start <= shown.time.hour * 60 + shown.time.minute < own.end
 }

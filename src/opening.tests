@@ -1,4 +1,5 @@
 import tzdata
+import ./helpers
 import ./timeline { minute_of }
 
 fn date(text: Str) -> Date { Date.parse(text) else panic("a bad date") }
@@ -61,25 +62,6 @@ test "a span is cut at the period's midnights, and not at a closed day" {
   expect Opening { from: date("2028-01-01") }.cut_to_period(logged, berlin) is none
 }
 
-// The slow way, which asks the zone for each minute's date and time.
-fn Opening.is_open_by_calendar(self, minute: Minute, local_zone: Zone) -> Bool {
-  shown = local_zone.to_local(Moment.from_seconds(minute * 60))
-  not shown.date.is_before(@from else shown.date)
-    and not shown.date.is_after(@to else shown.date)
-    and not @closed.has(shown.date)
-    and (@hours.is_empty() or @hours.any(own => is_during(own, shown)))
-}
-
-fn is_during(own: Hours, shown: zone.LocalTime) -> Bool {
-  var weekday = own.first
-  while weekday + 1 != shown.date.weekday() {
-    if weekday == own.last { return false }
-    weekday = (weekday + 1) % 7
-  }
-
-  own.start <= shown.time.hour * 60 + shown.time.minute < own.end
-}
-
 type Shift = Int where -3 <= it <= 3
 
 fn shifted(day: Date, shift: Shift) -> Date { day.plus_days(shift) else panic("out of range") }
@@ -104,7 +86,7 @@ test "the open minutes are those that the zone's calendar gives" (
   logged = days_around(day)
   var minutes = List<Span>()
   for minute in logged.start..logged.end {
-    if opening.is_open_by_calendar(minute, local_zone) {
+    if helpers.is_open(opening, minute, local_zone) {
       minutes.push(Span { start: minute, end: minute + 1 })
     }
   }
