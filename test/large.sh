@@ -44,3 +44,17 @@ expect_lines 1 "^Bookings: held  *$((days * (rooms * 7 + 8)))$"
 expect_lines 1 "^Bookings: no-show  *$((days * rooms))$"
 expect_lines $((days * rooms)) " 15  started late$"
 expect_lines "$rooms" "not in the logs  *$days "
+
+# A stray event in the year 1 and a booking that never ends mustn't make office hours slow. Of the
+# 336 days, 240 are weekdays, and the stuck room is always in use.
+echo "0,0001-01-01 00:00,heartbeat" >> motion.csv
+echo "endless,0,2027-01-02 00:00,9999-12-31 00:00,," >> bookings.csv
+"$PROGRAM" --bookings bookings.csv --motion motion.csv --displays displays.csv --zone UTC \
+  --hours "Mon-Fri 09:00-17:00" --show summary --show rooms --show use --show week > out
+
+weekdays=240
+expect_lines 1 "^Bookings: no-show  *$((weekdays * rooms))$"
+expect_lines 1 "^Bookings: outside the logs  *1$"
+expect_lines "$rooms" "^[0-9][0-9]*  *[0-9]*  *$((weekdays * 480))  *100  *88  *13$"
+expect_lines 40 "^[A-Z][a-z][a-z]  [0-9][0-9]:00 "
+expect_lines 5 " 15:00  *100  *[0-9]*  *$((rooms + 1))  *1  *$((rooms + 1))$"
