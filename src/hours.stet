@@ -1,5 +1,6 @@
 // Office hours, such as Mon-Fri 08:00-18:00.
 import ./clock { Weekday, day_names, minutes_per_day }
+import ./timeline { forever }
 
 type TimeOfDay = Int where 0 <= it <= minutes_per_day  // This is in minutes since midnight.
 
@@ -8,7 +9,7 @@ pub data Hours { first: Weekday, last: Weekday, start: TimeOfDay, end: TimeOfDay
 
 // Says whether these hours have a reading of the clock.
 pub spec fn Hours.has(self, reading: Int) -> Bool {
-  weekday = clock.weekday_of(reading)
+  weekday = (reading.floor_div(24 * 60) + 3).floor_mod(7)  // 1 January 1970 was a Thursday.
   @start <= reading.floor_mod(24 * 60) < @end
     and if @first <= @last {
       @first <= weekday <= @last
@@ -19,6 +20,7 @@ pub spec fn Hours.has(self, reading: Int) -> Bool {
 
 // Says whether any of the hours have the reading, and gives a later one up to which that stays so.
 pub fn state_at(all_hours: [Hours], reading: Int) -> (Bool, Int) {
+  require reading < forever
   claim reading < result.1
   claim every later in reading..result.1 {
     (any hours in all_hours { hours.has(later) }) == result.0
@@ -27,7 +29,17 @@ pub fn state_at(all_hours: [Hours], reading: Int) -> (Bool, Int) {
   time = reading.floor_mod(minutes_per_day)
   midnight = reading - time
   var next_start = minutes_per_day
-  for hours in all_hours {
+  prove every later in reading..midnight + minutes_per_day {
+    later.floor_mod(24 * 60) == later - midnight
+      and clock.weekday_of(later) == clock.weekday_of(reading)
+  }
+
+  for at, hours in all_hours {
+    invariant time < next_start <= minutes_per_day
+    invariant every later in reading..midnight + next_start {
+      every done in all_hours[..at] { not done.has(later) }
+    }
+
     if not hours.are_on(clock.weekday_of(reading)) or hours.end <= time { continue }
     if hours.start <= time { return (true, midnight + hours.end) }
     next_start = min(next_start, hours.start)

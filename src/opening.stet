@@ -13,16 +13,16 @@ pub data Opening {
   to: Date? = none,
 }
 
-spec fn Opening.is_open_when(self, reading: Int) -> Bool {
+spec fn Opening.is_open_day(self, reading: Int) -> Bool {
   day = reading.floor_div(24 * 60)
   (@from is not some(first) or first.day_number() <= day)
     and (@to is not some(last) or day <= last.day_number())
     and every date in @closed { date.day_number() != day }
-    and (@hours.size == 0 or any own in @hours { own.has(reading) })
 }
 
 pub spec fn Opening.is_open(self, minute: Int, local_zone: Zone) -> Bool {
-  @is_open_when(clock.reading_at(minute, local_zone))
+  reading = clock.reading_at(minute, local_zone)
+  @is_open_day(reading) and (@hours.size == 0 or any own in @hours { own.has(reading) })
 }
 
 // Returns the span's open minutes.
@@ -87,6 +87,10 @@ fn Opening.state_at(self, minute: Minute, local_zone: Zone) -> (Bool, Minute) {
 
 // The same for a reading of the clock, going by its date.
 fn Opening.date_state(self, reading: Int) -> (Bool, Int) {
+  require reading < forever
+  claim reading < result.1
+  claim every later in reading..result.1 { @is_open_day(later) == result.0 }
+
   day = reading.floor_div(minutes_per_day)
   if @from is some(first) and day < first.day_number() {
     return (false, first.day_number() * minutes_per_day)

@@ -128,7 +128,24 @@ pub fn Timeline.minutes_in(self, span: Span) -> Int {
 
   first = @spans.partition_point(own => own.end <= span.start)
   last = @spans.partition_point(own => own.start < span.end)
-  @spans[first..last].sum(own => own.overlap(span))
+  var total = 0
+  spec var done: Int = span.start
+  for at in first..last {
+    invariant done == if at == first { span.start } else { min(@spans[at - 1].end, span.end) }
+    invariant span.start <= done
+      and total == range_list(span.start, done).count(minute => @has(minute))
+
+    spec from = max(@spans[at].start, span.start)
+    spec until = min(@spans[at].end, span.end)
+    prove every minute in done..from { not @has(minute) }
+    prove every minute in from..until { @has(minute) }
+    prove range_list(span.start, from).count(minute => @has(minute)) == total
+    total += @spans[at].overlap(span)
+    spec done = until
+  }
+
+  prove every minute in done..span.end { not @has(minute) }
+  total
 }
 
 // Says whether the minute is in the set, and gives the first later minute for which that changes.
