@@ -43,7 +43,7 @@ spec fn Timelines.count(self, kind: Kind, open: Timeline, start: Int, end: Int) 
   range_list(start, end).count(minute => open.has(minute) and @kind_at(minute) == kind)
 }
 
-spec fn Timelines.kind_at(self, minute: Int) -> Kind {
+pub spec fn Timelines.kind_at(self, minute: Int) -> Kind {
   kind_of(@used.has(minute), @booked.has(minute), @unwatched.has(minute))
 }
 

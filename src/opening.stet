@@ -1,8 +1,12 @@
 // Says which minutes are open, by the clock and date in the report's zone.
+part proofs/opening
+
 import time { Date }
 import zone { Zone }
 import ./clock { minutes_per_day }
 import ./hours { Hours }
+import ./ledger { Kind, Timelines }
+import ./rates { Column, Tally }
 import ./timeline { Minute, Span, Timeline, any_has, forever }
 
 // With nothing set, every minute is open.
@@ -25,11 +29,20 @@ pub spec fn Opening.is_open(self, minute: Int, local_zone: Zone) -> Bool {
   @is_open_day(reading) and (@hours.size == 0 or any own in @hours { own.has(reading) })
 }
 
+pub spec fn Opening.has_open_minute(self, span: Span, local_zone: Zone) -> Bool {
+  any minute in span.start..span.end { @is_open(minute, local_zone) }
+}
+
+// The timeline has just the span's open minutes.
+spec fn Opening.opens(self, open: Timeline, span: Span, local_zone: Zone) -> Bool {
+  every minute: Int {
+    open.has(minute) == (span.has(minute) and @is_open(minute, local_zone))
+  }
+}
+
 // Returns the span's open minutes.
 pub fn Opening.within(self, span: Span, local_zone: Zone) -> Timeline {
-  claim every minute: Int {
-    result.has(minute) == (span.has(minute) and @is_open(minute, local_zone))
-  }
+  claim @opens(result, span, local_zone)
 
   var spans = List<Span>(), at = span.start
   while at < span.end {
@@ -50,7 +63,7 @@ pub fn Opening.within(self, span: Span, local_zone: Zone) -> Timeline {
 // Returns true if the span has an open minute. It stops at the first, since a booking may last
 // until the year 9999.
 pub fn Opening.touches(self, span: Span, local_zone: Zone) -> Bool {
-  claim result == any minute in span.start..span.end { @is_open(minute, local_zone) }
+  claim result == @has_open_minute(span, local_zone)
 
   var at = span.start
   while at < span.end {

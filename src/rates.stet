@@ -72,6 +72,24 @@ pub fn Tally.add(edit self, other: Tally, times: Int = 1) {
   @wasted += other.wasted * times
 }
 
+// Whatever was booked or seen while a room's sensors were offline, its rates are the same.
+pub proof fn outages_enter_no_rate(
+  room: Timelines,
+  other: Timelines,
+  open: Timeline,
+  span: Span,
+  column: Column,
+) {
+  require room.unwatched == other.unwatched
+  require every minute in span.start..span.end {
+    room.unwatched.has(minute)
+      or (room.used.has(minute) == other.used.has(minute)
+        and room.booked.has(minute) == other.booked.has(minute))
+  }
+
+  claim Tally.of(room, open, span).get(column) == Tally.of(other, open, span).get(column)
+}
+
 // Returns a whole percentage, with a half rounded up, or none if there's nothing to divide by.
 pub fn percent(part: Int, whole: Int) -> Int? {
   require 0 <= part <= whole

@@ -95,10 +95,17 @@ fn when(minute: Minute, local_zone: Zone) -> Text {
 }
 
 fn listed_meetings(history: History, local_zone: Zone, opening: Opening) -> List<Meeting> {
+  claim result
+    == history.meetings.filter(meeting => opening.has_open_minute(meeting.span, local_zone))
+
   history.meetings.filter(meeting => opening.touches(meeting.span, local_zone))
 }
 
 fn listed_verdicts(history: History, local_zone: Zone, opening: Opening) -> List<Verdict> {
+  claim result == history.verdicts.filter(
+    verdict => opening.has_open_minute(verdict.booking.slot.span, local_zone)
+  )
+
   history.verdicts.filter(verdict => opening.touches(verdict.booking.slot.span, local_zone))
 }
 
@@ -171,6 +178,11 @@ fn use_row(name: Str, tally: Tally) -> List<Text> {
 }
 
 fn use_table(history: History, open: Timeline) -> Table {
+  claim result.rows.size == history.rooms.size + 1
+  claim every at, room in history.rooms {
+    result.rows[at] == use_row(room.name.shown, Tally.of(room.timelines, open, history.span))
+  }
+
   var rows = List<List<Text>>(), total = Tally {}
   for room in history.rooms {
     tally = Tally.of(room.timelines, open, history.span)
