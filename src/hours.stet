@@ -34,11 +34,8 @@ pub fn state_at(all_hours: [Hours], reading: Int) -> (Bool, Int) {
       and clock.weekday_of(later) == clock.weekday_of(reading)
   }
 
-  for at, hours in all_hours {
+  for hours in all_hours {
     invariant time < next_start <= minutes_per_day
-    invariant every later in reading..midnight + next_start {
-      every done in all_hours[..at] { not done.has(later) }
-    }
 
     if not hours.are_on(clock.weekday_of(reading)) or hours.end <= time { continue }
     if hours.start <= time { return (true, midnight + hours.end) }

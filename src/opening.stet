@@ -46,7 +46,6 @@ pub fn Opening.within(self, span: Span, local_zone: Zone) -> Timeline {
 
   var spans = List<Span>(), at = span.start
   while at < span.end {
-    invariant span.start <= at <= span.end
     invariant every minute: Int {
       any_has(spans, minute) == (span.start <= minute < at and @is_open(minute, local_zone))
     }
@@ -67,9 +66,6 @@ pub fn Opening.touches(self, span: Span, local_zone: Zone) -> Bool {
 
   var at = span.start
   while at < span.end {
-    invariant span.start <= at
-    invariant every minute in span.start..at { not @is_open(minute, local_zone) }
-
     (is_open, until) = @state_at(at, local_zone)
     if is_open { return true }
     at = until

@@ -144,7 +144,6 @@ pub fn Timeline.minutes_in(self, span: Span) -> Int {
     spec done = until
   }
 
-  prove every minute in done..span.end { not @has(minute) }
   total
 }
 

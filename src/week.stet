@@ -91,7 +91,6 @@ pub fn loads(rooms: [Room], open: Timeline, span: Span, local_zone: Zone) -> Lis
   // These are only looked up when they may have changed, as one stray event can add years of hours.
   var lead = 0, lead_until = at, current = Load {}, current_until = at
   while at < span.end {
-    invariant span.start <= at <= span.end and hours.size == hours_per_week
     invariant every minute in at..lead_until {
       clock.reading_at(minute, local_zone) == minute + lead
     }
@@ -101,12 +100,6 @@ pub fn loads(rooms: [Room], open: Timeline, span: Span, local_zone: Zone) -> Lis
 
     (is_open, open_until) = open.state_at(at)
     if not is_open {
-      prove every hour, load in hours {
-        office.has_load(load, hour, span.start, min(open_until, span.end))
-      } by {
-        other_minutes_change_nothing(office, load, hour, span.start, at, min(open_until, span.end))
-      }
-
       at = min(open_until, span.end)
       continue
     }
@@ -116,8 +109,6 @@ pub fn loads(rooms: [Room], open: Timeline, span: Span, local_zone: Zone) -> Lis
     next_hour = at + 60 - (at + lead).floor_mod(60)
     until = min(min(min(open_until, span.end), min(lead_until, current_until)), next_hour)
     own = hour_of_week(at + lead)
-    prove every minute in at..until { (minute + lead).floor_div(60) == (at + lead).floor_div(60) }
-    prove every minute in at..until { office.is_in(own, minute) }
     spec before = hours
     hours[own].add(current, until - at)
     proof own_minutes_are_added(

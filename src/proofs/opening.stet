@@ -26,6 +26,7 @@ pub proof fn adjoining_periods_add_up(
   claim Tally.of(room, both, logged).get(column)
     == Tally.of(room, first, logged).get(column) + Tally.of(room, second, logged).get(column)
 
+  // Each open minute is in just one of the periods. That gives the columns of `rooms`,
   halves_add_up(
     both,
     first,
@@ -34,6 +35,8 @@ pub proof fn adjoining_periods_add_up(
     logged.end,
     minute => room.kind_at(minute) == kind,
   )
+
+  // and those of `use`.
   halves_add_up(
     both,
     first,
