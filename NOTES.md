@@ -122,6 +122,5 @@ The numbers are the defaults. Those with an option beside them can be changed.
 - A move is listed by the meeting in its row, which is its booking's first. An overrun is listed by
   the whole meeting that overran, even if the lost minutes aren't open.
 - The heading of `summary` is cut by `--from` and `--to`, but not by `--hours` or `--closed`.
-- Rates leave out a minute in an outage even if a meeting was seen in it.
 - A room with no motion sensor is always in an outage. So it's in no rate, and always counts in
   "Most possible". An hour in which no room was watched still has its row in `week`.
