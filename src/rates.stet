@@ -72,7 +72,7 @@ pub fn Tally.add(edit self, other: Tally, times: Int = 1) {
   @wasted += other.wasted * times
 }
 
-// Whatever was booked or seen while a room's sensors were offline, its rates are the same.
+// A room's rates are the same, whichever of the minutes in its outages are booked or used.
 pub proof fn outages_enter_no_rate(
   room: Timelines,
   other: Timelines,
