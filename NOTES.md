@@ -8,6 +8,9 @@
   heartbeats therefore gives few no-shows, unless the user allows a longer silence.
 - **Does an outage of one sensor, or for part of a booking, count?** Yes. One minute without one of
   the room's sensors is enough to keep a booking from being called a no-show.
+- **Is a released booking a no-show if the sensors were offline?** The ticket on releases makes no
+  exception for that, but rule 1 outranks it. So it's "sensors offline", or "outside the logs", even
+  if the only minutes of its slot that weren't watched came after the release.
 - **Who was in the room?** Motion can't say. People who use a booked room in the first half of its
   slot are taken for its group, so squatters can hide an abandoned series. And an overrun into a
   slot whose group never meant to come is still reported, with "weren't seen".
@@ -17,7 +20,7 @@
    display was logged as offline.
 2. A brief look through the door doesn't make a meeting.
 3. Each room's minutes are counted once, even if it was double-booked.
-4. A canceled occurrence never counts against its series.
+4. An occurrence that someone canceled never counts against its series, even if it was also released.
 5. A series isn't called abandoned for anything before its group last met, even if that occurrence
    was canceled afterward.
 6. Nobody is blamed for displacing a group unless they were still in the room in that group's time,
@@ -29,6 +32,7 @@
    or abandoned series comes out differently because of them.
 10. Each open minute of a room is counted once, so two adjoining periods' minutes add up to the
     whole's.
+11. A release gives the same meetings, overruns and minutes as a cancellation at that time.
 
 ## Other rules
 The numbers are the defaults. Those with an option beside them can be changed.
@@ -108,6 +112,12 @@ The numbers are the defaults. Those with an option beside them can be changed.
   fits the slot and began in an earlier minute than the cancellation's `changed_at`. With no
   `changed_at` it never does. Of several canceled rows running, the first is the cancellation.
 - Moves include the held bookings whose room was changed in the calendar.
+
+**Releases**
+- A released booking is judged by the room and slot in its latest row, and the time of its release.
+- It's never "unclear" or "room was taken". A laptop that makes no meeting leaves it a no-show.
+- One that's after the logs isn't in its series' "Upcoming" or "Minutes to free", since its slot is
+  free already. One that's "sensors offline" is in "Not judged".
 
 **Open minutes and rates**
 - The minutes in each room are the open ones from the first event in the logs to the last. "Free" is
