@@ -15,7 +15,8 @@ pub data Booking {
   title: Text,
   organizer: Name? = none,
   series: Text? = none,
-  is_canceled: Bool = false,
+  is_canceled: Bool = false,    // A release by the room's panel cancels it too.
+  is_released: Bool = false,    // Only the panel canceled it.
   canceled_at: Minute? = none,  // This is none if it stands, or if its cancellation has no time.
   former_slots: List<FormerSlot> = [],
 }
@@ -30,7 +31,9 @@ pub spec fn have_distinct_ids(bookings: [Booking]) -> Bool {
   }
 }
 
-type Version { booking: Booking, changed_at: Moment?, line: Int }
+type Status = standing | canceled | released
+
+type Version { booking: Booking, status: Status, changed_at: Moment?, line: Int }
 
 // Returns the latest version of each booking, in order of their starts.
 pub fn read(text: Str, local_zone: zone.Zone) -> List<Booking> {
@@ -56,28 +59,33 @@ fn read_version(row: Row) -> Version {
   if end <= start { fail row.bad("end isn't after start") }
 
   id = row.required("booking")
+  room = Name(row.required("room"))
+  status = read_status(row)
   booking = Booking {
     id,
-    slot: Slot {
-      room: Name(row.required("room")),
-      span: Span { start: minute_of(start), end: minute_from(end) },
-    },
+    slot: Slot { room, span: Span { start: minute_of(start), end: minute_from(end) } },
     title: row.optional("title") else id,
     organizer: row.optional("organizer").map(name => Name(name)),
     series: row.optional("series"),
-    is_canceled: read_is_canceled(row),
+    is_canceled: status is not :standing,
   }
 
   changed_at = if row.optional("changed_at") is none { none } else { row.time("changed_at") }
-  Version { booking, changed_at, line: row.line() }
+  if status is :released and changed_at is none {
+    fail row.bad("status is released, but changed_at doesn't say when")
+  }
+
+  Version { booking, status, changed_at, line: row.line() }
 }
 
-fn read_is_canceled(row: Row) -> Bool {
-  status = row.optional("status") else return false
+fn read_status(row: Row) -> Status {
+  status = row.optional("status") else return :standing
   match status.lower_ascii() {
-    "confirmed" | "tentative" => false
-    "canceled" | "cancelled" => true
-    else => fail row.bad("status is \"{status}\", and not confirmed, tentative or canceled")
+    "confirmed" | "tentative" => :standing
+    "canceled" | "cancelled" => :canceled
+    "released" => :released
+    else =>
+      fail row.bad("status is \"{status}\", and not confirmed, tentative, canceled or released")
   }
 }
 
@@ -129,6 +137,9 @@ fn replay(unordered: [Version]) -> Booking {
 
   // Further rows for a booking that's canceled already don't cancel it again.
   last_standing = versions.find_last_where(version => not version.booking.is_canceled) else -1
-  canceled_at = versions.get(last_standing + 1)?.changed_at.map(moment => minute_of(moment))
-  Booking { ..versions[versions.size - 1].booking, canceled_at, former_slots }
+  cancellations = versions[last_standing + 1..]
+  canceled_at = cancellations.first()?.changed_at.map(moment => minute_of(moment))
+  is_released =
+    not cancellations.is_empty() and cancellations.all(version => version.status is :released)
+  Booking { ..versions[versions.size - 1].booking, is_released, canceled_at, former_slots }
 }

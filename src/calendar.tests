@@ -43,6 +43,40 @@ test "a booking is canceled at the first such row since it last stood" {
   expect bookings_of(lines[..2] + ["a,Oak,canceled,"])[0].canceled_at is none
 }
 
+test "a release cancels at the first of several such rows, and gives up the slot" {
+  [booking] = bookings_of([
+    "a,Oak,released,1970-01-01 09:25",
+    "a,Oak,,",
+    "a,Oak,RELEASED,1970-01-01 09:10:59",
+  ]) else panic("there's one booking")
+  expect (booking.is_canceled, booking.is_released, booking.canceled_at) == (true, true, at("9:10"))
+  expect booking.former_slots == [FormerSlot { slot: booking.slot, until: at("9:10") }]
+}
+
+test "a release wins a tie, but a later row brings the booking back" {
+  (confirmed_at, is_gone) = each(("09:10:00", true), ("09:10:01", false))
+  bookings = bookings_of(["a,Oak,released,1970-01-01 09:10", "a,Oak,,1970-01-01 {confirmed_at}"])
+  expect bookings.map(booking => (booking.is_canceled, booking.is_released)) == [(is_gone, is_gone)]
+}
+
+test "a booking that someone also canceled isn't just released, unless it has stood since" {
+  released = "a,Oak,released,1970-01-01 09:10"
+  canceled = "a,Oak,canceled,{each("", "1970-01-01 08:00", "1970-01-01 09:10", "1970-01-01 11:00")}"
+  expect not bookings_of([canceled, released])[0].is_released
+  expect not bookings_of([released, canceled, "a,Oak,,1970-01-01 08:00"])[0].is_released
+  expect bookings_of([released, canceled, "a,Oak,tentative,1970-01-01 08:01"])[0].is_released
+    == canceled.ends_with("08:00")
+}
+
+test "a release is refused if it has no time, or disagrees with a cancellation at the same time" {
+  expect bookings_of(["a,Oak,,", "a,Oak,released,"]) fails BadRow { line: 3, .. }
+  text = "booking,room,start,end,status\na,Oak,2027-01-04 09:00,2027-01-04 10:00,released\n"
+  expect read(text, zone.Zone.new_utc()) fails BadRow { line: 2, .. }
+
+  elsewhere = "a,Elm,{each("canceled", "released")},1970-01-01 09:10"
+  expect bookings_of(["a,Oak,released,1970-01-01 09:10", elsewhere]) fails BadRow { line: 3, .. }
+}
+
 test "a repeated row is one booking, but two that disagree are refused" {
   expect bookings_of(["a,Oak,,", "a,Oak,,"]).size == 1
   expect bookings_of(["a,Oak,,", "a,Elm,,"]) fails BadRow { line: 3, .. }

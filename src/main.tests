@@ -597,6 +597,54 @@ test "logs that cover no open minute are refused" with scenarios {
   })
 }
 
+// Returns the rows of one of Ann's syncs in Oak. Each change is a status, and perhaps a time that
+// day, as in "confirmed released@09:10".
+fn sync(id: Str, times: Str, changes: Str, day: Int = 4, series: Str = "") -> Text {
+  slot = times.split('-').map(time => "2027-01-0{day} {time}").join(",")
+  var lines = ""
+  for change in changes.words() {
+    (status, time) = change.cut('@')
+    changed_at = time.map(clock => "2027-01-0{day} {clock}") else ""
+    lines.add("{id},Oak,{slot},Sync,Ann,{series},{status},{changed_at}\n")
+  }
+
+  lines
+}
+
+test "a release with no time is refused, and its line is named" with scenarios {
+  with_tool(() => {
+    write_files(
+      [sync("a", "09:00-09:30", "confirmed released")],
+      [day_of("Oak", 4, "8:00-12:01/120")],
+    )
+    expect run("--zone UTC")
+      == refused("b.csv, line 3: status is released, but changed_at doesn't say when")
+  })
+}
+
+test "a booking that's released during an overrun was displaced, and is canceled" with scenarios {
+  bookings = [
+    "a,Oak,2027-01-04 09:00,2027-01-04 09:30,Budget,Bo,,confirmed,\n"
+      + sync("b", "09:30-10:30", "confirmed released@09:40"),
+  ]
+  with_tool(() => {
+    write_files(bookings, [day_of("Oak", 4, "8:00-12:01/120", "9:00-9:44")])
+    expect run("--zone UTC --show bookings --show overruns") == CommandResult {
+      stdout: """
+          Bookings
+          Booking  Title   Room  Start             Booked  Used  Outcome
+          a        Budget  Oak   2027-01-04 09:00      30    44  held
+          b        Sync    Oak   2027-01-04 09:30      60     0  canceled
+
+          Overruns that displaced the next group
+          Room  Due out           Over  Meeting  Organizer  Displaced  Lost  What they did
+          Oak   2027-01-04 09:30    14  Budget   Bo         Sync         14  canceled
+
+          """,
+    }
+  })
+}
+
 test "times at both ends of the calendar are handled" with scenarios {
   with_tool(() => {
     write_file("b.csv", "booking,room,start,end,status\nall,Oak,0001-01-02,9999-12-31 23:59:59,\n")
