@@ -115,6 +115,16 @@ spec fn is_used(key: Str, minute: Int, meetings: [Meeting]) -> Bool {
   any meeting in meetings { meeting.room.key == key and meeting.span.has(minute) }
 }
 
+// Only the panel canceled it, after its first minute, and no meeting had been in its slot by then.
+spec fn was_released_unused(booking: Booking, meetings: [Meeting]) -> Bool {
+  booking.is_released
+    and booking.canceled_at is some(release)
+    and booking.slot.span.start < release
+    and every minute in booking.slot.span.start..booking.slot.span.end {
+      minute >= release or not is_used(booking.slot.room.key, minute, meetings)
+    }
+}
+
 spec fn is_booked(key: Str, minute: Int, bookings: [Booking]) -> Bool {
   any booking in bookings {
     not booking.is_canceled and booking.slot.room.key == key and booking.slot.span.has(minute)
@@ -160,7 +170,9 @@ pub fn rebuild(bookings: [Booking], logs: Logs, tuning: Tuning) -> History {
 
   claim if succeeds {
     every verdict in result.verdicts {
-      (verdict.outcome is :canceled) == verdict.booking.is_canceled
+      (verdict.outcome is :canceled)
+        == (verdict.booking.is_canceled
+          and not was_released_unused(verdict.booking, result.meetings))
     }
   }
 
@@ -435,6 +447,10 @@ fn judge_all(
   logged: Span,
 ) -> List<Verdict> {
   proved require have_distinct_ids(bookings)
+  proved require every key, room in rooms {
+    every minute: Int { room.used.has(minute) == is_used(key, minute, found) }
+  }
+
   claim are_verdicts_on(result, bookings)
   claim every verdict in result { verdict.agrees_with(found) }
   claim every verdict in result {
@@ -447,7 +463,8 @@ fn judge_all(
   }
 
   claim every verdict in result {
-    (verdict.outcome is :canceled) == verdict.booking.is_canceled
+    (verdict.outcome is :canceled)
+      == (verdict.booking.is_canceled and not was_released_unused(verdict.booking, found))
   }
 
   var by_booking = Map<Text, List<Meeting>>()

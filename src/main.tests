@@ -645,6 +645,158 @@ test "a booking that's released during an overrun was displaced, and is canceled
   })
 }
 
+test "a released booking counts against its series, though none of it is booked" with scenarios {
+  bookings = [
+    sync("s1", "09:00-09:30", "confirmed", 4, "sync"),
+    sync("s2", "09:00-09:30", "confirmed released@09:10", 5, "sync"),
+    sync("s3", "09:00-09:30", "confirmed Released@09:10", 6, "sync"),
+    sync("s4", "09:00-09:30", "confirmed", 7, "sync"),
+    sync("s5", "09:00-09:30", "confirmed", 8, "sync"),
+  ]
+  motion = [4, 5, 6, 7].map(
+    day => day_of("Oak", day, "8:00-12:01/120", if day == 4 { "9:00-9:30" } else { "" })
+  )
+  with_tool(() => {
+    write_files(bookings, motion)
+    expect run("--zone UTC --max-silence 24h") == CommandResult {
+      stdout: """
+          Summary
+          2027-01-04 08:00 to 2027-01-07 12:01  Count
+          Meetings with a booking                   1
+          Walk-ins                                  0
+          Bookings: held                            1
+          Bookings: held in another room            0
+          Bookings: room was taken                  0
+          Bookings: no-show                         3
+          Bookings: unclear                         0
+          Bookings: sensors offline                 0
+          Bookings: outside the logs                1
+          Bookings: canceled                        0
+
+          Minutes in each room
+          Room  Booked, used  Unbooked, used  Booked, empty  Booked, offline  Free
+          Oak             30               0             30                0  4501
+
+          Overruns that displaced the next group: none
+
+          Moves to other rooms: none
+
+          Series that appear to be abandoned
+          Series  Title  Organizer  Room  Last met          No-shows  Not judged  Upcoming  Minutes to free
+          sync    Sync   Ann        Oak   2027-01-04 09:00         3           0         1               30
+
+          """,
+    }
+  })
+}
+
+test "neither looks nor meetings from the release on hide a no-show" with scenarios {
+  bookings: List<Text> = [
+    sync("a", "09:00-09:30", "confirmed released@09:10:40"),
+    sync("b", "10:00-11:00", "confirmed released@10:10"),
+    sync("c", "11:00-12:00", "confirmed released@11:10"),
+    "d,Oak,2027-01-04 11:15,2027-01-04 11:45,Interview,Bo,,confirmed,2027-01-04 11:12\n",
+  ]
+  motion = [day_of("Oak", 4, "8:00-12:01/120 13:00", "9:10-9:30 10:02 10:20 10:40 11:15-11:45")]
+  with_tool(() => {
+    expect shown("bookings", bookings, motion) == [
+      "a,Sync,Oak,2027-01-04 09:00,30,0,no-show",
+      "b,Sync,Oak,2027-01-04 10:00,60,0,no-show",
+      "c,Sync,Oak,2027-01-04 11:00,60,0,no-show",
+      "d,Interview,Oak,2027-01-04 11:15,30,30,held",
+    ]
+  })
+}
+
+// Returns a series that's released on each day from the 4th to the 8th.
+fn released_all_week() -> List<Text> {
+  [4, 5, 6, 7, 8].map(
+    day => sync("s{day - 3}", "09:00-09:30", "confirmed released@09:10", day, "sync")
+  )
+}
+
+test "a group that forgot to check in has met, and clears its series" with scenarios {
+  motion = [4, 5, 6, 7, 8].map(
+    day => day_of("Oak", day, "8:00-12:01/120", if day == 7 { "9:09-9:30" } else { "" })
+  )
+  with_tool(() => {
+    write_files(released_all_week(), motion)
+    expect run("--zone UTC --max-silence 24h --show bookings --show abandoned") == CommandResult {
+      stdout: """
+          Bookings
+          Booking  Title  Room  Start             Booked  Used  Outcome
+          s1       Sync   Oak   2027-01-04 09:00      30     0  no-show
+          s2       Sync   Oak   2027-01-05 09:00      30     0  no-show
+          s3       Sync   Oak   2027-01-06 09:00      30     0  no-show
+          s4       Sync   Oak   2027-01-07 09:00      30     0  canceled
+          s5       Sync   Oak   2027-01-08 09:00      30     0  no-show
+
+          Series that appear to be abandoned: none
+
+          """,
+    }
+  })
+}
+
+test "a release in an outage isn't judged, and one after the logs frees nothing" with scenarios {
+  motion =
+    [4, 5, 6, 7].map(day => day_of("Oak", day, if day == 7 { "12:00" } else { "8:00 10:00" }))
+  with_tool(() => {
+    expect shown("bookings", released_all_week(), motion)[3..] == [
+      "s4,Sync,Oak,2027-01-07 09:00,30,0,sensors offline",
+      "s5,Sync,Oak,2027-01-08 09:00,30,0,outside the logs",
+    ]
+    expect shown("abandoned", released_all_week(), motion)
+      == ["sync,Sync,Ann,Oak,not in the logs,3,1,0,0"]
+  })
+}
+
+test "an early release, or one after a meeting in the slot, is a cancellation" with scenarios {
+  bookings = [
+    sync("a", "08:30-09:00", "confirmed released@08:00"),
+    sync("b", "09:00-09:30", "confirmed released@09:00:59"),
+    sync("c", "09:30-10:00", "confirmed released@09:31"),
+    sync("d", "10:30-11:00", "confirmed released@10:40"),
+    sync("e", "11:30-12:00", "confirmed released@11:40"),
+    sync("f", "12:30-13:00", "confirmed released@13:30"),
+  ]
+  motion = [day_of("Oak", 4, "8:00-14:01/120", "10:10-10:30 11:10-11:31 13:05-13:25")]
+  with_tool(() => {
+    expect shown("bookings", bookings, motion) == [
+      "a,Sync,Oak,2027-01-04 08:30,30,0,canceled",
+      "b,Sync,Oak,2027-01-04 09:00,30,0,canceled",
+      "c,Sync,Oak,2027-01-04 09:30,30,0,no-show",
+      "d,Sync,Oak,2027-01-04 10:30,30,0,no-show",
+      "e,Sync,Oak,2027-01-04 11:30,30,0,canceled",
+      "f,Sync,Oak,2027-01-04 12:30,30,0,no-show",
+    ]
+  })
+}
+
+test "the rows since a booking last stood say whether it was released" with scenarios {
+  bookings = [
+    sync("a", "08:30-09:00", "confirmed released@08:40 canceled@11:00"),
+    sync("b", "09:00-09:30", "confirmed released@09:10 canceled@08:00"),
+    sync("c", "09:30-10:00", "canceled@09:40 released@09:40"),
+    sync("d", "10:00-10:30", "confirmed released@10:10 confirmed@10:11"),
+    sync("e", "11:00-11:30", "canceled@08:00 confirmed@08:30 released@11:10"),
+    sync("f", "12:00-12:30", "released@12:10 confirmed@12:10"),
+    sync("g", "13:00-13:30", "released@13:25 confirmed released@13:10"),
+  ]
+  motion = [day_of("Oak", 4, "8:00-14:01/120", "10:12-10:30 13:12-13:30")]
+  with_tool(() => {
+    expect shown("bookings", bookings, motion) == [
+      "a,Sync,Oak,2027-01-04 08:30,30,0,canceled",
+      "b,Sync,Oak,2027-01-04 09:00,30,0,canceled",
+      "c,Sync,Oak,2027-01-04 09:30,30,0,canceled",
+      "d,Sync,Oak,2027-01-04 10:00,30,18,held",
+      "e,Sync,Oak,2027-01-04 11:00,30,0,no-show",
+      "f,Sync,Oak,2027-01-04 12:00,30,0,no-show",
+      "g,Sync,Oak,2027-01-04 13:00,30,0,no-show",
+    ]
+  })
+}
+
 test "times at both ends of the calendar are handled" with scenarios {
   with_tool(() => {
     write_file("b.csv", "booking,room,start,end,status\nall,Oak,0001-01-02,9999-12-31 23:59:59,\n")

@@ -42,19 +42,37 @@ pub fn judge(
   }
 
   claim (result is :held | :moved) == (not booking.is_canceled and not meetings.is_empty())
-  claim (result is :canceled) == booking.is_canceled
+  claim (result is :canceled) == (booking.is_canceled and not room.was_empty_until_release(booking))
 
   slot = booking.slot.span
-  if booking.is_canceled { return :canceled }
+  if booking.is_canceled {
+    if not room.was_empty_until_release(booking) { return :canceled }
+    return room.why_unseen(slot, logged) else :no_show
+  }
+
   if meetings.first() is some(first) {
     return if first.room.key == booking.slot.room.key { :held } else { :moved }
   }
 
   if room.was_taken(slot) { return :room_taken }
-  if slot.start < logged.start or slot.end > logged.end { return :outside_logs }
-  if room.unwatched.touches(slot) { return :unwatched }
+  if room.why_unseen(slot, logged) is some(reason) { return reason }
   if walk_ins.minutes_in(booking.slot) >= doubtful_use { return :unclear }
   if room.has_stray_signs(slot) { :unclear } else { :no_show }
+}
+
+// Only the panel canceled the booking, and the room had stood empty since its slot began.
+fn Evidence.was_empty_until_release(self, booking: Booking) -> Bool {
+  slot = booking.slot.span
+  booking.is_released
+    and booking.canceled_at is some(release)
+    and slot.start < release
+    and not @used.touches(Span { start: slot.start, end: min(release, slot.end) })
+}
+
+// Returns none if the sensors watched all of the slot.
+fn Evidence.why_unseen(self, slot: Span, logged: Span) -> Outcome? {
+  if slot.start < logged.start or slot.end > logged.end { return :outside_logs }
+  if @unwatched.touches(slot) { :unwatched } else { none }
 }
 
 // Other people were in the room when the slot's group would have come, so it may have turned back.

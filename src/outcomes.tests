@@ -53,6 +53,45 @@ test "people in a canceled slot are a walk-in" {
   expect rebuilt.meetings[0].booking is none
 }
 
+fn released(words: Str, clock: Str) -> List<Booking> {
+  bookings(words).map(booking => Booking {
+    ..booking,
+    is_canceled: true,
+    is_released: true,
+    canceled_at: at(clock),
+  })
+}
+
+test "what leaves another booking unclear, or its room taken, leaves a released one a no-show" {
+  (moving, connected) = each(("9:00-10:00/15", ""), ("", "ann@8:58-9:55"), ("9:10-11:00", ""))
+  expect outcomes_of(released("a@9:00-11:00", "9:10"), room("Oak", moving, connected)) == [:no_show]
+}
+
+test "one minute offline, even after the release, keeps a released booking from being a no-show" {
+  var log = room("Oak", "")
+  down = moment(at(each("9:00", "9:59")))
+  log.display = Health { went_offline: [down], came_online: [down + 1s] }
+  expect outcomes_of(released("a@9:00-10:00", "9:10"), log) == [:unwatched]
+  expect outcomes_of(released("a@9:00-10:00", "9:00"), log) == [:canceled]
+
+  log.motion = helpers.motion("9:09-9:30")
+  expect outcomes_of(released("a@9:00-10:00", "9:10"), log) == [:canceled]
+}
+
+test "a release is no no-show in a room with no sensors, or at a time with no logs" {
+  expect outcomes_of(released("a@9:00-10:00", "9:10"), room("Elm", "")) == [:unwatched]
+  expect outcomes_of(released("a@23:30-24:30", "23:40"), room("Oak", "")) == [:outside_logs]
+}
+
+test "a released booking's group isn't traced to another room" {
+  logs = helpers.logs([room("Oak", ""), room("Elm", "9:00-10:00", "a@9:00-10:00")])
+  expect history.rebuild(bookings("a@9:00-10:00"), logs, Tuning {}).verdicts[0].outcome == :moved
+
+  rebuilt = history.rebuild(released("a@9:00-10:00", "9:10"), logs, Tuning {})
+  expect rebuilt.verdicts[0].outcome == :no_show
+  expect rebuilt.meetings[0].booking is none
+}
+
 test "a slot that begins before the logs do is outside them" {
   var logs = helpers.logs([room("Oak", "")])
   logs.span = helpers.span("9:01-24:00")
