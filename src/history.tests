@@ -417,6 +417,87 @@ test "occurrences canceled at no time change nothing but the list of bookings" (
   expect report.as_text(files.rebuild(tuning), sections, utc) == without
 }
 
+data Change { status: Text, second: Int }
+
+// A booking whose status keeps changing. Its changes are in no order, and often tie.
+data Fickle { id: Text, room: Text, slot: Span, changes: List<Change> }
+
+fn Files.add_fickle_bookings(edit self, seed: u64) -> List<Fickle> {
+  var rng = random.new(seed), added = List<Fickle>()
+  for id in 100..110 {
+    room = if rng.below(2) == 0 { "elm" } else { "oak" }
+    start = 15 * rng.below(17)
+    slot = Span { start, end: start + each_of(edit rng, [1, 15, 30, 60]) }
+    row = "{id},{room},{stamp(start)},{stamp(slot.end)},{id % 3},s{id % 2}"
+    @bookings.push("{row},confirmed,")
+    var changes = List<Change>()
+    for _ in 0..1 + rng.below(3) {
+      status = ["released", "released", "released", "canceled", "tentative"][rng.below(5)]
+      second = 60 * (start + each_of(edit rng, [-5, 0, 1, 10, 10, 70])) + 59 * rng.below(2)
+      @bookings.push("{row},{status},{stamp(0, second)}")
+      changes.push(Change { status, second })
+    }
+
+    added.push(Fickle { id: "{id}", room, slot, changes })
+  }
+
+  added
+}
+
+// Goes by the booking's rows and the printed meetings and outages. Returns none if it stands.
+fn Fickle.outcome(self, history: History) -> Str? {
+  stood = @changes.filter(change => change.status == "tentative").map(change => change.second).max()
+  since = @changes.filter(
+    change => change.status != "tentative"
+      and (stood is not some(second) or change.second >= second)
+  )
+  release = (try since.map(change => change.second).min()).floor_div(60)
+  if since.any(change => change.status == "canceled") or release <= @slot.start {
+    return "canceled"
+  }
+
+  used = minutes_listed(printed(history, :meetings), @room)
+  offline = minutes_listed(printed(history, :outages), @room)
+  minutes = List.filled_by(@slot.length(), at => @slot.start + at)
+  if minutes.any(minute => minute < release and used.has(minute)) { return "canceled" }
+  if @slot.end > history.span.end { return "outside the logs" }
+  if minutes.any(minute => offline.has(minute)) { "sensors offline" } else { "no-show" }
+}
+
+test "a released booking's outcome follows from its rows, the meetings and the outages" (
+  seed: u64,
+) {
+  var made = chaos(seed)
+  added = made.files.add_fickle_bookings(seed)
+  history = made.files.rebuild(Tuning {})
+  shown = Map.of(printed(history, :bookings), row => (row[0], row[6]))
+  for booking in added {
+    if booking.outcome(history) is some(expected) { expect shown[booking.id] == expected }
+    for minute in booking.slot.start..booking.slot.end {
+      expect shown[booking.id] != "no-show" or not made.offline.has((booking.room, minute))
+    }
+  }
+
+  for verdict in history.verdicts {
+    expect not verdict.met_before_canceling or verdict.outcome is :canceled
+  }
+}
+
+test "a release gives the same meetings, overruns and minutes as a cancellation" (seed: u64) {
+  var files = chaos(seed).files, rng = random.new(seed)
+  utc = zone.Zone.new_utc()
+  files.bookings = files.bookings.map(line => line.replace("canceled", "released"))
+  _ = files.add_fickle_bookings(seed)
+  released = files.rebuild(Tuning {})
+  rng.shuffle(edit files.bookings)
+  expect printed(files.rebuild(Tuning {}), :bookings) == printed(released, :bookings)
+
+  files.bookings = files.bookings.map(line => line.replace("released", "canceled"))
+  sections = Section.all.filter(section => section is not :summary | :bookings | :abandoned)
+  expect report.as_text(released, sections, utc)
+    == report.as_text(files.rebuild(Tuning {}), sections, utc)
+}
+
 // What really became of one day's occurrence. On the last four, other people use a room.
 type Day =
   | missed

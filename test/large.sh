@@ -45,6 +45,17 @@ expect_lines 1 "^Bookings: no-show  *$((days * rooms))$"
 expect_lines $((days * rooms)) " 15  started late$"
 expect_lines "$rooms" "not in the logs  *$days "
 
+# If the panels release the bookings at 12:00 and 15:00, the first were shut out by the overrun,
+# and the others are still no-shows.
+awk -F, -v OFS=, '
+  { print $0, (NR == 1 ? "changed_at" : "") }
+  $5 ~ /-1[25]$/ { print $0 "released", substr($3, 1, 14) "10" }' bookings.csv > released.csv
+"$PROGRAM" --bookings released.csv --motion motion.csv --displays displays.csv --zone UTC > out
+
+expect_lines 1 "^Bookings: canceled  *$((days * rooms))$"
+expect_lines 1 "^Bookings: no-show  *$((days * rooms))$"
+expect_lines "$rooms" "not in the logs  *$days "
+
 # A stray event in the year 1 and a booking that never ends mustn't make office hours slow. Of the
 # 336 days, 240 are weekdays, and the stuck room is always in use.
 echo "0,0001-01-01 00:00,heartbeat" >> motion.csv
