@@ -109,9 +109,25 @@ fn Version.spelling(self) -> (Str, Str) {
   (@booking.slot.room.shown, @booking.organizer?.shown else "")
 }
 
+// The booking stood again after this version.
+spec fn Version.is_undone(self, versions: [Version]) -> Bool {
+  any later in versions { not later.booking.is_canceled and later.rank() > @rank() }
+}
+
 fn replay(unordered: [Version]) -> Booking {
   claim if succeeds {
     any version in unordered { version.booking.id == result.id }
+  }
+
+  // No release, before or after it, hides a cancellation that someone made.
+  claim if succeeds {
+    every version in unordered {
+      if version.booking.is_canceled
+          and version.status is not :released
+          and not version.is_undone(unordered) {
+        result.is_canceled and not result.is_released
+      }
+    }
   }
 
   versions = unordered.sorted_by(version => (version.rank(), version.spelling()))

@@ -176,6 +176,15 @@ pub fn rebuild(bookings: [Booking], logs: Logs, tuning: Tuning) -> History {
     }
   }
 
+  // Whatever the sensors saw, a booking that someone canceled is never held against its group.
+  claim if succeeds {
+    every verdict in result.verdicts {
+      if verdict.booking.is_canceled and not verdict.booking.is_released {
+        verdict.outcome is :canceled
+      }
+    }
+  }
+
   claim if succeeds {
     every meeting in result.meetings { really_happened(meeting, logs, tuning.min_meeting) }
   }
@@ -484,6 +493,8 @@ fn judge_all(
 
     own = by_booking.swap_remove(booking.id) else []
     outcome = outcomes.judge(booking, own, room_of(booking.slot.room, rooms), walk_ins, logged)
+    prove (outcome is :canceled)
+      == (booking.is_canceled and not was_released_unused(booking, found))
     met_before_canceling = walk_ins.met_before_canceling(booking)
     verdicts.push(Verdict { booking, outcome, meetings: own, met_before_canceling })
   }

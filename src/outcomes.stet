@@ -44,6 +44,13 @@ pub fn judge(
   claim (result is :held | :moved) == (not booking.is_canceled and not meetings.is_empty())
   claim (result is :canceled) == (booking.is_canceled and not room.was_empty_until_release(booking))
 
+  // Only a minute that the sensors missed keeps any other release from being a no-show.
+  claim if booking.is_canceled and result is not :canceled | :no_show {
+    booking.slot.span.start < logged.start
+      or booking.slot.span.end > logged.end
+      or any outage in room.unwatched.spans { outage.overlap(booking.slot.span) > 0 }
+  }
+
   slot = booking.slot.span
   if booking.is_canceled {
     if not room.was_empty_until_release(booking) { return :canceled }

@@ -98,7 +98,12 @@ pub fn Timeline.touches(self, span: Span) -> Bool {
     any own in @spans { own.overlap(span) > 0 }
   }
 
+  claim if result {
+    any minute in span.start..span.end { @has(minute) }
+  }
+
   at = @spans.partition_point(own => own.end <= span.start)
+  prove at == @spans.size or @has(max(@spans[at].start, span.start))
   at < @spans.size and @spans[at].start < span.end
 }
 
