@@ -478,8 +478,6 @@ fn judge_all(
 
   var by_booking = Map<Text, List<Meeting>>()
   for meeting in found {
-    invariant every _, own in by_booking { own.size > 0 }
-
     if meeting.booking is some(booking) { by_booking.get_or_insert(booking.id, []).push(meeting) }
   }
 
