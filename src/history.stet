@@ -6,7 +6,7 @@ import ./ledger { Timelines }
 import ./looks { Events }
 import ./meetings { Meeting }
 import ./moves { Missing }
-import ./outcomes { Evidence, Outcome }
+import ./outcomes { Evidence, Outcome, is_partly_unseen }
 import ./rows { Name }
 import ./sensors { Logs, RoomLog }
 import ./timeline { Span, Timeline, any_has, forever }
@@ -181,6 +181,18 @@ pub fn rebuild(bookings: [Booking], logs: Logs, tuning: Tuning) -> History {
     every verdict in result.verdicts {
       if verdict.booking.is_canceled and not verdict.booking.is_released {
         verdict.outcome is :canceled
+      }
+    }
+  }
+
+  // Only a minute that the sensors missed keeps any other release from being a no-show.
+  claim if succeeds {
+    every verdict in result.verdicts {
+      if verdict.booking.is_canceled and verdict.outcome is not :canceled | :no_show {
+        any room in result.rooms {
+          room.name.key == verdict.booking.slot.room.key
+            and is_partly_unseen(verdict.booking.slot.span, room.timelines.unwatched, result.span)
+        }
       }
     }
   }
@@ -474,6 +486,13 @@ fn judge_all(
   claim every verdict in result {
     (verdict.outcome is :canceled)
       == (verdict.booking.is_canceled and not was_released_unused(verdict.booking, found))
+  }
+
+  claim every verdict in result {
+    if verdict.booking.is_canceled and verdict.outcome is not :canceled | :no_show {
+      rooms.get(verdict.booking.slot.room.key) is some(room)
+        and is_partly_unseen(verdict.booking.slot.span, room.unwatched, logged)
+    }
   }
 
   var by_booking = Map<Text, List<Meeting>>()

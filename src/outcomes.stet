@@ -27,6 +27,13 @@ pub data Evidence {
   unwatched: Timeline,
 }
 
+// Some of the slot is outside the logs, or in an outage.
+pub spec fn is_partly_unseen(slot: Span, unwatched: Timeline, logged: Span) -> Bool {
+  slot.start < logged.start
+    or slot.end > logged.end
+    or any outage in unwatched.spans { outage.overlap(slot) > 0 }
+}
+
 // `meetings` has the booking's own meetings, in any room.
 pub fn judge(
   booking: Booking,
@@ -43,12 +50,8 @@ pub fn judge(
 
   claim (result is :held | :moved) == (not booking.is_canceled and not meetings.is_empty())
   claim (result is :canceled) == (booking.is_canceled and not room.was_empty_until_release(booking))
-
-  // Only a minute that the sensors missed keeps any other release from being a no-show.
   claim if booking.is_canceled and result is not :canceled | :no_show {
-    booking.slot.span.start < logged.start
-      or booking.slot.span.end > logged.end
-      or any outage in room.unwatched.spans { outage.overlap(booking.slot.span) > 0 }
+    is_partly_unseen(booking.slot.span, room.unwatched, logged)
   }
 
   slot = booking.slot.span
