@@ -797,6 +797,19 @@ test "the rows since a booking last stood say whether it was released" with scen
   })
 }
 
+test "a change or an event with no time of day is refused, and its line is named" with scenarios {
+  standing = booked("s1", "Oak", 4, "10:00-11:00", "Ann", "sync", "confirmed,2027-01-04 08:00")
+  canceled = booked("s1", "Oak", 4, "10:00-11:00", "Ann", "sync", "canceled,2027-01-04")
+  heartbeats = day_of("Oak", 4, "8:00-14:01/120")
+  problem = `is "2027-01-04", which has no time of day`
+  with_tool(() => {
+    write_files([standing, canceled], [heartbeats])
+    expect run("--zone UTC") == refused("b.csv, line 3: changed_at {problem}")
+    write_files([standing], [heartbeats, "Oak,2027-01-04,motion\n"])
+    expect run("--zone UTC") == refused("m.csv, line 6: time {problem}")
+  })
+}
+
 test "times at both ends of the calendar are handled" with scenarios {
   with_tool(() => {
     write_file("b.csv", "booking,room,start,end,status\nall,Oak,0001-01-02,9999-12-31 23:59:59,\n")
