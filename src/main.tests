@@ -810,6 +810,43 @@ test "a change or an event with no time of day is refused, and its line is named
   })
 }
 
+test "however a day is written, only a start or an end may lack a time of day" with scenarios {
+  (day, midnight) = each(
+    ("2027-01-04", "2027-01-04 00:00"),
+    ("20270104", "20270104T00"),
+    ("2027-W01-1", "2027-W01-1t00:00Z"),
+    ("2027004", "2027004T000000"),
+  )
+
+  // Each has a file, a row with a ? for the time, and whether a date will do.
+  (file, row, may_be_date) = each(
+    (0, "a,Oak,?,2027-01-05 09:00,,,,,", true),
+    (0, "a,Oak,2027-01-03 09:00,?,,,,,", true),
+    (0, "a,Oak,2027-01-04 09:00,2027-01-04 10:00,,,,,?", false),
+    (0, "a,Oak,2027-01-04 09:00,2027-01-04 10:00,,,,released,?", false),
+    (1, "Oak,?,heartbeat", false),
+    (1, "Oak,?,online", false),
+    (2, "Oak,?,connect,pc", false),
+    (2, "Oak,?,online,", false),
+  )
+  with_tool(() => {
+    results = [day, midnight].map(time => {
+      var files: List<List<Text>> = [[], [day_of("Oak", 4, "8:00")], []]
+      files[file].insert(0, "{row.replace("?", time)}\n")
+      write_files(files[0], files[1], files[2])
+      run("--displays d.csv --zone UTC --show bookings")
+    })
+
+    expect results[1].exit_code == 0
+    if may_be_date {
+      expect results[0] == results[1]
+    } else {
+      expect results[0].exit_code == 2
+      expect results[0].stderr.contains("{["b", "m", "d"][file]}.csv, line 2: ")
+    }
+  })
+}
+
 test "times at both ends of the calendar are handled" with scenarios {
   with_tool(() => {
     write_file("b.csv", "booking,room,start,end,status\nall,Oak,0001-01-02,9999-12-31 23:59:59,\n")
