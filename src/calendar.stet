@@ -54,8 +54,8 @@ pub fn read(text: Str, local_zone: zone.Zone) -> List<Booking> {
 }
 
 fn read_version(row: Row) -> Version {
-  start = row.printable(row.time("start"))
-  end = row.time("end")  // This may be in 9999, for a booking that never ends.
+  start = row.printable(row.time_or_date("start"))
+  end = row.time_or_date("end")  // This may be in 9999, for a booking that never ends.
   if end <= start { fail row.bad("end isn't after start") }
 
   id = row.required("booking")

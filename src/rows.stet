@@ -4,6 +4,9 @@ import time
 import unicode
 import zone
 
+// In each of ISO 8601's forms, one of these comes between the date and the time of day.
+const before_time_of_day = ascii_set(" Tt")
+
 pub data BadRow { line: Int, problem: Text }
 
 // What a person called a room, an organizer or a laptop. Names that differ only in case have the
@@ -55,16 +58,25 @@ pub fn Row.time(self, column: Str) -> Moment { @possible_times(column).0 }
 // The same, but it takes the second.
 pub fn Row.latest_time(self, column: Str) -> Moment { @possible_times(column).1 }
 
+// The same as `time`, but a date alone means its midnight.
+pub fn Row.time_or_date(self, column: Str) -> Moment {
+  @possible_times(column, may_be_date: true).0
+}
+
 // Refuses a time that's so near an end of the calendar that some zone couldn't print it.
 pub fn Row.printable(self, moment: Moment) -> Moment {
   if not (1 <= time.date(moment).year <= 9998) { fail @bad("the year isn't from 1 to 9998") }
   moment
 }
 
-fn Row.possible_times(self, column: Str) -> (Moment, Moment) {
+fn Row.possible_times(self, column: Str, may_be_date: Bool = false) -> (Moment, Moment) {
   cell = @required(column)
   parsed = zone.parse_iso8601(cell)
     else fail @bad("{column} is \"{cell}\", which isn't a time like 2027-01-04 09:30")
+  if not may_be_date and cell.find_in(before_time_of_day) is none {
+    fail @bad("{column} is \"{cell}\", which has no time of day")
+  }
+
   match parsed.moment_in(@local_zone) {
     :unique(moment) | :skipped(_, moment) => (moment, moment)
     :ambiguous(first, second) => (first, second)

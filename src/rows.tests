@@ -30,6 +30,6 @@ test "a bad row is refused with its line" {
   }
 
   expect times_in_berlin("time,note\n,hi\n") fails BadRow { line: 2, problem: "time is empty" }
-  expect times_in_berlin("time\n2027-01-04\n2027-02-30 09:00\n") fails BadRow { line: 3, .. }
-  expect times_in_berlin("time\n2027-01-04,extra\n") fails BadRow { line: 2, .. }
+  expect times_in_berlin("time\n2027-01-04 09:00\n2027-02-30 09:00\n") fails BadRow { line: 3, .. }
+  expect times_in_berlin("time\n2027-01-04 09:00,extra\n") fails BadRow { line: 2, .. }
 }
