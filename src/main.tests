@@ -226,6 +226,19 @@ fn day_of(room: Str, day: Int, heartbeats: Str, moving: Str = "") -> Text {
   lines
 }
 
+// Returns a display log's rows for a day in January 2027, from words such as "ann@09:00-09:30".
+fn plugged(room: Str, day: Int, words: Str) -> Text {
+  var lines = ""
+  for word in words.words() {
+    (laptop, some(times)) = word.cut('@') else panic("a connection has an @")
+    for at, time in times.split('-').list() {
+      lines.add("{room},2027-01-0{day} {time},{["connect", "disconnect"][at]},{laptop}\n")
+    }
+  }
+
+  lines
+}
+
 // Returns a calendar's row for a day in January 2027. The id is also the title, with a capital.
 fn booked(
   id: Str,
@@ -844,6 +857,40 @@ test "however a day is written, only a start or an end may lack a time of day" w
       expect results[0].exit_code == 2
       expect results[0].stderr.contains("{["b", "m", "d"][file]}.csv, line 2: ")
     }
+  })
+}
+
+fn ann_then_bob() -> List<Text> {
+  [
+    booked("budget", "Oak", 4, "09:00-10:00", "Ann"),
+    booked("design", "Oak", 4, "10:00-11:00", "Bob"),
+  ]
+}
+
+const all_morning = "8:00-14:01/120"
+
+test "two quick plug-ins aren't one long connection" with scenarios {
+  laptop = each("pc", "")
+  bookings = ann_then_bob() + [
+    booked("call", "Elm", 4, "09:00-10:00", "Cat"),
+    "training,Fir,2027-01-04,2027-01-05,Training,Dan,,confirmed,\n",
+  ]
+  motion = [
+    day_of("Oak", 4, all_morning, "9:00-9:52 10:00-11:00"),
+    day_of("Elm", 4, all_morning, "9:00 9:25"),
+    day_of("Fir", 4, all_morning, "8:30-8:35 8:55-9:00"),
+  ]
+  displays = [
+    plugged("Oak", 4, "{laptop}@09:05-09:05 {laptop}@10:55-10:55"),
+    plugged("Elm", 4, "{laptop}@09:00-09:00 {laptop}@09:25-09:25"),
+    plugged("Fir", 4, "{laptop}@08:30-08:45 {laptop}@08:45-09:00"),
+  ]
+  with_tool(() => {
+    expect shown("meetings", bookings, motion, displays) == [
+      "Fir,2027-01-04 08:30,2027-01-04 09:00,30,training,Training,",
+      "Oak,2027-01-04 09:00,2027-01-04 09:52,52,budget,Budget,",
+      "Oak,2027-01-04 10:00,2027-01-04 11:00,60,design,Design,lull",
+    ]
   })
 }
 
