@@ -1,4 +1,5 @@
-import ./helpers { at, clocks }
+import random
+import ./helpers { at, clocks, moment }
 
 // An event is written as "9:00 +ann" for a connection, and "9:30 -ann" for a disconnection.
 fn sessions_of(events: [Str]) -> Text {
@@ -48,4 +49,46 @@ test "a session is rounded outward" {
 
 test "a disconnection comes before a connection at the same time" {
   expect sessions_of(["9:00 +", "9:30 +", "9:30 -", "9:50 -"]) == "? 9:00-9:30, ? 9:30-9:50"
+}
+
+// Which of a log's rows name the laptop.
+type Named = every_row | connects | no_row
+
+// The truth here is when a cable was in, and not what the rules make of its log.
+test "a log without seconds shows a laptop when one was connected, and at no other time" (
+  seed: u64,
+  named: Named,
+  is_doubled: Bool,
+) {
+  var rng = random.new(seed), plugs = List<Plug>(), now = 0
+  var connected = Set<Int>()
+  for _ in 0..1 + rng.below(6) {
+    laptop = Name("pc{rng.below(2)}")
+    now += 4 + rng.below(60)
+
+    // It may be unplugged in the same minute, and may be put straight back a few times.
+    for _ in 0..1 + rng.below(3) {
+      end = now + rng.below(2) * (1 + rng.below(30))
+      for (minute, is_connect) in [(now, true), (end, false)] {
+        has_name = named is :every_row or (named is :connects and is_connect)
+        plugs.push(Plug {
+          at: moment(minute),
+          is_connect,
+          laptop: if has_name { laptop } else { none },
+        })
+      }
+
+      for minute in now..max(end, now + 1) { connected.add(minute) }
+      now = end
+    }
+  }
+
+  if is_doubled { plugs = plugs + plugs }
+  rng.shuffle(edit plugs)
+  var found = Set<Int>()
+  for session in sessions(plugs) {
+    for minute in session.span.start..session.span.end { found.add(minute) }
+  }
+
+  expect found == connected
 }
