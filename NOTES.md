@@ -64,6 +64,11 @@ The numbers are the defaults. Those with an option beside them can be changed.
 - After a longer stillness the laptop was left behind. It counts again once motion alone shows a
   meeting.
 - A connection that lasts over 4 hours, or never ends, counts only for its first minute.
+- A laptop's `connect` and `disconnect` with the very same time are a connection for that one minute,
+  unless the log has it connected already, for however long. Then it's unplugged and plugged in
+  again. With more such rows, their numbers say whether it ends up connected.
+- With no `device`, that goes by whether anything was connected. A laptop that another took over
+  from counts until it's unplugged, or for 4 hours.
 - A meeting lasts 5 minutes (`--min-meeting`), and has signs of people in that many minutes or in
   three separate bursts.
 - A burst of up to 2 minutes is a look. Looks alone make a meeting only if there are five, or if

@@ -26,34 +26,84 @@ fn Plug.key(self) -> Str {
   if @laptop is some(laptop) { laptop.key } else { "" }
 }
 
+// What a display's log has shown so far.
+type Display {
+  sessions: List<Session> = [],
+  open: Map<Text, Int> = Map(),  // This has the position of each connected laptop's session.
+  latest_key: Text = "",
+}
+
 // Returns the sessions in order of their starts. A connection with no believable end counts only
 // for the minute in which it was made.
 pub fn sessions(plugs: [Plug]) -> List<Session> {
-  var found = List<Session>(), open = Map<Text, Int>(), latest_key = ""
-  for plug in plugs.sorted_by(plug => (plug.at, plug.is_connect, plug.key())) {
-    if plug.is_connect {
-      start = minute_of(plug.at)
-      latest_key = plug.key()
-      open[latest_key] = found.size
-      found.push(Session { laptop: plug.laptop, span: Span { start, end: start + 1 } })
-    } else if open.swap_remove(if plug.laptop is none { latest_key[..] } else { plug.key() })
-        is some(at) {
-      start = found[at].span.start
-      unplugged = minute_from(plug.at)
-      if unplugged - start > longest_session { continue }
+  var display = Display {}
+  in_order = plugs.sorted_by(plug => (plug.at, plug.key()))
+  for together in in_order.chunks_by(plug => plug.at) {
+    gone = display.gone_after(together)
+    for plug in together {
+      if not plug.is_connect { display.disconnect(plug) }
+    }
 
-      // The next laptop takes the display over, even if this one is still connected.
-      end = if found.get(at + 1) is some(next) {
-        min(unplugged, next.span.start)
-      } else {
-        unplugged
-      }
+    // A quick plug-in has ended already, so it can't take the display from one that stays.
+    for plug in together {
+      if plug.is_connect and gone.has(plug.key()) { display.sessions.push(plug.first_minute()) }
+    }
 
-      if end > start { found[at].span = Span { start, end } }
+    for plug in together {
+      if plug.is_connect and not gone.has(plug.key()) { display.connect(plug) }
     }
   }
 
-  without_dropouts(found)
+  without_dropouts(display.sessions)
+}
+
+fn Plug.first_minute(self) -> Session {
+  start = minute_of(@at)
+  Session { laptop: @laptop, span: Span { start, end: start + 1 } }
+}
+
+fn Display.connect(edit self, plug: Plug) {
+  @latest_key = plug.key()
+  @open[plug.key()] = @sessions.size
+  @sessions.push(plug.first_minute())
+}
+
+fn Display.disconnect(edit self, plug: Plug) {
+  at = @open.swap_remove(if plug.laptop is none { @latest_key[..] } else { plug.key() }) else return
+  start = @sessions[at].span.start
+  unplugged = minute_from(plug.at)
+  if unplugged - start > longest_session { return }
+
+  // The next laptop takes the display over, even if this one is still connected.
+  end = min(unplugged, @sessions.get(at + 1)?.span.start else unplugged)
+  if end > start { @sessions[at].span = Span { start, end } }
+}
+
+// Events with the very same time are in no known order, so they're counted. Returns the keys of
+// their laptops that aren't connected afterward.
+fn Display.gone_after(self, together: [Plug]) -> Set<Text> {
+  var gains = Map<Text, Int>()
+  for plug in together {
+    gains.get_or_insert(plug.key(), 0) += if plug.is_connect { 1 } else { -1 }
+  }
+
+  // An event with no name may be any laptop's.
+  is_vacated = gains.has("") and ends_unplugged(@is_in_use(together[0].at), gains.values().sum())
+  Set.of(
+    gains.keys()
+      .filter(key => is_vacated or (key != "" and ends_unplugged(@open.has(key), gains[key])))
+  )
+}
+
+// `gain` is the number of connections, less the number of disconnections.
+fn ends_unplugged(was_connected: Bool, gain: Int) -> Bool {
+  if was_connected { gain < 0 } else { gain <= 0 }
+}
+
+// A laptop that another took over from may never be logged as unplugged.
+fn Display.is_in_use(self, now: Moment) -> Bool {
+  @open.has(@latest_key)
+    or @open.any((_, at) => minute_of(now) - @sessions[at].span.start <= longest_session)
 }
 
 fn without_dropouts(found: [Session]) -> List<Session> {

@@ -51,6 +51,21 @@ test "a disconnection comes before a connection at the same time" {
   expect sessions_of(["9:00 +", "9:30 +", "9:30 -", "9:50 -"]) == "? 9:00-9:30, ? 9:30-9:50"
 }
 
+test "with no name, a tie is a quick plug-in only if nothing was connected" {
+  expect sessions_of(["9:00 +ann", "9:30 +", "9:30 -", "9:50 -"]) == "ann 9:00-9:30, ? 9:30-9:50"
+  expect sessions_of(["9:00 +ann", "9:10 +bo", "9:20 -bo", "9:30 +", "9:30 -", "9:50 -"])
+    == "ann 9:00-9:01, bo 9:10-9:20, ? 9:30-9:50"
+  expect sessions_of(["1:00 +ann", "9:10 +bo", "9:20 -bo", "9:30 +", "9:30 -", "9:50 -"])
+    == "ann 1:00-1:01, bo 9:10-9:20, ? 9:30-9:31"
+}
+
+test "a quick plug-in is one whatever other laptops do" {
+  expect sessions_of(["9:00 +ann", "9:30 +bo", "9:30 -bo", "9:40 -ann", "9:50 -bo"])
+    == "ann 9:00-9:30, bo 9:30-9:31"
+  expect sessions_of(["9:00 +ann", "9:00 +bo", "9:00 -bo", "9:40 -ann"])
+    == "bo 9:00-9:01, ann 9:00-9:40"
+}
+
 // Which of a log's rows name the laptop.
 type Named = every_row | connects | no_row
 
