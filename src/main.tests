@@ -894,6 +894,22 @@ test "two quick plug-ins aren't one long connection" with scenarios {
   })
 }
 
+test "a released group's meeting isn't given to another by its timing" with scenarios {
+  bookings = [4, 5, 6, 7].map(day => booked("s{day}", "Elm", day, "10:00-11:00", "Cat", "sync")) + [
+    booked("s7", "Elm", 7, "10:00-11:00", "Cat", "sync", "released,2027-01-07 10:10"),
+    booked("budget", "Oak", 7, "09:00-10:00", "Ann"),
+    booked("design", "Oak", 7, "10:00-11:00", "Bob"),
+  ]
+  motion = [4, 5, 6].map(day => day_of("Elm", day, all_morning))
+    + [day_of("Elm", 7, all_morning, "10:00-11:00"), day_of("Oak", 7, all_morning, "9:00-10:08")]
+  displays = [plugged("Elm", 7, each("", "cat@10:00-11:00"))]
+  with_tool(() => {
+    expect shown("abandoned", bookings, motion, displays) == []
+    expect shown("overruns", bookings, motion, displays)
+      == ["Oak,2027-01-07 10:00,8,Budget,Ann,Design,8,weren't seen"]
+  })
+}
+
 test "times at both ends of the calendar are handled" with scenarios {
   with_tool(() => {
     write_file("b.csv", "booking,room,start,end,status\nall,Oak,0001-01-02,9999-12-31 23:59:59,\n")
