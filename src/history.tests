@@ -576,6 +576,38 @@ test "a series is charged with just the no-shows since its group really last met
   expect history.meetings.count(meeting => meeting.booking is none) == canceled
 }
 
+// Another group that's booked in Elm at the same time, and isn't seen there.
+data Stranger { is_shut_out: Bool, had_booked_oak: Bool, laptop: Owner? }
+type Owner = ann | zed | guest
+
+test "only another group's laptop takes a meeting from a series that was canceled after it" (
+  stranger: Stranger,
+  seed: u64,
+) {
+  var files = Files {}, rng = random.new(seed)
+  (first, due) = (2 * 24 * 60, 3 * 24 * 60)
+  files.add_occurrence(edit rng, :missed, first)
+  files.add_occurrence(edit rng, each(Day.met_then_canceled, Day.waited_then_canceled), due)
+  if rng.below(2) == 0 {
+    files.bookings = files.bookings.map(line => line.replace("canceled", "released"))
+  }
+
+  slot = "{stamp(due)},{stamp(due + 60)},zed,,"
+  files.bookings.push("other,elm,{slot},{stamp(1)}")
+  if stranger.had_booked_oak { files.bookings.push("other,oak,{slot},{stamp(0)}") }
+  for hour in -2..=2 { files.motion.push("elm,{stamp(due + 60 * hour)},heartbeat,") }
+  if stranger.is_shut_out { files.add_motion("elm", due - 60, due + 8) }
+  if stranger.laptop is some(owner) {
+    files.displays.push("oak,{stamp(due + 42)},connect,{owner.name}")
+    files.displays.push("oak,{stamp(due + 48)},disconnect,{owner.name}")
+  }
+
+  history = files.rebuild(Tuning { abandoned_after: 1 })
+  is_theirs = stranger.laptop == :zed
+  expect history.verdicts.any(verdict => verdict.outcome is :moved) == is_theirs
+  expect series.abandoned(history).is_empty() == not is_theirs
+}
+
 // How a sensor's outage shows in its log.
 type Trace = offline_late | offline_on_return | only_online
 
