@@ -116,6 +116,8 @@ The numbers are the defaults. Those with an option beside them can be changed.
 - A canceled occurrence counts as its group having met, at its slot's start, if a walk-in in its room
   fits the slot and began in an earlier minute than the cancellation's `changed_at`. With no
   `changed_at` it never does. Of several canceled rows running, the first is the cancellation.
+- Such a walk-in is traced to another group only by that group's laptop, whether or not the canceled
+  booking is in a series. It still keeps any other walk-in from being the only one, for timing.
 - Moves include the held bookings whose room was changed in the calendar.
 
 **Releases**

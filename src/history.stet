@@ -9,7 +9,7 @@ import ./moves { Missing }
 import ./outcomes { Evidence, Outcome, is_partly_unseen }
 import ./rows { Name }
 import ./sensors { Logs, RoomLog }
-import ./timeline { Span, Timeline, any_has, forever }
+import ./timeline { Minute, Span, Timeline, any_has, forever }
 import ./tuning { Tuning }
 import ./walk_ins { WalkIns }
 
@@ -262,12 +262,15 @@ pub fn rebuild(bookings: [Booking], logs: Logs, tuning: Tuning) -> History {
   }
 
   found.sort_by(meeting => (meeting.span.start, meeting.room.key[..]))
+  spoken_for = WalkIns(as_listed(found, evidence)).spoken_for(bookings)
   missing = missing_groups(bookings, found, evidence)
-  var listed = trace_and_list(found, missing, edit evidence)
+  var listed = trace_and_list(found, missing, spoken_for, edit evidence)
 
   // A traced meeting has a new booked end, so a room that it seemed to take may have been free.
   revised = missing_groups(bookings, found, evidence)
-  if revised != missing { listed = trace_and_list(found, revised, edit evidence) }
+  if revised != missing {
+    listed = trace_and_list(found, revised, spoken_for, edit evidence)
+  }
 
   rooms = accounts(names, bookings, evidence)
   verdicts = judge_all(bookings, listed, evidence, span)
@@ -287,6 +290,7 @@ pub fn rebuild(bookings: [Booking], logs: Logs, tuning: Tuning) -> History {
 fn trace_and_list(
   take found: List<Meeting>,
   missing: [Missing],
+  spoken_for: Set<(Text, Minute)>,
   edit rooms: Map<Text, Evidence>,
 ) -> List<Meeting> {
   proved require never_share_a_room(found)
@@ -306,7 +310,7 @@ fn trace_and_list(
     every minute: Int { room.used.has(minute) == is_used(key, minute, result) }
   }
 
-  moves.trace_groups(edit found, missing)
+  moves.trace_groups(edit found, missing, spoken_for)
   listed = as_listed(found, rooms)
   used = spans_by_room(listed)
   for key, edit room in rooms {

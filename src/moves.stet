@@ -3,6 +3,7 @@ import ./calendar { Booking }
 import ./fit { closeness, fits, max_early, shares_half }
 import ./laptops { Sightings }
 import ./meetings { Clue, Meeting }
+import ./timeline { Minute }
 
 // A booking that has no meeting in its own room.
 pub data Missing { booking: Booking, was_room_taken: Bool }
@@ -10,8 +11,13 @@ pub data Missing { booking: Booking, was_room_taken: Bool }
 // This holds positions in the lists that `trace_groups` is given.
 type Lead { missing: Int, meeting: Int, clue: Clue }
 
-// The meetings are in order of their starts. Each booking is given at most one.
-pub fn trace_groups(edit meetings: List<Meeting>, missing: [Missing]) {
+// The meetings are in order of their starts. Each booking is given at most one. `spoken_for` has
+// the rooms' keys and the starts of the walk-ins that count as a canceled booking's meeting.
+pub fn trace_groups(
+  edit meetings: List<Meeting>,
+  missing: [Missing],
+  spoken_for: Set<(Text, Minute)>,
+) {
   // Tracing changes whose a meeting is, and never when or where it was.
   claim meetings.size == old meetings.size
   claim every at, meeting in meetings {
@@ -35,6 +41,11 @@ pub fn trace_groups(edit meetings: List<Meeting>, missing: [Missing]) {
     // In a busy office some walk-in often begins at the right time, so a rival rules timing out.
     has_rival = by_booking.get(lead.missing)?.size != 1 or by_meeting.get(lead.meeting)?.size != 1
     if lead.clue is :timing and has_rival { continue }
+
+    meeting = meetings[lead.meeting]
+    if lead.clue is not :laptop and spoken_for.has((meeting.room.key, meeting.span.start)) {
+      continue
+    }
 
     traced.add(lead.missing)
     meetings[lead.meeting].booking = missing[lead.missing].booking

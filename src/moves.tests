@@ -115,3 +115,15 @@ test "the meeting in question doesn't count toward whose a laptop is" {
   expect b2(booked, [oak, room("Elm", "10:05-11:00", "pc7@10:07-10:58")])
     == "moved Elm their laptop"
 }
+
+test "a canceled booking's meeting still keeps another walk-in from being the only one" {
+  canceled = Booking {
+    ..bookings("c@10:00-11:00", "Elm")[0],
+    is_canceled: true,
+    canceled_at: helpers.at("10:10"),
+  }
+
+  booked = bookings("a@9:00-10:00 b2@10:00-11:00") + [canceled]
+  rooms = [room("Oak", "9:00-10:20"), room("Elm", "10:05-11:00"), room("Ash", "10:02-10:55")]
+  expect b2(booked, rooms) == "room_taken"
+}

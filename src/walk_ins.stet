@@ -2,14 +2,14 @@
 import ./calendar { Booking, Slot }
 import ./fit { fits }
 import ./meetings { Meeting, what_is_left }
-import ./timeline { Span }
+import ./timeline { Minute, Span }
 
 type WalkIn { span: Span, previous_meeting: Span? }
 
 // Each room's are in order, and are found by its name's key.
 pub type WalkIns { by_room: Map<Text, List<WalkIn>> }
 
-// The meetings are in order of their starts, and have been traced.
+// The meetings are in order of their starts.
 pub fn WalkIns.new(meetings: [Meeting]) -> WalkIns {
   var by_room = Map<Text, List<WalkIn>>(), latest = Map<Text, Span>()
   for meeting in meetings {
@@ -38,8 +38,24 @@ pub fn WalkIns.minutes_in(self, slot: Slot) -> Int {
 
 // Says whether the booking's group seems to have met, and only then to have canceled it.
 pub fn WalkIns.met_before_canceling(self, booking: Booking) -> Bool {
-  canceled_at = booking.canceled_at else return false
-  @during(booking.slot).any(
+  not @before_canceling(booking).is_empty()
+}
+
+// Returns the room's key and the start of each walk-in that shows that of one of the bookings.
+pub fn WalkIns.spoken_for(self, bookings: [Booking]) -> Set<(Text, Minute)> {
+  var places = Set<(Text, Minute)>()
+  for booking in bookings {
+    for walk_in in @before_canceling(booking) {
+      places.add((booking.slot.room.key, walk_in.span.start))
+    }
+  }
+
+  places
+}
+
+fn WalkIns.before_canceling(self, booking: Booking) -> List<WalkIn> {
+  canceled_at = booking.canceled_at else return []
+  @during(booking.slot).filter(
     walk_in => walk_in.span.start < canceled_at
       and fits(walk_in.span, what_is_left(booking.slot.span, walk_in.previous_meeting))
   )
