@@ -910,6 +910,45 @@ test "a released group's meeting isn't given to another by its timing" with scen
   })
 }
 
+test "a group isn't blamed for the next one, which forgot to check in" with scenarios {
+  bookings = [
+    booked("budget", "Oak", 4, "09:00-10:00", "Ann"),
+    booked("workshop", "Oak", 4, "10:00-13:00", "Bob"),
+    booked("workshop", "Oak", 4, "10:00-13:00", "Bob", "", "released,2027-01-04 10:10"),
+  ]
+  motion = [day_of("Oak", 4, all_morning, "9:00-13:00")]
+  with_tool(() => {
+    expect shown("overruns", bookings, motion) == []
+    expect shown("meetings", bookings, motion) == [
+      "Oak,2027-01-04 09:00,2027-01-04 10:00,60,budget,Budget,",
+      `"Oak","2027-01-04 10:00","2027-01-04 13:00","180","","(walk-in)","calendar only"`,
+    ]
+  })
+}
+
+test "short use of a canceled slot, or any of one canceled early, is an overrun" with scenarios {
+  var bookings = List<Text>(), motion = List<Text>()
+  for (room, change, moving) in [
+    ("Elm", "canceled,2027-01-04 10:10", "9:00-10:40"),
+    ("Fir", "released,2027-01-04 10:10", "9:00-10:25"),
+    ("Oak", "canceled,2027-01-04 09:30", "9:00-11:00"),
+  ] {
+    bookings.push(booked("{room}1", room, 4, "09:00-10:00", "Ann"))
+    bookings.push(booked("{room}2", room, 4, "10:00-11:00", "Bob"))
+    bookings.push(booked("{room}2", room, 4, "10:00-11:00", "Bob", "", change))
+    motion.push(day_of(room, 4, all_morning, moving))
+  }
+
+  with_tool(() => {
+    expect shown("meetings", bookings, motion) == [
+      "Elm,2027-01-04 09:00,2027-01-04 10:00,60,Elm1,Elm1,",
+      "Fir,2027-01-04 09:00,2027-01-04 10:25,85,Fir1,Fir1,",
+      "Oak,2027-01-04 09:00,2027-01-04 11:00,120,Oak1,Oak1,",
+      `"Elm","2027-01-04 10:00","2027-01-04 10:40","40","","(walk-in)","calendar only"`,
+    ]
+  })
+}
+
 test "times at both ends of the calendar are handled" with scenarios {
   with_tool(() => {
     write_file("b.csv", "booking,room,start,end,status\nall,Oak,0001-01-02,9999-12-31 23:59:59,\n")
