@@ -597,10 +597,7 @@ test "only another group's laptop takes a meeting from a series that was cancele
   if stranger.had_booked_oak { files.bookings.push("other,oak,{slot},{stamp(0)}") }
   for hour in -2..=2 { files.motion.push("elm,{stamp(due + 60 * hour)},heartbeat,") }
   if stranger.is_shut_out { files.add_motion("elm", due - 60, due + 8) }
-  if stranger.laptop is some(owner) {
-    files.displays.push("oak,{stamp(due + 42)},connect,{owner.name}")
-    files.displays.push("oak,{stamp(due + 48)},disconnect,{owner.name}")
-  }
+  if stranger.laptop is some(owner) { files.add_laptop("oak", owner.name, due + 42, due + 48) }
 
   history = files.rebuild(Tuning { abandoned_after: 1 })
   is_theirs = stranger.laptop == :zed
@@ -696,6 +693,61 @@ test "an outage never adds to what a group is blamed for" (seed: u64) {
     start = helpers.at("9:30") + rng.below(75)
     end = if rng.below(5) == 0 { forever } else { start + 1 + rng.below(25) }
     expect blamed(moving, Span { start, end }) <= without_outage
+  }
+}
+
+// Ann has Oak until 10:00, and other people may follow her, with or without a sign of it.
+fn handover_morning(edit rng: random.Rng) -> Files {
+  var files = Files {}
+  (start, due) = (helpers.at("9:00"), helpers.at("10:00"))
+  files.bookings.push("a,oak,{stamp(start)},{stamp(due)},ann,,,")
+  for hour in 8..15 { files.motion.push("oak,{stamp(60 * hour)},heartbeat,") }
+
+  left = due - 20 + rng.below(60)
+  came = left + each_of(edit rng, [0, 0, 1, 4, 9])
+  end = came + 3 + rng.below(each_of(edit rng, [30, 150]))
+  files.add_motion("oak", start, left)
+  files.add_motion("oak", came, end)
+  for _ in 0..each_of(edit rng, [0, 0, 4]) { files.add_motion("oak", came, came + 1) }
+  if rng.below(3) == 0 { files.add_laptop("oak", "ann", start + 2, left) }
+  if rng.below(3) == 0 { files.add_laptop("oak", "guest", came + 1, end) }
+  files
+}
+
+fn Files.add_laptop(edit self, room: Str, laptop: Str, start: Int, end: Int) {
+  @displays.push("{room},{stamp(start)},connect,{laptop}")
+  @displays.push("{room},{stamp(end)},disconnect,{laptop}")
+}
+
+// Returns the meetings that there are with these rows added to the calendar.
+fn Files.meetings_with(self, rows: List<Text>) -> List<Meeting> {
+  Files { ..self, bookings: @bookings + rows }.rebuild(Tuning {}).meetings
+}
+
+test "a slot that's given up once it's begun ends the meeting before as if it stood" (seed: u64) {
+  var rng = random.new(seed)
+  files = handover_morning(edit rng)
+  start = helpers.at("10:00") + each_of(edit rng, [0, 0, 10, 30])
+  organizer = if rng.below(5) == 0 { "ann" } else { "bob" }
+  row = "b,oak,{stamp(start)},{stamp(start + each_of(edit rng, [15, 60, 180]))},{organizer},"
+  status = if rng.below(2) == 0 { "released" } else { "canceled" }
+  standing = files.meetings_with(["{row},,"])
+
+  var rows: List<Text> = ["{row},{status},{stamp(start + each_of(edit rng, [1, 10, 3000]))}"]
+  match rng.below(3) {
+    0 => {}
+    1 => rows.push("{row},,")
+    else => rows += ["{row},,", "b,elm,{stamp(9000)},{stamp(9060)},{organizer},,,{stamp(8000)}"]
+  }
+
+  late = files.meetings_with(rows)
+  expect late[0] == standing[0]
+  expect late.get(1)?.changeover == standing.get(1)?.changeover
+  expect late.all(meeting => meeting.booking?.id != "b")
+
+  early = "{status},{stamp(start - each_of(edit rng, [0, 1, 30]), 59)}"
+  for change in [early, "canceled,"] {
+    expect files.meetings_with(["{row},,", "{row},{change}"]) == files.meetings_with([])
   }
 }
 
