@@ -82,7 +82,8 @@ The numbers are the defaults. Those with an option beside them can be changed.
   looks beyond a lull. With no such motion it ends at its booked end, even in an outage. If that
   leaves too little for a meeting, it isn't listed. A traced meeting has its own booking's end.
 - The laptop's remaining minutes make no walk-in, and are no look in the next slot. They do hold
-  its organizer's own next booking, with or without motion.
+  its organizer's own next booking, with or without motion, and are a walk-in if that was given up
+  after its first minute.
 
 **Changeovers**
 - The signs are a lull, a rush and a new laptop, from 15 minutes before the next booking to 30
@@ -96,6 +97,10 @@ The numbers are the defaults. Those with an option beside them can be changed.
   runs into an outage, or into the end of the logs, isn't taken to have stopped there.
 - Use that begins up to 15 minutes before a booking is that group coming early.
 - An organizer's own consecutive bookings are split by the calendar, and don't displace each other.
+- A slot that was released or canceled after its first minute is split from the use before it as if
+  the booking stood, even if a later row brings the booking back at another time. What follows is a
+  walk-in, unless it fits a booking that stands. Use that wouldn't be split is still an overrun.
+- A slot that was given up earlier, at no known time or by moving the booking splits nothing.
 - A walk-in is split off a booking's end at any one sign, if the use goes on for over 15 minutes.
   Elsewhere it takes both a lull and a different laptop.
 

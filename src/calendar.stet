@@ -6,7 +6,7 @@ import ./timeline { Minute, Span, minute_from, minute_of }
 pub data Slot { room: Name, span: Span }
 
 // A slot that a booking held until it was changed or canceled.
-pub data FormerSlot { slot: Slot, until: Minute }
+pub data FormerSlot { slot: Slot, until: Minute, was_canceled: Bool = false }
 
 // A single meeting, or one occurrence of a series.
 pub data Booking {
@@ -23,6 +23,18 @@ pub data Booking {
 
 pub fn Booking.shares_organizer(self, other: Booking) -> Bool {
   @organizer is some(own) and other.organizer is some(others) and own.key == others.key
+}
+
+// Returns the booking, canceled, in each slot in which it was canceled or released after the first
+// minute. Its group may have been there anyway.
+pub fn Booking.late_cancellations(self) -> List<Booking> {
+  var given_up = @former_slots.filter(former => former.was_canceled)
+  if @canceled_at is some(until) { given_up.push(FormerSlot { slot: @slot, until }) }
+
+  var slots =
+    given_up.filter(former => former.slot.span.start < former.until).map(former => former.slot)
+  slots.dedup()
+  slots.map(slot => Booking { ..self, slot, is_canceled: true, former_slots: [] })
 }
 
 pub spec fn have_distinct_ids(bookings: [Booking]) -> Bool {
@@ -147,7 +159,11 @@ fn replay(unordered: [Version]) -> Booking {
 
     gave_up_slot = now.is_canceled or now.slot != was.slot
     if gave_up_slot and not was.is_canceled and later.changed_at is some(changed_at) {
-      former_slots.push(FormerSlot { slot: earlier.booking.slot, until: minute_of(changed_at) })
+      former_slots.push(FormerSlot {
+        slot: earlier.booking.slot,
+        until: minute_of(changed_at),
+        was_canceled: now.is_canceled,
+      })
     }
   }
 

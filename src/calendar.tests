@@ -50,7 +50,8 @@ test "a release cancels at the first of several such rows, and gives up the slot
     "a,Oak,RELEASED,1970-01-01 09:10:59",
   ]) else panic("there's one booking")
   expect (booking.is_canceled, booking.is_released, booking.canceled_at) == (true, true, at("9:10"))
-  expect booking.former_slots == [FormerSlot { slot: booking.slot, until: at("9:10") }]
+  expect booking.former_slots
+    == [FormerSlot { slot: booking.slot, until: at("9:10"), was_canceled: true }]
 }
 
 test "a release wins a tie, but a later row brings the booking back" {

@@ -24,9 +24,15 @@ pub data Part {
   span: Span,
   opened_by: List<Sign>,
   handed_to: Text? = none,  // This is the id of the booking whose group took over at its end.
+  opens_canceled_slot: Bool = false,
 }
 
-type Cut { at: Minute, signs: List<Sign>, handed_to: Text? = none }
+type Cut {
+  at: Minute,
+  signs: List<Sign>,
+  handed_to: Text? = none,
+  opens_canceled_slot: Bool = false,
+}
 
 // The parts are inside the period, and don't overlap.
 pub spec fn divide(parts: [Part], period: Span) -> Bool {
@@ -38,7 +44,8 @@ pub spec fn divide(parts: [Part], period: Span) -> Bool {
 }
 
 // The bookings are those that overlap the period, in order of their starts. The `holder` has the
-// room as the period begins, even if it's too late in its slot for the times to show that.
+// room as the period begins, even if it's too late in its slot for the times to show that. A
+// canceled booking is split from the use before it like any other, but doesn't own what follows.
 pub fn split(
   period: Span,
   bookings: [Booking],
@@ -48,20 +55,24 @@ pub fn split(
   claim divide(result, period)
 
   var cuts = List<Cut>(), rest = period
-  var owner = holder
+  var owner = holder, canceled: Booking? = none
   for next in bookings {
     if next.slot.span.start <= rest.start { continue }
     if owner is none {
       owner = owner_of(Span { start: rest.start, end: next.slot.span.start }, bookings)
     }
 
-    cut = handover(period, rest, owner, next, activity) else continue
+    // A canceled booking's group hands over as usual, unless its slot has been booked again.
+    is_rebooked = canceled is some(earlier) and next.slot.span.start < earlier.slot.span.end
+    leaving = if owner is none and not is_rebooked { canceled } else { owner }
+    cut = handover(period, rest, leaving, next, activity) else continue
     cuts.append(
       walk_ins(period, Span { start: rest.start, end: cut.at }, owner, bookings, activity)
     )
-    cuts.push(Cut { ..cut, handed_to: next.id })
+    cuts.push(Cut { ..cut, handed_to: next.id, opens_canceled_slot: next.is_canceled })
     rest = Span { start: cut.at, end: period.end }
-    owner = next
+    owner = if next.is_canceled { none } else { next }
+    canceled = if next.is_canceled { next } else { none }
   }
 
   if owner is none { owner = owner_of(rest, bookings) }
@@ -76,7 +87,11 @@ fn parts_between(period: Span, cuts: [Cut]) -> List<Part> {
   for cut in cuts {
     span = Span { start: rest.span.start, end: cut.at }
     parts.push(Part { ..rest, span, handed_to: cut.handed_to })
-    rest = Part { span: Span { start: cut.at, end: period.end }, opened_by: cut.signs }
+    rest = Part {
+      span: Span { start: cut.at, end: period.end },
+      opened_by: cut.signs,
+      opens_canceled_slot: cut.opens_canceled_slot,
+    }
   }
 
   parts.push(rest)
@@ -85,7 +100,7 @@ fn parts_between(period: Span, cuts: [Cut]) -> List<Part> {
 
 fn owner_of(span: Span, bookings: [Booking]) -> Booking? {
   bookings
-    .filter(booking => fits(span, booking.slot.span))
+    .filter(booking => not booking.is_canceled and fits(span, booking.slot.span))
     .min_by(booking => closeness(span, booking.slot.span))
 }
 

@@ -235,7 +235,7 @@ pub fn rebuild(bookings: [Booking], logs: Logs, tuning: Tuning) -> History {
 
   span = logs.span else fail EmptyLogs {}
   names = room_names(bookings, logs)
-  standing = standing_by_room(bookings)
+  expected = expected_by_room(bookings)
   var found = List<Meeting>(), evidence = Map<Text, Evidence>()
   for key, name in names {
     invariant every meeting in found { is_found_in(meeting, evidence) }
@@ -254,7 +254,7 @@ pub fn rebuild(bookings: [Booking], logs: Logs, tuning: Tuning) -> History {
     log = logs.rooms.get(key) else no_sensors
     unwatched = log.unwatched(tuning.max_silence)
     activity = Activity(log.motion, displays.sessions(log.plugs), unwatched, tuning)
-    own_meetings = meetings.find(name, activity, standing.get(key) else no_bookings)
+    own_meetings = meetings.find(name, activity, expected.get(key) else no_bookings)
     prove logs.rooms.has(key) or activity.events.sessions.size == 0
     used = Timeline.of(own_meetings.filter_map(meeting => meeting.listed_span(activity)))
     evidence[key] = Evidence { activity, used, unwatched }
@@ -441,6 +441,18 @@ fn standing_by_room(bookings: [Booking]) -> Map<Text, List<Booking>> {
   }
 
   standing
+}
+
+// Returns the bookings whose groups may have come, by their rooms' keys and in order of their
+// starts.
+fn expected_by_room(bookings: [Booking]) -> Map<Text, List<Booking>> {
+  var expected = standing_by_room(bookings)
+  for canceled in bookings.flat_map(booking => booking.late_cancellations()) {
+    expected.get_or_insert(canceled.slot.room.key, []).push(canceled)
+  }
+
+  for _, edit own in expected { own.sort_by_int(booking => booking.slot.span.start) }
+  expected
 }
 
 fn room_of(name: Name, rooms: Map<Text, Evidence>) -> read Evidence {

@@ -42,8 +42,8 @@ spec fn never_overlap(meetings: [Meeting]) -> Bool {
   }
 }
 
-// The bookings are the room's own, in order of their starts, and without the canceled ones. A
-// meeting still has all its laptop's minutes, since tracing may give it another booked end.
+// The bookings are the room's own, in order of their starts. The canceled ones only split its use.
+// A meeting still has all its laptop's minutes, since tracing may give it another booked end.
 pub fn find(room: Name, activity: Activity, bookings: [Booking]) -> List<Meeting> {
   claim never_overlap(result)
   claim every meeting in result {
@@ -67,7 +67,12 @@ pub fn find(room: Name, activity: Activity, bookings: [Booking]) -> List<Meeting
 
       span = activity.meeting_in(part.span) else continue
       laptops = laptops_in(activity, span)
-      booking = booking_for(span, laptops, nearby[at], previous, laptops_by_booking, part.handed_to)
+
+      // People who took over in a canceled slot aren't an earlier group, back from a break.
+      candidates = nearby[at].filter(
+        booking => not (part.opens_canceled_slot and laptops_by_booking.has(booking.id))
+      )
+      booking = booking_for(span, laptops, candidates, previous, laptops_by_booking, part.handed_to)
       meeting = Meeting { room, span, changeover: part.opened_by, laptops, booking }
       previous = meeting.listed_span(activity) else continue
       if booking is some(held) {
@@ -91,10 +96,12 @@ fn booking_for(
   handed_to: Text? = none,
 ) -> Booking? {
   bookings
-    .filter(booking => match laptops_by_booking.get(booking.id) {
-      some(earlier_laptops) => resumes(span, laptops, booking.slot.span, earlier_laptops)
-      none => fits(span, what_is_left(booking.slot.span, previous_meeting))
-    })
+    .filter(
+      booking => not booking.is_canceled and match laptops_by_booking.get(booking.id) {
+        some(earlier_laptops) => resumes(span, laptops, booking.slot.span, earlier_laptops)
+        none => fits(span, what_is_left(booking.slot.span, previous_meeting))
+      }
+    )
     .min_by(booking => {
       // After a wait or a break, a group that overruns may be nearer to the next slot's start.
       slot = booking.slot.span
@@ -112,12 +119,20 @@ fn holder_of(
   laptops_by_booking: Map<Text, List<Name>>,
 ) -> Booking? {
   // If another booking is about to begin, this may be its group coming early.
-  if bookings.any(next => 0 < next.slot.span.start - period.start <= max_early) { return none }
+  about_to_begin = bookings.filter(next => 0 < next.slot.span.start - period.start <= max_early)
+  if about_to_begin.any(next => not next.is_canceled) { return none }
 
   bookings
     .filter(booking => booking.slot.span.start <= period.start)
     .filter_map(booking => {
-      opening = Span { start: period.start, end: min(period.end, booking.slot.span.end) }
+      // So may it be a canceled one's, unless all of the use would go to the earlier booking.
+      end = if about_to_begin.is_empty() {
+        min(period.end, booking.slot.span.end)
+      } else {
+        period.end
+      }
+
+      opening = Span { start: period.start, end }
       laptops = laptops_in(activity, opening)
       booking_for(opening, laptops, [booking], previous_meeting, laptops_by_booking)
     })

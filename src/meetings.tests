@@ -3,10 +3,13 @@ import ./helpers { at, clock, clocks }
 import ./timeline { Timeline }
 import ./tuning { Tuning }
 
+// A booking whose id begins with x was canceled once it had begun.
 fn found(bookings: Str, motion: Str, sessions: Str = "") -> Text {
   activity =
     Activity(helpers.motion(motion), helpers.sessions(sessions), Timeline.of([]), Tuning {})
-  find(Name("Oak"), activity, helpers.bookings(bookings))
+  booked = helpers.bookings(bookings)
+    .map(booking => Booking { ..booking, is_canceled: booking.id.starts_with("x") })
+  find(Name("Oak"), activity, booked)
     .filter_map(
       meeting => "{meeting.booking?.id else "walk-in"} {clocks(try meeting.listed_span(activity))}"
     )
@@ -171,4 +174,27 @@ test "with no sign, an overrun takes under 30 minutes of the next slot, and unde
         "a 9:00-{clock(due)}, b {clock(due)}-{left}"
       }
   }
+}
+
+test "what follows in a canceled slot is a walk-in, unless it fits a booking that stands" {
+  booked = "a@9:00-10:00 x@10:00-13:00"
+  expect found("{booked} c@10:12-11:00", "9:00-11:00") == "a 9:00-10:00, c 10:00-11:00"
+  expect found("{booked} c@11:00-12:00", "9:00-12:00")
+    == "a 9:00-10:00, walk-in 10:00-11:00, c 11:00-12:00"
+  expect found("a@9:00-10:00 x@10:00-10:15 c@10:15-11:00", "9:00-11:00")
+    == "a 9:00-10:00, walk-in 10:00-10:15, c 10:15-11:00"
+  expect found(booked, "9:00-11:00", "ann@9:02-9:40 bo@9:50-10:20 ann@10:30-10:50")
+    == "a 9:00-9:50, walk-in 9:50-11:00"
+}
+
+test "a canceled slot splits a walk-in at its start, and nowhere else" {
+  expect found("x@10:00-11:00", "9:00-11:00") == "walk-in 9:00-10:00, walk-in 10:00-11:00"
+  expect found("x@10:00-11:00", "9:50-11:00 11:04-12:00") == "walk-in 9:50-12:00"
+}
+
+test "use just before a canceled slot is its group's, unless the earlier group's laptop is back" {
+  booked = "a@9:00-10:00 x@10:00-11:00"
+  expect found(booked, "9:00-9:30 9:50-11:00") == "a 9:00-9:30, walk-in 9:50-11:00"
+  expect found(booked, "9:00-9:30 9:50-11:00", "ann@9:00-9:30 ann@9:50-9:58")
+    == "a 9:00-9:30, a 9:50-10:00, walk-in 10:00-11:00"
 }
