@@ -949,6 +949,16 @@ test "short use of a canceled slot, or any of one canceled early, is an overrun"
   })
 }
 
+test "a group that came late isn't blamed when the next one sets up early" with scenarios {
+  bookings = [booked("budget", "Oak", 4, "09:30-10:00", "Ann"), ann_then_bob()[1]]
+  motion = [day_of("Oak", 4, all_morning, "9:44-11:00")]
+  displays = [plugged("Oak", 4, each("", "pc-17@09:47-11:00", "bob@09:47-11:00"))]
+  with_tool(() => {
+    expect shown("overruns", bookings, motion, displays) == []
+    expect shown("bookings", bookings, motion, displays).all(row => row.ends_with(",held"))
+  })
+}
+
 test "times at both ends of the calendar are handled" with scenarios {
   with_tool(() => {
     write_file("b.csv", "booking,room,start,end,status\nall,Oak,0001-01-02,9999-12-31 23:59:59,\n")
