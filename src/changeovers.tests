@@ -1,4 +1,5 @@
-import ./helpers { clocks }
+import random
+import ./helpers { at, clocks }
 import ./timeline { Timeline }
 import ./tuning { Tuning }
 
@@ -112,4 +113,34 @@ test "an outage elsewhere, or one that motion has been seen since, hides no lull
   offline = each("9:20-9:22", "10:35-10:37", "2:00-12:00")
   expect parts(back_to_back, "9:00-10:20 10:26-11:00", offline: offline)
     == "9:00-10:20, lull 10:20-11:00"
+}
+
+test "the next group's laptop never prevents a split that the calendar would make" (seed: u64) {
+  var rng = random.new(seed)
+  booked = each("a@9:30-10:00 b@10:00-11:00", "a@9:45-10:00 b@10:00-10:30", "b@10:00-11:00")
+  for _ in 0..10 {
+    period = Span { start: at("9:30") + rng.below(25), end: at("10:10") + rng.below(60) }
+    moving = "{clocks(period)}/{1 + rng.below(5)}"
+
+    // It's connected from 9:45 on, and mostly after 10:00. With seconds in the log, it can share a
+    // minute with the earlier group's.
+    plugged = max(period.start, at("9:45")) + rng.below(20)
+    theirs = Span {
+      start: plugged,
+      end: max(plugged, 2 * at("10:00") - plugged) + 1 + rng.below(30),
+    }
+
+    if theirs.end > period.end { continue }
+    has_own = period.start < at("9:45") and rng.below(3) == 0
+    own = if has_own {
+      "ann@{clocks(Span { start: period.start, end: plugged + rng.below(2) })}"
+    } else {
+      ""
+    }
+
+    without = parts(booked, moving, own)
+    if without.contains("calendar") or without.contains("unplugged") {
+      expect parts(booked, moving, "{own} pc@{clocks(theirs)}").contains(", ")
+    }
+  }
 }
