@@ -92,6 +92,8 @@ The numbers are the defaults. Those with an option beside them can be changed.
 - With no sign, use that covers 30 minutes of the next slot, or half of it, is split by the calendar.
   Less than both is an overrun. Both are measured from when the earlier group's laptop was unplugged,
   if that's in the slot.
+- A laptop that's taken for the next group's never prevents that split, whatever its name. If it came
+  too soon to leave the earlier group a meeting, the calendar decides.
 - An outage may hide a changeover, or look like one. So if one begins before the sign that would
   win, the split is at the booked time, or when the earlier group's laptop was unplugged. Use that
   runs into an outage, or into the end of the logs, isn't taken to have stopped there.

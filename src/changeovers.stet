@@ -114,31 +114,50 @@ fn handover(period: Span, rest: Span, owner: Booking?, next: Booking, activity: 
   // Someone with two bookings in a row keeps the room and the laptop, and isn't overrunning.
   stays_on = owner is some(current) and current.shares_organizer(next)
   contested = Span { start: rest.start, end: min(rest.end, slot.end) }
-  cut = if stays_on {
-    Cut { at: due, signs: [:calendar] }
+  cuts = if stays_on {
+    [Cut { at: due, signs: [:calendar] }]
   } else {
-    try likeliest_cut(period, contested, due, activity)
+    cuts_to_try(period, contested, due, activity)
   }
 
-  if cut.at <= rest.start { return none }
+  cuts.first_where(cut => {
+    if cut.at <= rest.start { return false }
+    if activity.meeting_in(Span { start: rest.start, end: cut.at }) is none { return false }
 
-  _ = try activity.meeting_in(Span { start: rest.start, end: cut.at })
+    weighed = Span { start: rest.start, end: min(rest.end, slot.end + max_late) }
+    until = if owner is none or stays_on {
+      weighed.end
+    } else {
+      activity.used_until(weighed, cut.at)
+    }
 
-  weighed = Span { start: rest.start, end: min(rest.end, slot.end + max_late) }
-  until = if owner is none or stays_on { weighed.end } else { activity.used_until(weighed, cut.at) }
-  if until <= max(due, cut.at) { return none }
+    if until <= max(due, cut.at) { return false }
 
-  // If the sensors lost sight of what followed, nothing says that it was slight or soon stopped.
-  followed = Span { start: cut.at, end: rest.end + activity.tuning.max_pause + 1 }
-  if rest.end < slot.end and activity.blind.touches(followed) { return cut }
+    // If the sensors lost sight of what followed, nothing says that it was slight or soon stopped.
+    followed = Span { start: cut.at, end: rest.end + activity.tuning.max_pause + 1 }
+    if rest.end < slot.end and activity.blind.touches(followed) { return true }
 
-  arrival = try activity.meeting_in(Span { start: cut.at, end: until })
+    arrival = activity.meeting_in(Span { start: cut.at, end: until }) else return false
 
-  // With no sign of new people, use that soon stops is the same group overrunning.
-  left = Span { start: max(cut.at, slot.start), end: slot.end }
-  covered = arrival.overlap(left)
-  goes_on = covered >= too_long_for_overrun or 2 * covered >= left.length()
-  if stays_on or cut.has_evidence() or goes_on { cut } else { none }
+    // With no sign of new people, use that soon stops is the same group overrunning.
+    left = Span { start: max(cut.at, slot.start), end: slot.end }
+    covered = arrival.overlap(left)
+    goes_on = covered >= too_long_for_overrun or 2 * covered >= left.length()
+    stays_on or cut.has_evidence() or goes_on
+  })
+}
+
+// Returns the likelier first. A new laptop may have come too soon to leave the earlier group a
+// meeting, and the calendar then decides.
+fn cuts_to_try(period: Span, span: Span, due: Minute, activity: Activity) -> List<Cut> {
+  var cuts = List<Cut>()
+  window = window_of(period, span, due, activity)
+  if likeliest_cut(window, span, due, activity) is some(cut) { cuts.push(cut) }
+  if window.plugged_at is not none and window.earliest <= window.latest {
+    cuts.push(calendar_cut(due.clamp(window.earliest, window.latest), window.unplugged_at, due))
+  }
+
+  cuts
 }
 
 // Finds where people with no booking took over, in a span that no booked group took over.
@@ -155,7 +174,7 @@ fn walk_ins(
   if owner?.slot.span.end is some(due)
       and span.end - due > max_early
       and not bookings.any(next => due <= next.slot.span.start <= due + max_early)
-      and likeliest_cut(period, span, due, activity) is some(cut)
+      and likeliest_cut(window_of(period, span, due, activity), span, due, activity) is some(cut)
       and cut.has_evidence()
       and activity.used_until(span, cut.at) - due > max_early {
     proposed.push(cut)
@@ -193,26 +212,16 @@ fn Cut.has_evidence(self) -> Bool {
 
 // Returns the minute near `due` with the most signs of a changeover. Of several it takes the
 // nearest, so that nobody is said to overrun for longer than the sensors show.
-fn likeliest_cut(period: Span, span: Span, due: Minute, activity: Activity) -> Cut? {
-  sessions = activity.sessions_in(Span { start: period.start, end: span.end })
-  last_at = sessions.find_last_where(session => is_earlier_groups(session, due))
-  last = last_at.map(at => sessions[at])
-  newcomer = sessions.get((last_at else -1) + 1)
-  is_new = newcomer is some(next) and not (last is some(own) and own.is_same_laptop(next))
+fn likeliest_cut(window: Window, span: Span, due: Minute, activity: Activity) -> Cut? {
+  earliest = window.earliest
 
-  // A group hasn't left while its laptop is on the display, and has once another's is.
-  unplugged_at = last?.span.end else span.start
-  plugged_at = if is_new { newcomer?.span.start } else { none }
-  earliest = max(max(due - max_early, unplugged_at), span.start + activity.tuning.min_meeting)
-  horizon = max(due + max_late, unplugged_at + max_early)
-  latest =
-    min(min(horizon, plugged_at else horizon), span.end - max(activity.tuning.min_meeting, 1))
-
+  // A group has left once another's laptop is on the display.
+  latest = min(window.latest, window.plugged_at else window.latest)
   lulls = activity.lulls_in(span)
   var cuts = List<Cut>()
   for at in earliest..=latest {
     var signs = List<Sign>()
-    if plugged_at is some(plugged) and plugged <= horizon { signs.push(:new_laptop) }
+    if window.plugged_at is some(plugged) and plugged <= window.horizon { signs.push(:new_laptop) }
     if lulls.any(lull => lull.start <= at <= lull.end) { signs.push(:lull) }
     if activity.rushes.touches(Span { start: at - 1, end: at + 1 }) { signs.push(:rush) }
     cuts.push(Cut { at, signs })
@@ -228,8 +237,39 @@ fn likeliest_cut(period: Span, span: Span, due: Minute, activity: Activity) -> C
     return Cut { at, signs: cuts[at - earliest].signs + [:outage] }
   }
 
-  if best.has_evidence() { return best }
-  Cut { at: best.at, signs: if unplugged_at > due { [:unplugged] } else { [:calendar] } }
+  if best.has_evidence() { best } else { calendar_cut(best.at, window.unplugged_at, due) }
+}
+
+fn calendar_cut(at: Minute, unplugged_at: Minute, due: Minute) -> Cut {
+  Cut { at, signs: if unplugged_at > due { [:unplugged] } else { [:calendar] } }
+}
+
+// When a changeover could have been. A group hasn't left while its laptop is on the display.
+type Window {
+  earliest: Int,
+  latest: Int,   // This leaves room for a meeting after it.
+  horizon: Int,  // No later sign counts.
+  unplugged_at: Minute,
+  // This is when a new laptop was connected, which is taken for the next group's.
+  plugged_at: Minute?,
+}
+
+fn window_of(period: Span, span: Span, due: Minute, activity: Activity) -> Window {
+  sessions = activity.sessions_in(Span { start: period.start, end: span.end })
+  last_at = sessions.find_last_where(session => is_earlier_groups(session, due))
+  last = last_at.map(at => sessions[at])
+  newcomer = sessions.get((last_at else -1) + 1)
+  is_new = newcomer is some(next) and not (last is some(own) and own.is_same_laptop(next))
+
+  unplugged_at = last?.span.end else span.start
+  horizon = max(due + max_late, unplugged_at + max_early)
+  Window {
+    earliest: max(max(due - max_early, unplugged_at), span.start + activity.tuning.min_meeting),
+    latest: min(horizon, span.end - max(activity.tuning.min_meeting, 1)),
+    horizon,
+    unplugged_at,
+    plugged_at: if is_new { newcomer?.span.start } else { none },
+  }
 }
 
 fn is_earlier_groups(session: Session, due: Minute) -> Bool {
