@@ -959,6 +959,19 @@ test "a group that came late isn't blamed when the next one sets up early" with 
   })
 }
 
+test "a group isn't blamed for minutes with the next organizer's laptop on the display"
+    with scenarios {
+  motion = [day_of("Oak", 4, all_morning, "9:00-9:35 9:44-11:00")]
+  displays = [plugged("Oak", 4, "bob@09:44-11:00")]
+  with_tool(() => {
+    expect shown("overruns", ann_then_bob(), motion, displays) == []
+    expect shown("meetings", ann_then_bob(), motion, displays) == [
+      "Oak,2027-01-04 09:00,2027-01-04 10:00,60,budget,Budget,",
+      "Oak,2027-01-04 10:00,2027-01-04 11:00,60,design,Design,new laptop",
+    ]
+  })
+}
+
 test "times at both ends of the calendar are handled" with scenarios {
   with_tool(() => {
     write_file("b.csv", "booking,room,start,end,status\nall,Oak,0001-01-02,9999-12-31 23:59:59,\n")
