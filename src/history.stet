@@ -1,5 +1,6 @@
 // Puts the calendar and the sensor logs together, for the whole office.
 import ./activity { Activity }
+import ./arrivals { Arrivals }
 import ./calendar { Booking, have_distinct_ids }
 import ./displays
 import ./ledger { Timelines }
@@ -27,6 +28,7 @@ pub data History {
   meetings: List<Meeting>,  // These are in order of their starts, as the verdicts are.
   verdicts: List<Verdict>,
   rooms: List<Room>,  // These are in order of their names.
+  arrivals: Arrivals,
   tuning: Tuning,
 }
 
@@ -231,6 +233,7 @@ pub fn rebuild(bookings: [Booking], logs: Logs, tuning: Tuning) -> History {
     }
   }
 
+  claim if succeeds { result.arrivals.cover(logs) }
   claim if succeeds { logs.span == result.span and result.tuning == tuning }
 
   span = logs.span else fail EmptyLogs {}
@@ -283,7 +286,7 @@ pub fn rebuild(bookings: [Booking], logs: Logs, tuning: Tuning) -> History {
     }
   }
 
-  History { span, meetings: listed, verdicts, rooms, tuning }
+  History { span, meetings: listed, verdicts, rooms, arrivals: Arrivals(logs), tuning }
 }
 
 // Returns the meetings as they're listed, and brings the minutes that each room was used into line.

@@ -113,7 +113,7 @@ test "the rules hold in a disorderly office" (
   }
 
   for found in overruns.displacements(history) {
-    expect found.meeting.span.end - found.overran.slot.span.end >= found.minutes_lost
+    expect found.meeting.span.end - found.overran.slot.span.end >= found.lost.length()
     last_minute = "{found.meeting.room.key},{stamp(found.meeting.span.end - 1)[..16]}"
     expect made.files.motion.any(line => line.starts_with(last_minute) and line.contains("motion"))
     verdict = history.verdicts.first_where(verdict => verdict.booking.id == found.displaced.id)
@@ -665,7 +665,7 @@ fn blamed(moving: Str, outage: Span? = none) -> Int {
     files.motion.push("oak,{stamp(down.end)},online,")
   }
 
-  overruns.displacements(files.rebuild(Tuning {})).sum(found => found.minutes_lost)
+  overruns.displacements(files.rebuild(Tuning {})).sum(found => found.lost.length())
 }
 
 test "neither an outage nor the end of the logs is taken for the end of an overrun" {
@@ -748,6 +748,44 @@ test "a slot that's given up once it's begun ends the meeting before as if it st
   early = "{status},{stamp(start - each_of(edit rng, [0, 1, 30]), 59)}"
   for change in [early, "canceled,"] {
     expect files.meetings_with(["{row},,", "{row},{change}"]) == files.meetings_with([])
+  }
+}
+
+// What became of Bob's booking, which followed Ann's in Oak.
+type Sequel = stands | released | canceled_at_once | rebooked
+
+test "a meeting ends by its booked end, or when the next organizer's laptop is connected" (
+  sequel: Sequel,
+  has_moved_in: Bool,
+  seed: u64,
+) {
+  var rng = random.new(seed), files = handover_morning(edit rng)
+  due = helpers.at("10:00")
+  files.displays.clear()
+  files.add_laptop("oak", "ann", due - 58, due - 50)
+  if has_moved_in { files.bookings[0] = files.bookings[0].replace("oak", "elm") }
+
+  start = due + each_of(edit rng, [0, 0, 20])
+  row = "b,oak,{stamp(start)},{stamp(start + 60)},Bob,"
+  files.bookings.push("{row},,")
+  match sequel {
+    :stands => {}
+    :released => files.bookings.push("{row},released,{stamp(start + 10)}")
+    :canceled_at_once => files.bookings.push("{row},canceled,{stamp(start)}")
+    :rebooked => files.bookings.push("b,oak,{stamp(900)},{stamp(960)},Bob,,,{stamp(start + 5)}")
+  }
+
+  // He may have tried it earlier, and unplugged it before his slot.
+  plugged = due - 30 + rng.below(70)
+  unplugged = max(plugged, start) + 1 + rng.below(50)
+  files.add_laptop("oak", "bob", plugged, unplugged)
+  if plugged > due - 10 and rng.below(2) == 0 { files.add_laptop("oak", "bob", due - 20, due - 14) }
+
+  history = files.rebuild(Tuning {})
+  for found in overruns.displacements(history) { expect found.lost.end <= plugged }
+  if sequel is :canceled_at_once | :rebooked { return }
+  for meeting in history.meetings.filter(meeting => meeting.booking?.id == "a") {
+    expect meeting.span.end <= max(due, plugged)
   }
 }
 

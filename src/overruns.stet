@@ -11,7 +11,7 @@ pub data Displacement {
   meeting: Meeting,
   overran: Booking,
   displaced: Booking,
-  minutes_lost: Int,
+  lost: Span,  // These are the minutes that the displaced group lost.
   fate: Fate,
 }
 
@@ -20,15 +20,14 @@ type Overrun { meeting: Meeting, booking: Booking }
 // The meeting was in this slot's room for the minutes that were lost, which were in this slot and
 // not in its own.
 spec fn Displacement.took_from(self, slot: Slot) -> Bool {
-  until = min(@meeting.span.end, slot.span.end)
-  @meeting.room.key == slot.room.key and every minute in until - @minutes_lost..until {
+  @meeting.room.key == slot.room.key and every minute in @lost.start..@lost.end {
     @meeting.span.has(minute) and slot.span.has(minute) and not @overran.slot.span.has(minute)
   }
 }
 
 // A canceled booking was only displaced if it was still standing when the meeting was due out.
 spec fn Displacement.is_fair(self, grace: Int) -> Bool {
-  @minutes_lost > grace
+  @lost.length() > grace
     and @meeting.booking == @overran
     and @overran.id != @displaced.id
     and ((not @displaced.is_canceled and @took_from(@displaced.slot))
@@ -50,6 +49,14 @@ spec fn are_filed_by_room(by_room: Map<Text, List<Overrun>>, meetings: [Meeting]
 // Returns the displacements in order of the displaced bookings' starts.
 pub fn displacements(history: History) -> List<Displacement> {
   claim every found in result { found.is_fair(history.tuning.grace) }
+
+  // No group lost a minute in which its organizer's laptop was on that room's display.
+  claim every found in result {
+    every minute in found.lost.start..found.lost.end {
+      not history.arrivals.has(found.displaced, found.meeting.room.key, minute)
+    }
+  }
+
   claim every found in result { history.meetings.has(found.meeting) }
   claim every found in result {
     any verdict in history.verdicts { verdict.booking == found.displaced }
@@ -103,24 +110,23 @@ fn displaced_from(
   )
   if overrun.booking.id == next.id or overrun.booking.shares_organizer(next) { return none }
 
-  minutes_lost =
-    try minutes_taken(overrun.meeting.span, overrun.booking.slot.span, slot.span, grace)
+  lost = try minutes_taken(overrun.meeting.span, overrun.booking.slot.span, slot.span, grace)
   Displacement {
     meeting: overrun.meeting,
     overran: overrun.booking,
     displaced: next,
-    minutes_lost,
+    lost,
     fate: :not_seen,
   }
 }
 
-// Returns how much of the next slot a meeting took after its own had ended, unless that's within
-// the grace.
-fn minutes_taken(meeting: Span, own: Span, next: Span, grace: Size) -> Int? {
+// Returns the part of the next slot that a meeting took after its own had ended, unless that's
+// within the grace.
+fn minutes_taken(meeting: Span, own: Span, next: Span, grace: Size) -> Span? {
   // Nobody is blamed for a minute that they had booked, or weren't there for, or that wasn't the
   // next group's.
   claim if result is some(lost) {
-    lost > grace and every minute in min(meeting.end, next.end) - lost..min(meeting.end, next.end) {
+    lost.length() > grace and every minute in lost.start..lost.end {
       meeting.has(minute) and next.has(minute) and not own.has(minute)
     }
   }
@@ -128,10 +134,10 @@ fn minutes_taken(meeting: Span, own: Span, next: Span, grace: Size) -> Int? {
   // A meeting that runs well into the slot after its own is always blamed.
   claim if meeting.start < own.end <= next.start
       and min(meeting.end, next.end) - next.start > grace {
-    result == min(meeting.end, next.end) - next.start
+    result is some(lost) and lost.start == next.start and lost.end == min(meeting.end, next.end)
   }
 
   if next.start <= max(own.start, meeting.start) { return none }  // That's a double booking.
-  lost = min(meeting.end, next.end) - max(own.end, next.start)
-  if lost > grace { lost } else { none }
+  (start, end) = (max(own.end, next.start), min(meeting.end, next.end))
+  if end - start > grace { Span { start, end } } else { none }
 }

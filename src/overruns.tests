@@ -5,7 +5,7 @@ import ./tuning { Tuning }
 
 fn displaced(booked: [Booking], rooms: [RoomLog]) -> List<(Text, Text, Int, Fate)> {
   displacements(history.rebuild(booked, helpers.logs(rooms), Tuning {}))
-    .map(found => (found.overran.id, found.displaced.id, found.minutes_lost, found.fate))
+    .map(found => (found.overran.id, found.displaced.id, found.lost.length(), found.fate))
 }
 
 const back_to_back = "a@9:00-10:00 b@10:00-11:00"

@@ -231,7 +231,7 @@ fn overruns_table(history: History, local_zone: Zone, opening: Opening) -> Table
       found.overran.title,
       found.overran.organizer?.shown else "",
       found.displaced.title,
-      "{found.minutes_lost}",
+      "{found.lost.length()}",
       match found.fate {
         :started_late => "started late"
         :moved(room) => "moved to {room}"

@@ -1,3 +1,4 @@
+import ./arrivals { Arrivals }
 import ./helpers { bookings }
 import ./history { Verdict }
 import ./timeline { Span }
@@ -16,6 +17,7 @@ fn abandoned_with(outcomes: [Outcome]) -> List<Abandoned> {
     meetings: [],
     verdicts,
     rooms: [],
+    arrivals: Arrivals(helpers.logs([])),
     tuning: Tuning {},
   })
 }
@@ -79,6 +81,7 @@ test "the series that would free the most time comes first, and then the most mi
     meetings: [],
     verdicts,
     rooms: [],
+    arrivals: Arrivals(helpers.logs([])),
     tuning: Tuning { abandoned_after: 1 },
   }
 

@@ -1,0 +1,72 @@
+// Finds when a booking's group was in its room, going by a laptop with its organizer's name.
+import ./calendar { Booking }
+import ./displays { Session }
+import ./sensors { Logs }
+import ./timeline { Span, Timeline, any_has }
+
+// This has the minutes on the display, by the room's key and then the laptop's.
+pub type Arrivals { by_room: Map<Text, Map<Text, Timeline>> = Map() }
+
+// A laptop with the name of the booking's organizer was on this room's display.
+pub spec fn Arrivals.has(self, booking: Booking, room: Text, minute: Int) -> Bool {
+  booking.organizer is some(organizer) and @shows(room, organizer.key, minute)
+}
+
+spec fn Arrivals.shows(self, room: Text, laptop: Text, minute: Int) -> Bool {
+  @by_room.get(room) is some(laptops) and laptops.get(laptop) is some(times) and times.has(minute)
+}
+
+spec fn is_connected(sessions: [Session], laptop: Text, minute: Int) -> Bool {
+  any session in sessions { session.laptop?.key == laptop and session.span.has(minute) }
+}
+
+// No minute of a named laptop's session is left out.
+pub spec fn Arrivals.cover(self, logs: Logs) -> Bool {
+  every room, log in logs.rooms {
+    every laptop: Text {
+      every minute: Int {
+        if is_connected(displays.sessions(log.plugs), laptop, minute) {
+          @shows(room, laptop, minute)
+        }
+      }
+    }
+  }
+}
+
+pub fn Arrivals.new(logs: Logs) -> Arrivals {
+  claim result.cover(logs)
+
+  var arrivals = Arrivals {}
+  for room, log in logs.rooms {
+    arrivals.by_room[room] = by_laptop(displays.sessions(log.plugs))
+  }
+
+  arrivals
+}
+
+fn by_laptop(sessions: [Session]) -> Map<Text, Timeline> {
+  claim every laptop: Text {
+    every minute: Int {
+      if is_connected(sessions, laptop, minute) {
+        result.get(laptop) is some(times) and times.has(minute)
+      }
+    }
+  }
+
+  var spans = Map<Text, List<Span>>()
+  for at, session in sessions {
+    invariant every laptop: Text {
+      every minute: Int {
+        if is_connected(sessions[..at], laptop, minute) {
+          spans.get(laptop) is some(own) and any_has(own, minute)
+        }
+      }
+    }
+
+    if session.laptop is some(laptop) { spans.get_or_insert(laptop.key, []).push(session.span) }
+  }
+
+  var timelines = Map<Text, Timeline>()
+  for laptop, own in spans { timelines[laptop] = Timeline.of(own) }
+  timelines
+}
