@@ -33,6 +33,8 @@
 10. Each open minute of a room is counted once, so two adjoining periods' minutes add up to the
     whole's.
 11. A release gives the same meetings, overruns and minutes as a cancellation at that time.
+12. No group is said to have lost a minute in which its organizer's laptop, by name, was on that
+    room's display.
 
 ## Other rules
 The numbers are the defaults. Those with an option beside them can be changed.
@@ -114,7 +116,8 @@ The numbers are the defaults. Those with an option beside them can be changed.
 - A later meeting in the slot is the same group if it shares a laptop. Where either had no laptop,
   three quarters of it have to be in the slot.
 - An overrun displaces a group if it takes over 5 minutes (`--grace`) of its slot. That includes a
-  slot that was canceled or rebooked during the overrun.
+  slot that was canceled or rebooked during the overrun. A group loses nothing from when its
+  organizer's laptop is first on the display in the slot.
 - A booking with no meeting is traced to a walk-in by a laptop, or else by a room that it was booked
   in before. A laptop is a group's if it has the organizer's name, or if most of its other booked
   meetings were that organizer's or that series'.

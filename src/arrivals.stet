@@ -1,8 +1,8 @@
 // Finds when a booking's group was in its room, going by a laptop with its organizer's name.
-import ./calendar { Booking }
+import ./calendar { Booking, Slot }
 import ./displays { Session }
 import ./sensors { Logs }
-import ./timeline { Span, Timeline, any_has }
+import ./timeline { Minute, Span, Timeline, any_has }
 
 // This has the minutes on the display, by the room's key and then the laptop's.
 pub type Arrivals { by_room: Map<Text, Map<Text, Timeline>> = Map() }
@@ -69,4 +69,14 @@ fn by_laptop(sessions: [Session]) -> Map<Text, Timeline> {
   var timelines = Map<Text, Timeline>()
   for laptop, own in spans { timelines[laptop] = Timeline.of(own) }
   timelines
+}
+
+// Returns when the organizer's laptop was connected, if it's on the display in the slot.
+pub fn Arrivals.of(self, booking: Booking, slot: Slot) -> Minute? {
+  claim every minute in slot.span.start..slot.span.end {
+    if @has(booking, slot.room.key, minute) { result is some(arrived) and arrived <= minute }
+  }
+
+  times = try (try @by_room.get(slot.room.key)).get((try booking.organizer).key)
+  times.first_touching(slot.span)?.start
 }

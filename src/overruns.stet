@@ -1,4 +1,5 @@
 // Finds the overruns that kept the next group out of its room.
+import ./arrivals { Arrivals }
 import ./calendar { Booking, Slot }
 import ./history { History, Verdict }
 import ./meetings { Meeting }
@@ -71,26 +72,29 @@ pub fn displacements(history: History) -> List<Displacement> {
     }
   }
 
-  history.verdicts.filter_map(verdict => displacement_of(verdict, by_room, history.tuning.grace))
+  history.verdicts.filter_map(
+    verdict => displacement_of(verdict, by_room, history.arrivals, history.tuning.grace)
+  )
 }
 
 fn displacement_of(
   verdict: Verdict,
   by_room: Map<Text, List<Overrun>>,
+  arrivals: Arrivals,
   grace: Size,
 ) -> Displacement? {
   next = verdict.booking
 
   // A group that finds its room in use may change or cancel its booking on the spot.
   for former in next.former_slots {
-    found = displaced_from(former.slot, next, by_room, grace) else continue
+    found = displaced_from(former.slot, next, by_room, arrivals, grace) else continue
     if found.overran.slot.span.end <= former.until <= found.meeting.span.end {
       return Displacement { ..found, fate: if next.is_canceled { :canceled } else { :rebooked } }
     }
   }
 
   if next.is_canceled { return none }
-  found = try displaced_from(next.slot, next, by_room, grace)
+  found = try displaced_from(next.slot, next, by_room, arrivals, grace)
   meeting = verdict.meetings.first() else return found
   Displacement {
     ..found,
@@ -102,6 +106,7 @@ fn displaced_from(
   slot: Slot,
   next: Booking,
   by_room: Map<Text, List<Overrun>>,
+  arrivals: Arrivals,
   grace: Size,
 ) -> Displacement? {
   overruns = try by_room.get(slot.room.key)
@@ -110,7 +115,12 @@ fn displaced_from(
   )
   if overrun.booking.id == next.id or overrun.booking.shares_organizer(next) { return none }
 
-  lost = try minutes_taken(overrun.meeting.span, overrun.booking.slot.span, slot.span, grace)
+  // Once its organizer's laptop is on the display, a group has the room, even in a slot that it
+  // gave up.
+  arrived = arrivals.of(next, slot) else slot.span.end
+  if arrived <= slot.span.start { return none }
+  waited = Span { start: slot.span.start, end: arrived }
+  lost = try minutes_taken(overrun.meeting.span, overrun.booking.slot.span, waited, grace)
   Displacement {
     meeting: overrun.meeting,
     overran: overrun.booking,

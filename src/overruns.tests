@@ -49,3 +49,14 @@ test "a booking that was given up counts only if that happened during the overru
   expect changed_at("10:04", false) == [("a", "b", 20, :rebooked)]
   expect changed_at(each("9:59", "16:00"), each(true, false)) == []
 }
+
+test "a group that rebooked lost only the minutes before its organizer's laptop was connected" {
+  var booked = bookings(back_to_back)
+  booked[1].former_slots = [FormerSlot { slot: booked[1].slot, until: at("10:04") }]
+  booked[1].slot.span = helpers.span("15:00-16:00")
+  expect displaced(booked, [room("Oak", "9:00-10:15", "B@10:12-10:14")])
+    == [("a", "b", 12, :rebooked)]
+  expect displaced(booked, [room("Oak", "9:00-10:15", "b@9:30-10:01")]) == []
+  expect displaced(booked, [room("Oak", "9:00-10:15", each("b@9:30-10:00", "c@10:12-10:14"))])
+    == [("a", "b", 15, :rebooked)]
+}

@@ -107,6 +107,16 @@ pub fn Timeline.touches(self, span: Span) -> Bool {
   at < @spans.size and @spans[at].start < span.end
 }
 
+// Returns the whole of the set's first span that has a minute of this one.
+pub fn Timeline.first_touching(self, span: Span) -> Span? {
+  claim every minute in span.start..span.end {
+    if @has(minute) { result is some(first) and first.start <= minute }
+  }
+
+  first = try @spans.get(@spans.partition_point(own => own.end <= span.start))
+  if first.start < span.end { first } else { none }
+}
+
 // Returns the parts of the set that are inside the span.
 pub fn Timeline.within(self, span: Span) -> List<Span> {
   claim every part in result { span.start <= part.start and part.end <= span.end }

@@ -24,6 +24,8 @@ test "a timeline agrees with a plain set of minutes" (
 
   timeline = Timeline.of(spans)
   expect timeline.touches(window) == (minutes.size > 0)
+  expect timeline.first_touching(window).map(first => max(first.start, window.start))
+    == minutes.keys().min()
   expect timeline.within(window).sum(part => part.length()) == minutes.size
   expect timeline.minutes_in(window) == minutes.size
 }
