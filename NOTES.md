@@ -96,6 +96,11 @@ The numbers are the defaults. Those with an option beside them can be changed.
   if that's in the slot.
 - A laptop that's taken for the next group's never prevents that split, whatever its name. If it came
   too soon to leave the earlier group a meeting, the calendar decides.
+- If a laptop with the next organizer's name is on the display in that slot, another organizer's
+  meeting before it ends no later than its booked end or that connection's start, whichever is later.
+  That goes for each later slot that the meeting runs into, including one that was released or
+  canceled after its first minute, and for a meeting that moved there. It doesn't end a walk-in.
+- The laptop then counts as newly connected, for whatever follows.
 - An outage may hide a changeover, or look like one. So if one begins before the sign that would
   win, the split is at the booked time, or when the earlier group's laptop was unplugged. Use that
   runs into an outage, or into the end of the logs, isn't taken to have stopped there.

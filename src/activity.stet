@@ -24,6 +24,8 @@ pub type Activity {
   pub readonly blind: Timeline,   // These are the minutes in which a sign may have been missed.
   motion: Timeline,
   sessions: List<Session>,
+  // The room is known to have changed hands at these, which are in order.
+  handovers: List<Minute> = [],
   lull: Int,  // A pause of this many minutes is unusual while this room is in use.
   pace: Int,  // Three looks keep up with the sensors if the third comes this soon after the first.
   pub readonly tuning: Tuning,
@@ -195,11 +197,38 @@ pub fn Activity.lulls_in(self, span: Span) -> List<Span> {
   lulls
 }
 
-// Returns the stretches of signs that have no long pause in them. Some may be only looks.
+// Ends a period here. A laptop that's on the display goes to the next one, as if plugged in anew.
+pub fn Activity.hand_over_at(edit self, minute: Minute) {
+  claim identical(@events, old @events) and @tuning == old @tuning
+
+  @handovers.insert(@handovers.partition_point(earlier => earlier < minute), minute)
+  next = @sessions.partition_point(session => session.span.start <= minute)
+  if next > 0 and @sessions[next - 1].span.start < minute < @sessions[next - 1].span.end {
+    whole = @sessions[next - 1]
+    @sessions[next - 1].span = Span { start: whole.span.start, end: minute }
+    @sessions.insert(next, Session { ..whole, span: Span { start: minute, end: whole.span.end } })
+  }
+}
+
+// Returns the stretches of signs that have no long pause or handover in them. Some may be only
+// looks.
 pub fn Activity.periods(self) -> List<Span> {
   claim are_in_order(result)
 
-  bridged(@signs.spans, @tuning.max_pause)
+  var periods = List<Span>()
+  for stretch in bridged(@signs.spans, @tuning.max_pause) {
+    first = @handovers.partition_point(minute => minute <= stretch.start)
+    last = @handovers.partition_point(minute => minute < stretch.end)
+    var rest = stretch
+    for minute in @handovers[first..last] {
+      periods.push(Span { start: rest.start, end: minute })
+      rest = Span { start: minute, end: stretch.end }
+    }
+
+    periods.push(rest)
+  }
+
+  periods
 }
 
 spec fn has_edges_from(span: Span, spans: [Span]) -> Bool {

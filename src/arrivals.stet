@@ -1,6 +1,7 @@
 // Finds when a booking's group was in its room, going by a laptop with its organizer's name.
 import ./calendar { Booking, Slot }
 import ./displays { Session }
+import ./meetings { Meeting }
 import ./sensors { Logs }
 import ./timeline { Minute, Span, Timeline, any_has }
 
@@ -79,4 +80,23 @@ pub fn Arrivals.of(self, booking: Booking, slot: Slot) -> Minute? {
 
   times = try (try @by_room.get(slot.room.key)).get((try booking.organizer).key)
   times.first_touching(slot.span)?.start
+}
+
+// Returns the minute inside the meeting by which the room had passed to a later group, if there's
+// one. That's its booked end, or when that group's laptop was connected, whichever is later.
+// `expected` has the room's bookings, in order of their starts.
+pub fn Arrivals.handover_in(self, meeting: Meeting, expected: [Booking]) -> Minute? {
+  own = try meeting.booking
+  due = own.slot.span.end
+  if meeting.span.end <= due { return none }
+
+  // These are the slots that it runs into, or else the next one.
+  began = max(own.slot.span.start, meeting.span.start)
+  later = expected[expected.partition_point(next => next.slot.span.start <= began)..]
+  reached = later.partition_point(next => next.slot.span.start < meeting.span.end)
+  arrived = try later.first_items(max(reached, 1))
+    .filter(next => next.slot.span.end > due and not own.shares_organizer(next))
+    .filter_map(next => @of(next, next.slot))
+    .min()
+  if arrived < meeting.span.end { max(due, arrived) } else { none }
 }

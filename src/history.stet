@@ -66,6 +66,14 @@ spec fn is_from_log(activity: Activity, key: Str, logs: Logs) -> Bool {
       and activity.events.sessions == displays.sessions(log.plugs))
 }
 
+spec fn are_from_logs(rooms: Map<Text, Evidence>, logs: Logs, tuning: Tuning) -> Bool {
+  every key, room in rooms {
+    is_from_log(room.activity, key, logs)
+      and room.activity.tuning == tuning
+      and is_wary(room.unwatched, key, logs, tuning.max_silence)
+  }
+}
+
 // The meeting is as `meetings.find` gave it, in its room's activity.
 spec fn is_found_in(meeting: Meeting, rooms: Map<Text, Evidence>) -> Bool {
   rooms.get(meeting.room.key) is some(room)
@@ -239,40 +247,14 @@ pub fn rebuild(bookings: [Booking], logs: Logs, tuning: Tuning) -> History {
   span = logs.span else fail EmptyLogs {}
   names = room_names(bookings, logs)
   expected = expected_by_room(bookings)
-  var found = List<Meeting>(), evidence = Map<Text, Evidence>()
-  for key, name in names {
-    invariant every meeting in found { is_found_in(meeting, evidence) }
-    invariant every meeting in found { logs.rooms.has(meeting.room.key) }
-    invariant every meeting in found { not _rest.has(meeting.room.key) }
-    invariant every done, room in evidence {
-      is_from_log(room.activity, done, logs) and room.activity.tuning == tuning
-    }
+  arrivals = Arrivals(logs)
+  var evidence = gather_evidence(names, logs, tuning)
+  var listed = list_meetings(names, bookings, expected, edit evidence)
 
-    invariant every done, room in evidence {
-      is_wary(room.unwatched, done, logs, tuning.max_silence)
-    }
-
-    no_sensors = RoomLog { name }
-    no_bookings = List<Booking>()
-    log = logs.rooms.get(key) else no_sensors
-    unwatched = log.unwatched(tuning.max_silence)
-    activity = Activity(log.motion, displays.sessions(log.plugs), unwatched, tuning)
-    own_meetings = meetings.find(name, activity, expected.get(key) else no_bookings)
-    prove logs.rooms.has(key) or activity.events.sessions.size == 0
-    used = Timeline.of(own_meetings.filter_map(meeting => meeting.listed_span(activity)))
-    evidence[key] = Evidence { activity, used, unwatched }
-    found.append(own_meetings)
-  }
-
-  found.sort_by(meeting => (meeting.span.start, meeting.room.key[..]))
-  spoken_for = WalkIns(as_listed(found, evidence)).spoken_for(bookings)
-  missing = missing_groups(bookings, found, evidence)
-  var listed = trace_and_list(found, missing, spoken_for, edit evidence)
-
-  // A traced meeting has a new booked end, so a room that it seemed to take may have been free.
-  revised = missing_groups(bookings, found, evidence)
-  if revised != missing {
-    listed = trace_and_list(found, revised, spoken_for, edit evidence)
+  // Only now is it known whose each meeting is, and so whether it runs on past the next group's
+  // arrival. No later meeting can span a handover, so this ends.
+  while add_handovers(listed, expected, arrivals, edit evidence) {
+    listed = list_meetings(names, bookings, expected, edit evidence)
   }
 
   rooms = accounts(names, bookings, evidence)
@@ -286,7 +268,68 @@ pub fn rebuild(bookings: [Booking], logs: Logs, tuning: Tuning) -> History {
     }
   }
 
-  History { span, meetings: listed, verdicts, rooms, arrivals: Arrivals(logs), tuning }
+  History { span, meetings: listed, verdicts, rooms, arrivals, tuning }
+}
+
+// No room has been used yet, in what this returns.
+fn gather_evidence(names: Map<Text, Name>, logs: Logs, tuning: Tuning) -> Map<Text, Evidence> {
+  claim are_from_logs(result, logs, tuning)
+
+  var evidence = Map<Text, Evidence>()
+  for key, name in names {
+    no_sensors = RoomLog { name }
+    log = logs.rooms.get(key) else no_sensors
+    unwatched = log.unwatched(tuning.max_silence)
+    activity = Activity(log.motion, displays.sessions(log.plugs), unwatched, tuning)
+    evidence[key] = Evidence { activity, used: Timeline.of([]), unwatched }
+  }
+
+  evidence
+}
+
+// Finds and traces every room's meetings, and sets the minutes that it was used.
+fn list_meetings(
+  names: Map<Text, Name>,
+  bookings: [Booking],
+  expected: Map<Text, List<Booking>>,
+  edit rooms: Map<Text, Evidence>,
+) -> List<Meeting> {
+  var found = List<Meeting>()
+  for key, name in names {
+    no_bookings = List<Booking>()
+    edit room = rooms.get(key) else panic("every booked or logged room has evidence")
+    own = meetings.find(name, room.activity, expected.get(key) else no_bookings)
+    room.used = Timeline.of(own.filter_map(meeting => meeting.listed_span(room.activity)))
+    found.append(own)
+  }
+
+  found.sort_by(meeting => (meeting.span.start, meeting.room.key[..]))
+  spoken_for = WalkIns(as_listed(found, rooms)).spoken_for(bookings)
+  missing = missing_groups(bookings, found, rooms)
+  listed = trace_and_list(found, missing, spoken_for, edit rooms)
+
+  // A traced meeting has a new booked end, so a room that it seemed to take may have been free.
+  revised = missing_groups(bookings, found, rooms)
+  if revised == missing { listed } else { trace_and_list(found, revised, spoken_for, edit rooms) }
+}
+
+// Returns false if no meeting runs on past the next group's arrival.
+fn add_handovers(
+  listed: [Meeting],
+  expected: Map<Text, List<Booking>>,
+  arrivals: Arrivals,
+  edit rooms: Map<Text, Evidence>,
+) -> Bool {
+  var has_added = false
+  for meeting in listed {
+    minute =
+      arrivals.handover_in(meeting, expected.get(meeting.room.key) else continue) else continue
+    edit room = rooms.get(meeting.room.key) else panic("every booked or logged room has evidence")
+    room.activity.hand_over_at(minute)
+    has_added = true
+  }
+
+  has_added
 }
 
 // Returns the meetings as they're listed, and brings the minutes that each room was used into line.

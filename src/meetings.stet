@@ -73,7 +73,9 @@ pub fn find(room: Name, activity: Activity, bookings: [Booking]) -> List<Meeting
         booking => not (part.opens_canceled_slot and laptops_by_booking.has(booking.id))
       )
       booking = booking_for(span, laptops, candidates, previous, laptops_by_booking, part.handed_to)
-      meeting = Meeting { room, span, changeover: part.opened_by, laptops, booking }
+      is_handed_over = at > 0 and periods[at - 1].end == part.span.start
+      changeover: List<Sign> = if is_handed_over { [:new_laptop] } else { part.opened_by }
+      meeting = Meeting { room, span, changeover, laptops, booking }
       previous = meeting.listed_span(activity) else continue
       if booking is some(held) {
         laptops_by_booking.get_or_insert(held.id, []).extend(laptops)
