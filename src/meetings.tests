@@ -198,3 +198,8 @@ test "use just before a canceled slot is its group's, unless the earlier group's
   expect found(booked, "9:00-9:30 9:50-11:00", "ann@9:00-9:30 ann@9:50-9:58")
     == "a 9:00-9:30, a 9:50-10:00, walk-in 10:00-11:00"
 }
+
+test "a short booking's group keeps its meeting, and no more, when the next laptop comes early" {
+  expect found("a@9:45-10:00 b@10:00-10:30", "9:42-10:25", "pc@9:47-10:23")
+    == "a 9:42-10:00, b 10:00-10:25"
+}
