@@ -203,3 +203,20 @@ test "a short booking's group keeps its meeting, and no more, when the next lapt
   expect found("a@9:45-10:00 b@10:00-10:30", "9:42-10:25", "pc@9:47-10:23")
     == "a 9:42-10:00, b 10:00-10:25"
 }
+
+test "if the calendar gives two groups their meetings, so it does with the second's laptop" {
+  start = each(at("9:30"), at("9:45"), at("9:50"))
+  booked = "a@{clock(start)}-10:00 b@10:00-11:00"
+  for came in start - 10..start + 15 {
+    moving = "{clock(came)}-11:00"
+    if found(booked, moving) != "a {clock(came)}-10:00, b 10:00-11:00" { continue }
+    for plugged in max(came, at("9:45"))..at("10:10") {
+      [first, second] = found(booked, moving, "pc@{clock(plugged)}-11:00")
+          .split(',')
+          .map(part => part.trim())
+        else panic("there are two meetings")
+      expect first.starts_with("a ") and helpers.span(first[2..]).end <= at("10:00")
+      expect second.starts_with("b ")
+    }
+  }
+}
