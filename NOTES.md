@@ -95,7 +95,7 @@ The numbers are the defaults. Those with an option beside them can be changed.
   Less than both is an overrun. Both are measured from when the earlier group's laptop was unplugged,
   if that's in the slot.
 - A laptop that's taken for the next group's never prevents that split, whatever its name. If it came
-  too soon to leave the earlier group a meeting, the calendar decides.
+  too soon to leave the earlier group a meeting in its slot, the calendar decides.
 - If a laptop with the next organizer's name is on the display in that slot, another organizer's
   meeting before it ends no later than its booked end or that connection's start, whichever is later.
   That goes for each later slot that the meeting runs into, including one that was released or

@@ -2,7 +2,7 @@
 import ./activity { Activity }
 import ./calendar { Booking }
 import ./displays { Session }
-import ./fit { closeness, fits, max_early }
+import ./fit { closeness, fits, max_early, shares_half }
 import ./timeline { Minute, Span }
 
 // Signs of a changeover are looked for until this many minutes after it was due.
@@ -117,7 +117,7 @@ fn handover(period: Span, rest: Span, owner: Booking?, next: Booking, activity: 
   cuts = if stays_on {
     [Cut { at: due, signs: [:calendar] }]
   } else {
-    cuts_to_try(period, contested, due, activity)
+    cuts_to_try(period, contested, owner, due, activity)
   }
 
   cuts.first_where(cut => {
@@ -148,16 +148,26 @@ fn handover(period: Span, rest: Span, owner: Booking?, next: Booking, activity: 
 }
 
 // Returns the likelier first. A new laptop may have come too soon to leave the earlier group a
-// meeting, and the calendar then decides.
-fn cuts_to_try(period: Span, span: Span, due: Minute, activity: Activity) -> List<Cut> {
-  var cuts = List<Cut>()
+// meeting in its own slot, and the calendar then decides.
+fn cuts_to_try(
+  period: Span,
+  span: Span,
+  owner: Booking?,
+  due: Minute,
+  activity: Activity,
+) -> List<Cut> {
   window = window_of(period, span, due, activity)
-  if likeliest_cut(window, span, due, activity) is some(cut) { cuts.push(cut) }
-  if window.plugged_at is not none and window.earliest <= window.latest {
-    cuts.push(calendar_cut(due.clamp(window.earliest, window.latest), window.unplugged_at, due))
+  likeliest = likeliest_cut(window, span, due, activity)
+  if window.plugged_at is none or window.latest < window.earliest {
+    return if likeliest is some(cut) { [cut] } else { [] }
   }
 
-  cuts
+  by_calendar = calendar_cut(due.clamp(window.earliest, window.latest), window.unplugged_at, due)
+  by_signs = likeliest else return [by_calendar]
+  is_too_soon = owner is some(own)
+    and span.start < by_signs.at < due
+    and not shares_half(Span { start: span.start, end: by_signs.at }, own.slot.span)
+  if is_too_soon { [by_calendar, by_signs] } else { [by_signs, by_calendar] }
 }
 
 // Finds where people with no booking took over, in a span that no booked group took over.
