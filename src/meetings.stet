@@ -67,12 +67,15 @@ pub fn find(room: Name, activity: Activity, bookings: [Booking]) -> List<Meeting
 
       span = activity.meeting_in(part.span) else continue
       laptops = laptops_in(activity, span)
-
-      // People who took over in a canceled slot aren't an earlier group, back from a break.
-      candidates = nearby[at].filter(
-        booking => not (part.opens_canceled_slot and laptops_by_booking.has(booking.id))
+      booking = booking_for(
+        span,
+        laptops,
+        nearby[at],
+        previous,
+        laptops_by_booking,
+        part.handed_to,
+        may_resume: not part.opens_canceled_slot,
       )
-      booking = booking_for(span, laptops, candidates, previous, laptops_by_booking, part.handed_to)
       is_handed_over = at > 0 and periods[at - 1].end == part.span.start
       changeover: List<Sign> = if is_handed_over { [:new_laptop] } else { part.opened_by }
       meeting = Meeting { room, span, changeover, laptops, booking }
@@ -96,11 +99,13 @@ fn booking_for(
   previous_meeting: Span?,
   laptops_by_booking: Map<Text, List<Name>>,
   handed_to: Text? = none,
+  may_resume: Bool = true,  // People who took a canceled slot over aren't back from a break.
 ) -> Booking? {
   bookings
     .filter(
       booking => not booking.is_canceled and match laptops_by_booking.get(booking.id) {
-        some(earlier_laptops) => resumes(span, laptops, booking.slot.span, earlier_laptops)
+        some(earlier_laptops) =>
+          may_resume and resumes(span, laptops, booking.slot.span, earlier_laptops)
         none => fits(span, what_is_left(booking.slot.span, previous_meeting))
       }
     )
