@@ -59,11 +59,14 @@ spec fn really_happened(meeting: Meeting, logs: Logs, min_meeting: Int) -> Bool 
     )
 }
 
-// The activity was worked out from the room's own log, if it has one.
+// The activity was worked out from the room's own log, or from no events if it has none.
 spec fn is_from_log(activity: Activity, key: Str, logs: Logs) -> Bool {
-  logs.rooms.get(key) is not some(log)
-    or (activity.events.motion == log.motion
-      and activity.events.sessions == displays.sessions(log.plugs))
+  if logs.rooms.get(key) is some(log) {
+    activity.events.motion == log.motion
+      and activity.events.sessions == displays.sessions(log.plugs)
+  } else {
+    activity.events.motion.size == 0 and activity.events.sessions.size == 0
+  }
 }
 
 spec fn are_from_logs(rooms: Map<Text, Evidence>, logs: Logs, tuning: Tuning) -> Bool {
@@ -71,6 +74,15 @@ spec fn are_from_logs(rooms: Map<Text, Evidence>, logs: Logs, tuning: Tuning) ->
     is_from_log(room.activity, key, logs)
       and room.activity.tuning == tuning
       and is_wary(room.unwatched, key, logs, tuning.max_silence)
+  }
+}
+
+spec fn have_same_events(rooms: Map<Text, Evidence>, earlier: Map<Text, Evidence>) -> Bool {
+  every key, room in rooms {
+    earlier.get(key) is some(was)
+      and identical(room.activity.events, was.activity.events)
+      and room.activity.tuning == was.activity.tuning
+      and identical(room.unwatched, was.unwatched)
   }
 }
 
@@ -246,17 +258,9 @@ pub fn rebuild(bookings: [Booking], logs: Logs, tuning: Tuning) -> History {
 
   span = logs.span else fail EmptyLogs {}
   names = room_names(bookings, logs)
-  expected = expected_by_room(bookings)
   arrivals = Arrivals(logs)
   var evidence = gather_evidence(names, logs, tuning)
-  var listed = list_meetings(names, bookings, expected, edit evidence)
-
-  // Only now is it known whose each meeting is, and so whether it runs on past the next group's
-  // arrival. No later meeting can span a handover, so this ends.
-  while add_handovers(listed, expected, arrivals, edit evidence) {
-    listed = list_meetings(names, bookings, expected, edit evidence)
-  }
-
+  listed = list_meetings(names, bookings, arrivals, edit evidence)
   rooms = accounts(names, bookings, evidence)
   verdicts = judge_all(bookings, listed, evidence, span)
   prove every verdict in verdicts {
@@ -291,45 +295,85 @@ fn gather_evidence(names: Map<Text, Name>, logs: Logs, tuning: Tuning) -> Map<Te
 fn list_meetings(
   names: Map<Text, Name>,
   bookings: [Booking],
+  arrivals: Arrivals,
+  edit rooms: Map<Text, Evidence>,
+) -> List<Meeting> {
+  proved require every key, name in names { name.key == key }
+  claim have_same_events(rooms, old rooms)
+  claim never_share_a_room(result)
+  claim every meeting in result { is_listed_from(meeting, rooms) }
+  claim every key, room in rooms {
+    every minute: Int { room.used.has(minute) == is_used(key, minute, result) }
+  }
+
+  expected = expected_by_room(bookings)
+  loop {
+    invariant have_same_events(rooms, old rooms)
+
+    found = find_meetings(names, expected, edit rooms)
+    spoken_for = WalkIns(as_listed(found, rooms)).spoken_for(bookings)
+    missing = missing_groups(bookings, found, rooms)
+    var listed = trace_and_list(found, missing, spoken_for, edit rooms)
+
+    // A traced meeting has a new booked end, so a room that it seemed to take may have been free.
+    revised = missing_groups(bookings, found, rooms)
+    if revised != missing {
+      listed = trace_and_list(found, revised, spoken_for, edit rooms)
+    }
+
+    // Only now is it known whose each meeting is, and so whether it runs on past the next group's
+    // arrival. No meeting is found across a handover again, so this ends.
+    handovers = listed.filter_map(
+      meeting => (
+        meeting.room.key,
+        try arrivals.handover_in(meeting, try expected.get(meeting.room.key)),
+      )
+    )
+    if handovers.is_empty() { return listed }
+    hand_over(handovers, edit rooms)
+  }
+}
+
+// Returns the meetings before tracing, in order of their starts, and sets the minutes that they
+// use.
+fn find_meetings(
+  names: Map<Text, Name>,
   expected: Map<Text, List<Booking>>,
   edit rooms: Map<Text, Evidence>,
 ) -> List<Meeting> {
+  proved require every key, name in names { name.key == key }
+  claim have_same_events(rooms, old rooms)
+  claim never_share_a_room(result)
+  claim every meeting in result { is_found_in(meeting, rooms) }
+
   var found = List<Meeting>()
   for key, name in names {
+    invariant have_same_events(rooms, old rooms)
+    invariant every meeting in found { is_found_in(meeting, rooms) }
+    invariant every meeting in found { not _rest.has(meeting.room.key) }
+    invariant never_share_a_room(found)
+
     no_bookings = List<Booking>()
-    edit room = rooms.get(key) else panic("every booked or logged room has evidence")
-    own = meetings.find(name, room.activity, expected.get(key) else no_bookings)
-    room.used = Timeline.of(own.filter_map(meeting => meeting.listed_span(room.activity)))
+    activity = room_of(name, rooms).activity
+    own = meetings.find(name, activity, expected.get(key) else no_bookings)
+    used = Timeline.of(own.filter_map(meeting => meeting.listed_span(activity)))
+    rooms[key].used = used
     found.append(own)
   }
 
   found.sort_by(meeting => (meeting.span.start, meeting.room.key[..]))
-  spoken_for = WalkIns(as_listed(found, rooms)).spoken_for(bookings)
-  missing = missing_groups(bookings, found, rooms)
-  listed = trace_and_list(found, missing, spoken_for, edit rooms)
-
-  // A traced meeting has a new booked end, so a room that it seemed to take may have been free.
-  revised = missing_groups(bookings, found, rooms)
-  if revised == missing { listed } else { trace_and_list(found, revised, spoken_for, edit rooms) }
+  found
 }
 
-// Returns false if no meeting runs on past the next group's arrival.
-fn add_handovers(
-  listed: [Meeting],
-  expected: Map<Text, List<Booking>>,
-  arrivals: Arrivals,
-  edit rooms: Map<Text, Evidence>,
-) -> Bool {
-  var has_added = false
-  for meeting in listed {
-    minute =
-      arrivals.handover_in(meeting, expected.get(meeting.room.key) else continue) else continue
-    edit room = rooms.get(meeting.room.key) else panic("every booked or logged room has evidence")
-    room.activity.hand_over_at(minute)
-    has_added = true
-  }
+// Each handover has a room's key and a minute.
+fn hand_over(handovers: [(Text, Minute)], edit rooms: Map<Text, Evidence>) {
+  claim have_same_events(rooms, old rooms)
 
-  has_added
+  for (key, minute) in handovers {
+    invariant have_same_events(rooms, old rooms)
+
+    rooms[key].activity.hand_over_at(minute)
+  }
 }
 
 // Returns the meetings as they're listed, and brings the minutes that each room was used into line.
