@@ -39,18 +39,18 @@ pub fn sessions(plugs: [Plug]) -> List<Session> {
   var display = Display {}
   in_order = plugs.sorted_by(plug => (plug.at, plug.key()))
   for together in in_order.chunks_by(plug => plug.at) {
-    gone = display.gone_after(together)
+    quick = display.quick_plug_ins(together)
     for plug in together {
       if not plug.is_connect { display.disconnect(plug) }
     }
 
     // A quick plug-in has ended already, so it can't take the display from one that stays.
     for plug in together {
-      if plug.is_connect and gone.has(plug.key()) { display.sessions.push(plug.first_minute()) }
+      if plug.is_connect and quick.has(plug.key()) { display.sessions.push(plug.first_minute()) }
     }
 
     for plug in together {
-      if plug.is_connect and not gone.has(plug.key()) { display.connect(plug) }
+      if plug.is_connect and not quick.has(plug.key()) { display.connect(plug) }
     }
   }
 
@@ -79,9 +79,11 @@ fn Display.disconnect(edit self, plug: Plug) {
   if end > start { @sessions[at].span = Span { start, end } }
 }
 
-// Events with the very same time are in no known order, so they're counted. Returns the keys of
-// their laptops that aren't connected afterward.
-fn Display.gone_after(self, together: [Plug]) -> Set<Text> {
+// Events with the very same time are in no known order, so they're counted. Returns keys whose
+// connections among them were only quick plug-ins.
+fn Display.quick_plug_ins(self, together: [Plug]) -> Set<Text> {
+  if together.size == 1 { return Set() }
+
   var gains = Map<Text, Int>()
   for plug in together {
     gains.get_or_insert(plug.key(), 0) += if plug.is_connect { 1 } else { -1 }
