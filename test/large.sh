@@ -56,6 +56,20 @@ expect_lines 1 "^Bookings: canceled  *$((days * rooms))$"
 expect_lines 1 "^Bookings: no-show  *$((days * rooms))$"
 expect_lines "$rooms" "not in the logs  *$days "
 
+# Every other organizer's laptop is connected 20 minutes early, and stays for the whole slot. Nobody
+# is blamed for those meetings, in the stuck room either.
+awk -F, -v OFS=, '{ print $0, (NR == 1 ? "organizer" : "at" substr($3, 12, 2)) }' bookings.csv > named.csv
+awk -F, -v OFS=, '
+  NR == 1 { print "room,time,event,device" }
+  NR > 1 && (hour = substr($3, 12, 2)) % 2 == 0 {
+    print $2, sprintf("%s %02d:40", substr($3, 1, 10), hour - 1), "connect", $7
+    print $2, $4, "disconnect", $7
+  }' named.csv > early.csv
+"$PROGRAM" --bookings named.csv --motion motion.csv --displays early.csv --zone UTC > out
+
+expect_lines 1 "^Bookings: held  *$((days * (rooms * 7 + 8)))$"
+expect_lines 1 "^Overruns that displaced the next group: none$"
+
 # A stray event in the year 1 and a booking that never ends mustn't make office hours slow. Of the
 # 336 days, 240 are weekdays, and the stuck room is always in use.
 echo "0,0001-01-01 00:00,heartbeat" >> motion.csv
