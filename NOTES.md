@@ -8,9 +8,10 @@
   heartbeats therefore gives few no-shows, unless the user allows a longer silence.
 - **Does an outage of one sensor, or for part of a booking, count?** Yes. One minute without one of
   the room's sensors is enough to keep a booking from being called a no-show.
-- **Is a released booking a no-show if the sensors were offline?** The ticket on releases makes no
-  exception for that, but rule 1 outranks it. So it's "sensors offline", or "outside the logs", even
-  if the only minutes of its slot that weren't watched came after the release.
+- **Is a laptop on the display if its connection has no believable end?** One that lasts over 4
+  hours, or never ends, counts only for its first minute, and one that another laptop takes over
+  from counts until then. Rule 12 goes by those minutes. So a laptop that stays for all of a long
+  workshop doesn't show that its group had the room.
 - **Who was in the room?** Motion can't say. People who use a booked room in the first half of its
   slot are taken for its group, so squatters can hide an abandoned series. And an overrun into a
   slot whose group never meant to come is still reported, with "weren't seen".
@@ -137,6 +138,8 @@ The numbers are the defaults. Those with an option beside them can be changed.
 
 **Releases**
 - A released booking is judged by the room and slot in its latest row, and the time of its release.
+- Rule 1 holds for it too. So it's "sensors offline", or "outside the logs", even if the only minutes
+  of its slot that weren't watched came after the release.
 - It's never "unclear" or "room was taken". A laptop that makes no meeting leaves it a no-show.
 - One that's after the logs isn't in its series' "Upcoming" or "Minutes to free", since its slot is
   free already. One that's "sensors offline" is in "Not judged".

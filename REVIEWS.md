@@ -1,4 +1,8 @@
 # Reviews
+Each review describes the program as it was then. Bugs 2, 8, 11 and 16 have since been fixed, and so
+has "Forgetting to check in gets the group before blamed". In bugs 1 and 9 nobody is blamed now,
+though the meetings aren't split where the review says. An outage after a release still hides the
+no-show, which the owner has settled.
 
 ## 2027-01-08, of c0ab336
 I found seven bugs in about 60 hand-made days of changeovers, moves, releases and outages.
