@@ -1,15 +1,11 @@
-import ./helpers { bookings, clocks, room }
-import ./history
-import ./tuning { Tuning }
+import ./helpers { back_to_back, bookings, clocks, rebuilt, room }
 
 // Returns the meetings in Oak. A laptop has an organizer's name if that's an id's first letter.
 fn in_oak(booked: [Booking], moving: Str, connected: Str) -> Text {
-  history.rebuild(booked, helpers.logs([room("Oak", moving, connected)]), Tuning {}).meetings
+  rebuilt(booked, [room("Oak", moving, connected)]).meetings
     .map(meeting => "{meeting.booking?.id else "walk-in"} {clocks(meeting.span)}")
     .join(", ")
 }
-
-const back_to_back = "a@9:00-10:00 b@10:00-11:00"
 
 test "the next organizer's laptop ends a meeting, however early or briefly it was connected" {
   booked = bookings(back_to_back)

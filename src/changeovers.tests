@@ -1,9 +1,7 @@
 import random
-import ./helpers { at, clocks }
+import ./helpers { at, back_to_back, clocks }
 import ./timeline { Timeline }
 import ./tuning { Tuning }
-
-const back_to_back = "a@9:00-10:00 b@10:00-11:00"
 
 // The motion has to make one period.
 fn parts(bookings: Str, motion: Str, sessions: Str = "", offline: Str = "") -> Text {

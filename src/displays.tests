@@ -47,7 +47,7 @@ test "a session is rounded outward" {
   expect sessions(plugs).map(session => clocks(session.span)) == ["9:00-9:31"]
 }
 
-test "a disconnection comes before a connection at the same time" {
+test "while a laptop is connected, a tie is a disconnection and then a connection" {
   expect sessions_of(["9:00 +", "9:30 +", "9:30 -", "9:50 -"]) == "? 9:00-9:30, ? 9:30-9:50"
 }
 

@@ -2,12 +2,16 @@
 import zone { LocalTime, Zone }
 import ./calendar { Booking, Slot }
 import ./displays { Plug, Session }
+import ./history { History }
 import ./hours { Hours }
 import ./opening { Opening }
 import ./outages { Health }
 import ./rows { Name }
 import ./sensors { Logs, RoomLog }
 import ./timeline { Minute, Span }
+import ./tuning { Tuning }
+
+pub const back_to_back = "a@9:00-10:00 b@10:00-11:00"
 
 // Reads a time such as 9:30.
 pub fn at(clock: Str) -> Minute {
@@ -86,6 +90,11 @@ pub fn room(name: Str, moving: Str, connected: Str = "") -> RoomLog {
 
 pub fn logs(rooms: [RoomLog]) -> Logs {
   Logs { rooms: Map.of(rooms, log => (log.name.key, log)), span: span("0:00-24:00") }
+}
+
+// Returns what the program makes of a day in these rooms, with the usual thresholds.
+pub fn rebuilt(booked: [Booking], rooms: [RoomLog]) -> History {
+  history.rebuild(booked, logs(rooms), Tuning {})
 }
 
 // Says whether a minute is open the slow way, by asking the zone for its date and time.

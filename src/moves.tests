@@ -1,15 +1,19 @@
 import ./calendar { FormerSlot }
-import ./helpers { bookings, room }
-import ./history
+import ./helpers { bookings, rebuilt, room }
 import ./sensors { RoomLog }
-import ./tuning { Tuning }
 
 // Describes what became of the booking called b2.
 fn b2(booked: [Booking], rooms: [RoomLog]) -> Text {
-  verdicts = history.rebuild(booked, helpers.logs(rooms), Tuning {}).verdicts
+  verdicts = rebuilt(booked, rooms).verdicts
   verdict = verdicts.first_where(verdict => verdict.booking.id == "b2") else panic("b2 is booked")
   meeting = verdict.meetings.first() else return "{verdict.outcome.name}"
   "{verdict.outcome.name} {meeting.room.shown} {meeting.traced_by?.words else "-"}"
+}
+
+// Returns the room of each meeting that has a booking, and that booking.
+fn attached(booked: [Booking], rooms: [RoomLog]) -> List<Text> {
+  rebuilt(booked, rooms).meetings
+    .filter_map(meeting => meeting.booking.map(booking => "{meeting.room.shown} {booking.id}"))
 }
 
 test "a group is traced by the laptop from its other meetings" {
@@ -84,12 +88,6 @@ test "a group whose room was free isn't traced to one that others had booked" {
 test "a laptop doesn't trace a group to a meeting that's mostly outside its slot" {
   elm = room("Elm", "10:45-11:45", "b@10:46-11:44")
   expect b2(bookings("b2@10:00-11:00"), [room("Oak", ""), elm]) == "no_show"
-}
-
-// Returns the room of each meeting that has a booking, and that booking.
-fn attached(booked: [Booking], rooms: [RoomLog]) -> List<Text> {
-  history.rebuild(booked, helpers.logs(rooms), Tuning {}).meetings
-    .filter_map(meeting => meeting.booking.map(booking => "{meeting.room.shown} {booking.id}"))
 }
 
 test "a group is traced to one meeting, by the strongest clue, and only if it has none" {

@@ -1,11 +1,11 @@
-import ./helpers { at, bookings, moment, room }
+import ./helpers { at, bookings, moment, rebuilt, room }
 import ./history
 import ./outages { Health }
 import ./sensors { RoomLog }
 import ./tuning { Tuning }
 
 fn outcomes_of(booked: [Booking], log: RoomLog) -> List<Outcome> {
-  history.rebuild(booked, helpers.logs([log]), Tuning {}).verdicts.map(verdict => verdict.outcome)
+  rebuilt(booked, [log]).verdicts.map(verdict => verdict.outcome)
 }
 
 fn outcome_of(log: RoomLog) -> Outcome { outcomes_of(bookings("a@9:00-10:00"), log)[0] }
@@ -48,9 +48,9 @@ test "a room with no sensors, and a time with no logs, have no no-shows" {
 
 test "people in a canceled slot are a walk-in" {
   canceled = Booking { ..bookings("a@9:00-10:00")[0], is_canceled: true }
-  rebuilt = history.rebuild([canceled], helpers.logs([room("Oak", "9:00-10:00")]), Tuning {})
-  expect rebuilt.verdicts[0].outcome == :canceled
-  expect rebuilt.meetings[0].booking is none
+  day = rebuilt([canceled], [room("Oak", "9:00-10:00")])
+  expect day.verdicts[0].outcome == :canceled
+  expect day.meetings[0].booking is none
 }
 
 fn released(words: Str, clock: Str) -> List<Booking> {
@@ -84,12 +84,12 @@ test "a release is no no-show in a room with no sensors, or at a time with no lo
 }
 
 test "a released booking's group isn't traced to another room" {
-  logs = helpers.logs([room("Oak", ""), room("Elm", "9:00-10:00", "a@9:00-10:00")])
-  expect history.rebuild(bookings("a@9:00-10:00"), logs, Tuning {}).verdicts[0].outcome == :moved
+  rooms = [room("Oak", ""), room("Elm", "9:00-10:00", "a@9:00-10:00")]
+  expect rebuilt(bookings("a@9:00-10:00"), rooms).verdicts[0].outcome == :moved
 
-  rebuilt = history.rebuild(released("a@9:00-10:00", "9:10"), logs, Tuning {})
-  expect rebuilt.verdicts[0].outcome == :no_show
-  expect rebuilt.meetings[0].booking is none
+  day = rebuilt(released("a@9:00-10:00", "9:10"), rooms)
+  expect day.verdicts[0].outcome == :no_show
+  expect day.meetings[0].booking is none
 }
 
 test "a slot that begins before the logs do is outside them" {

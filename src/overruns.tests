@@ -1,14 +1,11 @@
 import ./calendar { FormerSlot }
-import ./helpers { at, bookings, room }
+import ./helpers { at, back_to_back, bookings, rebuilt, room }
 import ./sensors { RoomLog }
-import ./tuning { Tuning }
 
 fn displaced(booked: [Booking], rooms: [RoomLog]) -> List<(Text, Text, Int, Fate)> {
-  displacements(history.rebuild(booked, helpers.logs(rooms), Tuning {}))
+  displacements(rebuilt(booked, rooms))
     .map(found => (found.overran.id, found.displaced.id, found.lost.length(), found.fate))
 }
-
-const back_to_back = "a@9:00-10:00 b@10:00-11:00"
 
 test "the next group starts late, moves or isn't seen" {
   expect displaced(bookings(back_to_back), [room("Oak", "9:00-10:15 10:19-11:00")])

@@ -1,12 +1,11 @@
 import ./calendar { Booking, FormerSlot }
-import ./helpers { at, bookings, room }
+import ./helpers { at, bookings, rebuilt, room }
 import ./sensors { RoomLog }
-import ./tuning { Tuning }
 
 // Returns a table's rows, without its headings.
 fn rows_of(section: Section, booked: [Booking], rooms: [RoomLog]) -> List<Text> {
-  rebuilt = history.rebuild(booked, helpers.logs(rooms), Tuning {})
-  table_of(section, rebuilt, Zone.new_utc(), Opening {}).rows.map(row => row.join("|"))
+  day = rebuilt(booked, rooms)
+  table_of(section, day, Zone.new_utc(), Opening {}).rows.map(row => row.join("|"))
 }
 
 fn given_up(room_name: Str, until: Str) -> FormerSlot {
