@@ -76,11 +76,17 @@ const example_displays: [u8] = embed "../example/displays.csv"
 const example_report: [u8] = embed "../example/report.txt"
 const example_january: [u8] = embed "../example/january.txt"
 
-fn run_example(options: Str) -> CommandResult {
+const example_zone = "America/New_York"
+
+fn write_example() {
   write_file("b.csv", example_bookings)
   write_file("m.csv", example_motion)
   write_file("d.csv", example_displays)
-  run("--displays d.csv --zone America/New_York {options}")
+}
+
+fn run_example(options: Str) -> CommandResult {
+  write_example()
+  run("--displays d.csv --zone {example_zone} {options}")
 }
 
 test "the example's report" with scenarios {
@@ -171,19 +177,12 @@ test "a log with no heartbeats gets a note, and no no-shows unless it's trusted"
 
 test "a booking during a power cut isn't a no-show, and the outage is listed" with scenarios {
   with_tool(() => {
-    write_file(
-      "b.csv",
-      "booking,room,start,end,status\nb1,Oak,2027-01-04 09:10,2027-01-04 09:40,\n",
-    )
-    var motion = "room,time,event\n"
-    for hour in 8..12 {
-      motion.add("Oak,2027-01-04 {hour.zero_pad(2)}:00,heartbeat\n")
-    }
-
-    write_file("m.csv", motion)
+    bookings = [booked("b1", "09:10-09:40", changes: "")]
+    heartbeats = day_of("Oak", 4, "8:00-12:00/60")
+    write_files(bookings, [heartbeats])
     expect run("--zone UTC --show bookings").stdout.ends_with("no-show\n")
 
-    write_file("m.csv", "{motion}Oak,2027-01-04 09:55,online\n")
+    write_files(bookings, [heartbeats, "Oak,2027-01-04 09:55,online\n"])
     expect run("--zone UTC --show bookings").stdout.ends_with("sensors offline\n")
     expect run("--zone UTC --show outages").stdout == """
         Sensor outages
@@ -195,22 +194,17 @@ test "a booking during a power cut isn't a no-show, and the outage is listed" wi
 }
 
 test "three looks through the door don't clear an abandoned series" with scenarios {
-  with_tool(() => {
-    var bookings = "booking,room,start,end,series,status\n", motion = "room,time,event\n"
-    for day in 4..=8 {
-      bookings.add("{day},Oak,2027-01-0{day} 09:00,2027-01-0{day} 09:30,sync,\n")
-      for hour in 0..24 {
-        motion.add("Oak,2027-01-0{day} {hour.zero_pad(2)}:00,heartbeat\n")
-      }
-    }
+  var bookings = List<Text>(), motion = List<Text>()
+  for day in 4..=8 {
+    moving = if day == 4 { "9:10-9:30" } else if day == 8 { "9:02 9:12 9:22" } else { "" }
+    bookings.push(booked("{day}", "09:00-09:30", "", day: day, series: "sync", changes: ""))
+    motion.push(day_of("Oak", day, "0:00-24:00/60", moving))
+  }
 
-    for minute in 10..30 { motion.add("Oak,2027-01-04 09:{minute},motion\n") }
-    for minute in ["02", "12", "22"] { motion.add("Oak,2027-01-08 09:{minute},motion\n") }
-    write_file("b.csv", bookings)
-    write_file("m.csv", motion)
+  with_tool(() => {
+    write_files(bookings, motion)
     expect run("--zone UTC --show bookings").stdout.ends_with("unclear\n")
-    expect run("--zone UTC --show abandoned --csv").stdout
-      .ends_with("\nsync,7,,Oak,2027-01-04 09:00,3,1,0,0\n")
+    expect shown("abandoned").rows == ["sync,7,,Oak,2027-01-04 09:00,3,1,0,0"]
   })
 }
 
@@ -239,18 +233,32 @@ fn plugged(room: Str, day: Int, words: Str) -> Text {
   lines
 }
 
-// Returns a calendar's row for a day in January 2027. The id is also the title, with a capital.
+// Returns a booking's rows in the calendar. The id is also the title, with a capital. Each change
+// is a status and perhaps a time, as in "confirmed released@09:10". A time of day is on that day of
+// January 2027, and any other is left as it's written, as in the slot "23:30 to 2027-01-05 00:00".
 fn booked(
   id: Str,
-  room: Str,
-  day: Int,
-  times: Str,
-  organizer: Str,
+  slot: Str,
+  organizer: Str = "Ann",
+  room: Str = "Oak",
+  day: Int = 4,
   series: Str = "",
-  change: Str = "confirmed,",
+  changes: Str = "confirmed",
 ) -> Text {
-  slot = times.split('-').map(time => "2027-01-0{day} {time}").join(",")
-  "{id},{room},{slot},{id[..1].upper_ascii()}{id[1..]},{organizer},{series},{change}\n"
+  ends = slot.split_text(if slot.contains(" to ") { " to " } else { "-" })
+  times = ends.map(time => dated(time, day)).join(",")
+  booking = "{id},{room},{times},{id[..1].upper_ascii()}{id[1..]},{organizer},{series}"
+  var lines = ""
+  for change in changes.split(' ') {
+    (status, changed_at) = change.cut('@')
+    lines.add("{booking},{status},{dated(changed_at else "", day)}\n")
+  }
+
+  lines
+}
+
+fn dated(time: Str, day: Int) -> Text {
+  if time.find(':') == 2 { "2027-01-{day.zero_pad(2)} {time}" } else { time }
 }
 
 fn write_files(bookings: [Text], motion: [Text], displays: [Text] = []) {
@@ -260,13 +268,18 @@ fn write_files(bookings: [Text], motion: [Text], displays: [Text] = []) {
   write_file("d.csv", "room,time,event,device\n{displays.join("")}")
 }
 
-// Returns the rows of one table, as CSV.
-fn shown(name: Str, bookings: [Text], motion: [Text], displays: [Text] = []) -> List<Text> {
-  write_files(bookings, motion, displays)
-  result = run("--displays d.csv --zone UTC --show {name} --csv")
-  expect result.exit_code == 0
-  result.stdout.lines()[1..].map(line => "{line}")
+// The lines of one table, as CSV.
+data Table { headings: Text, rows: List<Text> }
+
+// Runs the command on the files that were last written.
+fn shown(name: Str, options: Str = "", office_zone: Str = "UTC") -> Table {
+  result = run("--displays d.csv --zone {office_zone} --show {name} --csv {options}")
+  expect result.exit_code == 0 and result.stdout.ends_with("\n")
+  lines = result.stdout.split('\n').map(line => "{line}")
+  Table { headings: lines[0], rows: lines[1..lines.size - 1] }
 }
+
+fn Table.column(self, at: Int) -> Text { @rows.map(row => row.split(',').list()[at]).join(" ") }
 
 test "a meeting clears its series if it was canceled afterward, but not beforehand" with scenarios {
   var bookings = List<Text>(), motion = List<Text>()
@@ -274,30 +287,24 @@ test "a meeting clears its series if it was canceled afterward, but not beforeha
     ("early", "Elm", "Bob", "08:00"),
     ("late", "Oak", "Ann", "11:00"),
   ] {
-    var changes: List<(Int, Text)> = [(7, "canceled,2027-01-07 {canceled_at}")]
     for day in 4..=7 {
-      changes.push((day, "confirmed,2027-01-01 12:00"))
+      changes = "confirmed@2027-01-01T12:00" + if day == 7 { " canceled@{canceled_at}" } else { "" }
+      bookings.push(booked("{series}{day}", "09:00-09:30", organizer, room, day, series, changes))
       motion.push(day_of(room, day, "8:00 9:00 10:00", if day == 7 { "9:01-9:28" } else { "" }))
-    }
-
-    for (day, change) in changes {
-      bookings.push(booked("{series}{day}", room, day, "09:00-09:30", organizer, series, change))
     }
   }
 
   with_tool(() => {
-    expect shown("abandoned", bookings, motion) == ["early,Early6,Bob,Elm,not in the logs,3,0,0,0"]
+    write_files(bookings, motion)
+    expect shown("abandoned").rows == ["early,Early6,Bob,Elm,not in the logs,3,0,0,0"]
   })
 }
 
 test "a forgotten laptop neither gets its group blamed nor hides a no-show" with scenarios {
-  oak = [
-    booked("budget", "Oak", 4, "09:00-10:00", "Ann"),
-    booked("design", "Oak", 4, "10:00-11:00", "Bob"),
-  ]
+  oak = [booked("budget", "09:00-10:00"), booked("design", "10:00-11:00", "Bob")]
   elm = [
-    booked("sales", "Elm", 4, "09:00-10:00", "Cat"),
-    booked("hiring", "Elm", 4, "10:00-11:00", "Dev"),
+    booked("sales", "09:00-10:00", "Cat", "Elm"),
+    booked("hiring", "10:00-11:00", "Dev", "Elm"),
   ]
   laptops = [("Oak", "ann-pc"), ("Elm", "cat-pc")].map(
     ((room, laptop)) => "{room},2027-01-04 09:02,connect,{laptop}\n"
@@ -307,27 +314,28 @@ test "a forgotten laptop neither gets its group blamed nor hides a no-show" with
 
   with_tool(() => {
     left = [day_of("Oak", 4, hourly, "9:00-9:55")]
-    expect shown("meetings", oak, left, laptops[..1])
-      == ["Oak,2027-01-04 09:00,2027-01-04 10:00,60,budget,Budget,"]
-    expect shown("bookings", oak, left, laptops[..1])[1].ends_with(",no-show")
+    write_files(oak, left, laptops[..1])
+    expect shown("meetings").rows == ["Oak,2027-01-04 09:00,2027-01-04 10:00,60,budget,Budget,"]
+    expect shown("bookings").rows[1].ends_with(",no-show")
 
     motion = [day_of("Oak", 4, hourly, "9:00-9:55 10:15"), day_of("Elm", 4, hourly, "9:00-10:12")]
-    expect shown("overruns", oak[..] + elm, motion, laptops)
-      == ["Elm,2027-01-04 10:00,12,Sales,Cat,Hiring,12,weren't seen"]
+    write_files(oak[..] + elm, motion, laptops)
+    expect shown("overruns").rows == ["Elm,2027-01-04 10:00,12,Sales,Cat,Hiring,12,weren't seen"]
   })
 }
 
 test "a group isn't blamed for the workshop that follows it" with scenarios {
   bookings = [
-    booked("budget", "Oak", 4, "09:00-10:00", "Ann"),
-    booked("workshop", "Oak", 4, "10:00-17:00", "Bob"),
-    booked("sales", "Elm", 4, "09:00-10:00", "Cat"),
-    booked("training", "Elm", 4, "10:00-17:00", "Dev"),
+    booked("budget", "09:00-10:00"),
+    booked("workshop", "10:00-17:00", "Bob"),
+    booked("sales", "09:00-10:00", "Cat", "Elm"),
+    booked("training", "10:00-17:00", "Dev", "Elm"),
   ]
   hourly = "8:00-18:01/60"
   motion = [day_of("Elm", 4, hourly, "9:00-10:29"), day_of("Oak", 4, hourly, "9:00-13:00")]
   with_tool(() => {
-    expect shown("meetings", bookings, motion) == [
+    write_files(bookings, motion)
+    expect shown("meetings").rows == [
       "Elm,2027-01-04 09:00,2027-01-04 10:29,89,sales,Sales,",
       "Oak,2027-01-04 09:00,2027-01-04 10:00,60,budget,Budget,",
       "Oak,2027-01-04 10:00,2027-01-04 13:00,180,workshop,Workshop,calendar only",
@@ -337,13 +345,14 @@ test "a group isn't blamed for the workshop that follows it" with scenarios {
 
 test "an all-day booking that's used for an hour of the afternoon is unclear" with scenarios {
   bookings = [
-    booked("audit", "Elm", 4, "09:00-17:00", "Cat"),
-    booked("workshop", "Oak", 4, "09:00-17:00", "Bob"),
+    booked("audit", "09:00-17:00", "Cat", "Elm"),
+    booked("workshop", "09:00-17:00", "Bob"),
   ]
   hourly = "8:00-18:01/60"
   motion = [day_of("Elm", 4, hourly, "13:05-14:04"), day_of("Oak", 4, hourly, "13:05-14:05")]
   with_tool(() => {
-    expect shown("bookings", bookings, motion) == [
+    write_files(bookings, motion)
+    expect shown("bookings").rows == [
       "audit,Audit,Elm,2027-01-04 09:00,480,0,no-show",
       "workshop,Workshop,Oak,2027-01-04 09:00,480,0,unclear",
     ]
@@ -351,11 +360,11 @@ test "an all-day booking that's used for an hour of the afternoon is unclear" wi
 }
 
 test "a display's restart doesn't hide the no-shows before it" with scenarios {
-  bookings = [4, 5, 6].map(day => booked("sync{day}", "Oak", day, "09:00-09:30", "Ann", "sync"))
+  bookings = [4, 5, 6].map(day => booked("sync{day}", "09:00-09:30", day: day, series: "sync"))
   motion = [4, 5, 6, 7].map(day => day_of("Oak", day, "8:00 9:00 10:00"))
   with_tool(() => {
-    expect shown("abandoned", bookings, motion, ["Oak,2027-01-07 08:30,online,\n"])
-      == ["sync,Sync6,Ann,Oak,not in the logs,3,0,0,0"]
+    write_files(bookings, motion, ["Oak,2027-01-07 08:30,online,\n"])
+    expect shown("abandoned").rows == ["sync,Sync6,Ann,Oak,not in the logs,3,0,0,0"]
   })
 }
 
@@ -363,44 +372,39 @@ test "a quick restart's outage ends, but any other lasts until an online" with s
   heartbeats = [day_of("Elm", 4, "8:00-15:01/60"), day_of("Oak", 4, "8:00-15:01/60")]
   oak_down = heartbeats[..] + ["Oak,2027-01-04 09:10,offline\n"]
   with_tool(() => {
-    expect shown(
-      "bookings",
+    write_files(
       [
-        booked("first", "Oak", 4, "09:30-10:00", "Ann"),
-        booked("second", "Oak", 4, "11:00-12:00", "Bob"),
-        booked("third", "Elm", 4, "13:00-14:00", "Cat"),
+        booked("first", "09:30-10:00"),
+        booked("second", "11:00-12:00", "Bob"),
+        booked("third", "13:00-14:00", "Cat", "Elm"),
       ],
       oak_down + ["Oak,2027-01-04 09:10,online\n"],
       ["Elm,2027-01-04 09:10,offline,\n", "Elm,2027-01-04 09:10,online,\n"],
     )
-      == [
-        "first,First,Oak,2027-01-04 09:30,30,0,sensors offline",
-        "second,Second,Oak,2027-01-04 11:00,60,0,no-show",
-        "third,Third,Elm,2027-01-04 13:00,60,0,no-show",
-      ]
+    expect shown("bookings").rows == [
+      "first,First,Oak,2027-01-04 09:30,30,0,sensors offline",
+      "second,Second,Oak,2027-01-04 11:00,60,0,no-show",
+      "third,Third,Elm,2027-01-04 13:00,60,0,no-show",
+    ]
 
-    expect shown(
-      "bookings",
-      [
-        booked("first", "Oak", 4, "11:00-12:00", "Ann"),
-        booked("second", "Elm", 4, "13:00-14:00", "Bob"),
-      ],
+    write_files(
+      [booked("first", "11:00-12:00"), booked("second", "13:00-14:00", "Bob", "Elm")],
       oak_down,
       ["Elm,2027-01-04 09:10,offline,\n", "Elm,2027-01-04 13:30,online,\n"],
     )
-      == [
-        "first,First,Oak,2027-01-04 11:00,60,0,sensors offline",
-        "second,Second,Elm,2027-01-04 13:00,60,0,sensors offline",
-      ]
+    expect shown("bookings").rows == [
+      "first,First,Oak,2027-01-04 11:00,60,0,sensors offline",
+      "second,Second,Elm,2027-01-04 13:00,60,0,sensors offline",
+    ]
   })
 }
 
 test "the summary counts what has a minute in the period" with scenarios {
   bookings = [
-    booked("before", "Oak", 4, "20:00-21:00", "Ann"),
-    "late,Oak,2027-01-04 23:30,2027-01-05 00:00,Late,Ann,,confirmed,\n",
-    booked("night", "Oak", 5, "00:00-01:00", "Bob"),
-    booked("after", "Oak", 6, "00:00-01:00", "Cat"),
+    booked("before", "20:00-21:00"),
+    booked("late", "23:30 to 2027-01-05 00:00"),
+    booked("night", "00:00-01:00", "Bob", day: 5),
+    booked("after", "00:00-01:00", "Cat", day: 6),
   ]
   motion = [
     "Oak,1970-01-01 00:00,heartbeat\n",
@@ -410,37 +414,31 @@ test "the summary counts what has a minute in the period" with scenarios {
   ]
   with_tool(() => {
     write_files(bookings, motion)
-    expect run("--zone UTC --from 2027-01-05 --to 2027-01-05 --show summary --csv").stdout == """
-        2027-01-05 00:00 to 2027-01-06 00:00,Count
-        Meetings with a booking,1
-        Walk-ins,0
-        Bookings: held,0
-        Bookings: held in another room,0
-        Bookings: room was taken,1
-        Bookings: no-show,0
-        Bookings: unclear,0
-        Bookings: sensors offline,0
-        Bookings: outside the logs,0
-        Bookings: canceled,0
-
-        """
+    expect shown("summary", "--from 2027-01-05 --to 2027-01-05") == Table {
+      headings: "2027-01-05 00:00 to 2027-01-06 00:00,Count",
+      rows: [
+        "Meetings with a booking,1",
+        "Walk-ins,0",
+        "Bookings: held,0",
+        "Bookings: held in another room,0",
+        "Bookings: room was taken,1",
+        "Bookings: no-show,0",
+        "Bookings: unclear,0",
+        "Bookings: sensors offline,0",
+        "Bookings: outside the logs,0",
+        "Bookings: canceled,0",
+      ],
+    }
   })
-}
-
-// Returns one table as CSV, for the files that were last written.
-fn csv_of(name: Str, options: Str) -> Text {
-  result = run("--zone UTC --show {name} --csv {options}")
-  expect result.exit_code == 0
-  result.stdout
 }
 
 const all_day = "0:00-24:00/120"
 
 test "a room's open minutes are counted once, though hours overlap" with scenarios {
   bookings = [
-    booked("early", "Oak", 4, "07:45-08:15", "Ann"),
-    booked("holiday", "Oak", 5, "09:00-10:00", "Ann"),
-    booked("empty", "Oak", 6, "17:30-18:30", "Ann"),
+    booked("early", "07:45-08:15"),
+    booked("holiday", "09:00-10:00", day: 5),
+    booked("empty", "17:30-18:30", day: 6),
   ]
   motion = [
     day_of("Oak", 4, "6:00-24:00/120", "7:45-8:15 20:00-20:08"),
@@ -450,17 +448,17 @@ test "a room's open minutes are counted once, though hours overlap" with scenari
   options = `--hours "Mon-Fri 08:00-13:00" --hours "sun-WED 12:00-18:00" --closed 2027-01-05`
   with_tool(() => {
     write_files(bookings, motion)
-    expect csv_of("rooms", options).lines()[1..] == ["Oak,15,10,30,0,1145"]
+    expect shown("rooms", options).rows == ["Oak,15,10,30,0,1145"]
   })
 }
 
 test "a meeting with an open minute is listed whole" with scenarios {
   with_tool(() => {
     write_files(
-      [booked("early", "Oak", 4, "07:45-08:15", "Ann")],
+      [booked("early", "07:45-08:15")],
       [day_of("Oak", 4, "6:00-24:00/120", "7:45-8:15 18:00-18:08")],
     )
-    expect csv_of("meetings", `--hours "Mon 08:00-18:00"`).lines()[1..]
+    expect shown("meetings", `--hours "Mon 08:00-18:00"`).rows
       == ["Oak,2027-01-04 07:45,2027-01-04 08:15,30,early,Early,"]
   })
 }
@@ -468,8 +466,8 @@ test "a meeting with an open minute is listed whole" with scenarios {
 test "a series is judged by all its history, whatever is open" with scenarios {
   var bookings = List<Text>()
   for day in 4..=7 {
-    bookings.push(booked("back{day}", "Oak", day, "09:00-09:15", "Ann", "back"))
-    bookings.push(booked("gone{day + 1}", "Oak", day + 1, "19:00-19:15", "Bob", "gone"))
+    bookings.push(booked("back{day}", "09:00-09:15", day: day, series: "back"))
+    bookings.push(booked("gone{day + 1}", "19:00-19:15", "Bob", day: day + 1, series: "gone"))
   }
 
   motion = [
@@ -480,7 +478,7 @@ test "a series is judged by all its history, whatever is open" with scenarios {
   ]
   with_tool(() => {
     write_files(bookings, motion)
-    expect csv_of("abandoned", `--hours "Mon-Fri 08:00-18:00" --to 2027-01-06`).lines()[1..]
+    expect shown("abandoned", `--hours "Mon-Fri 08:00-18:00" --to 2027-01-06`).rows
       == ["gone,Gone7,Bob,Oak,not in the logs,3,0,1,15"]
   })
 }
@@ -488,12 +486,12 @@ test "a series is judged by all its history, whatever is open" with scenarios {
 // Oak is double-booked, and Elm's sensor is offline from 10:20 to 11:00.
 fn write_busy_morning(other_bookings: [Text]) {
   bookings = [
-    booked("a", "Oak", 4, "09:00-09:30", "Ann"),
-    booked("twice", "Oak", 4, "09:00-09:15", "Ann"),
-    booked("b", "Elm", 4, "09:30-10:00", "Bob"),
-    booked("c", "Oak", 4, "10:00-11:00", "Cat"),
-    booked("d", "Elm", 4, "10:00-11:00", "Dev"),
-    booked("off", "Oak", 4, "09:30-10:00", "Eve", change: "canceled,"),
+    booked("a", "09:00-09:30"),
+    booked("twice", "09:00-09:15"),
+    booked("b", "09:30-10:00", "Bob", "Elm"),
+    booked("c", "10:00-11:00", "Cat"),
+    booked("d", "10:00-11:00", "Dev", "Elm"),
+    booked("off", "09:30-10:00", "Eve", changes: "canceled"),
   ]
   write_files(bookings[..] + other_bookings, [
     day_of("Elm", 4, "8:00 10:00 10:20 12:00", "9:30-9:50"),
@@ -504,15 +502,16 @@ fn write_busy_morning(other_bookings: [Text]) {
 
 test "rates of use go by the watched minutes" with scenarios {
   with_tool(() => {
-    write_busy_morning([booked("e", "Yew", 4, "09:00-10:00", "Fay")])
-    expect csv_of("use", `--hours "Mon-Fri 09:00-11:00"`) == """
-        Room,Open,Watched,Booked %,Used %,Wasted %
-        Elm,120,80,63,25,60
-        Oak,120,120,75,38,50
-        Yew,120,0,n/a,n/a,n/a
-        All rooms,360,200,70,33,54
-
-        """
+    write_busy_morning([booked("e", "09:00-10:00", "Fay", "Yew")])
+    expect shown("use", `--hours "Mon-Fri 09:00-11:00"`) == Table {
+      headings: "Room,Open,Watched,Booked %,Used %,Wasted %",
+      rows: [
+        "Elm,120,80,63,25,60",
+        "Oak,120,120,75,38,50",
+        "Yew,120,0,n/a,n/a,n/a",
+        "All rooms,360,200,70,33,54",
+      ],
+    }
   })
 }
 
@@ -520,13 +519,15 @@ test "the week has a row for each open hour, and an offline room may have been i
     with scenarios {
   with_tool(() => {
     write_busy_morning([])
-    expect csv_of("week", `--hours "Mon-Fri 09:00-11:30"`) == """
-        Day,Hour,Booked %,Used %,Most booked,Most used,Most possible
-        Mon,09:00,50,29,1,1,1
-        Mon,10:00,100,38,2,1,2
-        Mon,11:00,0,0,0,0,0
+    expect shown("week", `--hours "Mon-Fri 09:00-11:30"`) == Table {
+      headings: "Day,Hour,Booked %,Used %,Most booked,Most used,Most possible",
+      rows: [
+        "Mon,09:00,50,29,1,1,1",
+        "Mon,10:00,100,38,2,1,2",
+        "Mon,11:00,0,0,0,0,0",
+      ],
+    }
 
-        """
     expect run("--zone UTC --show week").stdout.starts_with("Use through the week\nDay  Hour ")
   })
 }
@@ -534,13 +535,12 @@ test "the week has a row for each open hour, and an offline room may have been i
 test "the hour that the clocks repeat is in the rates twice" with scenarios {
   with_tool(() => {
     write_files(
-      ["night,Oak,2026-10-25 01:00,2026-10-25 01:30,,,,confirmed,\n"],
+      [booked("night", "2026-10-25 01:00 to 2026-10-25 01:30")],
       ["24 20", "24 22", "25 00", "25 02", "25 04", "25 06"].map(
         time => "Oak,2026-10-{time}:00Z,heartbeat\n"
       ),
     )
-    expect run(`--zone Europe/Berlin --hours "Sun 01:00-04:00" --show use --csv`).stdout
-        .lines()[1..]
+    expect shown("use", `--hours "Sun 01:00-04:00"`, "Europe/Berlin").rows
       == ["Oak,240,240,13,0,100", "All rooms,240,240,13,0,100"]
   })
 }
@@ -554,33 +554,30 @@ test "the usual report has the rates after the rooms, but only with --hours" wit
   })
 }
 
-// Returns one column of a table for the example's week.
-fn example_column(options: Str, column: Int) -> Text {
-  result = run_example("--csv {options}")
-  expect result.exit_code == 0
-  result.stdout.lines()[1..].map(line => line.split(',').list()[column]).join(" ")
-}
-
 test "a period and closed days choose the rows that are listed" with scenarios {
   with_tool(() => {
-    expect example_column("--show bookings --from 2027-01-08 --closed 2027-01-11", 0)
+    write_example()
+    expect shown("bookings", "--from 2027-01-08 --closed 2027-01-11", example_zone).column(0)
       == "sync-8 retro sync-12"
-    expect example_column("--show meetings --to 2027-01-04", 4) == "sync-4 budget design"
-    expect example_column("--show overruns --closed 2027-01-04", 3) == "Board prep"
-    expect example_column("--show moves --closed 2027-01-04 --closed 2027-01-05", 1) == "vendor"
-    expect example_column("--show outages --from 2027-01-08", 3) == "256"
-    expect example_column("--show outages --to 2027-01-07", 3) == ""
-    expect example_column("--show rooms --from 2027-01-07 --to 2027-01-07", 5) == "1410 1415"
+    expect shown("meetings", "--to 2027-01-04", example_zone).column(4) == "sync-4 budget design"
+    expect shown("overruns", "--closed 2027-01-04", example_zone).column(3) == "Board prep"
+    expect shown("moves", "--closed 2027-01-04 --closed 2027-01-05", example_zone).column(1)
+      == "vendor"
+    expect shown("outages", "--from 2027-01-08", example_zone).column(3) == "256"
+    expect shown("outages", "--to 2027-01-07", example_zone).column(3) == ""
+    expect shown("rooms", "--from 2027-01-07 --to 2027-01-07", example_zone).column(5)
+      == "1410 1415"
     expect run_example("--show abandoned --to 2027-01-04") == run_example("--show abandoned")
   })
 }
 
 test "an overrun or a move is listed by its meeting, and not by the slot" with scenarios {
   with_tool(() => {
-    expect example_column(`--show overruns --hours "Mon 10:10-10:20"`, 3) == "Budget review"
-    expect example_column(`--show overruns --hours "Mon 11:30-12:00"`, 3) == ""
-    expect example_column(`--show moves --hours "Tue 14:00-14:07"`, 1) == "hiring"
-    expect example_column(`--show moves --hours "Tue 14:00-14:06"`, 1) == ""
+    write_example()
+    expect shown("overruns", `--hours "Mon 10:10-10:20"`, example_zone).column(3) == "Budget review"
+    expect shown("overruns", `--hours "Mon 11:30-12:00"`, example_zone).column(3) == ""
+    expect shown("moves", `--hours "Tue 14:00-14:07"`, example_zone).column(1) == "hiring"
+    expect shown("moves", `--hours "Tue 14:00-14:06"`, example_zone).column(1) == ""
   })
 }
 
@@ -610,24 +607,10 @@ test "logs that cover no open minute are refused" with scenarios {
   })
 }
 
-// Returns the rows of one of Ann's syncs in Oak. Each change is a status, and perhaps a time that
-// day, as in "confirmed released@09:10".
-fn sync(id: Str, times: Str, changes: Str, day: Int = 4, series: Str = "") -> Text {
-  slot = times.split('-').map(time => "2027-01-0{day} {time}").join(",")
-  var lines = ""
-  for change in changes.words() {
-    (status, time) = change.cut('@')
-    changed_at = time.map(clock => "2027-01-0{day} {clock}") else ""
-    lines.add("{id},Oak,{slot},Sync,Ann,{series},{status},{changed_at}\n")
-  }
-
-  lines
-}
-
 test "a release with no time is refused, and its line is named" with scenarios {
   with_tool(() => {
     write_files(
-      [sync("a", "09:00-09:30", "confirmed released")],
+      [booked("a", "09:00-09:30", changes: "confirmed released")],
       [day_of("Oak", 4, "8:00-12:01/120")],
     )
     expect run("--zone UTC")
@@ -637,8 +620,8 @@ test "a release with no time is refused, and its line is named" with scenarios {
 
 test "a booking that's released during an overrun was displaced, and is canceled" with scenarios {
   bookings = [
-    "a,Oak,2027-01-04 09:00,2027-01-04 09:30,Budget,Bo,,confirmed,\n"
-      + sync("b", "09:30-10:30", "confirmed released@09:40"),
+    booked("budget", "09:00-09:30", "Bo"),
+    booked("sync", "09:30-10:30", changes: "confirmed released@09:40"),
   ]
   with_tool(() => {
     write_files(bookings, [day_of("Oak", 4, "8:00-12:01/120", "9:00-9:44")])
@@ -646,8 +629,8 @@ test "a booking that's released during an overrun was displaced, and is canceled
       stdout: """
           Bookings
           Booking  Title   Room  Start             Booked  Used  Outcome
-          a        Budget  Oak   2027-01-04 09:00      30    44  held
-          b        Sync    Oak   2027-01-04 09:30      60     0  canceled
+          budget   Budget  Oak   2027-01-04 09:00      30    44  held
+          sync     Sync    Oak   2027-01-04 09:30      60     0  canceled
 
           Overruns that displaced the next group
           Room  Due out           Over  Meeting  Organizer  Displaced  Lost  What they did
@@ -660,11 +643,11 @@ test "a booking that's released during an overrun was displaced, and is canceled
 
 test "a released booking counts against its series, though none of it is booked" with scenarios {
   bookings = [
-    sync("s1", "09:00-09:30", "confirmed", 4, "sync"),
-    sync("s2", "09:00-09:30", "confirmed released@09:10", 5, "sync"),
-    sync("s3", "09:00-09:30", "confirmed Released@09:10", 6, "sync"),
-    sync("s4", "09:00-09:30", "confirmed", 7, "sync"),
-    sync("s5", "09:00-09:30", "confirmed", 8, "sync"),
+    booked("s1", "09:00-09:30", series: "sync"),
+    booked("s2", "09:00-09:30", day: 5, series: "sync", changes: "confirmed released@09:10"),
+    booked("s3", "09:00-09:30", day: 6, series: "sync", changes: "confirmed Released@09:10"),
+    booked("s4", "09:00-09:30", day: 7, series: "sync"),
+    booked("s5", "09:00-09:30", day: 8, series: "sync"),
   ]
   motion = [4, 5, 6, 7].map(
     day => day_of("Oak", day, "8:00-12:01/120", if day == 4 { "9:00-9:30" } else { "" })
@@ -696,7 +679,7 @@ test "a released booking counts against its series, though none of it is booked"
 
           Series that appear to be abandoned
           Series  Title  Organizer  Room  Last met          No-shows  Not judged  Upcoming  Minutes to free
-          sync    Sync   Ann        Oak   2027-01-04 09:00         3           0         1               30
+          sync    S4     Ann        Oak   2027-01-04 09:00         3           0         1               30
 
           """,
     }
@@ -704,19 +687,20 @@ test "a released booking counts against its series, though none of it is booked"
 }
 
 test "neither looks nor meetings from the release on hide a no-show" with scenarios {
-  bookings: List<Text> = [
-    sync("a", "09:00-09:30", "confirmed released@09:10:40"),
-    sync("b", "10:00-11:00", "confirmed released@10:10"),
-    sync("c", "11:00-12:00", "confirmed released@11:10"),
-    "d,Oak,2027-01-04 11:15,2027-01-04 11:45,Interview,Bo,,confirmed,2027-01-04 11:12\n",
+  bookings = [
+    booked("a", "09:00-09:30", changes: "confirmed released@09:10:40"),
+    booked("b", "10:00-11:00", changes: "confirmed released@10:10"),
+    booked("c", "11:00-12:00", changes: "confirmed released@11:10"),
+    booked("d", "11:15-11:45", "Bo", changes: "confirmed@11:12"),
   ]
   motion = [day_of("Oak", 4, "8:00-12:01/120 13:00", "9:10-9:30 10:02 10:20 10:40 11:15-11:45")]
   with_tool(() => {
-    expect shown("bookings", bookings, motion) == [
-      "a,Sync,Oak,2027-01-04 09:00,30,0,no-show",
-      "b,Sync,Oak,2027-01-04 10:00,60,0,no-show",
-      "c,Sync,Oak,2027-01-04 11:00,60,0,no-show",
-      "d,Interview,Oak,2027-01-04 11:15,30,30,held",
+    write_files(bookings, motion)
+    expect shown("bookings").rows == [
+      "a,A,Oak,2027-01-04 09:00,30,0,no-show",
+      "b,B,Oak,2027-01-04 10:00,60,0,no-show",
+      "c,C,Oak,2027-01-04 11:00,60,0,no-show",
+      "d,D,Oak,2027-01-04 11:15,30,30,held",
     ]
   })
 }
@@ -724,7 +708,13 @@ test "neither looks nor meetings from the release on hide a no-show" with scenar
 // Returns a series that's released on each day from the 4th to the 8th.
 fn released_all_week() -> List<Text> {
   [4, 5, 6, 7, 8].map(
-    day => sync("s{day - 3}", "09:00-09:30", "confirmed released@09:10", day, "sync")
+    day => booked(
+      "s{day - 3}",
+      "09:00-09:30",
+      day: day,
+      series: "sync",
+      changes: "confirmed released@09:10",
+    )
   )
 }
 
@@ -738,11 +728,11 @@ test "a group that forgot to check in has met, and clears its series" with scena
       stdout: """
           Bookings
           Booking  Title  Room  Start             Booked  Used  Outcome
-          s1       Sync   Oak   2027-01-04 09:00      30     0  no-show
-          s2       Sync   Oak   2027-01-05 09:00      30     0  no-show
-          s3       Sync   Oak   2027-01-06 09:00      30     0  no-show
-          s4       Sync   Oak   2027-01-07 09:00      30     0  canceled
-          s5       Sync   Oak   2027-01-08 09:00      30     0  no-show
+          s1       S1     Oak   2027-01-04 09:00      30     0  no-show
+          s2       S2     Oak   2027-01-05 09:00      30     0  no-show
+          s3       S3     Oak   2027-01-06 09:00      30     0  no-show
+          s4       S4     Oak   2027-01-07 09:00      30     0  canceled
+          s5       S5     Oak   2027-01-08 09:00      30     0  no-show
 
           Series that appear to be abandoned: none
 
@@ -755,64 +745,66 @@ test "a release in an outage isn't judged, and one after the logs frees nothing"
   motion =
     [4, 5, 6, 7].map(day => day_of("Oak", day, if day == 7 { "12:00" } else { "8:00 10:00" }))
   with_tool(() => {
-    expect shown("bookings", released_all_week(), motion)[3..] == [
-      "s4,Sync,Oak,2027-01-07 09:00,30,0,sensors offline",
-      "s5,Sync,Oak,2027-01-08 09:00,30,0,outside the logs",
+    write_files(released_all_week(), motion)
+    expect shown("bookings").rows[3..] == [
+      "s4,S4,Oak,2027-01-07 09:00,30,0,sensors offline",
+      "s5,S5,Oak,2027-01-08 09:00,30,0,outside the logs",
     ]
-    expect shown("abandoned", released_all_week(), motion)
-      == ["sync,Sync,Ann,Oak,not in the logs,3,1,0,0"]
+    expect shown("abandoned").rows == ["sync,S3,Ann,Oak,not in the logs,3,1,0,0"]
   })
 }
 
 test "an early release, or one after a meeting in the slot, is a cancellation" with scenarios {
   bookings = [
-    sync("a", "08:30-09:00", "confirmed released@08:00"),
-    sync("b", "09:00-09:30", "confirmed released@09:00:59"),
-    sync("c", "09:30-10:00", "confirmed released@09:31"),
-    sync("d", "10:30-11:00", "confirmed released@10:40"),
-    sync("e", "11:30-12:00", "confirmed released@11:40"),
-    sync("f", "12:30-13:00", "confirmed released@13:30"),
+    booked("a", "08:30-09:00", changes: "confirmed released@08:00"),
+    booked("b", "09:00-09:30", changes: "confirmed released@09:00:59"),
+    booked("c", "09:30-10:00", changes: "confirmed released@09:31"),
+    booked("d", "10:30-11:00", changes: "confirmed released@10:40"),
+    booked("e", "11:30-12:00", changes: "confirmed released@11:40"),
+    booked("f", "12:30-13:00", changes: "confirmed released@13:30"),
   ]
   motion = [day_of("Oak", 4, "8:00-14:01/120", "10:10-10:30 11:10-11:31 13:05-13:25")]
   with_tool(() => {
-    expect shown("bookings", bookings, motion) == [
-      "a,Sync,Oak,2027-01-04 08:30,30,0,canceled",
-      "b,Sync,Oak,2027-01-04 09:00,30,0,canceled",
-      "c,Sync,Oak,2027-01-04 09:30,30,0,no-show",
-      "d,Sync,Oak,2027-01-04 10:30,30,0,no-show",
-      "e,Sync,Oak,2027-01-04 11:30,30,0,canceled",
-      "f,Sync,Oak,2027-01-04 12:30,30,0,no-show",
+    write_files(bookings, motion)
+    expect shown("bookings").rows == [
+      "a,A,Oak,2027-01-04 08:30,30,0,canceled",
+      "b,B,Oak,2027-01-04 09:00,30,0,canceled",
+      "c,C,Oak,2027-01-04 09:30,30,0,no-show",
+      "d,D,Oak,2027-01-04 10:30,30,0,no-show",
+      "e,E,Oak,2027-01-04 11:30,30,0,canceled",
+      "f,F,Oak,2027-01-04 12:30,30,0,no-show",
     ]
   })
 }
 
 test "the rows since a booking last stood say whether it was released" with scenarios {
   bookings = [
-    sync("a", "08:30-09:00", "confirmed released@08:40 canceled@11:00"),
-    sync("b", "09:00-09:30", "confirmed released@09:10 canceled@08:00"),
-    sync("c", "09:30-10:00", "canceled@09:40 released@09:40"),
-    sync("d", "10:00-10:30", "confirmed released@10:10 confirmed@10:11"),
-    sync("e", "11:00-11:30", "canceled@08:00 confirmed@08:30 released@11:10"),
-    sync("f", "12:00-12:30", "released@12:10 confirmed@12:10"),
-    sync("g", "13:00-13:30", "released@13:25 confirmed released@13:10"),
+    booked("a", "08:30-09:00", changes: "confirmed released@08:40 canceled@11:00"),
+    booked("b", "09:00-09:30", changes: "confirmed released@09:10 canceled@08:00"),
+    booked("c", "09:30-10:00", changes: "canceled@09:40 released@09:40"),
+    booked("d", "10:00-10:30", changes: "confirmed released@10:10 confirmed@10:11"),
+    booked("e", "11:00-11:30", changes: "canceled@08:00 confirmed@08:30 released@11:10"),
+    booked("f", "12:00-12:30", changes: "released@12:10 confirmed@12:10"),
+    booked("g", "13:00-13:30", changes: "released@13:25 confirmed released@13:10"),
   ]
   motion = [day_of("Oak", 4, "8:00-14:01/120", "10:12-10:30 13:12-13:30")]
   with_tool(() => {
-    expect shown("bookings", bookings, motion) == [
-      "a,Sync,Oak,2027-01-04 08:30,30,0,canceled",
-      "b,Sync,Oak,2027-01-04 09:00,30,0,canceled",
-      "c,Sync,Oak,2027-01-04 09:30,30,0,canceled",
-      "d,Sync,Oak,2027-01-04 10:00,30,18,held",
-      "e,Sync,Oak,2027-01-04 11:00,30,0,no-show",
-      "f,Sync,Oak,2027-01-04 12:00,30,0,no-show",
-      "g,Sync,Oak,2027-01-04 13:00,30,0,no-show",
+    write_files(bookings, motion)
+    expect shown("bookings").rows == [
+      "a,A,Oak,2027-01-04 08:30,30,0,canceled",
+      "b,B,Oak,2027-01-04 09:00,30,0,canceled",
+      "c,C,Oak,2027-01-04 09:30,30,0,canceled",
+      "d,D,Oak,2027-01-04 10:00,30,18,held",
+      "e,E,Oak,2027-01-04 11:00,30,0,no-show",
+      "f,F,Oak,2027-01-04 12:00,30,0,no-show",
+      "g,G,Oak,2027-01-04 13:00,30,0,no-show",
     ]
   })
 }
 
 test "a change or an event with no time of day is refused, and its line is named" with scenarios {
-  standing = booked("s1", "Oak", 4, "10:00-11:00", "Ann", "sync", "confirmed,2027-01-04 08:00")
-  canceled = booked("s1", "Oak", 4, "10:00-11:00", "Ann", "sync", "canceled,2027-01-04")
+  standing = booked("s1", "10:00-11:00", series: "sync", changes: "confirmed@08:00")
+  canceled = booked("s1", "10:00-11:00", series: "sync", changes: "canceled@2027-01-04")
   heartbeats = day_of("Oak", 4, "8:00-14:01/120")
   problem = `is "2027-01-04", which has no time of day`
   with_tool(() => {
@@ -833,19 +825,19 @@ test "however a day is written, only a start or an end may lack a time of day" w
 
   // Each has a file, a row with a ? for the time, and whether a date will do.
   (file, row, may_be_date) = each(
-    (0, "a,Oak,?,2027-01-05 09:00,,,,,", true),
-    (0, "a,Oak,2027-01-03 09:00,?,,,,,", true),
-    (0, "a,Oak,2027-01-04 09:00,2027-01-04 10:00,,,,,?", false),
-    (0, "a,Oak,2027-01-04 09:00,2027-01-04 10:00,,,,released,?", false),
-    (1, "Oak,?,heartbeat", false),
-    (1, "Oak,?,online", false),
-    (2, "Oak,?,connect,pc", false),
-    (2, "Oak,?,online,", false),
+    (0, booked("a", "? to 2027-01-05 09:00"), true),
+    (0, booked("a", "2027-01-03 09:00 to ?"), true),
+    (0, booked("a", "09:00-10:00", changes: "@?"), false),
+    (0, booked("a", "09:00-10:00", changes: "released@?"), false),
+    (1, "Oak,?,heartbeat\n", false),
+    (1, "Oak,?,online\n", false),
+    (2, "Oak,?,connect,pc\n", false),
+    (2, "Oak,?,online,\n", false),
   )
   with_tool(() => {
     results = [day, midnight].map(time => {
       var files: List<List<Text>> = [[], [day_of("Oak", 4, "8:00")], []]
-      files[file].insert(0, "{row.replace("?", time)}\n")
+      files[file].insert(0, row.replace("?", time))
       write_files(files[0], files[1], files[2])
       run("--displays d.csv --zone UTC --show bookings")
     })
@@ -861,10 +853,7 @@ test "however a day is written, only a start or an end may lack a time of day" w
 }
 
 fn ann_then_bob() -> List<Text> {
-  [
-    booked("budget", "Oak", 4, "09:00-10:00", "Ann"),
-    booked("design", "Oak", 4, "10:00-11:00", "Bob"),
-  ]
+  [booked("budget", "09:00-10:00"), booked("design", "10:00-11:00", "Bob")]
 }
 
 const all_morning = "8:00-14:01/120"
@@ -872,8 +861,8 @@ const all_morning = "8:00-14:01/120"
 test "two quick plug-ins aren't one long connection" with scenarios {
   laptop = each("pc", "")
   bookings = ann_then_bob() + [
-    booked("call", "Elm", 4, "09:00-10:00", "Cat"),
-    "training,Fir,2027-01-04,2027-01-05,Training,Dan,,confirmed,\n",
+    booked("call", "09:00-10:00", "Cat", "Elm"),
+    booked("training", "2027-01-04 to 2027-01-05", "Dan", "Fir"),
   ]
   motion = [
     day_of("Oak", 4, all_morning, "9:00-9:52 10:00-11:00"),
@@ -886,7 +875,8 @@ test "two quick plug-ins aren't one long connection" with scenarios {
     plugged("Fir", 4, "{laptop}@08:30-08:45 {laptop}@08:45-09:00"),
   ]
   with_tool(() => {
-    expect shown("meetings", bookings, motion, displays) == [
+    write_files(bookings, motion, displays)
+    expect shown("meetings").rows == [
       "Fir,2027-01-04 08:30,2027-01-04 09:00,30,training,Training,",
       "Oak,2027-01-04 09:00,2027-01-04 09:52,52,budget,Budget,",
       "Oak,2027-01-04 10:00,2027-01-04 11:00,60,design,Design,lull",
@@ -895,31 +885,34 @@ test "two quick plug-ins aren't one long connection" with scenarios {
 }
 
 test "a released group's meeting isn't given to another by its timing" with scenarios {
-  bookings = [4, 5, 6, 7].map(day => booked("s{day}", "Elm", day, "10:00-11:00", "Cat", "sync")) + [
-    booked("s7", "Elm", 7, "10:00-11:00", "Cat", "sync", "released,2027-01-07 10:10"),
-    booked("budget", "Oak", 7, "09:00-10:00", "Ann"),
-    booked("design", "Oak", 7, "10:00-11:00", "Bob"),
-  ]
+  bookings = [4, 5, 6, 7].map(
+    day => booked("s{day}", "10:00-11:00", "Cat", "Elm", day: day, series: "sync")
+  )
+    + [
+      booked("s7", "10:00-11:00", "Cat", "Elm", day: 7, series: "sync", changes: "released@10:10"),
+      booked("budget", "09:00-10:00", day: 7),
+      booked("design", "10:00-11:00", "Bob", day: 7),
+    ]
   motion = [4, 5, 6].map(day => day_of("Elm", day, all_morning))
     + [day_of("Elm", 7, all_morning, "10:00-11:00"), day_of("Oak", 7, all_morning, "9:00-10:08")]
   displays = [plugged("Elm", 7, each("", "cat@10:00-11:00"))]
   with_tool(() => {
-    expect shown("abandoned", bookings, motion, displays) == []
-    expect shown("overruns", bookings, motion, displays)
-      == ["Oak,2027-01-07 10:00,8,Budget,Ann,Design,8,weren't seen"]
+    write_files(bookings, motion, displays)
+    expect shown("abandoned").rows == []
+    expect shown("overruns").rows == ["Oak,2027-01-07 10:00,8,Budget,Ann,Design,8,weren't seen"]
   })
 }
 
 test "a group isn't blamed for the next one, which forgot to check in" with scenarios {
   bookings = [
-    booked("budget", "Oak", 4, "09:00-10:00", "Ann"),
-    booked("workshop", "Oak", 4, "10:00-13:00", "Bob"),
-    booked("workshop", "Oak", 4, "10:00-13:00", "Bob", "", "released,2027-01-04 10:10"),
+    booked("budget", "09:00-10:00"),
+    booked("workshop", "10:00-13:00", "Bob", changes: "confirmed released@10:10"),
   ]
   motion = [day_of("Oak", 4, all_morning, "9:00-13:00")]
   with_tool(() => {
-    expect shown("overruns", bookings, motion) == []
-    expect shown("meetings", bookings, motion) == [
+    write_files(bookings, motion)
+    expect shown("overruns").rows == []
+    expect shown("meetings").rows == [
       "Oak,2027-01-04 09:00,2027-01-04 10:00,60,budget,Budget,",
       `"Oak","2027-01-04 10:00","2027-01-04 13:00","180","","(walk-in)","calendar only"`,
     ]
@@ -929,18 +922,18 @@ test "a group isn't blamed for the next one, which forgot to check in" with scen
 test "short use of a canceled slot, or any of one canceled early, is an overrun" with scenarios {
   var bookings = List<Text>(), motion = List<Text>()
   for (room, change, moving) in [
-    ("Elm", "canceled,2027-01-04 10:10", "9:00-10:40"),
-    ("Fir", "released,2027-01-04 10:10", "9:00-10:25"),
-    ("Oak", "canceled,2027-01-04 09:30", "9:00-11:00"),
+    ("Elm", "canceled@10:10", "9:00-10:40"),
+    ("Fir", "released@10:10", "9:00-10:25"),
+    ("Oak", "canceled@09:30", "9:00-11:00"),
   ] {
-    bookings.push(booked("{room}1", room, 4, "09:00-10:00", "Ann"))
-    bookings.push(booked("{room}2", room, 4, "10:00-11:00", "Bob"))
-    bookings.push(booked("{room}2", room, 4, "10:00-11:00", "Bob", "", change))
+    bookings.push(booked("{room}1", "09:00-10:00", "Ann", room))
+    bookings.push(booked("{room}2", "10:00-11:00", "Bob", room, changes: "confirmed {change}"))
     motion.push(day_of(room, 4, all_morning, moving))
   }
 
   with_tool(() => {
-    expect shown("meetings", bookings, motion) == [
+    write_files(bookings, motion)
+    expect shown("meetings").rows == [
       "Elm,2027-01-04 09:00,2027-01-04 10:00,60,Elm1,Elm1,",
       "Fir,2027-01-04 09:00,2027-01-04 10:25,85,Fir1,Fir1,",
       "Oak,2027-01-04 09:00,2027-01-04 11:00,120,Oak1,Oak1,",
@@ -950,12 +943,13 @@ test "short use of a canceled slot, or any of one canceled early, is an overrun"
 }
 
 test "a group that came late isn't blamed when the next one sets up early" with scenarios {
-  bookings = [booked("budget", "Oak", 4, "09:30-10:00", "Ann"), ann_then_bob()[1]]
+  bookings = [booked("budget", "09:30-10:00"), ann_then_bob()[1]]
   motion = [day_of("Oak", 4, all_morning, "9:44-11:00")]
   displays = [plugged("Oak", 4, each("", "pc-17@09:47-11:00", "bob@09:47-11:00"))]
   with_tool(() => {
-    expect shown("overruns", bookings, motion, displays) == []
-    expect shown("bookings", bookings, motion, displays).all(row => row.ends_with(",held"))
+    write_files(bookings, motion, displays)
+    expect shown("overruns").rows == []
+    expect shown("bookings").rows.all(row => row.ends_with(",held"))
   })
 }
 
@@ -964,8 +958,9 @@ test "a group isn't blamed for minutes with the next organizer's laptop on the d
   motion = [day_of("Oak", 4, all_morning, "9:00-9:35 9:44-11:00")]
   displays = [plugged("Oak", 4, "bob@09:44-11:00")]
   with_tool(() => {
-    expect shown("overruns", ann_then_bob(), motion, displays) == []
-    expect shown("meetings", ann_then_bob(), motion, displays) == [
+    write_files(ann_then_bob(), motion, displays)
+    expect shown("overruns").rows == []
+    expect shown("meetings").rows == [
       "Oak,2027-01-04 09:00,2027-01-04 10:00,60,budget,Budget,",
       "Oak,2027-01-04 10:00,2027-01-04 11:00,60,design,Design,new laptop",
     ]
@@ -974,10 +969,9 @@ test "a group isn't blamed for minutes with the next organizer's laptop on the d
 
 test "times at both ends of the calendar are handled" with scenarios {
   with_tool(() => {
-    write_file("b.csv", "booking,room,start,end,status\nall,Oak,0001-01-02,9999-12-31 23:59:59,\n")
-    var motion = "room,time,event\nOak,0001-01-02 00:00,heartbeat\n"
-    for minute in 50..60 { motion.add("Oak,9998-12-30 23:{minute},motion\n") }
-    write_file("m.csv", motion)
+    var motion: List<Text> = ["Oak,0001-01-02 00:00,heartbeat\n"]
+    for minute in 50..60 { motion.push("Oak,9998-12-30 23:{minute},motion\n") }
+    write_files([booked("all", "0001-01-02 to 9999-12-31 23:59:59")], motion)
     office_zone = each("UTC", "Asia/Tokyo", "America/Los_Angeles")
     result = run("--zone {office_zone} --show rooms --show meetings --show outages")
     expect result.exit_code == 0 and result.stdout.contains("9998-12-30 23:50")
