@@ -73,3 +73,27 @@ test "a quick restart's outage ends, but any other lasts until an online" with s
     ]
   })
 }
+
+test "each outage is listed with its booked minutes, counted once" with scenarios {
+  bookings = [
+    booked("budget", "09:00-10:00"),
+    booked("design", "09:15-09:45", "Bob"),
+    booked("sales", "10:30-11:30", "Cat", "Elm"),
+    booked("plan", "13:00-14:00", "Dev", changes: "canceled"),
+  ]
+  motion = [
+    day_of("Elm", 4, "8:00 11:00 12:00 14:00"),
+    day_of("Oak", 4, "8:00 9:00 10:00 12:00 13:00 14:00"),
+    "Oak,2027-01-04 09:20,offline\nOak,2027-01-04 09:49,online\nOak,2027-01-04 13:29,online\n",
+  ]
+  displays: List<Text> = ["Elm,2027-01-04 12:10,offline,\n", "Elm,2027-01-04 12:19,online,\n"]
+  with_tool(() => {
+    write_files(bookings, motion, displays)
+    expect shown("outages").rows == [
+      "Elm,2027-01-04 08:01,2027-01-04 11:00,179,30",
+      "Elm,2027-01-04 12:10,2027-01-04 12:20,10,0",
+      "Oak,2027-01-04 09:00,2027-01-04 09:50,50,50",
+      "Oak,2027-01-04 13:00,2027-01-04 13:30,30,0",
+    ]
+  })
+}

@@ -1,7 +1,7 @@
-// What becomes of a booking, and of its series.
+// What becomes of a booking, where its group moves to, and which series are abandoned.
 import server/scenarios
 import ../main { with_tool }
-import ./tool { booked, day_of, run, shown, write_files }
+import ./tool { all_morning, booked, day_of, plugged, run, shown, working_day, write_files }
 
 test "an all-day booking that's used for an hour of the afternoon is unclear" with scenarios {
   bookings = [
@@ -50,5 +50,51 @@ test "a meeting clears its series if it was canceled afterward, but not beforeha
   with_tool(() => {
     write_files(bookings, motion)
     expect shown("abandoned").rows == ["early,Early6,Bob,Elm,not in the logs,3,0,0,0"]
+  })
+}
+
+test "each move is listed with its evidence" with scenarios {
+  bookings = [
+    booked("plan", "08:00-08:30"),
+    booked("retro", "11:00-11:30", "Cat", "Elm"),
+    booked("retro", "11:00-11:30", "Cat", changes: "confirmed@07:00"),
+    booked("sales", "13:00-13:30", "Dev", "Elm"),
+    booked("sales", "13:00-13:30", "Dev", changes: "confirmed@07:00"),
+    booked("budget", "15:30-16:00", "Eve"),
+    booked("design", "16:00-17:00", "Bob"),
+  ]
+  motion = [
+    day_of("Elm", 4, working_day, "8:02-8:30 11:00-11:25 16:05-17:00"),
+    day_of("Oak", 4, working_day, "13:01-13:30 15:30-16:20"),
+  ]
+  displays = [plugged("Elm", 4, "ann@08:03-08:29")]
+  with_tool(() => {
+    write_files(bookings, motion, displays)
+    expect shown("moves").rows == [
+      "2027-01-04 08:02,plan,Plan,Oak,Elm,their laptop",
+      "2027-01-04 11:00,retro,Retro,Oak,Elm,booked there before",
+      "2027-01-04 13:01,sales,Sales,Elm,Oak,calendar change",
+      "2027-01-04 16:05,design,Design,Oak,Elm,timing only",
+    ]
+  })
+}
+
+test "abandoned series are listed with what they would free, the most first" with scenarios {
+  syncs =
+    [4, 5, 6, 7, 11, 12, 13].map(day => booked("s{day}", "09:00-09:30", day: day, series: "sync"))
+  reviews =
+    [4, 5, 6, 7, 11].map(day => booked("r{day}", "11:00-12:00", "Bob", day: day, series: "review"))
+  canceled = booked("r12", "11:00-12:00", "Bob", day: 12, series: "review", changes: "canceled")
+  bookings = syncs + reviews + [canceled]
+  motion = [
+    day_of("Oak", 4, all_morning, "9:00-9:20"),
+    day_of("Oak", 5, all_morning),
+    day_of("Oak", 6, all_morning, "9:00 9:12 9:25"),
+    day_of("Oak", 7, all_morning),
+  ]
+  with_tool(() => {
+    write_files(bookings, motion)
+    expect shown("abandoned", "--abandoned-after 2").rows
+      == ["sync,S7,Ann,Oak,2027-01-04 09:00,2,1,3,90", "review,R7,Bob,Oak,not in the logs,4,0,1,60"]
   })
 }

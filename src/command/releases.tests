@@ -1,7 +1,7 @@
 // Bookings that a room's panel released, and slots that were canceled late.
 import server/scenarios { CommandResult }
 import ../main { with_tool }
-import ./tool { all_morning, booked, day_of, plugged, run, shown, write_files }
+import ./tool { all_morning, booked, day_of, plugged, run, shown, working_day, write_files }
 
 // Returns a series that's released on each day from the 4th to the 8th.
 fn released_all_week() -> List<Text> {
@@ -239,6 +239,32 @@ test "short use of a canceled slot, or any of one canceled early, is an overrun"
       "Fir,2027-01-04 09:00,2027-01-04 10:25,85,Fir1,Fir1,",
       "Oak,2027-01-04 09:00,2027-01-04 11:00,120,Oak1,Oak1,",
       `"Elm","2027-01-04 10:00","2027-01-04 10:40","40","","(walk-in)","calendar only"`,
+    ]
+  })
+}
+
+test "a released slot splits the use even if it's booked again, but one that was moved doesn't"
+    with scenarios {
+  bookings = [
+    booked("e1", "09:00-10:00", "Ann", "Elm"),
+    booked("e2", "10:00-11:00", "Bob", "Elm", changes: "confirmed released@10:10"),
+    booked("e2", "15:00-16:00", "Bob", "Elm", changes: "confirmed@12:00"),
+    booked("f1", "09:00-10:00", "Ann", "Fir"),
+    booked("f2", "10:00-11:00", "Bob", "Fir"),
+    booked("f2", "15:00-16:00", "Bob", "Fir", changes: "confirmed@10:10"),
+    booked("o1", "09:00-10:00"),
+    booked("o2", "10:00-11:00", "Bob", changes: "confirmed released@10:10"),
+    booked("o3", "10:12-11:00", "Cat", changes: "confirmed@10:12"),
+  ]
+  motion = ["Elm", "Fir", "Oak"].map(room => day_of(room, 4, working_day, "9:00-10:45"))
+  with_tool(() => {
+    write_files(bookings, motion)
+    expect shown("meetings").rows == [
+      "Elm,2027-01-04 09:00,2027-01-04 10:00,60,e1,E1,",
+      "Fir,2027-01-04 09:00,2027-01-04 10:45,105,f1,F1,",
+      "Oak,2027-01-04 09:00,2027-01-04 10:00,60,o1,O1,",
+      `"Elm","2027-01-04 10:00","2027-01-04 10:45","45","","(walk-in)","calendar only"`,
+      "Oak,2027-01-04 10:00,2027-01-04 10:45,45,o3,O3,calendar only",
     ]
   })
 }

@@ -2,7 +2,7 @@
 import server/scenarios { write_file }
 import ../main { with_tool }
 import ./example { run_example }
-import ./tool { run }
+import ./tool { booked, day_of, plugged, run, shown, working_day, write_files }
 
 // Counts the meetings in a room that's still for some minutes after 9:10.
 fn meetings_around_pause(pause: Int, has_laptop: Bool, options: Str) -> Int {
@@ -41,5 +41,24 @@ test "a pause has one limit without a laptop, and another with one" with scenari
   with_tool(() => {
     expect meetings_around_pause(limit, has_laptop, options) == 1
     expect meetings_around_pause(limit + 1, has_laptop, options) == 2
+  })
+}
+
+test "several thresholds can be changed at once" with scenarios {
+  bookings = [
+    booked("budget", "09:00-10:00"),
+    booked("design", "11:00-11:30", "Bob"),
+    booked("sales", "13:00-14:00", "Cat"),
+  ]
+  moving = "9:00-9:15 9:30-9:45 11:00 11:03 11:06 13:00-13:10 13:31-13:45"
+  motion = [day_of("Oak", 4, working_day, moving)]
+  displays = [plugged("Oak", 4, "cat@13:01-13:44")]
+  with_tool(() => {
+    write_files(bookings, motion, displays)
+    expect shown("bookings", "--min-meeting 10m --max-pause 15m --max-still 20m").rows == [
+      "budget,Budget,Oak,2027-01-04 09:00,60,45,held",
+      "design,Design,Oak,2027-01-04 11:00,30,0,unclear",
+      "sales,Sales,Oak,2027-01-04 13:00,60,24,held",
+    ]
   })
 }

@@ -4,6 +4,7 @@ import ../helpers
 
 // These are times for heartbeats.
 pub const all_day = "0:00-24:00/120"
+pub const working_day = "6:00-18:01/120"
 pub const all_morning = "8:00-14:01/120"
 
 pub fn run(options: Str) -> CommandResult {
