@@ -11,7 +11,34 @@ import ./overruns
 import ./report { Section }
 import ./series
 
-type Files { bookings: List<Text> = [], motion: List<Text> = [], displays: List<Text> = [] }
+// One row of the calendar.
+data Row {
+  id: Text,
+  slot: Span,
+  room: Text = "oak",
+  organizer: Text = "",
+  series: Text = "",
+  status: Text = "",
+  changed_at: Text = "",
+}
+
+// Returns a later row of the same booking.
+fn Row.changed(self, status: Str, changed_at: Str) -> Row { Row { ..self, status, changed_at } }
+
+fn Row.line(self) -> Text {
+  times = "{stamp(@slot.start)},{stamp(@slot.end)}"
+  "{@id},{@room},{times},{@organizer},{@series},{@status},{@changed_at}"
+}
+
+fn lasting(start: Int, minutes: Int) -> Span { Span { start, end: start + minutes } }
+
+data Files { bookings: List<Row> = [], motion: List<Text> = [], displays: List<Text> = [] }
+
+fn Files.replace_status(edit self, was: Str, now: Str) {
+  for edit row in @bookings {
+    if row.status == was { row.status = now }
+  }
+}
 
 fn stamp(minute: Int, second: Int = 0) -> Text {
   zone.format("%F %T", Moment.from_seconds(minute * 60 + second))
@@ -23,7 +50,8 @@ fn Files.rebuild(self, tuning: Tuning) -> History {
   logs.read_motion("room,time,event,sensor\n{@motion.join("\n")}", utc)
   logs.read_displays("room,time,event,device\n{@displays.join("\n")}", utc)
   header = "booking,room,start,end,organizer,series,status,changed_at"
-  rebuild(calendar.read("{header}\n{@bookings.join("\n")}", utc), logs, tuning)
+  rows = @bookings.map(row => row.line()).join("\n")
+  rebuild(calendar.read("{header}\n{rows}", utc), logs, tuning)
 }
 
 // Four hours in which anything may overlap anything. `offline` has each room's true outages.
@@ -63,11 +91,15 @@ fn chaos(seed: u64) -> Chaos {
   for id in 0..rng.below(14) {
     for version in 0..1 + rng.below(2) {
       start = 15 * rng.below(15)
-      slot = "{if rng.below(2) == 0 { "elm" } else { "oak" }},{stamp(start)},{stamp(start + each_of(edit rng, [1, 15, 30, 60]))}"
-      status = if rng.below(5) == 0 { "canceled" } else { "" }
-      made.files.bookings.push(
-        "{id},{slot},{id % 3},s{id % 2},{status},{stamp(version * (1 + rng.below(240)))}"
-      )
+      made.files.bookings.push(Row {
+        id: "{id}",
+        room: either_room(edit rng),
+        slot: lasting(start, each_of(edit rng, [1, 15, 30, 60])),
+        organizer: "{id % 3}",
+        series: "s{id % 2}",
+        status: if rng.below(5) == 0 { "canceled" } else { "" },
+        changed_at: stamp(version * (1 + rng.below(240))),
+      })
     }
   }
 
@@ -75,6 +107,10 @@ fn chaos(seed: u64) -> Chaos {
 }
 
 fn each_of(edit rng: random.Rng, choices: [Int]) -> Int { choices[rng.below(choices.size)] }
+
+fn either_room(edit rng: random.Rng) -> Text {
+  if rng.below(2) == 0 { "elm" } else { "oak" }
+}
 
 type Short = Int where 0 <= it <= 12
 
@@ -153,12 +189,21 @@ test "the case of the names in any file changes nothing but how they're shown" (
   var files = chaos(seed).files, rng = random.new(seed)
   utc = zone.Zone.new_utc()
 
-  // Each row is repeated. One organizer gets a name, and the series lose their letter, since ids
-  // are matched exactly.
-  files.bookings =
-    (files.bookings + files.bookings).map(line => line.replace(",0,s", ",ann,s").replace(",s", ","))
+  // Each row is repeated, and one organizer gets a name.
+  files.bookings = (files.bookings + files.bookings).map(row => Row {
+    ..row,
+    organizer: row.organizer.replace("0", "ann"),
+  })
+
   plain = files.rebuild(Tuning {})
-  files.bookings = respelled(files.bookings, edit rng)
+  for edit row in files.bookings {
+    if rng.below(2) == 0 {
+      row.room = row.room.upper_ascii()
+      row.organizer = row.organizer.upper_ascii()
+      row.status = row.status.upper_ascii()
+    }
+  }
+
   files.motion = respelled(files.motion, edit rng)
   files.displays = respelled(files.displays, edit rng)
   mixed = files.rebuild(Tuning {})
@@ -410,8 +455,14 @@ test "occurrences canceled at no time change nothing but the list of bookings" (
   without = report.as_text(files.rebuild(tuning), sections, utc)
   for id in 100..110 {
     start = 15 * rng.below(40)
-    slot = "{if rng.below(2) == 0 { "elm" } else { "oak" }},{stamp(start)},{stamp(start + 30)}"
-    files.bookings.push("{id},{slot},{id % 3},s{id % 2},canceled,")
+    files.bookings.push(Row {
+      id: "{id}",
+      room: either_room(edit rng),
+      slot: lasting(start, 30),
+      organizer: "{id % 3}",
+      series: "s{id % 2}",
+      status: "canceled",
+    })
   }
 
   expect report.as_text(files.rebuild(tuning), sections, utc) == without
@@ -425,16 +476,16 @@ data Fickle { id: Text, room: Text, slot: Span, changes: List<Change> }
 fn Files.add_fickle_bookings(edit self, seed: u64) -> List<Fickle> {
   var rng = random.new(seed), added = List<Fickle>()
   for id in 100..110 {
-    room = if rng.below(2) == 0 { "elm" } else { "oak" }
+    room = either_room(edit rng)
     start = 15 * rng.below(17)
-    slot = Span { start, end: start + each_of(edit rng, [1, 15, 30, 60]) }
-    row = "{id},{room},{stamp(start)},{stamp(slot.end)},{id % 3},s{id % 2}"
-    @bookings.push("{row},confirmed,")
+    slot = lasting(start, each_of(edit rng, [1, 15, 30, 60]))
+    row = Row { id: "{id}", slot, room, organizer: "{id % 3}", series: "s{id % 2}" }
+    @bookings.push(Row { ..row, status: "confirmed" })
     var changes = List<Change>()
     for _ in 0..1 + rng.below(3) {
       status = ["released", "released", "released", "canceled", "tentative"][rng.below(5)]
       second = 60 * (start + each_of(edit rng, [-5, 0, 1, 10, 10, 70])) + 59 * rng.below(2)
-      @bookings.push("{row},{status},{stamp(0, second)}")
+      @bookings.push(row.changed(status, stamp(0, second)))
       changes.push(Change { status, second })
     }
 
@@ -486,13 +537,13 @@ test "a released booking's outcome follows from its rows, the meetings and the o
 test "a release gives the same meetings, overruns and minutes as a cancellation" (seed: u64) {
   var files = chaos(seed).files, rng = random.new(seed)
   utc = zone.Zone.new_utc()
-  files.bookings = files.bookings.map(line => line.replace("canceled", "released"))
+  files.replace_status("canceled", "released")
   _ = files.add_fickle_bookings(seed)
   released = files.rebuild(Tuning {})
   rng.shuffle(edit files.bookings)
   expect printed(files.rebuild(Tuning {}), :bookings) == printed(released, :bookings)
 
-  files.bookings = files.bookings.map(line => line.replace("released", "canceled"))
+  files.replace_status("released", "canceled")
   sections = Section.all.filter(section => section is not :summary | :bookings | :abandoned)
   expect report.as_text(released, sections, utc)
     == report.as_text(files.rebuild(Tuning {}), sections, utc)
@@ -530,22 +581,27 @@ fn Files.add_occurrence(edit self, edit rng: random.Rng, day: Day, due: Int) {
   }
 
   if day is :waited_then_canceled {
-    @bookings.push("before{due},oak,{stamp(due - 60)},{stamp(due)},bo,,,")
+    @bookings.push(Row { id: "before{due}", slot: lasting(due - 60, 60), organizer: "bo" })
     @add_motion("oak", due - 60, due + 20)
   }
 
-  row = "{due},oak,{stamp(due)},{stamp(due + 60)},ann,sync"
-  if day is :missed | :met or rng.below(2) == 0 { @bookings.push("{row},,{stamp(0)}") }
+  row = Row { id: "{due}", slot: lasting(due, 60), organizer: "ann", series: "sync" }
+  if day is :missed | :met or rng.below(2) == 0 {
+    @bookings.push(Row { ..row, changed_at: stamp(0) })
+  }
+
   margin = each_of(edit rng, [0, 1, 20, 2000])
   match day {
     :missed | :met => {}
-    :canceled_at_no_time => @bookings.push("{row},canceled,")
+    :canceled_at_no_time => @bookings.push(Row { ..row, status: "canceled" })
     else => {
       canceled = if day is :canceled_before_walk_in { came - margin } else { came + 1 + margin }
-      @bookings.push("{row},canceled,{stamp(canceled, rng.below(60))}")
+      @bookings.push(row.changed("canceled", stamp(canceled, rng.below(60))))
 
       // Some calendars list a canceled booking again whenever it's touched.
-      if rng.below(2) == 0 { @bookings.push("{row},canceled,{stamp(canceled + 3000)}") }
+      if rng.below(2) == 0 {
+        @bookings.push(row.changed("canceled", stamp(canceled + 3000)))
+      }
     }
   }
 }
@@ -588,13 +644,11 @@ test "only another group's laptop takes a meeting from a series that was cancele
   (first, due) = (2 * 24 * 60, 3 * 24 * 60)
   files.add_occurrence(edit rng, :missed, first)
   files.add_occurrence(edit rng, each(Day.met_then_canceled, Day.waited_then_canceled), due)
-  if rng.below(2) == 0 {
-    files.bookings = files.bookings.map(line => line.replace("canceled", "released"))
-  }
+  if rng.below(2) == 0 { files.replace_status("canceled", "released") }
 
-  slot = "{stamp(due)},{stamp(due + 60)},zed,,"
-  files.bookings.push("other,elm,{slot},{stamp(1)}")
-  if stranger.had_booked_oak { files.bookings.push("other,oak,{slot},{stamp(0)}") }
+  other = Row { id: "other", slot: lasting(due, 60), organizer: "zed", changed_at: stamp(0) }
+  files.bookings.push(Row { ..other, room: "elm", changed_at: stamp(1) })
+  if stranger.had_booked_oak { files.bookings.push(other) }
   for hour in -2..=2 { files.motion.push("elm,{stamp(due + 60 * hour)},heartbeat,") }
   if stranger.is_shut_out { files.add_motion("elm", due - 60, due + 8) }
   if stranger.laptop is some(owner) { files.add_laptop("oak", owner.name, due + 42, due + 48) }
@@ -633,7 +687,7 @@ test "no no-show falls in a motion sensor's power cut, whatever it managed to lo
   }
 
   for minute in 0..360 {
-    files.bookings.push("{minute},oak,{stamp(minute)},{stamp(minute + 1)},,,,")
+    files.bookings.push(Row { id: "{minute}", slot: lasting(minute, 1) })
   }
 
   for minute, verdict in files.rebuild(Tuning {}).verdicts {
@@ -650,7 +704,7 @@ test "no no-show falls in a motion sensor's power cut, whatever it managed to lo
 fn blamed(moving: Str, outage: Span? = none) -> Int {
   var files = Files {}
   for hour in [9, 10] {
-    files.bookings.push("{hour},oak,{stamp(hour * 60)},{stamp(hour * 60 + 60)},{hour},,,")
+    files.bookings.push(Row { id: "{hour}", slot: lasting(hour * 60, 60), organizer: "{hour}" })
   }
 
   for (event, times) in [("motion", moving), ("heartbeat", "8:00-13:00/30")] {
@@ -697,10 +751,10 @@ test "an outage never adds to what a group is blamed for" (seed: u64) {
 }
 
 // Ann has Oak until 10:00, and other people may follow her, with or without a sign of it.
-fn handover_morning(edit rng: random.Rng) -> Files {
+fn changeover_morning(edit rng: random.Rng) -> Files {
   var files = Files {}
   (start, due) = (helpers.at("9:00"), helpers.at("10:00"))
-  files.bookings.push("a,oak,{stamp(start)},{stamp(due)},ann,,,")
+  files.bookings.push(Row { id: "a", slot: Span { start, end: due }, organizer: "ann" })
   for hour in 8..15 { files.motion.push("oak,{stamp(60 * hour)},heartbeat,") }
 
   left = due - 20 + rng.below(60)
@@ -720,24 +774,25 @@ fn Files.add_laptop(edit self, room: Str, laptop: Str, start: Int, end: Int) {
 }
 
 // Returns the meetings that there are with these rows added to the calendar.
-fn Files.meetings_with(self, rows: List<Text>) -> List<Meeting> {
+fn Files.meetings_with(self, rows: List<Row>) -> List<Meeting> {
   Files { ..self, bookings: @bookings + rows }.rebuild(Tuning {}).meetings
 }
 
 test "a slot that's given up once it's begun ends the meeting before as if it stood" (seed: u64) {
   var rng = random.new(seed)
-  files = handover_morning(edit rng)
+  files = changeover_morning(edit rng)
   start = helpers.at("10:00") + each_of(edit rng, [0, 0, 10, 30])
   organizer = if rng.below(5) == 0 { "ann" } else { "bob" }
-  row = "b,oak,{stamp(start)},{stamp(start + each_of(edit rng, [15, 60, 180]))},{organizer},"
+  row = Row { id: "b", slot: lasting(start, each_of(edit rng, [15, 60, 180])), organizer }
   status = if rng.below(2) == 0 { "released" } else { "canceled" }
-  standing = files.meetings_with(["{row},,"])
+  standing = files.meetings_with([row])
 
-  var rows: List<Text> = ["{row},{status},{stamp(start + each_of(edit rng, [1, 10, 3000]))}"]
+  var rows: List<Row> = [row.changed(status, stamp(start + each_of(edit rng, [1, 10, 3000])))]
   match rng.below(3) {
     0 => {}
-    1 => rows.push("{row},,")
-    else => rows += ["{row},,", "b,elm,{stamp(9000)},{stamp(9060)},{organizer},,,{stamp(8000)}"]
+    1 => rows.push(row)
+    else =>
+      rows += [row, Row { ..row, room: "elm", slot: lasting(9000, 60), changed_at: stamp(8000) }]
   }
 
   late = files.meetings_with(rows)
@@ -745,9 +800,9 @@ test "a slot that's given up once it's begun ends the meeting before as if it st
   expect late.get(1)?.changeover == standing.get(1)?.changeover
   expect late.all(meeting => meeting.booking?.id != "b")
 
-  early = "{status},{stamp(start - each_of(edit rng, [0, 1, 30]), 59)}"
-  for change in [early, "canceled,"] {
-    expect files.meetings_with(["{row},,", "{row},{change}"]) == files.meetings_with([])
+  early = row.changed(status, stamp(start - each_of(edit rng, [0, 1, 30]), 59))
+  for change in [early, Row { ..row, status: "canceled" }] {
+    expect files.meetings_with([row, change]) == files.meetings_with([])
   }
 }
 
@@ -759,20 +814,21 @@ test "a meeting ends by its booked end, or when the next organizer's laptop is c
   has_moved_in: Bool,
   seed: u64,
 ) {
-  var rng = random.new(seed), files = handover_morning(edit rng)
+  var rng = random.new(seed), files = changeover_morning(edit rng)
   due = helpers.at("10:00")
   files.displays.clear()
   files.add_laptop("oak", "ann", due - 58, due - 50)
-  if has_moved_in { files.bookings[0] = files.bookings[0].replace("oak", "elm") }
+  if has_moved_in { files.bookings[0].room = "elm" }
 
   start = due + each_of(edit rng, [0, 0, 20])
-  row = "b,oak,{stamp(start)},{stamp(start + 60)},Bob,"
-  files.bookings.push("{row},,")
+  row = Row { id: "b", slot: lasting(start, 60), organizer: "Bob" }
+  files.bookings.push(row)
   match sequel {
     :stands => {}
-    :released => files.bookings.push("{row},released,{stamp(start + 10)}")
-    :canceled_at_once => files.bookings.push("{row},canceled,{stamp(start)}")
-    :rebooked => files.bookings.push("b,oak,{stamp(900)},{stamp(960)},Bob,,,{stamp(start + 5)}")
+    :released => files.bookings.push(row.changed("released", stamp(start + 10)))
+    :canceled_at_once => files.bookings.push(row.changed("canceled", stamp(start)))
+    :rebooked =>
+      files.bookings.push(Row { ..row, slot: lasting(900, 60), changed_at: stamp(start + 5) })
   }
 
   // He may have tried it earlier, and unplugged it before his slot.
@@ -815,13 +871,13 @@ fn Morning.report(self, left: Int, looks: Str, unplugged: Int) -> Text {
     + (if @next is :very_late { " 10:52-11:30" } else { "" })
   connected =
     (if @is_replugged { "a@9:02-9:40 a@9:46" } else { "a@9:02" }) + "-{helpers.clock(unplugged)}"
-  logs = helpers.logs([
+  rooms = [
     helpers.room("Oak", moving, connected),
     helpers.room("Elm", "10:02-11:28"),
     helpers.room("Ash", if @group is :shut_out { "8:00-9:20" } else { "" }),
-  ])
+  ]
   sections = Section.all.filter(section => section is not :outages)
-  report.as_text(rebuild(booked, logs, Tuning {}), sections, zone.Zone.new_utc())
+  report.as_text(helpers.rebuilt(booked, rooms), sections, zone.Zone.new_utc())
 }
 
 test "a laptop that's left behind counts as if it were unplugged once its group was out" (
@@ -889,7 +945,13 @@ fn ordinary_office(seed: u64) -> Office {
 
       id = "{room}-{hour}"
       organizer = room * 24 + hour % 24
-      office.files.bookings.push("{id},{room},{stamp(start)},{stamp(start + 60)},{organizer},,,")
+      office.files.bookings.push(Row {
+        id,
+        slot: lasting(start, 60),
+        room: "{room}",
+        organizer: "{organizer}",
+      })
+
       if free_at > start + 5 { office.displaced.add(id) }
       if free_at <= start and rng.below(5) == 0 {
         office.no_shows.add(id)
