@@ -1,15 +1,7 @@
 // Finds the recurring bookings that nobody attends anymore.
 import ./calendar { Booking }
 import ./history { History, Verdict }
-import ./outcomes { Outcome }
 import ./timeline { Minute }
-
-pub data Occurrence { start: Minute, outcome: Outcome, met_before_canceling: Bool = false }
-
-fn Occurrence.is_attended(self) -> Bool { @outcome is :held | :moved or @met_before_canceling }
-
-// The claims have their own wording of that, so that a slip in the code breaks a proof.
-spec fn Occurrence.has_met(self) -> Bool { @outcome is :held | :moved or @met_before_canceling }
 
 pub data Abandoned {
   id: Text,
@@ -21,59 +13,16 @@ pub data Abandoned {
   upcoming_minutes: Int,
 }
 
-fn last_met(occurrences: [Occurrence]) -> Minute? {
-  claim every met in occurrences {
-    if met.has_met() { result is some(last) and met.start <= last }
-  }
-
-  claim if result is some(last) {
-    any met in occurrences { met.has_met() and met.start == last }
-  }
-
-  var last: Minute? = none
-  for occurrence in occurrences {
-    if occurrence.is_attended() { last = max(occurrence.start, last else occurrence.start) }
-  }
-
-  last
-}
-
-spec fn counts_against(missed: Occurrence, occurrences: [Occurrence]) -> Bool {
-  missed.outcome is :no_show
-    and every met in occurrences { not met.has_met() or met.start < missed.start }
-}
-
-// Counts the no-shows since the group last met. The occurrences may be in any order.
-pub fn missed_since_last_met(occurrences: [Occurrence]) -> Int {
-  claim result == occurrences.count(missed => counts_against(missed, occurrences))
-
-  last = last_met(occurrences)
-  occurrences.count(missed => missed.outcome is :no_show and is_after(missed.start, last))
-}
-
-fn is_after(start: Minute, last: Minute?) -> Bool { last is not some(met) or met < start }
-
-// Putting a canceled occurrence anywhere in a series never adds to its count, and changes nothing
-// unless its group met.
-pub proof fn canceled_never_counts(
-  before: [Occurrence],
-  after: [Occurrence],
-  with_it: [Occurrence],
-  without: [Occurrence],
-  canceled: Occurrence,
-) {
-  require canceled.outcome is :canceled
-  require with_it == before + [canceled] + after, without == before + after
-  claim missed_since_last_met(with_it) <= missed_since_last_met(without)
-  claim canceled.met_before_canceling
-    or missed_since_last_met(with_it) == missed_since_last_met(without)
+// The code has its own wording of this, so that a slip in it breaks a proof.
+spec fn has_met(verdict: Verdict) -> Bool {
+  verdict.outcome is :held | :moved or verdict.met_before_canceling
 }
 
 // This is a no-show of the series, and its group hasn't met since.
 spec fn is_strike(missed: Verdict, id: Text, verdicts: [Verdict]) -> Bool {
   missed.booking.series == id and missed.outcome is :no_show and every met in verdicts {
     met.booking.series != id
-      or (met.outcome is not :held | :moved and not met.met_before_canceling)
+      or not has_met(met)
       or met.booking.slot.span.start < missed.booking.slot.span.start
   }
 }
@@ -82,7 +31,8 @@ pub spec fn strikes(id: Text, verdicts: [Verdict]) -> Int {
   verdicts.count(missed => is_strike(missed, id, verdicts))
 }
 
-// The same goes for a canceled booking anywhere in the calendar, and any series' count.
+// Putting a canceled booking anywhere in the calendar never adds to a series' count, and changes
+// nothing unless its group met.
 pub proof fn canceled_is_no_strike(
   id: Text,
   before: [Verdict],
@@ -174,20 +124,10 @@ fn if_abandoned(id: Text, verdicts: [Verdict], history: History) -> Abandoned? {
   claim (result is not none) == (strikes(id, verdicts) >= history.tuning.abandoned_after)
   claim if result is some(series) { series.id == id and series.missed == strikes(id, verdicts) }
 
-  occurrences = verdicts.map(verdict => Occurrence {
-    start: verdict.booking.slot.span.start,
-    outcome: verdict.outcome,
-    met_before_canceling: verdict.met_before_canceling,
-  })
-
-  prove every at, verdict in verdicts {
-    counts_against(occurrences[at], occurrences) == is_strike(verdict, id, verdicts)
-  }
-
-  missed = missed_since_last_met(occurrences)
+  last = last_met(verdicts)
+  missed = verdicts.count(verdict => verdict.outcome is :no_show and is_after(verdict, last))
   if missed < history.tuning.abandoned_after { return none }
 
-  last = last_met(occurrences)
   upcoming = verdicts.filter(
     verdict => verdict.outcome is :outside_logs
       and not verdict.booking.is_released
@@ -199,10 +139,35 @@ fn if_abandoned(id: Text, verdicts: [Verdict], history: History) -> Abandoned? {
       else panic("at least one was missed")).booking,
     last_met: last,
     missed,
-    not_judged: occurrences.count(
-      other => other.outcome is :room_taken | :unclear | :unwatched and is_after(other.start, last)
+    not_judged: verdicts.count(
+      other => other.outcome is :room_taken | :unclear | :unwatched and is_after(other, last)
     ),
     upcoming: upcoming.size,
     upcoming_minutes: upcoming.sum(verdict => verdict.booking.slot.span.length()),
   }
+}
+
+// Returns the start of the latest slot for which the group met.
+fn last_met(verdicts: [Verdict]) -> Minute? {
+  claim every met in verdicts {
+    if has_met(met) { result is some(last) and met.booking.slot.span.start <= last }
+  }
+
+  claim if result is some(last) {
+    any met in verdicts { has_met(met) and met.booking.slot.span.start == last }
+  }
+
+  var last: Minute? = none
+  for verdict in verdicts {
+    if verdict.outcome is :held | :moved or verdict.met_before_canceling {
+      start = verdict.booking.slot.span.start
+      last = max(start, last else start)
+    }
+  }
+
+  last
+}
+
+fn is_after(verdict: Verdict, last: Minute?) -> Bool {
+  last is not some(met) or met < verdict.booking.slot.span.start
 }

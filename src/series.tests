@@ -1,25 +1,34 @@
 import ./arrivals { Arrivals }
 import ./helpers { bookings }
 import ./history { Verdict }
+import ./outcomes { Outcome }
 import ./timeline { Span }
 import ./tuning { Tuning }
 
-// The series has a half-hour occurrence each hour, with these outcomes. The logs end at 10:00.
-fn abandoned_with(outcomes: [Outcome]) -> List<Abandoned> {
-  var verdicts = List<Verdict>()
-  for hour, outcome in outcomes {
-    booking = bookings("a{hour}@{hour}:00-{hour}:30")[0]
-    verdicts.push(Verdict { booking: Booking { ..booking, series: "s" }, outcome, meetings: [] })
-  }
-
+// The logs end at 10:00.
+fn abandoned_among(verdicts: [Verdict], abandoned_after: Int) -> List<Abandoned> {
   abandoned(History {
     span: Span { start: 0, end: 600 },
     meetings: [],
     verdicts,
     rooms: [],
     arrivals: Arrivals(helpers.logs([])),
-    tuning: Tuning {},
+    tuning: Tuning { abandoned_after },
   })
+}
+
+fn occurrence(booking: Booking, series: Str, outcome: Outcome) -> Verdict {
+  Verdict { booking: Booking { ..booking, series }, outcome, meetings: [] }
+}
+
+// The series has a half-hour occurrence each hour, with these outcomes.
+fn abandoned_with(outcomes: [Outcome]) -> List<Abandoned> {
+  var verdicts = List<Verdict>()
+  for hour, outcome in outcomes {
+    verdicts.push(occurrence(bookings("a{hour}@{hour}:00-{hour}:30")[0], "s", outcome))
+  }
+
+  abandoned_among(verdicts, 3)
 }
 
 test "three no-shows since the group last met abandon a series" {
@@ -47,10 +56,9 @@ test "the time that could be freed leaves out what's canceled already" {
 }
 
 test "a no-show in a second room doesn't count while the group meets in the first" {
-  expect missed_since_last_met([
-    Occurrence { start: 0, outcome: :held },
-    Occurrence { start: 0, outcome: :no_show },
-  ]) == 0
+  held = occurrence(bookings("a1@0:00-1:00")[0], "s", :held)
+  missed = occurrence(bookings("a2@0:00-1:00", "Elm")[0], "s", :no_show)
+  expect abandoned_among([held, missed], 1) == []
 }
 
 test "only what follows the last meeting is unjudged, and only what follows the logs is upcoming" {
@@ -67,23 +75,14 @@ test "only what follows the last meeting is unjudged, and only what follows the 
 }
 
 test "the series that would free the most time comes first, and then the most missed" {
-  var verdicts = List<Verdict>()
-  for booking in bookings("a@1:00-2:00 b1@2:00-3:00 b2@3:00-4:00 c1@4:00-5:00 c2@11:00-12:00") {
-    verdicts.push(Verdict {
-      booking: Booking { ..booking, series: booking.id[..1] },
-      outcome: if booking.id == "c2" { :outside_logs } else { :no_show },
-      meetings: [],
+  verdicts = bookings("a@1:00-2:00 b1@2:00-3:00 b2@3:00-4:00 c1@4:00-5:00 c2@11:00-12:00")
+    .map(booking => {
+      occurrence(
+        booking,
+        booking.id[..1],
+        if booking.id == "c2" { :outside_logs } else { :no_show },
+      )
     })
-  }
 
-  history = History {
-    span: Span { start: 0, end: 600 },
-    meetings: [],
-    verdicts,
-    rooms: [],
-    arrivals: Arrivals(helpers.logs([])),
-    tuning: Tuning { abandoned_after: 1 },
-  }
-
-  expect abandoned(history).map(series => series.id) == ["c", "b", "a"]
+  expect abandoned_among(verdicts, 1).map(series => series.id) == ["c", "b", "a"]
 }
