@@ -114,7 +114,7 @@ fn attended_parts(
 fn watched_between(earlier: Minute, later: Minute, unwatched: Timeline) -> Int {
   if later - earlier <= 1 { return 0 }
   between = Span { start: earlier + 1, end: later }
-  between.length() - unwatched.within(between).sum(outage => outage.length())
+  between.length() - unwatched.minutes_in(between)
 }
 
 // An outage can last for months, as when one of two sensors dies. Once there's motion again, the

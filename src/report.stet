@@ -351,7 +351,7 @@ fn outages_table(history: History, local_zone: Zone, opening: Opening) -> Table 
         when(outage.start, local_zone),
         when(outage.end, local_zone),
         "{outage.length()}",
-        "{room.timelines.booked.within(outage).sum(part => part.length())}",
+        "{room.timelines.booked.minutes_in(outage)}",
       ])
     }
   }
