@@ -1,9 +1,34 @@
-// Traces the groups that didn't meet in their booked room to meetings elsewhere.
+// Traces the groups that didn't meet in their booked room to meetings elsewhere, and says which
+// bookings moved.
 import ./calendar { Booking }
 import ./fit { closeness, fits, max_early, shares_half }
+import ./history { Verdict }
 import ./laptops { Sightings }
 import ./meetings { Clue, Meeting }
+import ./rows { Name }
 import ./timeline { Minute }
+
+// A booking whose first meeting was in another room than one that it had booked.
+pub data Move {
+  booking: read Booking,
+  meeting: read Meeting,
+  from: read Name,
+  traced_by: Clue?,  // This is none if its room was changed in the calendar.
+}
+
+pub fn among(verdicts: [Verdict]) -> List<Move> { verdicts.filter_map(verdict => move_of(verdict)) }
+
+fn move_of(verdict: Verdict) -> Move? {
+  booking = verdict.booking
+  meeting = try verdict.meetings.first()
+  if verdict.outcome is :moved {
+    clue = meeting.traced_by else panic("only tracing moves a booking")
+    return Move { booking, meeting, from: booking.slot.room, traced_by: clue }
+  }
+
+  former = try booking.former_slots.last_where(former => former.slot.room.key != meeting.room.key)
+  Move { booking, meeting, from: former.slot.room, traced_by: none }
+}
 
 // A booking that has no meeting in its own room.
 pub data Missing { booking: Booking, was_room_taken: Bool }

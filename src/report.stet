@@ -6,6 +6,7 @@ import ./clock
 import ./history { History, Verdict }
 import ./ledger { Kind }
 import ./meetings { Meeting }
+import ./moves
 import ./opening { Opening }
 import ./outcomes { Outcome }
 import ./overruns
@@ -244,30 +245,18 @@ fn overruns_table(history: History, local_zone: Zone, opening: Opening) -> Table
 }
 
 fn moves_table(history: History, local_zone: Zone, opening: Opening) -> Table {
+  listed =
+    moves.among(history.verdicts).filter(move => opening.touches(move.meeting.span, local_zone))
   Table {
     headings: ["Start", "Booking", "Title", "From", "To", "Evidence"],
-    rows: history.verdicts.filter_map(verdict => {
-      meeting = try verdict.meetings.first()
-      booking = verdict.booking
-      (from, evidence) = if verdict.outcome is :moved {
-        (booking.slot.room, (meeting.traced_by else panic("only tracing moves a booking")).words)
-      } else {
-        former =
-          try booking.former_slots.last_where(former => former.slot.room.key != meeting.room.key)
-        (former.slot.room, "calendar change")
-      }
-
-      if not opening.touches(meeting.span, local_zone) { return none }
-      row: List<Text> = [
-        when(meeting.span.start, local_zone),
-        booking.id,
-        booking.title,
-        from.shown,
-        meeting.room.shown,
-        evidence,
-      ]
-      row
-    }),
+    rows: listed.map(move => [
+      when(move.meeting.span.start, local_zone),
+      move.booking.id,
+      move.booking.title,
+      move.from.shown,
+      move.meeting.room.shown,
+      move.traced_by?.words else "calendar change",
+    ]),
   }
 }
 
