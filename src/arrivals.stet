@@ -2,8 +2,10 @@
 import ./calendar { Booking, Slot }
 import ./displays { Session }
 import ./meetings { Meeting }
+import ./rows { Name }
 import ./sensors { Logs }
 import ./timeline { Minute, Span, Timeline, any_has }
+import ./turns { Turn }
 
 // This has the minutes on the display, by the room's key and then the laptop's.
 pub type Arrivals { by_room: Map<Text, Map<Text, Timeline>> = Map() }
@@ -73,30 +75,32 @@ fn by_laptop(sessions: [Session]) -> Map<Text, Timeline> {
 }
 
 // Returns when the organizer's laptop was connected, if it's on the display in the slot.
-pub fn Arrivals.of(self, booking: Booking, slot: Slot) -> Minute? {
+pub fn Arrivals.of(self, organizer: Name?, slot: Slot) -> Minute? {
   claim every minute in slot.span.start..slot.span.end {
-    if @has(booking, slot.room.key, minute) { result is some(arrived) and arrived <= minute }
+    if organizer is some(named) and @shows(slot.room.key, named.key, minute) {
+      result is some(arrived) and arrived <= minute
+    }
   }
 
-  times = try (try @by_room.get(slot.room.key)).get((try booking.organizer).key)
+  times = try (try @by_room.get(slot.room.key)).get((try organizer).key)
   times.first_touching(slot.span)?.start
 }
 
 // Returns the minute inside the meeting by which the room had passed to a later group, if there's
 // one. That's its booked end, or when that group's laptop was connected, whichever is later.
-// `expected` has the room's bookings, in order of their starts.
-pub fn Arrivals.handover_in(self, meeting: Meeting, expected: [Booking]) -> Minute? {
+// The turns are its room's, in order of their starts.
+pub fn Arrivals.handover_in(self, meeting: Meeting, turns: [Turn]) -> Minute? {
   own = try meeting.booking
   due = own.slot.span.end
   if meeting.span.end <= due { return none }
 
   // These are the slots that it runs into, or else the next one.
   began = max(own.slot.span.start, meeting.span.start)
-  later = expected[expected.partition_point(next => next.slot.span.start <= began)..]
+  later = turns[turns.partition_point(next => next.slot.span.start <= began)..]
   reached = later.partition_point(next => next.slot.span.start < meeting.span.end)
   arrived = try later.first_items(max(reached, 1))
-    .filter(next => next.slot.span.end > due and not own.shares_organizer(next))
-    .filter_map(next => @of(next, next.slot))
+    .filter(next => next.slot.span.end > due and not next.shares_organizer(Turn.of(own)))
+    .filter_map(next => @of(next.organizer(), next.slot))
     .min()
   if arrived < meeting.span.end { max(due, arrived) } else { none }
 }

@@ -25,18 +25,6 @@ pub fn Booking.shares_organizer(self, other: Booking) -> Bool {
   @organizer is some(own) and other.organizer is some(others) and own.key == others.key
 }
 
-// Returns the booking, canceled, in each slot in which it was canceled or released after the first
-// minute. Its group may have been there anyway.
-pub fn Booking.late_cancellations(self) -> List<Booking> {
-  var given_up = @former_slots.filter(former => former.was_canceled)
-  if @canceled_at is some(until) { given_up.push(FormerSlot { slot: @slot, until }) }
-
-  var slots =
-    given_up.filter(former => former.slot.span.start < former.until).map(former => former.slot)
-  slots.dedup()
-  slots.map(slot => Booking { ..self, slot, is_canceled: true, former_slots: [] })
-}
-
 pub spec fn have_distinct_ids(bookings: [Booking]) -> Bool {
   every i in 0..bookings.size {
     every j in 0..i { bookings[i].id != bookings[j].id }

@@ -1,9 +1,9 @@
 // Splits a period of use where one group gave the room up to the next.
 import ./activity { Activity }
-import ./calendar { Booking }
 import ./displays { Session }
-import ./fit { closeness, fits, max_early, shares_half }
+import ./fit { max_early, shares_half }
 import ./timeline { Minute, Span }
+import ./turns { Turn, holder_during }
 
 // Signs of a changeover are looked for until this many minutes after it was due.
 const max_late = 30
@@ -20,19 +20,14 @@ pub table Sign | words: Str {
   calendar     | "calendar only"
 }
 
-pub data Part {
-  span: Span,
-  opened_by: List<Sign>,
-  handed_to: Text? = none,  // This is the id of the booking whose group took over at its end.
-  opens_canceled_slot: Bool = false,
-}
-
-type Cut {
+pub data Cut {
   at: Minute,
   signs: List<Sign>,
-  handed_to: Text? = none,
-  opens_canceled_slot: Bool = false,
+  next: Turn? = none,  // This is the turn whose group took the room over, unless a walk-in did.
 }
+
+// A part has no cut at an end that's its period's.
+pub data Part { span: Span, opened_by: Cut?, closed_by: Cut? }
 
 // The parts are inside the period, and don't overlap.
 pub spec fn divide(parts: [Part], period: Span) -> Bool {
@@ -43,69 +38,42 @@ pub spec fn divide(parts: [Part], period: Span) -> Bool {
   }
 }
 
-// The bookings are those that overlap the period, in order of their starts. The `holder` has the
-// room as the period begins, even if it's too late in its slot for the times to show that. A
-// canceled booking is split from the use before it like any other, but doesn't own what follows.
-pub fn split(
-  period: Span,
-  bookings: [Booking],
-  holder: Booking?,
-  activity: Activity,
-) -> List<Part> {
+// The turns are those that overlap the period, in order of their starts. `first` has the room as
+// the period begins, even if it's too late in its slot for the times to show that.
+pub fn split(period: Span, turns: [Turn], first: Turn?, activity: Activity) -> List<Part> {
   claim divide(result, period)
 
-  var cuts = List<Cut>(), rest = period
-  var owner = holder, canceled: Booking? = none
-  for next in bookings {
+  var cuts = List<Cut>(), rest = period, holder = first
+  for next in turns {
     if next.slot.span.start <= rest.start { continue }
-    if owner is none {
-      owner = owner_of(Span { start: rest.start, end: next.slot.span.start }, bookings)
-    }
-
-    // A canceled booking's group hands over as usual, unless its slot has been booked again.
-    is_rebooked = canceled is some(earlier) and next.slot.span.start < earlier.slot.span.end
-    leaving = if owner is none and not is_rebooked { canceled } else { owner }
+    holder = holder_during(Span { start: rest.start, end: next.slot.span.start }, holder, turns)
+    leaving = if holder is some(own) and own.goes_before(next) { holder } else { none }
     cut = handover(period, rest, leaving, next, activity) else continue
-    cuts.append(
-      walk_ins(period, Span { start: rest.start, end: cut.at }, owner, bookings, activity)
-    )
-    cuts.push(Cut { ..cut, handed_to: next.id, opens_canceled_slot: next.is_canceled })
+    cuts.append(walk_ins(period, Span { start: rest.start, end: cut.at }, holder, turns, activity))
+    cuts.push(Cut { ..cut, next })
     rest = Span { start: cut.at, end: period.end }
-    owner = if next.is_canceled { none } else { next }
-    canceled = if next.is_canceled { next } else { none }
+    holder = next
   }
 
-  if owner is none { owner = owner_of(rest, bookings) }
-  cuts.append(walk_ins(period, rest, owner, bookings, activity))
+  cuts.append(walk_ins(period, rest, holder_during(rest, holder, turns), turns, activity))
   parts_between(period, cuts)
 }
 
-fn parts_between(period: Span, cuts: [Cut]) -> List<Part> {
+fn parts_between(period: Span, take cuts: List<Cut>) -> List<Part> {
   claim divide(result, period)
 
-  var parts = List<Part>(), rest = Part { span: period, opened_by: [] }
-  for cut in cuts {
-    span = Span { start: rest.span.start, end: cut.at }
-    parts.push(Part { ..rest, span, handed_to: cut.handed_to })
-    rest = Part {
-      span: Span { start: cut.at, end: period.end },
-      opened_by: cut.signs,
-      opens_canceled_slot: cut.opens_canceled_slot,
-    }
+  var parts = List<Part>(), rest = Part { span: period, opened_by: none, closed_by: none }
+  for cut in take cuts {
+    parts.push(Part { ..rest, span: Span { start: rest.span.start, end: cut.at }, closed_by: cut })
+    rest = Part { span: Span { start: cut.at, end: period.end }, opened_by: cut, closed_by: none }
   }
 
   parts.push(rest)
   parts
 }
 
-fn owner_of(span: Span, bookings: [Booking]) -> Booking? {
-  bookings
-    .filter(booking => not booking.is_canceled and fits(span, booking.slot.span))
-    .min_by(booking => closeness(span, booking.slot.span))
-}
-
 // Finds where the next booking's group took the room over from the people who began `rest`.
-fn handover(period: Span, rest: Span, owner: Booking?, next: Booking, activity: Activity) -> Cut? {
+fn handover(period: Span, rest: Span, owner: Turn?, next: Turn, activity: Activity) -> Cut? {
   slot = next.slot.span
   due = max(slot.start, owner?.slot.span.end else slot.start)
   if due >= min(slot.end, rest.end) { return none }
@@ -152,7 +120,7 @@ fn handover(period: Span, rest: Span, owner: Booking?, next: Booking, activity: 
 fn cuts_to_try(
   period: Span,
   span: Span,
-  owner: Booking?,
+  owner: Turn?,
   due: Minute,
   activity: Activity,
 ) -> List<Cut> {
@@ -174,16 +142,16 @@ fn cuts_to_try(
 fn walk_ins(
   period: Span,
   span: Span,
-  owner: Booking?,
-  bookings: [Booking],
+  owner: Turn?,
+  turns: [Turn],
   activity: Activity,
 ) -> List<Cut> {
   var proposed = List<Cut>()
 
   // If another booking follows at once, the signs here have been weighed for its handover.
-  if owner?.slot.span.end is some(due)
+  if owner?.booking()?.slot.span.end is some(due)
       and span.end - due > max_early
-      and not bookings.any(next => due <= next.slot.span.start <= due + max_early)
+      and not turns.any(next => due <= next.slot.span.start <= due + max_early)
       and likeliest_cut(window_of(period, span, due, activity), span, due, activity) is some(cut)
       and cut.has_evidence()
       and activity.used_until(span, cut.at) - due > max_early {

@@ -8,8 +8,12 @@ fn parts(bookings: Str, motion: Str, sessions: Str = "", offline: Str = "") -> T
   unwatched = Timeline.of(offline.words().map(word => helpers.span(word)))
   activity = Activity(helpers.motion(motion), helpers.sessions(sessions), unwatched, Tuning {})
   [period] = activity.periods() else panic("there's one period")
-  split(period, helpers.bookings(bookings), none, activity)
-    .map(part => "{part.opened_by.map(sign => "{sign.name} ").join("")}{clocks(part.span)}")
+  booked = helpers.bookings(bookings)
+  split(period, booked.map(booking => Turn.of(booking)), none, activity)
+    .map(part => {
+      signs = part.opened_by?.signs else []
+      "{signs.map(sign => "{sign.name} ").join("")}{clocks(part.span)}"
+    })
     .join(", ")
 }
 

@@ -12,6 +12,7 @@ import ./rows { Name }
 import ./sensors { Logs, RoomLog }
 import ./timeline { Minute, Span, Timeline, any_has, forever }
 import ./tuning { Tuning }
+import ./turns { Turn }
 import ./walk_ins { WalkIns }
 
 pub data Verdict {
@@ -306,7 +307,7 @@ fn list_meetings(
     every minute: Int { room.used.has(minute) == is_used(key, minute, result) }
   }
 
-  expected = expected_by_room(bookings)
+  expected = turns.by_room(bookings)
   loop {
     invariant have_same_events(rooms, old rooms)
 
@@ -338,7 +339,7 @@ fn list_meetings(
 // use.
 fn find_meetings(
   names: Map<Text, Name>,
-  expected: Map<Text, List<Booking>>,
+  expected: Map<Text, List<Turn>>,
   edit rooms: Map<Text, Evidence>,
 ) -> List<Meeting> {
   proved require every key, name in names { name.key == key }
@@ -353,9 +354,9 @@ fn find_meetings(
     invariant every meeting in found { not _rest.has(meeting.room.key) }
     invariant never_share_a_room(found)
 
-    no_bookings = List<Booking>()
+    no_turns = List<Turn>()
     activity = room_of(name, rooms).activity
-    own = meetings.find(name, activity, expected.get(key) else no_bookings)
+    own = meetings.find(name, activity, expected.get(key) else no_turns)
     used = Timeline.of(own.filter_map(meeting => meeting.listed_span(activity)))
     rooms[key].used = used
     found.append(own)
@@ -531,18 +532,6 @@ fn standing_by_room(bookings: [Booking]) -> Map<Text, List<Booking>> {
   }
 
   standing
-}
-
-// Returns the bookings whose groups may have come, by their rooms' keys and in order of their
-// starts.
-fn expected_by_room(bookings: [Booking]) -> Map<Text, List<Booking>> {
-  var expected = standing_by_room(bookings)
-  for canceled in bookings.flat_map(booking => booking.late_cancellations()) {
-    expected.get_or_insert(canceled.slot.room.key, []).push(canceled)
-  }
-
-  for _, edit own in expected { own.sort_by_int(booking => booking.slot.span.start) }
-  expected
 }
 
 fn room_of(name: Name, rooms: Map<Text, Evidence>) -> read Evidence {

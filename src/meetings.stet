@@ -6,6 +6,7 @@ import ./fit { closeness, fits, max_early }
 import ./looks { Events }
 import ./rows { Name }
 import ./timeline { Span }
+import ./turns { Turn, openings }
 
 // What ties a meeting to a booking when its room and time don't. The strongest comes first.
 pub table Clue | words: Str {
@@ -42,9 +43,15 @@ spec fn never_overlap(meetings: [Meeting]) -> Bool {
   }
 }
 
-// The bookings are the room's own, in order of their starts. The canceled ones only split its use.
+// What a room's meetings so far say about whose the next one is.
+type Earlier {
+  latest: Span? = none,
+  laptops_by_booking: Map<Text, List<Name>> = Map(),  // Each booking that has met has an entry.
+}
+
+// The turns are the room's own, in order of their starts.
 // A meeting still has all its laptop's minutes, since tracing may give it another booked end.
-pub fn find(room: Name, activity: Activity, bookings: [Booking]) -> List<Meeting> {
+pub fn find(room: Name, activity: Activity, turns: [Turn]) -> List<Meeting> {
   claim never_overlap(result)
   claim every meeting in result {
     activity.events.are_more_than_looks(meeting.span, activity.tuning.min_meeting)
@@ -54,11 +61,10 @@ pub fn find(room: Name, activity: Activity, bookings: [Booking]) -> List<Meeting
   claim every meeting in result { meeting.room == room }
 
   periods = activity.periods()
-  nearby = bookings_during(periods, bookings)
-  var meetings = List<Meeting>(), laptops_by_booking = Map<Text, List<Name>>()
-  var previous: Span? = none
+  nearby = turns_during(periods, turns)
+  var meetings = List<Meeting>(), earlier = Earlier {}
   for at, period in periods {
-    holder = holder_of(period, activity, nearby[at], previous, laptops_by_booking)
+    holder = holder_of(period, activity, nearby[at], earlier)
     parts = changeovers.split(period, nearby[at], holder, activity)
     for part_at, part in parts {
       invariant every done in meetings {
@@ -67,21 +73,18 @@ pub fn find(room: Name, activity: Activity, bookings: [Booking]) -> List<Meeting
 
       span = activity.meeting_in(part.span) else continue
       laptops = laptops_in(activity, span)
-      booking = booking_for(
-        span,
-        laptops,
-        nearby[at],
-        previous,
-        laptops_by_booking,
-        part.handed_to,
-        may_resume: not part.opens_canceled_slot,
-      )
+      booking = booking_for(span, laptops, part, nearby[at], earlier)
       is_handed_over = at > 0 and periods[at - 1].end == part.span.start
-      changeover: List<Sign> = if is_handed_over { [:new_laptop] } else { part.opened_by }
+      changeover: List<Sign> = if is_handed_over {
+        [:new_laptop]
+      } else {
+        part.opened_by?.signs else []
+      }
+
       meeting = Meeting { room, span, changeover, laptops, booking }
-      previous = meeting.listed_span(activity) else continue
+      earlier.latest = meeting.listed_span(activity) else continue
       if booking is some(held) {
-        laptops_by_booking.get_or_insert(held.id, []).extend(laptops)
+        earlier.laptops_by_booking.get_or_insert(held.id, []).extend(laptops)
       }
 
       meetings.push(meeting)
@@ -91,68 +94,54 @@ pub fn find(room: Name, activity: Activity, bookings: [Booking]) -> List<Meeting
   meetings
 }
 
-// `laptops_by_booking` has an entry for each booking that has had a meeting already.
+// The span and the laptops are those of the part's meeting.
 fn booking_for(
   span: Span,
   laptops: [Name],
-  bookings: [Booking],
-  previous_meeting: Span?,
-  laptops_by_booking: Map<Text, List<Name>>,
-  handed_to: Text? = none,
-  may_resume: Bool = true,  // People who took a canceled slot over aren't back from a break.
+  part: Part,
+  turns: [Turn],
+  earlier: Earlier,
 ) -> Booking? {
-  bookings
-    .filter(
-      booking => not booking.is_canceled and match laptops_by_booking.get(booking.id) {
-        some(earlier_laptops) =>
-          may_resume and resumes(span, laptops, booking.slot.span, earlier_laptops)
-        none => fits(span, what_is_left(booking.slot.span, previous_meeting))
-      }
-    )
+  may_resume = part.opened_by?.next?.may_open_with_resumed_meeting() else true
+  turns
+    .filter_map(turn => turn.booking())
+    .filter(booking => may_resume or not earlier.laptops_by_booking.has(booking.id))
+    .filter(booking => suits(span, laptops, booking, earlier))
     .min_by(booking => {
       // After a wait or a break, a group that overruns may be nearer to the next slot's start.
       slot = booking.slot.span
-      came_later = handed_to == booking.id or span.start < slot.start - max_early
-      (came_later, closeness(span, slot))
+      followed_it = part.closed_by?.next is some(next) and next.is_for(booking)
+      (followed_it or span.start < slot.start - max_early, closeness(span, slot))
     })
 }
 
-// Returns the booking whose group begins the period, going by the use until that booking ends.
-fn holder_of(
-  period: Span,
-  activity: Activity,
-  bookings: [Booking],
-  previous_meeting: Span?,
-  laptops_by_booking: Map<Text, List<Name>>,
-) -> Booking? {
-  // If another booking is about to begin, this may be its group coming early.
-  about_to_begin = bookings.filter(next => 0 < next.slot.span.start - period.start <= max_early)
-  if about_to_begin.any(next => not next.is_canceled) { return none }
-
-  bookings
-    .filter(booking => booking.slot.span.start <= period.start)
-    .filter_map(booking => {
-      // So may it be a canceled one's, unless all of the use would go to the earlier booking.
-      end = if about_to_begin.is_empty() {
-        min(period.end, booking.slot.span.end)
-      } else {
-        period.end
-      }
-
-      opening = Span { start: period.start, end }
-      laptops = laptops_in(activity, opening)
-      booking_for(opening, laptops, [booking], previous_meeting, laptops_by_booking)
-    })
-    .min_by(booking => closeness(period, booking.slot.span))
+// Says whether this use could be the booking's first meeting, or a later one if it has met.
+fn suits(span: Span, laptops: [Name], booking: Booking, earlier: Earlier) -> Bool {
+  match earlier.laptops_by_booking.get(booking.id) {
+    some(earlier_laptops) => resumes(span, laptops, booking.slot.span, earlier_laptops)
+    none => fits(span, what_is_left(booking.slot.span, earlier.latest))
+  }
 }
 
-// Returns, for each of the ordered periods, the bookings that overlap it.
-fn bookings_during(periods: [Span], bookings: [Booking]) -> List<List<Booking>> {
-  var nearby = List.filled(periods.size, List<Booking>())
-  for booking in bookings {
-    first = periods.partition_point(period => period.end <= booking.slot.span.start)
-    last = periods.partition_point(period => period.start < booking.slot.span.end)
-    for at in first..last { nearby[at].push(booking) }
+// Returns the turn whose group begins the period.
+fn holder_of(period: Span, activity: Activity, turns: [Turn], earlier: Earlier) -> Turn? {
+  from turns
+
+  openings(period, turns)
+    .filter_map(((turn, opening)) => {
+      booking = try turn.booking()
+      if suits(opening, laptops_in(activity, opening), booking, earlier) { turn } else { none }
+    })
+    .min_by(turn => closeness(period, turn.slot.span))
+}
+
+// Returns, for each of the ordered periods, the turns that overlap it.
+fn turns_during(periods: [Span], turns: [Turn]) -> List<List<Turn>> {
+  var nearby = List.filled(periods.size, List<Turn>())
+  for turn in turns {
+    first = periods.partition_point(period => period.end <= turn.slot.span.start)
+    last = periods.partition_point(period => period.start < turn.slot.span.end)
+    for at in first..last { nearby[at].push(turn) }
   }
 
   nearby

@@ -7,9 +7,15 @@ import ./tuning { Tuning }
 fn found(bookings: Str, motion: Str, sessions: Str = "") -> Text {
   activity =
     Activity(helpers.motion(motion), helpers.sessions(sessions), Timeline.of([]), Tuning {})
-  booked = helpers.bookings(bookings)
-    .map(booking => Booking { ..booking, is_canceled: booking.id.starts_with("x") })
-  find(Name("Oak"), activity, booked)
+  var booked = helpers.bookings(bookings)
+  for edit booking in booked {
+    if booking.id.starts_with("x") {
+      booking.is_canceled = true
+      booking.canceled_at = booking.slot.span.start + 1
+    }
+  }
+
+  find(Name("Oak"), activity, turns.by_room(booked).values().flat_map(own => own))
     .filter_map(
       meeting => "{meeting.booking?.id else "walk-in"} {clocks(try meeting.listed_span(activity))}"
     )

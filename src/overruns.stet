@@ -117,7 +117,7 @@ fn displaced_from(
 
   // Once its organizer's laptop is on the display, a group has the room, even in a slot that it
   // gave up.
-  arrived = arrivals.of(next, slot) else slot.span.end
+  arrived = arrivals.of(next.organizer, slot) else slot.span.end
   if arrived <= slot.span.start { return none }
   waited = Span { start: slot.span.start, end: arrived }
   lost = try minutes_taken(overrun.meeting.span, overrun.booking.slot.span, waited, grace)
