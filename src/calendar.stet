@@ -5,8 +5,22 @@ import ./timeline { Minute, Span, minute_from, minute_of }
 
 pub data Slot { room: Name, span: Span }
 
-// A slot that a booking held until it was changed or canceled.
-pub data FormerSlot { slot: Slot, until: Minute, was_canceled: Bool = false }
+pub type Status =
+  | standing
+  | canceled(at: Minute?)  // Someone canceled it, whether or not it was released too.
+  | released(at: Minute)   // Only the room's panel gave it up.
+
+// Returns none if it stands, or if its cancellation has no time.
+pub fn Status.given_up_at(self) -> Minute? {
+  match self {
+    :standing => none
+    :canceled(at) => at
+    :released(at) => at
+  }
+}
+
+// A slot that a booking held until it was moved, or else canceled or released.
+pub data FormerSlot { slot: Slot, until: Minute, was_moved: Bool = true }
 
 // A single meeting, or one occurrence of a series.
 pub data Booking {
@@ -15,9 +29,7 @@ pub data Booking {
   title: Text,
   organizer: Name? = none,
   series: Text? = none,
-  is_canceled: Bool = false,    // A release by the room's panel cancels it too.
-  is_released: Bool = false,    // Only the panel canceled it.
-  canceled_at: Minute? = none,  // This is none if it stands, or if its cancellation has no time.
+  status: Status = :standing,
   former_slots: List<FormerSlot> = [],
 }
 
@@ -31,9 +43,8 @@ pub spec fn have_distinct_ids(bookings: [Booking]) -> Bool {
   }
 }
 
-type Status = standing | canceled | released
-
-type Version { booking: Booking, status: Status, changed_at: Moment?, line: Int }
+// One row of the calendar. Its booking has just what that row says.
+type Version { booking: Booking, changed_at: Moment?, line: Int }
 
 // Returns the latest version of each booking, in order of their starts.
 pub fn read(text: Str, local_zone: zone.Zone) -> List<Booking> {
@@ -60,47 +71,56 @@ fn read_version(row: Row) -> Version {
 
   id = row.required("booking")
   room = Name(row.required("room"))
-  status = read_status(row)
+  (status, changed_at) = read_change(row)
   booking = Booking {
     id,
     slot: Slot { room, span: Span { start: minute_of(start), end: minute_from(end) } },
     title: row.optional("title") else id,
     organizer: row.optional("organizer").map(name => Name(name)),
     series: row.optional("series"),
-    is_canceled: status is not :standing,
+    status,
   }
 
-  changed_at = if row.optional("changed_at") is none { none } else { row.time("changed_at") }
-  if status is :released and changed_at is none {
-    fail row.bad("status is released, but changed_at doesn't say when")
-  }
-
-  Version { booking, status, changed_at, line: row.line() }
+  Version { booking, changed_at, line: row.line() }
 }
 
-fn read_status(row: Row) -> Status {
-  status = row.optional("status") else return :standing
-  match status.lower_ascii() {
-    "confirmed" | "tentative" => :standing
-    "canceled" | "cancelled" => :canceled
-    "released" => :released
-    else =>
-      fail row.bad("status is \"{status}\", and not confirmed, tentative, canceled or released")
+// Returns the row's status, and when it was changed.
+fn read_change(row: Row) -> (Status, Moment?) {
+  word = row.optional("status") else "confirmed"
+  match word.lower_ascii() {
+    "confirmed" | "tentative" => (:standing, read_changed_at(row))
+    "canceled" | "cancelled" => {
+      changed_at = read_changed_at(row)
+      (:canceled(changed_at.map(moment => minute_of(moment))), changed_at)
+    }
+    "released" => {
+      changed_at = read_changed_at(row)
+        else fail row.bad("status is released, but changed_at doesn't say when")
+      (:released(minute_of(changed_at)), changed_at)
+    }
+    else => fail row.bad("status is \"{word}\", and not confirmed, tentative, canceled or released")
   }
 }
+
+fn read_changed_at(row: Row) -> Moment? {
+  if row.optional("changed_at") is none { none } else { row.time("changed_at") }
+}
+
+fn Version.stands(self) -> Bool { @booking.status is :standing }
 
 // Orders a booking's versions. Where the file leaves it open, a cancellation comes last.
 fn Version.rank(self) -> (Int, Bool) {
-  undated = if @booking.is_canceled { Int.max_value() } else { Int.min_value() }
-  (@changed_at.map(moment => moment.micros()) else undated, @booking.is_canceled)
+  undated = if @stands() { Int.min_value() } else { Int.max_value() }
+  (@changed_at.map(moment => moment.micros()) else undated, not @stands())
 }
 
-// Returns the booking with its names reduced to their keys, so that it can be compared.
+// Returns the booking as versions are compared: by its names' keys, and by whether it stands.
 fn Version.content(self) -> Booking {
   Booking {
     ..@booking,
     slot: Slot { ..@booking.slot, room: Name(@booking.slot.room.key) },
     organizer: @booking.organizer.map(organizer => Name(organizer.key)),
+    status: if @stands() { :standing } else { :canceled(none) },
   }
 }
 
@@ -111,7 +131,7 @@ fn Version.spelling(self) -> (Str, Str) {
 
 // The booking stood again after this version.
 spec fn Version.is_undone(self, versions: [Version]) -> Bool {
-  any later in versions { not later.booking.is_canceled and later.rank() > @rank() }
+  any later in versions { later.booking.status is :standing and later.rank() > @rank() }
 }
 
 fn replay(unordered: [Version]) -> Booking {
@@ -122,10 +142,8 @@ fn replay(unordered: [Version]) -> Booking {
   // No release, before or after it, hides a cancellation that someone made.
   claim if succeeds {
     every version in unordered {
-      if version.booking.is_canceled
-          and version.status is not :released
-          and not version.is_undone(unordered) {
-        result.is_canceled and not result.is_released
+      if version.booking.status is :canceled(_) and not version.is_undone(unordered) {
+        result.status is :canceled(_)
       }
     }
   }
@@ -145,21 +163,24 @@ fn replay(unordered: [Version]) -> Booking {
       }
     }
 
-    gave_up_slot = now.is_canceled or now.slot != was.slot
-    if gave_up_slot and not was.is_canceled and later.changed_at is some(changed_at) {
+    gave_up_slot = not later.stands() or now.slot != was.slot
+    if gave_up_slot and earlier.stands() and later.changed_at is some(changed_at) {
       former_slots.push(FormerSlot {
         slot: earlier.booking.slot,
         until: minute_of(changed_at),
-        was_canceled: now.is_canceled,
+        was_moved: later.stands(),
       })
     }
   }
 
-  // Further rows for a booking that's canceled already don't cancel it again.
-  last_standing = versions.find_last_where(version => not version.booking.is_canceled) else -1
-  cancellations = versions[last_standing + 1..]
-  canceled_at = cancellations.first()?.changed_at.map(moment => minute_of(moment))
-  is_released =
-    not cancellations.is_empty() and cancellations.all(version => version.status is :released)
-  Booking { ..versions[versions.size - 1].booking, is_released, canceled_at, former_slots }
+  Booking { ..versions[versions.size - 1].booking, status: status_after(versions), former_slots }
+}
+
+// The versions are in order. Further rows for a booking that's been given up don't change when.
+fn status_after(versions: [Version]) -> Status {
+  last_standing = versions.find_last_where(version => version.stands()) else -1
+  since = versions[last_standing + 1..]
+  first = since.first()?.booking.status else return :standing
+  is_canceled = since.any(version => version.booking.status is :canceled(_))
+  if is_canceled { :canceled(first.given_up_at()) } else { first }
 }

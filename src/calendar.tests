@@ -21,14 +21,15 @@ test "the latest change wins, wherever it is in the file" {
 }
 
 test "a cancellation wins a tie, and one with no time is final" {
-  changed_at = each("1970-01-01 08:00", "")
+  (changed_at, status) =
+    each(("1970-01-01 08:00", Status.canceled(at("8:00"))), ("", Status.canceled(none)))
   bookings = bookings_of(["a,Oak,Cancelled,{changed_at}", "a,Oak,,1970-01-01 08:00"])
-  expect bookings.map(booking => booking.is_canceled) == [true]
+  expect bookings.map(booking => booking.status) == [status]
 }
 
 test "a canceled booking can be restored" {
   bookings = bookings_of(["a,Oak,canceled,1970-01-01 07:00", "a,Oak,,1970-01-01 08:00"])
-  expect bookings.map(booking => booking.is_canceled) == [false]
+  expect bookings.map(booking => booking.status) == [:standing]
 }
 
 test "a booking is canceled at the first such row since it last stood" {
@@ -38,9 +39,9 @@ test "a booking is canceled at the first such row since it last stood" {
     "a,Oak,canceled,1970-01-01 08:00:59",
     "a,Oak,canceled,1970-01-01 11:00",
   ]
-  expect bookings_of(lines)[0].canceled_at == at("8:00")
-  expect bookings_of(lines[..2])[0].canceled_at is none
-  expect bookings_of(lines[..2] + ["a,Oak,canceled,"])[0].canceled_at is none
+  expect bookings_of(lines)[0].status == :canceled(at("8:00"))
+  expect bookings_of(lines[..2])[0].status == :standing
+  expect bookings_of(lines[..2] + ["a,Oak,canceled,"])[0].status == :canceled(none)
 }
 
 test "a release cancels at the first of several such rows, and gives up the slot" {
@@ -49,24 +50,25 @@ test "a release cancels at the first of several such rows, and gives up the slot
     "a,Oak,,",
     "a,Oak,RELEASED,1970-01-01 09:10:59",
   ]) else panic("there's one booking")
-  expect (booking.is_canceled, booking.is_released, booking.canceled_at) == (true, true, at("9:10"))
+  expect booking.status == :released(at("9:10"))
   expect booking.former_slots
-    == [FormerSlot { slot: booking.slot, until: at("9:10"), was_canceled: true }]
+    == [FormerSlot { slot: booking.slot, until: at("9:10"), was_moved: false }]
 }
 
 test "a release wins a tie, but a later row brings the booking back" {
-  (confirmed_at, is_gone) = each(("09:10:00", true), ("09:10:01", false))
+  (confirmed_at, status) =
+    each(("09:10:00", Status.released(at("9:10"))), ("09:10:01", Status.standing))
   bookings = bookings_of(["a,Oak,released,1970-01-01 09:10", "a,Oak,,1970-01-01 {confirmed_at}"])
-  expect bookings.map(booking => (booking.is_canceled, booking.is_released)) == [(is_gone, is_gone)]
+  expect bookings.map(booking => booking.status) == [status]
 }
 
 test "a booking that someone also canceled isn't just released, unless it has stood since" {
   released = "a,Oak,released,1970-01-01 09:10"
   canceled = "a,Oak,canceled,{each("", "1970-01-01 08:00", "1970-01-01 09:10", "1970-01-01 11:00")}"
-  expect not bookings_of([canceled, released])[0].is_released
-  expect not bookings_of([released, canceled, "a,Oak,,1970-01-01 08:00"])[0].is_released
-  expect bookings_of([released, canceled, "a,Oak,tentative,1970-01-01 08:01"])[0].is_released
-    == canceled.ends_with("08:00")
+  expect bookings_of([canceled, released])[0].status is :canceled(_)
+  expect bookings_of([released, canceled, "a,Oak,,1970-01-01 08:00"])[0].status is :canceled(_)
+  restored = bookings_of([released, canceled, "a,Oak,tentative,1970-01-01 08:01"])[0]
+  expect (restored.status is :released(_)) == canceled.ends_with("08:00")
 }
 
 test "a release is refused if it has no time, or disagrees with a cancellation at the same time" {
@@ -91,7 +93,7 @@ test "an unknown status and an empty slot are refused" {
 
 test "only a cancellation cancels" {
   status = each("", "confirmed", "Tentative")
-  expect bookings_of(["a,Oak,{status},"]).map(booking => booking.is_canceled) == [false]
+  expect bookings_of(["a,Oak,{status},"]).map(booking => booking.status) == [:standing]
 }
 
 test "a slot is given up when it's canceled or changed, and only while it was held" {

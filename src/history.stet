@@ -126,7 +126,7 @@ spec fn has_meeting(booking: Booking, meetings: [Meeting]) -> Bool {
 
 // A booking that stands is called held, here or elsewhere, just if it has one of these meetings.
 spec fn Verdict.agrees_with(self, meetings: [Meeting]) -> Bool {
-  (@outcome is :held | :moved) == (not @booking.is_canceled and has_meeting(@booking, meetings))
+  (@outcome is :held | :moved) == (@booking.status is :standing and has_meeting(@booking, meetings))
 }
 
 spec fn are_verdicts_on(verdicts: [Verdict], bookings: [Booking]) -> Bool {
@@ -138,10 +138,9 @@ spec fn is_used(key: Str, minute: Int, meetings: [Meeting]) -> Bool {
   any meeting in meetings { meeting.room.key == key and meeting.span.has(minute) }
 }
 
-// Only the panel canceled it, after its first minute, and no meeting had been in its slot by then.
+// Only the panel gave it up, after its first minute, and no meeting had been in its slot by then.
 spec fn was_released_unused(booking: Booking, meetings: [Meeting]) -> Bool {
-  booking.is_released
-    and booking.canceled_at is some(release)
+  booking.status is :released(release)
     and booking.slot.span.start < release
     and every minute in booking.slot.span.start..booking.slot.span.end {
       minute >= release or not is_used(booking.slot.room.key, minute, meetings)
@@ -150,7 +149,7 @@ spec fn was_released_unused(booking: Booking, meetings: [Meeting]) -> Bool {
 
 spec fn is_booked(key: Str, minute: Int, bookings: [Booking]) -> Bool {
   any booking in bookings {
-    not booking.is_canceled and booking.slot.room.key == key and booking.slot.span.has(minute)
+    booking.status is :standing and booking.slot.room.key == key and booking.slot.span.has(minute)
   }
 }
 
@@ -194,7 +193,7 @@ pub fn rebuild(bookings: [Booking], logs: Logs, tuning: Tuning) -> History {
   claim if succeeds {
     every verdict in result.verdicts {
       (verdict.outcome is :canceled)
-        == (verdict.booking.is_canceled
+        == (verdict.booking.status is not :standing
           and not was_released_unused(verdict.booking, result.meetings))
     }
   }
@@ -202,16 +201,14 @@ pub fn rebuild(bookings: [Booking], logs: Logs, tuning: Tuning) -> History {
   // Whatever the sensors saw, a booking that someone canceled is never held against its group.
   claim if succeeds {
     every verdict in result.verdicts {
-      if verdict.booking.is_canceled and not verdict.booking.is_released {
-        verdict.outcome is :canceled
-      }
+      if verdict.booking.status is :canceled(_) { verdict.outcome is :canceled }
     }
   }
 
   // Only a minute that the sensors missed keeps any other release from being a no-show.
   claim if succeeds {
     every verdict in result.verdicts {
-      if verdict.booking.is_canceled and verdict.outcome is not :canceled | :no_show {
+      if verdict.booking.status is not :standing and verdict.outcome is not :canceled | :no_show {
         any room in result.rooms {
           room.name.key == verdict.booking.slot.room.key
             and is_partly_unseen(verdict.booking.slot.span, room.timelines.unwatched, result.span)
@@ -512,21 +509,22 @@ fn room_names(bookings: [Booking], logs: Logs) -> Map<Text, Name> {
   names
 }
 
-// Returns the bookings that aren't canceled, by their rooms' keys.
+// Returns the bookings that stand, by their rooms' keys.
 fn standing_by_room(bookings: [Booking]) -> Map<Text, List<Booking>> {
   claim every key, own in result {
     every booking in own {
-      bookings.has(booking) and not booking.is_canceled and booking.slot.room.key == key
+      bookings.has(booking) and booking.status is :standing and booking.slot.room.key == key
     }
   }
 
   claim every booking in bookings {
-    booking.is_canceled or (result.get(booking.slot.room.key) is some(own) and own.has(booking))
+    booking.status is not :standing
+      or (result.get(booking.slot.room.key) is some(own) and own.has(booking))
   }
 
   var standing = Map<Text, List<Booking>>()
   for booking in bookings {
-    if not booking.is_canceled {
+    if booking.status is :standing {
       standing.get_or_insert(booking.slot.room.key, []).push(booking)
     }
   }
@@ -549,7 +547,7 @@ fn missing_groups(
   }
 
   bookings
-    .filter(booking => not booking.is_canceled and not attended.has(booking.id))
+    .filter(booking => booking.status is :standing and not attended.has(booking.id))
     .map(booking => Missing {
       booking,
       was_room_taken: room_of(booking.slot.room, rooms).was_taken(booking.slot.span),
@@ -580,11 +578,12 @@ fn judge_all(
 
   claim every verdict in result {
     (verdict.outcome is :canceled)
-      == (verdict.booking.is_canceled and not was_released_unused(verdict.booking, found))
+      == (verdict.booking.status is not :standing
+        and not was_released_unused(verdict.booking, found))
   }
 
   claim every verdict in result {
-    if verdict.booking.is_canceled and verdict.outcome is not :canceled | :no_show {
+    if verdict.booking.status is not :standing and verdict.outcome is not :canceled | :no_show {
       rooms.get(verdict.booking.slot.room.key) is some(room)
         and is_partly_unseen(verdict.booking.slot.span, room.unwatched, logged)
     }
@@ -606,7 +605,7 @@ fn judge_all(
     own = by_booking.swap_remove(booking.id) else []
     outcome = outcomes.judge(booking, own, room_of(booking.slot.room, rooms), walk_ins, logged)
     prove (outcome is :canceled)
-      == (booking.is_canceled and not was_released_unused(booking, found))
+      == (booking.status is not :standing and not was_released_unused(booking, found))
     met_before_canceling = walk_ins.met_before_canceling(booking)
     verdicts.push(Verdict { booking, outcome, meetings: own, met_before_canceling })
   }

@@ -9,10 +9,7 @@ fn found(bookings: Str, motion: Str, sessions: Str = "") -> Text {
     Activity(helpers.motion(motion), helpers.sessions(sessions), Timeline.of([]), Tuning {})
   var booked = helpers.bookings(bookings)
   for edit booking in booked {
-    if booking.id.starts_with("x") {
-      booking.is_canceled = true
-      booking.canceled_at = booking.slot.span.start + 1
-    }
+    if booking.id.starts_with("x") { booking.status = :canceled(booking.slot.span.start + 1) }
   }
 
   find(Name("Oak"), activity, turns.by_room(booked).values().flat_map(own => own))

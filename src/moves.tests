@@ -117,8 +117,7 @@ test "the meeting in question doesn't count toward whose a laptop is" {
 test "a canceled booking's meeting still keeps another walk-in from being the only one" {
   canceled = Booking {
     ..bookings("c@10:00-11:00", "Elm")[0],
-    is_canceled: true,
-    canceled_at: helpers.at("10:10"),
+    status: :canceled(helpers.at("10:10")),
   }
 
   booked = bookings("a@9:00-10:00 b2@10:00-11:00") + [canceled]

@@ -48,14 +48,15 @@ pub fn judge(
     }
   }
 
-  claim (result is :held | :moved) == (not booking.is_canceled and not meetings.is_empty())
-  claim (result is :canceled) == (booking.is_canceled and not room.was_empty_until_release(booking))
-  claim if booking.is_canceled and result is not :canceled | :no_show {
+  claim (result is :held | :moved) == (booking.status is :standing and not meetings.is_empty())
+  claim (result is :canceled)
+    == (booking.status is not :standing and not room.was_empty_until_release(booking))
+  claim if booking.status is not :standing and result is not :canceled | :no_show {
     is_partly_unseen(booking.slot.span, room.unwatched, logged)
   }
 
   slot = booking.slot.span
-  if booking.is_canceled {
+  if booking.status is not :standing {
     if not room.was_empty_until_release(booking) { return :canceled }
     return room.why_unseen(slot, logged) else :no_show
   }
@@ -70,11 +71,10 @@ pub fn judge(
   if room.has_stray_signs(slot) { :unclear } else { :no_show }
 }
 
-// Only the panel canceled the booking, and the room had stood empty since its slot began.
+// Only the panel gave the booking up, and the room had stood empty since its slot began.
 fn Evidence.was_empty_until_release(self, booking: Booking) -> Bool {
   slot = booking.slot.span
-  booking.is_released
-    and booking.canceled_at is some(release)
+  booking.status is :released(release)
     and slot.start < release
     and not @used.touches(Span { start: slot.start, end: min(release, slot.end) })
 }

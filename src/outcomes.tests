@@ -47,19 +47,14 @@ test "a room with no sensors, and a time with no logs, have no no-shows" {
 }
 
 test "people in a canceled slot are a walk-in" {
-  canceled = Booking { ..bookings("a@9:00-10:00")[0], is_canceled: true }
+  canceled = Booking { ..bookings("a@9:00-10:00")[0], status: :canceled(none) }
   day = rebuilt([canceled], [room("Oak", "9:00-10:00")])
   expect day.verdicts[0].outcome == :canceled
   expect day.meetings[0].booking is none
 }
 
 fn released(words: Str, clock: Str) -> List<Booking> {
-  bookings(words).map(booking => Booking {
-    ..booking,
-    is_canceled: true,
-    is_released: true,
-    canceled_at: at(clock),
-  })
+  bookings(words).map(booking => Booking { ..booking, status: :released(at(clock)) })
 }
 
 test "what leaves another booking unclear, or its room taken, leaves a released one a no-show" {

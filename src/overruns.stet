@@ -31,7 +31,7 @@ spec fn Displacement.is_fair(self, grace: Int) -> Bool {
   @lost.length() > grace
     and @meeting.booking == @overran
     and @overran.id != @displaced.id
-    and ((not @displaced.is_canceled and @took_from(@displaced.slot))
+    and ((@displaced.status is :standing and @took_from(@displaced.slot))
       or any former in @displaced.former_slots {
         @took_from(former.slot) and former.until >= @overran.slot.span.end
       })
@@ -89,11 +89,14 @@ fn displacement_of(
   for former in next.former_slots {
     found = displaced_from(former.slot, next, by_room, arrivals, grace) else continue
     if found.overran.slot.span.end <= former.until <= found.meeting.span.end {
-      return Displacement { ..found, fate: if next.is_canceled { :canceled } else { :rebooked } }
+      return Displacement {
+        ..found,
+        fate: if next.status is :standing { :rebooked } else { :canceled },
+      }
     }
   }
 
-  if next.is_canceled { return none }
+  if next.status is not :standing { return none }
   found = try displaced_from(next.slot, next, by_room, arrivals, grace)
   meeting = verdict.meetings.first() else return found
   Displacement {

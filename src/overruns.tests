@@ -33,7 +33,7 @@ fn changed_at(clock: Str, is_canceled: Bool) -> List<(Text, Text, Int, Fate)> {
   var booked = bookings(back_to_back)
   booked[1].former_slots = [FormerSlot { slot: booked[1].slot, until: at(clock) }]
   if is_canceled {
-    booked[1].is_canceled = true
+    booked[1].status = :canceled(none)
   } else {
     booked[1].slot.span = helpers.span("15:00-16:00")
   }

@@ -19,7 +19,7 @@ test "an overrun's row tells the minutes over from the minutes lost, and says wh
     (false, List.filled(1, given_up("Oak", "10:12")), "rebooked"),
   )
   var booked = bookings("a@9:00-10:00 b@10:10-11:00")
-  booked[1].is_canceled = is_canceled
+  if is_canceled { booked[1].status = :canceled(none) }
   booked[1].former_slots = former_slots
   if fate == "rebooked" { booked[1].slot.span = helpers.span("15:00-16:00") }
   expect rows_of(:overruns, booked, [room("Oak", "9:00-10:20")])

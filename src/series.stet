@@ -130,7 +130,7 @@ fn if_abandoned(id: Text, verdicts: [Verdict], history: History) -> Abandoned? {
 
   upcoming = verdicts.filter(
     verdict => verdict.outcome is :outside_logs
-      and not verdict.booking.is_released
+      and verdict.booking.status is :standing
       and verdict.booking.slot.span.start >= history.span.end
   )
   Abandoned {

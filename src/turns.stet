@@ -22,7 +22,7 @@ pub fn Turn.of(booking: Booking) -> Turn {
 pub fn by_room(bookings: [Booking]) -> Map<Text, List<Turn>> {
   var rooms = Map<Text, List<Turn>>()
   for booking in bookings {
-    if not booking.is_canceled {
+    if booking.status is :standing {
       rooms.get_or_insert(booking.slot.room.key, []).push(Turn.of(booking))
     }
   }
@@ -39,12 +39,12 @@ pub fn by_room(bookings: [Booking]) -> Map<Text, List<Turn>> {
 fn given_up_late(booking: Booking) -> List<Turn> {
   var turns = List<Turn>()
   for former in booking.former_slots {
-    if former.was_canceled and former.slot.span.start < former.until {
+    if not former.was_moved and former.slot.span.start < former.until {
       turns.push(Turn { slot: former.slot, source: booking, is_given_up: true })
     }
   }
 
-  if booking.canceled_at is some(until) and booking.slot.span.start < until {
+  if booking.status.given_up_at() is some(until) and booking.slot.span.start < until {
     turns.push(Turn { slot: booking.slot, source: booking, is_given_up: true })
   }
 

@@ -54,7 +54,7 @@ pub fn WalkIns.spoken_for(self, bookings: [Booking]) -> Set<(Text, Minute)> {
 }
 
 fn WalkIns.before_canceling(self, booking: Booking) -> List<WalkIn> {
-  canceled_at = booking.canceled_at else return []
+  canceled_at = booking.status.given_up_at() else return []
   @during(booking.slot).filter(
     walk_in => walk_in.span.start < canceled_at
       and fits(walk_in.span, what_is_left(booking.slot.span, walk_in.previous_meeting))

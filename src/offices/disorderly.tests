@@ -28,14 +28,14 @@ test "the rules hold in a disorderly office" (
   var used = Set<(Text, Int)>(), booked = Set<(Text, Int)>()
   for meeting in history.meetings {
     expect meeting.span.length() >= min_meeting
-    expect meeting.booking?.is_canceled != true
+    expect meeting.booking is not some(booking) or booking.status is :standing
     for minute in meeting.span.start..meeting.span.end {
       expect not used.has((meeting.room.key, minute))
       used.add((meeting.room.key, minute))
     }
   }
 
-  for verdict in history.verdicts.filter(verdict => not verdict.booking.is_canceled) {
+  for verdict in history.verdicts.filter(verdict => verdict.booking.status is :standing) {
     slot = verdict.booking.slot
     for minute in slot.span.start..slot.span.end {
       expect verdict.outcome != :no_show or not made.offline.has((slot.room.key, minute))

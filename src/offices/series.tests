@@ -11,7 +11,7 @@ import ./tables { minute_in, number, printed }
 // Says whether a printed booking was canceled after a printed walk-in began that fits its slot.
 fn was_canceled_afterward(booking: [Text], history: History) -> Bool {
   verdict = history.verdicts.first_where(verdict => verdict.booking.id == booking[0])
-  canceled_at = verdict?.booking.canceled_at else return false
+  canceled_at = verdict?.booking.status.given_up_at() else return false
   due = minute_in(booking[3])
   end = due + number(booking[4])
   var start = due
