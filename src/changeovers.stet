@@ -8,6 +8,12 @@ import ./turns { Turn, holder_during }
 // Signs of a changeover are looked for until this many minutes after it was due.
 const max_late = 30
 
+// If the earlier group's laptop stays on past that, they count for this long after it's unplugged.
+const max_after_unplugging = 15
+
+// Use that stops within this many minutes of a booking's end is its own group's, and no walk-in.
+const longest_lingering = 15
+
 // With no sign of a changeover, use that covers this much of the next slot is that slot's meeting.
 const too_long_for_overrun = 30
 
@@ -49,13 +55,15 @@ pub fn split(period: Span, turns: [Turn], first: Turn?, activity: Activity) -> L
     holder = holder_during(Span { start: rest.start, end: next.slot.span.start }, holder, turns)
     leaving = if holder is some(own) and own.goes_before(next) { holder } else { none }
     cut = handover(period, rest, leaving, next, activity) else continue
-    cuts.append(walk_ins(period, Span { start: rest.start, end: cut.at }, holder, turns, activity))
+    cuts.append(
+      walk_in_cuts(period, Span { start: rest.start, end: cut.at }, holder, turns, activity)
+    )
     cuts.push(Cut { ..cut, next })
     rest = Span { start: cut.at, end: period.end }
     holder = next
   }
 
-  cuts.append(walk_ins(period, rest, holder_during(rest, holder, turns), turns, activity))
+  cuts.append(walk_in_cuts(period, rest, holder_during(rest, holder, turns), turns, activity))
   parts_between(period, cuts)
 }
 
@@ -139,7 +147,7 @@ fn cuts_to_try(
 }
 
 // Finds where people with no booking took over, in a span that no booked group took over.
-fn walk_ins(
+fn walk_in_cuts(
   period: Span,
   span: Span,
   owner: Turn?,
@@ -150,11 +158,11 @@ fn walk_ins(
 
   // If another booking follows at once, the signs here have been weighed for its handover.
   if owner?.booking()?.slot.span.end is some(due)
-      and span.end - due > max_early
+      and span.end - due > longest_lingering
       and not turns.any(next => due <= next.slot.span.start <= due + max_early)
       and likeliest_cut(window_of(period, span, due, activity), span, due, activity) is some(cut)
       and cut.has_evidence()
-      and activity.used_until(span, cut.at) - due > max_early {
+      and activity.used_until(span, cut.at) - due > longest_lingering {
     proposed.push(cut)
   }
 
@@ -240,7 +248,7 @@ fn window_of(period: Span, span: Span, due: Minute, activity: Activity) -> Windo
   is_new = newcomer is some(next) and not (last is some(own) and own.is_same_laptop(next))
 
   unplugged_at = last?.span.end else span.start
-  horizon = max(due + max_late, unplugged_at + max_early)
+  horizon = max(due + max_late, unplugged_at + max_after_unplugging)
   Window {
     earliest: max(max(due - max_early, unplugged_at), span.start + activity.tuning.min_meeting),
     latest: min(horizon, span.end - max(activity.tuning.min_meeting, 1)),

@@ -8,6 +8,10 @@ import ./meetings { Clue, Meeting }
 import ./rows { Name }
 import ./timeline { Minute }
 
+// For timing alone to trace a group, each end of a meeting is within this many minutes of its
+// slot's.
+const timing_tolerance = 15
+
 // A booking whose first meeting was in another room than one that it had booked.
 pub data Move {
   booking: read Booking,
@@ -113,5 +117,9 @@ fn clue_for(group: Missing, meeting: Meeting, sightings: Sightings) -> Clue? {
   }
 
   (start_offset, end_offset) = closeness(meeting.span, slot)
-  if group.was_room_taken and max(start_offset, end_offset) <= max_early { :timing } else { none }
+  if group.was_room_taken and max(start_offset, end_offset) <= timing_tolerance {
+    :timing
+  } else {
+    none
+  }
 }
