@@ -54,7 +54,7 @@ pub fn split(period: Span, turns: [Turn], first: Turn?, activity: Activity) -> L
     if next.slot.span.start <= rest.start { continue }
     holder = holder_during(Span { start: rest.start, end: next.slot.span.start }, holder, turns)
     leaving = if holder is some(own) and own.goes_before(next) { holder } else { none }
-    cut = handover(period, rest, leaving, next, activity) else continue
+    cut = cut_for(next, leaving, rest, period, activity) else continue
     cuts.append(
       walk_in_cuts(period, Span { start: rest.start, end: cut.at }, holder, turns, activity)
     )
@@ -80,88 +80,105 @@ fn parts_between(period: Span, take cuts: List<Cut>) -> List<Part> {
   parts
 }
 
-// Finds where the next booking's group took the room over from the people who began `rest`.
-fn handover(period: Span, rest: Span, owner: Turn?, next: Turn, activity: Activity) -> Cut? {
-  slot = next.slot.span
-  due = max(slot.start, owner?.slot.span.end else slot.start)
-  if due >= min(slot.end, rest.end) { return none }
-  if owner is none and due - rest.start <= max_early { return none }  // They only came early.
-
+// Use that goes on into the next turn, whose group may have taken the room over.
+type Contest {
+  rest: Span,      // This is what's left of the period, which the earlier people began.
+  slot: Span,      // This is the next turn's.
+  due: Minute,     // The calendar has the room change hands then.
+  leaving: Span?,  // This is the earlier people's slot, if they have one.
   // Someone with two bookings in a row keeps the room and the laptop, and isn't overrunning.
-  stays_on = owner is some(current) and current.shares_organizer(next)
-  contested = Span { start: rest.start, end: min(rest.end, slot.end) }
-  cuts = if stays_on {
-    [Cut { at: due, signs: [:calendar] }]
-  } else {
-    cuts_to_try(period, contested, owner, due, activity)
-  }
-
-  cuts.first_where(cut => {
-    if cut.at <= rest.start { return false }
-    if activity.meeting_in(Span { start: rest.start, end: cut.at }) is none { return false }
-
-    weighed = Span { start: rest.start, end: min(rest.end, slot.end + max_late) }
-    until = if owner is none or stays_on {
-      weighed.end
-    } else {
-      activity.used_until(weighed, cut.at)
-    }
-
-    if until <= max(due, cut.at) { return false }
-
-    // If the sensors lost sight of what followed, nothing says that it was slight or soon stopped.
-    followed = Span { start: cut.at, end: rest.end + activity.tuning.max_pause + 1 }
-    if rest.end < slot.end and activity.blind.touches(followed) { return true }
-
-    arrival = activity.meeting_in(Span { start: cut.at, end: until }) else return false
-
-    // With no sign of new people, use that soon stops is the same group overrunning.
-    left = Span { start: max(cut.at, slot.start), end: slot.end }
-    covered = arrival.overlap(left)
-    goes_on = covered >= too_long_for_overrun or 2 * covered >= left.length()
-    stays_on or cut.has_evidence() or goes_on
-  })
+  stays_on: Bool,
 }
 
-// Returns the likelier first. A new laptop may have come too soon to leave the earlier group a
-// meeting in its own slot, and the calendar then decides.
-fn cuts_to_try(
-  period: Span,
-  span: Span,
-  owner: Turn?,
-  due: Minute,
-  activity: Activity,
-) -> List<Cut> {
-  window = window_of(period, span, due, activity)
-  likeliest = likeliest_cut(window, span, due, activity)
-  if window.plugged_at is none or window.latest < window.earliest {
-    return if likeliest is some(cut) { [cut] } else { [] }
+// Finds where the next turn's group took the room over from the people who began `rest`.
+fn cut_for(next: Turn, leaving: Turn?, rest: Span, period: Span, activity: Activity) -> Cut? {
+  slot = next.slot.span
+  due = max(slot.start, leaving?.slot.span.end else slot.start)
+  if due >= min(slot.end, rest.end) { return none }
+  if leaving is none and due - rest.start <= max_early { return none }  // They only came early.
+
+  stays_on = leaving is some(own) and own.shares_organizer(next)
+  contest = Contest { rest, slot, due, leaving: leaving?.slot.span, stays_on }
+  contest.cuts_to_try(period, activity).first_where(
+    cut => has_meeting_before(cut, rest, activity) and contest.has_next_group_after(cut, activity)
+  )
+}
+
+// Returns the likelier first.
+fn Contest.cuts_to_try(self, period: Span, activity: Activity) -> List<Cut> {
+  if @stays_on { return [Cut { at: @due, signs: [:calendar] }] }
+
+  contested = Span { start: @rest.start, end: min(@rest.end, @slot.end) }
+  window = window_of(period, contested, @due, activity) else return []
+  by_calendar = window.cut_by_calendar()
+  by_signs = window.cut_by_signs(activity) else return [by_calendar]
+
+  // The next group's laptop never prevents the split that the calendar would make without it.
+  if window.plugged_at is none { return [by_signs] }
+  if @is_too_soon(by_signs) { [by_calendar, by_signs] } else { [by_signs, by_calendar] }
+}
+
+// The cut would leave the earlier group no meeting in its own slot.
+fn Contest.is_too_soon(self, cut: Cut) -> Bool {
+  @leaving is some(own)
+    and @rest.start < cut.at < @due
+    and not shares_half(Span { start: @rest.start, end: cut.at }, own)
+}
+
+fn has_meeting_before(cut: Cut, span: Span, activity: Activity) -> Bool {
+  span.start < cut.at and activity.meeting_in(Span { start: span.start, end: cut.at }) is not none
+}
+
+// Says whether what follows the cut is taken for the next turn's meeting.
+fn Contest.has_next_group_after(self, cut: Cut, activity: Activity) -> Bool {
+  use_after = @use_after(cut, activity) else return false
+  if @is_lost_from_sight(cut, activity) { return true }
+
+  meeting = activity.meeting_in(use_after) else return false
+  @stays_on or cut.has_evidence() or @outlasts_overrun(meeting, cut)
+}
+
+// Returns none if the use stops before the next turn is due. A laptop that another booking's group
+// left behind is no use.
+fn Contest.use_after(self, cut: Cut, activity: Activity) -> Span? {
+  weighed = Span { start: @rest.start, end: min(@rest.end, @slot.end + max_late) }
+  until = if @leaving is none or @stays_on {
+    weighed.end
+  } else {
+    activity.used_until(weighed, cut.at)
   }
 
-  by_calendar = calendar_cut(due.clamp(window.earliest, window.latest), window.unplugged_at, due)
-  by_signs = likeliest else return [by_calendar]
-  is_too_soon = owner is some(own)
-    and span.start < by_signs.at < due
-    and not shares_half(Span { start: span.start, end: by_signs.at }, own.slot.span)
-  if is_too_soon { [by_calendar, by_signs] } else { [by_signs, by_calendar] }
+  if until > max(@due, cut.at) { Span { start: cut.at, end: until } } else { none }
+}
+
+// If the sensors lost sight of what followed, nothing says that it was slight or soon stopped.
+fn Contest.is_lost_from_sight(self, cut: Cut, activity: Activity) -> Bool {
+  followed = Span { start: cut.at, end: @rest.end + activity.tuning.max_pause + 1 }
+  @rest.end < @slot.end and activity.blind.touches(followed)
+}
+
+// With no sign of new people, use that soon stops is the same group overrunning.
+fn Contest.outlasts_overrun(self, meeting: Span, cut: Cut) -> Bool {
+  left = Span { start: max(cut.at, @slot.start), end: @slot.end }
+  covered = meeting.overlap(left)
+  covered >= too_long_for_overrun or 2 * covered >= left.length()
 }
 
 // Finds where people with no booking took over, in a span that no booked group took over.
 fn walk_in_cuts(
   period: Span,
   span: Span,
-  owner: Turn?,
+  holder: Turn?,
   turns: [Turn],
   activity: Activity,
 ) -> List<Cut> {
   var proposed = List<Cut>()
 
-  // If another booking follows at once, the signs here have been weighed for its handover.
-  if owner?.booking()?.slot.span.end is some(due)
+  // If another booking follows at once, the signs here have been weighed for its changeover.
+  if holder?.booking()?.slot.span.end is some(due)
       and span.end - due > longest_lingering
       and not turns.any(next => due <= next.slot.span.start <= due + max_early)
-      and likeliest_cut(window_of(period, span, due, activity), span, due, activity) is some(cut)
-      and cut.has_evidence()
+      and window_of(period, span, due, activity)?.cut_by_signs(activity) is some(cut)
       and activity.used_until(span, cut.at) - due > longest_lingering {
     proposed.push(cut)
   }
@@ -180,9 +197,8 @@ fn walk_in_cuts(
 
   var cuts = List<Cut>(), rest = span
   for cut in proposed.sorted_by(cut => cut.at) {
-    if cut.at <= rest.start { continue }
+    if not has_meeting_before(cut, rest, activity) { continue }
     after = Span { start: cut.at, end: span.end }
-    if activity.meeting_in(Span { start: rest.start, end: cut.at }) is none { continue }
     if activity.meeting_in(after) is none { continue }
     cuts.push(cut)
     rest = after
@@ -196,51 +212,20 @@ fn Cut.has_evidence(self) -> Bool {
   @signs.any(sign => sign is :new_laptop | :lull | :rush | :outage)
 }
 
-// Returns the minute near `due` with the most signs of a changeover. Of several it takes the
-// nearest, so that nobody is said to overrun for longer than the sensors show.
-fn likeliest_cut(window: Window, span: Span, due: Minute, activity: Activity) -> Cut? {
-  earliest = window.earliest
-
-  // A group has left once another's laptop is on the display.
-  latest = min(window.latest, window.plugged_at else window.latest)
-  lulls = activity.lulls_in(span)
-  var cuts = List<Cut>()
-  for at in earliest..=latest {
-    var signs = List<Sign>()
-    if window.plugged_at is some(plugged) and plugged <= window.horizon { signs.push(:new_laptop) }
-    if lulls.any(lull => lull.start <= at <= lull.end) { signs.push(:lull) }
-    if activity.rushes.touches(Span { start: at - 1, end: at + 1 }) { signs.push(:rush) }
-    cuts.push(Cut { at, signs })
-  }
-
-  best = try cuts.min_by(cut => (-cut.signs.size, (cut.at - due).abs()))
-
-  // An outage may have hidden an earlier changeover, or be all that there is to this lull.
-  lull = lulls.first_where(lull => lull.start <= best.at <= lull.end)
-  weighed_until = if best.has_evidence() { lull?.end else best.at } else { latest }
-  if activity.blind.touches(Span { start: earliest - 1, end: weighed_until + 1 }) {
-    at = min(best.at, max(due, earliest))
-    return Cut { at, signs: cuts[at - earliest].signs + [:outage] }
-  }
-
-  if best.has_evidence() { best } else { calendar_cut(best.at, window.unplugged_at, due) }
-}
-
-fn calendar_cut(at: Minute, unplugged_at: Minute, due: Minute) -> Cut {
-  Cut { at, signs: if unplugged_at > due { [:unplugged] } else { [:calendar] } }
-}
-
-// When a changeover could have been. A group hasn't left while its laptop is on the display.
+// When a changeover that was due in some use could have been.
 type Window {
-  earliest: Int,
-  latest: Int,   // This leaves room for a meeting after it.
-  horizon: Int,  // No later sign counts.
+  span: Span,  // This is that use.
+  due: Minute,
+  earliest: Int,  // A group hasn't left while its laptop is on the display.
+  latest: Int,    // This leaves room for a meeting after it.
+  horizon: Int,   // No later sign counts.
   unplugged_at: Minute,
   // This is when a new laptop was connected, which is taken for the next group's.
   plugged_at: Minute?,
 }
 
-fn window_of(period: Span, span: Span, due: Minute, activity: Activity) -> Window {
+// Returns none if there's no minute in which it could have been.
+fn window_of(period: Span, span: Span, due: Minute, activity: Activity) -> Window? {
   sessions = activity.sessions_in(Span { start: period.start, end: span.end })
   last_at = sessions.find_last_where(session => is_earlier_groups(session, due))
   last = last_at.map(at => sessions[at])
@@ -249,15 +234,51 @@ fn window_of(period: Span, span: Span, due: Minute, activity: Activity) -> Windo
 
   unplugged_at = last?.span.end else span.start
   horizon = max(due + max_late, unplugged_at + max_after_unplugging)
-  Window {
-    earliest: max(max(due - max_early, unplugged_at), span.start + activity.tuning.min_meeting),
-    latest: min(horizon, span.end - max(activity.tuning.min_meeting, 1)),
-    horizon,
-    unplugged_at,
-    plugged_at: if is_new { newcomer?.span.start } else { none },
-  }
+  earliest = max(max(due - max_early, unplugged_at), span.start + activity.tuning.min_meeting)
+  latest = min(horizon, span.end - max(activity.tuning.min_meeting, 1))
+  if latest < earliest { return none }
+
+  plugged_at = if is_new { newcomer?.span.start } else { none }
+  Window { span, due, earliest, latest, horizon, unplugged_at, plugged_at }
 }
 
 fn is_earlier_groups(session: Session, due: Minute) -> Bool {
   session.span.start < due - max_early or session.span.middle() <= due
+}
+
+// Returns the cut that's nearest to the booked time, whatever the signs.
+fn Window.cut_by_calendar(self) -> Cut {
+  Cut {
+    at: @due.clamp(@earliest, @latest),
+    signs: if @unplugged_at > @due { [:unplugged] } else { [:calendar] },
+  }
+}
+
+// Returns the minute with the most signs of a changeover, or none if there's no sign and no outage.
+// Of several it takes the nearest to the booked time, so that nobody is said to overrun for longer
+// than the sensors show.
+fn Window.cut_by_signs(self, activity: Activity) -> Cut? {
+  // A group has left once another's laptop is on the display.
+  latest = min(@latest, @plugged_at else @latest)
+  lulls = activity.lulls_in(@span)
+  var cuts = List<Cut>()
+  for at in @earliest..=latest {
+    var signs = List<Sign>()
+    if @plugged_at is some(plugged) and plugged <= @horizon { signs.push(:new_laptop) }
+    if lulls.any(lull => lull.start <= at <= lull.end) { signs.push(:lull) }
+    if activity.rushes.touches(Span { start: at - 1, end: at + 1 }) { signs.push(:rush) }
+    cuts.push(Cut { at, signs })
+  }
+
+  best = try cuts.min_by(cut => (-cut.signs.size, (cut.at - @due).abs()))
+
+  // An outage may have hidden an earlier changeover, or be all that there is to this lull.
+  lull = lulls.first_where(lull => lull.start <= best.at <= lull.end)
+  weighed_until = if best.has_evidence() { lull?.end else best.at } else { latest }
+  if activity.blind.touches(Span { start: @earliest - 1, end: weighed_until + 1 }) {
+    at = min(best.at, max(@due, @earliest))
+    return Cut { at, signs: cuts[at - @earliest].signs + [:outage] }
+  }
+
+  if best.has_evidence() { best } else { none }
 }
