@@ -10,9 +10,10 @@ import ./moves { Missing }
 import ./outcomes { Evidence, Outcome, is_partly_unseen }
 import ./rows { Name }
 import ./sensors { Logs, RoomLog }
-import ./timeline { Minute, Span, Timeline, any_has, forever }
+import ./timeline { Minute, Span, Timeline, forever }
 import ./tuning { Tuning }
 import ./turns { Turn }
+import ./usage { Usage, is_used }
 import ./walk_ins { WalkIns }
 
 pub data Verdict {
@@ -132,10 +133,6 @@ spec fn Verdict.agrees_with(self, meetings: [Meeting]) -> Bool {
 spec fn are_verdicts_on(verdicts: [Verdict], bookings: [Booking]) -> Bool {
   verdicts.size == bookings.size
     and every at, verdict in verdicts { verdict.booking == bookings[at] }
-}
-
-spec fn is_used(key: Str, minute: Int, meetings: [Meeting]) -> Bool {
-  any meeting in meetings { meeting.room.key == key and meeting.span.has(minute) }
 }
 
 // Only the panel gave it up, after its first minute, and no meeting had been in its slot by then.
@@ -259,8 +256,9 @@ pub fn rebuild(bookings: [Booking], logs: Logs, tuning: Tuning) -> History {
   arrivals = Arrivals(logs)
   var evidence = gather_evidence(names, logs, tuning)
   listed = list_meetings(names, bookings, arrivals, edit evidence)
-  rooms = accounts(names, bookings, evidence)
-  verdicts = judge_all(bookings, listed, evidence, span)
+  usage = Usage(listed)
+  rooms = accounts(names, bookings, evidence, usage)
+  verdicts = judge_all(bookings, listed, evidence, usage, span)
   prove every verdict in verdicts {
     if verdict.outcome is :no_show {
       every minute in verdict.booking.slot.span.start..verdict.booking.slot.span.end {
@@ -273,7 +271,6 @@ pub fn rebuild(bookings: [Booking], logs: Logs, tuning: Tuning) -> History {
   History { span, meetings: listed, verdicts, rooms, arrivals, tuning }
 }
 
-// No room has been used yet, in what this returns.
 fn gather_evidence(names: Map<Text, Name>, logs: Logs, tuning: Tuning) -> Map<Text, Evidence> {
   claim are_from_logs(result, logs, tuning)
 
@@ -283,13 +280,13 @@ fn gather_evidence(names: Map<Text, Name>, logs: Logs, tuning: Tuning) -> Map<Te
     log = logs.rooms.get(key) else no_sensors
     unwatched = log.unwatched(tuning.max_silence)
     activity = Activity(log.motion, displays.sessions(log.plugs), unwatched, tuning)
-    evidence[key] = Evidence { activity, used: Timeline.of([]), unwatched }
+    evidence[key] = Evidence { activity, unwatched }
   }
 
   evidence
 }
 
-// Finds and traces every room's meetings, and sets the minutes that it was used.
+// Finds and traces every room's meetings.
 fn list_meetings(
   names: Map<Text, Name>,
   bookings: [Booking],
@@ -300,24 +297,12 @@ fn list_meetings(
   claim have_same_events(rooms, old rooms)
   claim never_share_a_room(result)
   claim every meeting in result { is_listed_from(meeting, rooms) }
-  claim every key, room in rooms {
-    every minute: Int { room.used.has(minute) == is_used(key, minute, result) }
-  }
 
   expected = turns.by_room(bookings)
   loop {
     invariant have_same_events(rooms, old rooms)
 
-    found = find_meetings(names, expected, edit rooms)
-    spoken_for = WalkIns(as_listed(found, rooms)).spoken_for(bookings)
-    missing = missing_groups(bookings, found, rooms)
-    var listed = trace_and_list(found, missing, spoken_for, edit rooms)
-
-    // A traced meeting has a new booked end, so a room that it seemed to take may have been free.
-    revised = missing_groups(bookings, found, rooms)
-    if revised != missing {
-      listed = trace_and_list(found, revised, spoken_for, edit rooms)
-    }
+    listed = trace_and_list(find_meetings(names, expected, rooms), bookings, rooms)
 
     // Only now is it known whose each meeting is, and so whether it runs on past the next group's
     // arrival. No meeting is found across a handover again, so this ends.
@@ -332,31 +317,26 @@ fn list_meetings(
   }
 }
 
-// Returns the meetings before tracing, in order of their starts, and sets the minutes that they
-// use.
+// Returns the meetings before tracing, in order of their starts.
 fn find_meetings(
   names: Map<Text, Name>,
   expected: Map<Text, List<Turn>>,
-  edit rooms: Map<Text, Evidence>,
+  rooms: Map<Text, Evidence>,
 ) -> List<Meeting> {
   proved require every key, name in names { name.key == key }
-  claim have_same_events(rooms, old rooms)
   claim never_share_a_room(result)
   claim every meeting in result { is_found_in(meeting, rooms) }
 
   var found = List<Meeting>()
   for key, name in names {
-    invariant have_same_events(rooms, old rooms)
     invariant every meeting in found { is_found_in(meeting, rooms) }
     invariant every meeting in found { not _rest.has(meeting.room.key) }
     invariant never_share_a_room(found)
 
     no_turns = List<Turn>()
-    activity = room_of(name, rooms).activity
-    own = meetings.find(name, activity, expected.get(key) else no_turns)
-    used = Timeline.of(own.filter_map(meeting => meeting.listed_span(activity)))
-    rooms[key].used = used
-    found.append(own)
+    found.append(
+      meetings.find(name, room_of(name, rooms).activity, expected.get(key) else no_turns)
+    )
   }
 
   found.sort_by(meeting => (meeting.span.start, meeting.room.key[..]))
@@ -374,39 +354,30 @@ fn hand_over(handovers: [(Text, Minute)], edit rooms: Map<Text, Evidence>) {
   }
 }
 
-// Returns the meetings as they're listed, and brings the minutes that each room was used into line.
+// Traces the groups that have no meeting in their own rooms, and returns the meetings as they're
+// listed.
 fn trace_and_list(
-  take found: List<Meeting>,
-  missing: [Missing],
-  spoken_for: Set<(Text, Minute)>,
-  edit rooms: Map<Text, Evidence>,
+  found: [Meeting],
+  bookings: [Booking],
+  rooms: Map<Text, Evidence>,
 ) -> List<Meeting> {
   proved require never_share_a_room(found)
   proved require every meeting in found { is_found_in(meeting, rooms) }
   claim never_share_a_room(result)
-  claim every meeting in result {
-    is_listed_from(meeting, old rooms)
-      and any whole in old found { whole.room.key == meeting.room.key }
-  }
+  claim every meeting in result { is_listed_from(meeting, rooms) }
 
-  claim every key, _ in old rooms { rooms.has(key) }
-  claim every key, room in rooms {
-    (old rooms).get(key) is some(was) and identical(room, Evidence { ..was, used: room.used })
-  }
+  untraced = as_listed(found, rooms)
+  spoken_for = WalkIns(untraced).spoken_for(bookings)
+  missing = missing_groups(bookings, found, rooms, Usage(untraced))
+  listed = as_listed(moves.traced(found, missing, spoken_for), rooms)
 
-  claim every key, room in rooms {
-    every minute: Int { room.used.has(minute) == is_used(key, minute, result) }
+  // A traced meeting has a new booked end, so a room that it seemed to take may have been free.
+  revised = missing_groups(bookings, found, rooms, Usage(listed))
+  if revised == missing {
+    listed
+  } else {
+    as_listed(moves.traced(found, revised, spoken_for), rooms)
   }
-
-  moves.trace_groups(edit found, missing, spoken_for)
-  listed = as_listed(found, rooms)
-  used = spans_by_room(listed)
-  for key, edit room in rooms {
-    no_spans = List<Span>()
-    room.used = Timeline.of(used.get(key) else no_spans)
-  }
-
-  listed
 }
 
 fn as_listed(found: [Meeting], rooms: Map<Text, Evidence>) -> List<Meeting> {
@@ -434,42 +405,25 @@ fn as_listed(found: [Meeting], rooms: Map<Text, Evidence>) -> List<Meeting> {
   listed
 }
 
-fn spans_by_room(listed: [Meeting]) -> Map<Text, List<Span>> {
-  claim every key: Text {
-    every minute: Int {
-      (result.get(key) is some(spans) and any_has(spans, minute)) == is_used(key, minute, listed)
-    }
-  }
-
-  var by_room = Map<Text, List<Span>>()
-  for at, meeting in listed {
-    invariant every key: Text {
-      every minute: Int {
-        (by_room.get(key) is some(spans) and any_has(spans, minute))
-          == is_used(key, minute, listed[..at])
-      }
-    }
-
-    by_room.get_or_insert(meeting.room.key, []).push(meeting.span)
-  }
-
-  by_room
-}
-
 // Returns the rooms in order of their names.
 fn accounts(
   names: Map<Text, Name>,
   bookings: [Booking],
   evidence: Map<Text, Evidence>,
+  usage: Usage,
 ) -> List<Room> {
   proved require every key, name in names { name.key == key }
   claim has_no_room_twice(result)
   claim every key, _ in names { has_room(result, key) }
   claim every room in result { room.is_booked_for(bookings) }
   claim every room in result {
-    evidence.get(room.name.key) is some(seen)
-      and room.timelines.used == seen.used
-      and room.timelines.unwatched == seen.unwatched
+    evidence.get(room.name.key) is some(seen) and room.timelines.unwatched == seen.unwatched
+  }
+
+  claim every room in result {
+    every minute: Int {
+      room.timelines.used.has(minute) == usage.has(room.name.key, minute)
+    }
   }
 
   standing = standing_by_room(bookings)
@@ -485,7 +439,7 @@ fn accounts(
     seen = room_of(name, evidence)
     rooms.push(Room {
       name,
-      timelines: Timelines { used: seen.used, booked, unwatched: seen.unwatched },
+      timelines: Timelines { used: usage.in_room(name), booked, unwatched: seen.unwatched },
     })
   }
 
@@ -540,6 +494,7 @@ fn missing_groups(
   bookings: [Booking],
   found: [Meeting],
   rooms: Map<Text, Evidence>,
+  usage: Usage,
 ) -> List<Missing> {
   var attended = Set<Text>()
   for meeting in found {
@@ -550,7 +505,10 @@ fn missing_groups(
     .filter(booking => booking.status is :standing and not attended.has(booking.id))
     .map(booking => Missing {
       booking,
-      was_room_taken: room_of(booking.slot.room, rooms).was_taken(booking.slot.span),
+      was_room_taken: usage.was_taken(
+        booking.slot,
+        room_of(booking.slot.room, rooms).activity.tuning.grace,
+      ),
     })
 }
 
@@ -558,13 +516,11 @@ fn judge_all(
   bookings: [Booking],
   found: [Meeting],
   rooms: Map<Text, Evidence>,
+  usage: Usage,
   logged: Span,
 ) -> List<Verdict> {
   proved require have_distinct_ids(bookings)
-  proved require every key, room in rooms {
-    every minute: Int { room.used.has(minute) == is_used(key, minute, found) }
-  }
-
+  proved require usage.is_of(found)
   claim are_verdicts_on(result, bookings)
   claim every verdict in result { verdict.agrees_with(found) }
   claim every verdict in result {
@@ -603,7 +559,8 @@ fn judge_all(
     }
 
     own = by_booking.swap_remove(booking.id) else []
-    outcome = outcomes.judge(booking, own, room_of(booking.slot.room, rooms), walk_ins, logged)
+    outcome =
+      outcomes.judge(booking, own, room_of(booking.slot.room, rooms), usage, walk_ins, logged)
     prove (outcome is :canceled)
       == (booking.status is not :standing and not was_released_unused(booking, found))
     met_before_canceling = walk_ins.met_before_canceling(booking)

@@ -37,22 +37,24 @@ fn move_of(verdict: Verdict) -> Move? {
 // A booking that has no meeting in its own room.
 pub data Missing { booking: Booking, was_room_taken: Bool }
 
-// This holds positions in the lists that `trace_groups` is given.
+// This holds positions in the lists that `traced` is given.
 type Lead { missing: Int, meeting: Int, clue: Clue }
 
-// The meetings are in order of their starts. Each booking is given at most one. `spoken_for` has
-// the rooms' keys and the starts of the walk-ins that count as a canceled booking's meeting.
-pub fn trace_groups(
-  edit meetings: List<Meeting>,
+// Returns the meetings, which are in order of their starts, with at most one given to each missing
+// group. `spoken_for` has the rooms' keys and the starts of the walk-ins that count as a canceled
+// booking's meeting.
+pub fn traced(
+  found: [Meeting],
   missing: [Missing],
   spoken_for: Set<(Text, Minute)>,
-) {
+) -> List<Meeting> {
   // Tracing changes whose a meeting is, and never when or where it was.
-  claim meetings.size == old meetings.size
-  claim every at, meeting in meetings {
-    meeting.span == (old meetings)[at].span and meeting.room == (old meetings)[at].room
+  claim result.size == found.size
+  claim every at, meeting in result {
+    meeting.span == found[at].span and meeting.room == found[at].room
   }
 
+  var meetings = copy found
   var leads = find_leads(meetings, missing)
   leads.sort_by(
     lead => (
@@ -63,9 +65,9 @@ pub fn trace_groups(
 
   by_booking = leads.group_by(lead => lead.missing)
   by_meeting = leads.group_by(lead => lead.meeting)
-  var traced = Set<Int>()
+  var placed = Set<Int>()
   for lead in leads {
-    if traced.has(lead.missing) or meetings[lead.meeting].traced_by is not none { continue }
+    if placed.has(lead.missing) or meetings[lead.meeting].traced_by is not none { continue }
 
     // In a busy office some walk-in often begins at the right time, so a rival rules timing out.
     has_rival = by_booking.get(lead.missing)?.size != 1 or by_meeting.get(lead.meeting)?.size != 1
@@ -76,10 +78,12 @@ pub fn trace_groups(
       continue
     }
 
-    traced.add(lead.missing)
+    placed.add(lead.missing)
     meetings[lead.meeting].booking = missing[lead.missing].booking
     meetings[lead.meeting].traced_by = lead.clue
   }
+
+  meetings
 }
 
 fn find_leads(meetings: [Meeting], missing: [Missing]) -> List<Lead> {

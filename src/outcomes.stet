@@ -4,6 +4,7 @@ import ./calendar { Booking }
 import ./fit { max_early }
 import ./meetings { Meeting }
 import ./timeline { Span, Timeline }
+import ./usage { Usage }
 import ./walk_ins { WalkIns }
 
 // Walk-ins that take this many minutes of a slot may have been its own group, coming late.
@@ -21,11 +22,7 @@ pub table Outcome | words: Str {
 }
 
 // What one room's sensors showed.
-pub data Evidence {
-  activity: Activity,
-  used: Timeline,  // These are the minutes of the room's meetings.
-  unwatched: Timeline,
-}
+pub data Evidence { activity: Activity, unwatched: Timeline }
 
 // Some of the slot is outside the logs, or in an outage.
 pub spec fn is_partly_unseen(slot: Span, unwatched: Timeline, logged: Span) -> Bool {
@@ -39,6 +36,7 @@ pub fn judge(
   booking: Booking,
   meetings: [Meeting],
   room: Evidence,
+  usage: Usage,
   walk_ins: WalkIns,
   logged: Span,
 ) -> Outcome {
@@ -50,14 +48,14 @@ pub fn judge(
 
   claim (result is :held | :moved) == (booking.status is :standing and not meetings.is_empty())
   claim (result is :canceled)
-    == (booking.status is not :standing and not room.was_empty_until_release(booking))
+    == (booking.status is not :standing and not was_empty_until_release(booking, usage))
   claim if booking.status is not :standing and result is not :canceled | :no_show {
     is_partly_unseen(booking.slot.span, room.unwatched, logged)
   }
 
   slot = booking.slot.span
   if booking.status is not :standing {
-    if not room.was_empty_until_release(booking) { return :canceled }
+    if not was_empty_until_release(booking, usage) { return :canceled }
     return room.why_unseen(slot, logged) else :no_show
   }
 
@@ -65,18 +63,19 @@ pub fn judge(
     return if first.room.key == booking.slot.room.key { :held } else { :moved }
   }
 
-  if room.was_taken(slot) { return :room_taken }
+  if usage.was_taken(booking.slot, room.activity.tuning.grace) { return :room_taken }
   if room.why_unseen(slot, logged) is some(reason) { return reason }
   if walk_ins.minutes_in(booking.slot) >= doubtful_use { return :unclear }
-  if room.has_stray_signs(slot) { :unclear } else { :no_show }
+  if room.has_stray_signs(slot, usage.in_room(booking.slot.room)) { :unclear } else { :no_show }
 }
 
 // Only the panel gave the booking up, and the room had stood empty since its slot began.
-fn Evidence.was_empty_until_release(self, booking: Booking) -> Bool {
+fn was_empty_until_release(booking: Booking, usage: Usage) -> Bool {
   slot = booking.slot.span
   booking.status is :released(release)
     and slot.start < release
-    and not @used.touches(Span { start: slot.start, end: min(release, slot.end) })
+    and not usage.in_room(booking.slot.room)
+      .touches(Span { start: slot.start, end: min(release, slot.end) })
 }
 
 // Returns none if the sensors watched all of the slot.
@@ -85,16 +84,10 @@ fn Evidence.why_unseen(self, slot: Span, logged: Span) -> Outcome? {
   if @unwatched.touches(slot) { :unwatched } else { none }
 }
 
-// Other people were in the room when the slot's group would have come, so it may have turned back.
-pub fn Evidence.was_taken(self, slot: Span) -> Bool {
-  start = min(slot.start + @activity.tuning.grace, slot.end - 1)
-  @used.touches(Span { start, end: max(slot.middle(), start + 1) })
-}
-
 // Outside the room's meetings, there's too little to call a meeting, but more than a look or two.
-fn Evidence.has_stray_signs(self, slot: Span) -> Bool {
-  looks = @activity.stirs_in(slot).count(run => not @used.touches(run))
+fn Evidence.has_stray_signs(self, slot: Span, used: Timeline) -> Bool {
+  looks = @activity.stirs_in(slot).count(run => not used.touches(run))
   looks >= looks_that_add_up
     or @activity.sessions_in(Span { start: slot.start - max_early, end: slot.end })
-      .any(session => session.span.overlap(slot) > 0 and not @used.touches(session.span))
+      .any(session => session.span.overlap(slot) > 0 and not used.touches(session.span))
 }
