@@ -24,7 +24,8 @@ pub type Activity {
   pub readonly blind: Timeline,   // These are the minutes in which a sign may have been missed.
   motion: Timeline,
   sessions: List<Session>,
-  // The room is known to have changed hands at these, which are in order.
+  // By each of these, the next organizer's laptop shows that the room had passed on. They're in
+  // order.
   handovers: List<Minute> = [],
   lull: Int,  // A pause of this many minutes is unusual while this room is in use.
   pace: Int,  // Three looks keep up with the sensors if the third comes this soon after the first.
@@ -197,17 +198,25 @@ pub fn Activity.lulls_in(self, span: Span) -> List<Span> {
   lulls
 }
 
-// Ends a period here. A laptop that's on the display goes to the next one, as if plugged in anew.
-pub fn Activity.hand_over_at(edit self, minute: Minute) {
-  claim identical(@events, old @events) and @tuning == old @tuning
+// Returns the activity with a period ending at each handover. A laptop that's on the display then
+// goes to the next period, as if plugged in anew.
+pub fn Activity.with_handovers(self, unordered: [Minute]) -> Activity {
+  claim identical(result.events, @events) and result.tuning == @tuning
 
-  @handovers.insert(@handovers.partition_point(earlier => earlier < minute), minute)
-  next = @sessions.partition_point(session => session.span.start <= minute)
-  if next > 0 and @sessions[next - 1].span.start < minute < @sessions[next - 1].span.end {
-    whole = @sessions[next - 1]
-    @sessions[next - 1].span = Span { start: whole.span.start, end: minute }
-    @sessions.insert(next, Session { ..whole, span: Span { start: minute, end: whole.span.end } })
+  handovers = unordered.sorted()
+  var sessions = List<Session>()
+  for at, session in @sessions {
+    // Rounding can leave two laptops on the display in one minute, and only the later one goes on.
+    replaced_at = @sessions.get(at + 1)?.span.start else session.span.end
+    while_latest = handovers[..handovers.partition_point(minute => minute < replaced_at)]
+    for span in divided(session.span, while_latest) { sessions.push(Session { ..session, span }) }
   }
+
+  Activity { ..self, sessions, handovers }
+}
+
+pub fn Activity.is_handover(self, minute: Minute) -> Bool {
+  @handovers.get(@handovers.partition_point(earlier => earlier < minute)) == minute
 }
 
 // Returns the stretches of signs that have no long pause or handover in them. Some may be only
@@ -217,18 +226,27 @@ pub fn Activity.periods(self) -> List<Span> {
 
   var periods = List<Span>()
   for stretch in bridged(@signs.spans, @tuning.max_pause) {
-    first = @handovers.partition_point(minute => minute <= stretch.start)
-    last = @handovers.partition_point(minute => minute < stretch.end)
-    var rest = stretch
-    for minute in @handovers[first..last] {
-      periods.push(Span { start: rest.start, end: minute })
-      rest = Span { start: minute, end: stretch.end }
-    }
-
-    periods.push(rest)
+    periods.append(divided(stretch, @handovers))
   }
 
   periods
+}
+
+// Divides the span at those of the ordered minutes that are inside it.
+fn divided(whole: Span, minutes: [Minute]) -> List<Span> {
+  claim are_in_order(result)
+  claim every part in result { whole.start <= part.start and part.end <= whole.end }
+
+  first = minutes.partition_point(minute => minute <= whole.start)
+  last = minutes.partition_point(minute => minute < whole.end)
+  var parts = List<Span>(), rest = whole
+  for minute in minutes[first..last] {
+    parts.push(Span { start: rest.start, end: minute })
+    rest = Span { start: minute, end: whole.end }
+  }
+
+  parts.push(rest)
+  parts
 }
 
 spec fn has_edges_from(span: Span, spans: [Span]) -> Bool {

@@ -183,3 +183,12 @@ test "the pauses between meetings aren't part of the usual wait" {
   expect activity_of("6:00-9:00/15 9:00-9:20 9:23-9:40").lulls_in(span("9:00-9:40"))
     == [span("9:20-9:23")]
 }
+
+test "a handover ends a period, and only the latest laptop goes on to the next" {
+  laptops = helpers.sessions("ann@9:00-10:01 bo@10:00-11:00")
+  activity = Activity(helpers.motion("9:00-11:00"), laptops, Timeline.of([]), Tuning {})
+    .with_handovers([helpers.at("10:30"), helpers.at("10:00")])
+  expect activity.periods() == [span("9:00-10:00"), span("10:00-10:30"), span("10:30-11:00")]
+  expect activity.sessions == helpers.sessions("ann@9:00-10:01 bo@10:00-10:30 bo@10:30-11:00")
+  expect activity.periods().map(period => activity.is_handover(period.start)) == [false, true, true]
+}

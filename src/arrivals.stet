@@ -86,9 +86,9 @@ pub fn Arrivals.of(self, organizer: Name?, slot: Slot) -> Minute? {
   times.first_touching(slot.span)?.start
 }
 
-// Returns the minute inside the meeting by which the room had passed to a later group, if there's
-// one. That's its booked end, or when that group's laptop was connected, whichever is later.
-// The turns are its room's, in order of their starts.
+// Returns the meeting's *handover*, if it has one: the minute inside it by which the room had
+// passed to a later group. That's its booked end, or when that group's laptop was connected,
+// whichever is later. The turns are its room's, in order of their starts.
 pub fn Arrivals.handover_in(self, meeting: Meeting, turns: [Turn]) -> Minute? {
   own = try meeting.booking
   due = own.slot.span.end

@@ -254,8 +254,8 @@ pub fn rebuild(bookings: [Booking], logs: Logs, tuning: Tuning) -> History {
   span = logs.span else fail EmptyLogs {}
   names = room_names(bookings, logs)
   arrivals = Arrivals(logs)
-  var evidence = gather_evidence(names, logs, tuning)
-  listed = list_meetings(names, bookings, arrivals, edit evidence)
+  (listed, evidence) =
+    list_meetings(names, bookings, arrivals, gather_evidence(names, logs, tuning))
   usage = Usage(listed)
   rooms = accounts(names, bookings, evidence, usage)
   verdicts = judge_all(bookings, listed, evidence, usage, span)
@@ -286,41 +286,68 @@ fn gather_evidence(names: Map<Text, Name>, logs: Logs, tuning: Tuning) -> Map<Te
   evidence
 }
 
-// Finds and traces every room's meetings.
+// Returns the meetings in order of their starts, and the rooms with the handovers between them.
+//
+// Whether a meeting runs on past a handover depends on whose it is, which is only known once it has
+// been found and traced. So the meetings are listed again, with the handovers so far, until none
+// does. No meeting is found across a known handover, so this ends.
 fn list_meetings(
   names: Map<Text, Name>,
   bookings: [Booking],
   arrivals: Arrivals,
-  edit rooms: Map<Text, Evidence>,
-) -> List<Meeting> {
+  sensed: Map<Text, Evidence>,
+) -> (List<Meeting>, Map<Text, Evidence>) {
   proved require every key, name in names { name.key == key }
-  claim have_same_events(rooms, old rooms)
-  claim never_share_a_room(result)
-  claim every meeting in result { is_listed_from(meeting, rooms) }
+  claim have_same_events(result.1, sensed)
+  claim never_share_a_room(result.0)
+  claim every meeting in result.0 { is_listed_from(meeting, result.1) }
 
-  expected = turns.by_room(bookings)
+  turns_by_room = turns.by_room(bookings)
+  var handovers = Map<Text, List<Minute>>()
   loop {
-    invariant have_same_events(rooms, old rooms)
-
-    listed = trace_and_list(find_meetings(names, expected, rooms), bookings, rooms)
-
-    // Only now is it known whose each meeting is, and so whether it runs on past the next group's
-    // arrival. No meeting is found across a handover again, so this ends.
-    handovers = listed.filter_map(
-      meeting => (
-        meeting.room.key,
-        try arrivals.handover_in(meeting, try expected.get(meeting.room.key)),
-      )
-    )
-    if handovers.is_empty() { return listed }
-    hand_over(handovers, edit rooms)
+    rooms = with_handovers(sensed, handovers)
+    listed = trace_and_list(find_meetings(names, turns_by_room, rooms), bookings, rooms)
+    crossed = crossed_handovers(listed, turns_by_room, arrivals)
+    if crossed.is_empty() { return (listed, rooms) }
+    for (key, minute) in crossed { handovers.get_or_insert(key, []).push(minute) }
   }
+}
+
+fn with_handovers(
+  sensed: Map<Text, Evidence>,
+  handovers: Map<Text, List<Minute>>,
+) -> Map<Text, Evidence> {
+  claim have_same_events(result, sensed)
+
+  var rooms = Map<Text, Evidence>()
+  for key, room in sensed {
+    invariant have_same_events(rooms, sensed)
+
+    rooms[key] = Evidence {
+      ..room,
+      activity: room.activity.with_handovers(handovers.get(key) else []),
+    }
+  }
+
+  rooms
+}
+
+// Returns the room's key and the minute of each handover that a meeting runs on past.
+fn crossed_handovers(
+  listed: [Meeting],
+  turns_by_room: Map<Text, List<Turn>>,
+  arrivals: Arrivals,
+) -> List<(Text, Minute)> {
+  listed.filter_map(meeting => {
+    key = meeting.room.key
+    (key, try arrivals.handover_in(meeting, try turns_by_room.get(key)))
+  })
 }
 
 // Returns the meetings before tracing, in order of their starts.
 fn find_meetings(
   names: Map<Text, Name>,
-  expected: Map<Text, List<Turn>>,
+  turns_by_room: Map<Text, List<Turn>>,
   rooms: Map<Text, Evidence>,
 ) -> List<Meeting> {
   proved require every key, name in names { name.key == key }
@@ -333,25 +360,11 @@ fn find_meetings(
     invariant every meeting in found { not _rest.has(meeting.room.key) }
     invariant never_share_a_room(found)
 
-    no_turns = List<Turn>()
-    found.append(
-      meetings.find(name, room_of(name, rooms).activity, expected.get(key) else no_turns)
-    )
+    found.append(meetings.find(name, room_of(name, rooms).activity, turns_by_room.get(key) else []))
   }
 
   found.sort_by(meeting => (meeting.span.start, meeting.room.key[..]))
   found
-}
-
-// Each handover has a room's key and a minute.
-fn hand_over(handovers: [(Text, Minute)], edit rooms: Map<Text, Evidence>) {
-  claim have_same_events(rooms, old rooms)
-
-  for (key, minute) in handovers {
-    invariant have_same_events(rooms, old rooms)
-
-    rooms[key].activity.hand_over_at(minute)
-  }
 }
 
 // Traces the groups that have no meeting in their own rooms, and returns the meetings as they're

@@ -74,7 +74,7 @@ pub fn find(room: Name, activity: Activity, turns: [Turn]) -> List<Meeting> {
       span = activity.meeting_in(part.span) else continue
       laptops = laptops_in(activity, span)
       booking = booking_for(span, laptops, part, nearby[at], earlier)
-      is_handed_over = at > 0 and periods[at - 1].end == part.span.start
+      is_handed_over = activity.is_handover(part.span.start)
       changeover: List<Sign> = if is_handed_over {
         [:new_laptop]
       } else {
