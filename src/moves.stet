@@ -2,11 +2,11 @@
 // bookings moved.
 import ./calendar { Booking }
 import ./fit { closeness, fits, max_early, shares_half }
-import ./history { Verdict }
 import ./laptops { Sightings }
 import ./meetings { Clue, Meeting }
 import ./rows { Name }
 import ./timeline { Minute }
+import ./verdicts { Verdict }
 
 // For timing alone to trace a group, each end of a meeting is within this many minutes of its
 // slot's.

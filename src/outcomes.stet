@@ -1,6 +1,7 @@
 // Decides what became of each booking.
 import ./activity { Activity, looks_that_add_up }
 import ./calendar { Booking }
+import ./evidence { Evidence }
 import ./fit { max_early }
 import ./meetings { Meeting }
 import ./timeline { Span, Timeline }
@@ -20,9 +21,6 @@ pub table Outcome | words: Str {
   outside_logs    | "outside the logs"
   canceled        | "canceled"
 }
-
-// What one room's sensors showed.
-pub data Evidence { activity: Activity, unwatched: Timeline }
 
 // Some of the slot is outside the logs, or in an outage.
 pub spec fn is_partly_unseen(slot: Span, unwatched: Timeline, logged: Span) -> Bool {
@@ -56,7 +54,7 @@ pub fn judge(
   slot = booking.slot.span
   if booking.status is not :standing {
     if not was_empty_until_release(booking, usage) { return :canceled }
-    return room.why_unseen(slot, logged) else :no_show
+    return why_unseen(slot, room.unwatched, logged) else :no_show
   }
 
   if meetings.first() is some(first) {
@@ -64,9 +62,13 @@ pub fn judge(
   }
 
   if usage.was_taken(booking.slot, room.activity.tuning.grace) { return :room_taken }
-  if room.why_unseen(slot, logged) is some(reason) { return reason }
+  if why_unseen(slot, room.unwatched, logged) is some(reason) { return reason }
   if walk_ins.minutes_in(booking.slot) >= doubtful_use { return :unclear }
-  if room.has_stray_signs(slot, usage.in_room(booking.slot.room)) { :unclear } else { :no_show }
+  if has_stray_signs(slot, room.activity, usage.in_room(booking.slot.room)) {
+    :unclear
+  } else {
+    :no_show
+  }
 }
 
 // Only the panel gave the booking up, and the room had stood empty since its slot began.
@@ -79,15 +81,15 @@ fn was_empty_until_release(booking: Booking, usage: Usage) -> Bool {
 }
 
 // Returns none if the sensors watched all of the slot.
-fn Evidence.why_unseen(self, slot: Span, logged: Span) -> Outcome? {
+fn why_unseen(slot: Span, unwatched: Timeline, logged: Span) -> Outcome? {
   if slot.start < logged.start or slot.end > logged.end { return :outside_logs }
-  if @unwatched.touches(slot) { :unwatched } else { none }
+  if unwatched.touches(slot) { :unwatched } else { none }
 }
 
 // Outside the room's meetings, there's too little to call a meeting, but more than a look or two.
-fn Evidence.has_stray_signs(self, slot: Span, used: Timeline) -> Bool {
-  looks = @activity.stirs_in(slot).count(run => not used.touches(run))
+fn has_stray_signs(slot: Span, activity: Activity, used: Timeline) -> Bool {
+  looks = activity.stirs_in(slot).count(run => not used.touches(run))
   looks >= looks_that_add_up
-    or @activity.sessions_in(Span { start: slot.start - max_early, end: slot.end })
+    or activity.sessions_in(Span { start: slot.start - max_early, end: slot.end })
       .any(session => session.span.overlap(slot) > 0 and not used.touches(session.span))
 }

@@ -1,9 +1,10 @@
 // Finds the overruns that kept the next group out of its room.
 import ./arrivals { Arrivals }
 import ./calendar { Booking, Slot }
-import ./history { History, Verdict }
+import ./history { History }
 import ./meetings { Meeting }
 import ./timeline { Span }
+import ./verdicts { Verdict }
 
 // What the displaced group did.
 pub type Fate = started_late | moved(room: Text) | rebooked | canceled | not_seen

@@ -3,7 +3,7 @@ import csv
 import unicode
 import zone { Zone }
 import ./clock
-import ./history { History, Verdict }
+import ./history { History }
 import ./ledger { Kind }
 import ./meetings { Meeting }
 import ./moves
@@ -13,6 +13,7 @@ import ./overruns
 import ./rates { Tally }
 import ./series
 import ./timeline { Minute, Timeline }
+import ./verdicts { Verdict }
 import ./week
 
 pub table Section | title: Str {

@@ -1,7 +1,8 @@
 // Finds the recurring bookings that nobody attends anymore.
 import ./calendar { Booking }
-import ./history { History, Verdict }
+import ./history { History }
 import ./timeline { Minute }
+import ./verdicts { Verdict }
 
 pub data Abandoned {
   id: Text,

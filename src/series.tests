@@ -1,9 +1,9 @@
 import ./arrivals { Arrivals }
 import ./helpers { bookings }
-import ./history { Verdict }
 import ./outcomes { Outcome }
 import ./timeline { Span }
 import ./tuning { Tuning }
+import ./verdicts { Verdict }
 
 // The logs end at 10:00.
 fn abandoned_among(verdicts: [Verdict], abandoned_after: Int) -> List<Abandoned> {

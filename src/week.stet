@@ -2,8 +2,8 @@
 part proofs/week
 
 import zone { Zone }
+import ./accounts { Room }
 import ./clock
-import ./history { Room }
 import ./rates { Column, Tally }
 import ./timeline { Minute, Span, Timeline, forever }
 
