@@ -36,14 +36,17 @@ pub spec fn Arrivals.cover(self, logs: Logs) -> Bool {
   }
 }
 
-pub fn Arrivals.new(logs: Logs) -> Arrivals {
-  claim result.cover(logs)
-
-  var arrivals = Arrivals {}
-  for room, log in logs.rooms {
-    arrivals.by_room[room] = by_laptop(displays.sessions(log.plugs))
+pub fn Arrivals.new(sessions_by_room: Map<Text, List<Session>>) -> Arrivals {
+  claim every room, sessions in sessions_by_room {
+    every laptop: Text {
+      every minute: Int {
+        if is_connected(sessions, laptop, minute) { result.shows(room, laptop, minute) }
+      }
+    }
   }
 
+  var arrivals = Arrivals {}
+  for room, sessions in sessions_by_room { arrivals.by_room[room] = by_laptop(sessions) }
   arrivals
 }
 

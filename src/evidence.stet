@@ -1,7 +1,7 @@
 // Gathers what each room's sensors showed.
 import ./activity { Activity }
 import ./calendar { Booking }
-import ./displays
+import ./displays { Session }
 import ./rows { Name }
 import ./sensors { Logs, RoomLog }
 import ./timeline { Minute, Timeline, forever }
@@ -50,7 +50,13 @@ pub spec fn have_same_events(rooms: Map<Text, Evidence>, earlier: Map<Text, Evid
 }
 
 // Returns every booked or logged room, by its key.
-pub fn gather(bookings: [Booking], logs: Logs, tuning: Tuning) -> Map<Text, Evidence> {
+pub fn gather(
+  bookings: [Booking],
+  logs: Logs,
+  sessions: Map<Text, List<Session>>,
+  tuning: Tuning,
+) -> Map<Text, Evidence> {
+  proved require logs.has_sessions(sessions)
   claim are_from_logs(result, logs, tuning) and are_keyed_by_name(result)
   claim every _, log in logs.rooms { result.has(log.name.key) }
   claim every booking in bookings { result.has(booking.slot.room.key) }
@@ -60,7 +66,7 @@ pub fn gather(bookings: [Booking], logs: Logs, tuning: Tuning) -> Map<Text, Evid
     no_sensors = RoomLog { name }
     log = logs.rooms.get(key) else no_sensors
     unwatched = log.unwatched(tuning.max_silence)
-    activity = Activity(log.motion, displays.sessions(log.plugs), unwatched, tuning)
+    activity = Activity(log.motion, sessions.get(key) else [], unwatched, tuning)
     rooms[key] = Evidence { name, activity, unwatched }
   }
 

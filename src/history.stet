@@ -129,8 +129,9 @@ pub fn rebuild(bookings: [Booking], logs: Logs, tuning: Tuning) -> History {
   claim if succeeds { logs.span == result.span and result.tuning == tuning }
 
   span = logs.span else fail EmptyLogs {}
-  arrivals = Arrivals(logs)
-  sensed = evidence.gather(bookings, logs, tuning)
+  sessions = logs.sessions()
+  arrivals = Arrivals(sessions)
+  sensed = evidence.gather(bookings, logs, sessions, tuning)
   listed = list_meetings(bookings, arrivals, sensed)
   usage = Usage(listed.meetings)
   rooms = accounts.of_rooms(bookings, sensed, usage)

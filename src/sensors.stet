@@ -1,6 +1,6 @@
 // Reads the motion and display logs, and sorts their events by room.
 import zone
-import ./displays { Plug }
+import ./displays { Plug, Session }
 import ./outages { Health }
 import ./rows { Name, Row }
 import ./timeline { Minute, Span, Timeline, any_has, forever, joined, minute_of }
@@ -79,6 +79,21 @@ fn Logs.change_room(edit self, name: Name, at: Moment, change: fn(edit RoomLog))
   // Of several spellings, the one that's shown mustn't depend on the order of the rows.
   if name.shown < room.name.shown { room.name = name }
   change(edit room)
+}
+
+// These are the display sessions of just the logged rooms, by the same keys.
+pub spec fn Logs.has_sessions(self, by_room: Map<Text, List<Session>>) -> Bool {
+  (every key, _ in by_room { @rooms.has(key) }) and every key, log in @rooms {
+    by_room.get(key) is some(own) and own == displays.sessions(log.plugs)
+  }
+}
+
+pub fn Logs.sessions(self) -> Map<Text, List<Session>> {
+  claim @has_sessions(result)
+
+  var by_room = Map<Text, List<Session>>()
+  for key, log in @rooms { by_room[key] = displays.sessions(log.plugs) }
+  by_room
 }
 
 // The room has a motion sensor, all of them are working, and its display isn't offline.

@@ -12,7 +12,7 @@ fn abandoned_among(verdicts: [Verdict], abandoned_after: Int) -> List<Abandoned>
     meetings: [],
     verdicts,
     rooms: [],
-    arrivals: Arrivals(helpers.logs([])),
+    arrivals: Arrivals(Map()),
     tuning: Tuning { abandoned_after },
   })
 }
