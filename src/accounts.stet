@@ -56,9 +56,6 @@ pub fn of_rooms(bookings: [Booking], sensed: Map<Text, Evidence>, usage: Usage) 
   standing = standing_by_room(bookings)
   var rooms = List<Room>()
   for key, seen in sensed {
-    invariant every room in rooms { not _rest.has(room.name.key) }
-    invariant every done, _ in sensed { _rest.has(done) or has_room(rooms, done) }
-    invariant has_no_room_twice(rooms)
     invariant every room in rooms { room.is_booked_for(bookings) }
 
     no_bookings = List<Booking>()

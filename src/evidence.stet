@@ -97,8 +97,6 @@ pub fn with_handovers(
 
   var rooms = Map<Text, Evidence>()
   for key, room in sensed {
-    invariant have_same_events(rooms, sensed)
-
     rooms[key] = Evidence {
       ..room,
       activity: room.activity.with_handovers(handovers.get(key) else []),

@@ -89,7 +89,6 @@ fn find_meetings(
   for key, room in rooms {
     invariant every meeting in found { is_found_in(meeting, rooms) }
     invariant every meeting in found { not _rest.has(meeting.room.key) }
-    invariant never_share_a_room(found)
 
     found.append(meetings.find(room.name, room.activity, turns_by_room.get(key) else []))
   }

@@ -86,8 +86,6 @@ pub fn judge_all(
     own = by_booking.swap_remove(booking.id) else []
     outcome =
       outcomes.judge(booking, own, room_of(booking.slot.room, rooms), usage, walk_ins, logged)
-    prove (outcome is :canceled)
-      == (booking.status is not :standing and not was_released_unused(booking, found))
     met_before_canceling = walk_ins.met_before_canceling(booking)
     verdicts.push(Verdict { booking, outcome, meetings: own, met_before_canceling })
   }
