@@ -24,8 +24,7 @@ pub type Activity {
   pub readonly blind: Timeline,   // These are the minutes in which a sign may have been missed.
   motion: Timeline,
   sessions: List<Session>,
-  // By each of these, the next organizer's laptop shows that the room had passed on. They're in
-  // order.
+  // These are in order. By each, the next organizer's laptop shows that the room had passed on.
   handovers: List<Minute> = [],
   lull: Int,  // A pause of this many minutes is unusual while this room is in use.
   pace: Int,  // Three looks keep up with the sensors if the third comes this soon after the first.
@@ -198,8 +197,8 @@ pub fn Activity.lulls_in(self, span: Span) -> List<Span> {
   lulls
 }
 
-// Returns the activity with a period ending at each handover. A laptop that's on the display then
-// goes to the next period, as if plugged in anew.
+// Returns the activity, which has no handovers yet, with a period ending at each of these. A laptop
+// that's on the display then goes to the next period, as if plugged in anew.
 pub fn Activity.with_handovers(self, unordered: [Minute]) -> Activity {
   claim identical(result.events, @events) and result.tuning == @tuning
 

@@ -8,7 +8,7 @@ import ./turns { Turn, holder_during }
 // Signs of a changeover are looked for until this many minutes after it was due.
 const max_late = 30
 
-// If the earlier group's laptop stays on past that, they count for this long after it's unplugged.
+// They also count until this many minutes after the earlier group's laptop was unplugged.
 const max_after_unplugging = 15
 
 // Use that stops within this many minutes of a booking's end is its own group's, and no walk-in.
@@ -32,7 +32,7 @@ pub data Cut {
   next: Turn? = none,  // This is the turn whose group took the room over, unless a walk-in did.
 }
 
-// A part has no cut at an end that's its period's.
+// A period's first part is opened by no cut, and its last is closed by none.
 pub data Part { span: Span, opened_by: Cut?, closed_by: Cut? }
 
 // The parts are inside the period, and don't overlap.
@@ -138,8 +138,8 @@ fn Contest.has_next_group_after(self, cut: Cut, activity: Activity) -> Bool {
   @stays_on or cut.has_evidence() or @outlasts_overrun(meeting, cut)
 }
 
-// Returns none if the use stops before the next turn is due. A laptop that another booking's group
-// left behind is no use.
+// Returns none if the use stops before the next turn is due. A laptop that another organizer's
+// group left behind doesn't count as use.
 fn Contest.use_after(self, cut: Cut, activity: Activity) -> Span? {
   weighed = Span { start: @rest.start, end: min(@rest.end, @slot.end + max_late) }
   until = if @leaving is none or @stays_on {
@@ -212,9 +212,9 @@ fn Cut.has_evidence(self) -> Bool {
   @signs.any(sign => sign is :new_laptop | :lull | :rush | :outage)
 }
 
-// When a changeover that was due in some use could have been.
+// The minutes in which a changeover could have been.
 type Window {
-  span: Span,  // This is that use.
+  span: Span,  // This is the use that it would split.
   due: Minute,
   earliest: Int,  // A group hasn't left while its laptop is on the display.
   latest: Int,    // This leaves room for a meeting after it.

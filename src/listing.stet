@@ -97,8 +97,7 @@ fn find_meetings(
   found
 }
 
-// Traces the groups that have no meeting in their own rooms, and returns the meetings as they're
-// listed.
+// Traces the groups that have no meeting in their own rooms, and returns the listed meetings.
 fn trace_and_list(
   found: [Meeting],
   bookings: [Booking],

@@ -8,8 +8,7 @@ import ./rows { Name }
 import ./timeline { Minute }
 import ./verdicts { Verdict }
 
-// For timing alone to trace a group, each end of a meeting is within this many minutes of its
-// slot's.
+// Timing alone traces a group only to a meeting whose ends are this near to its slot's.
 const timing_tolerance = 15
 
 // A booking whose first meeting was in another room than one that it had booked.
