@@ -46,7 +46,8 @@ with an option beside them can be changed.
 - Motion and display connections count as use even during an outage.
 
 **Laptops**
-- A laptop that another takes the display over from is on it until then.
+- A laptop that another takes the display over from is on it until then. Rule 6 goes by that, and by
+  README.md's limit on a connection with no believable end.
 - A `connect` and a `disconnect` with the very same time are a connection for that one minute, unless
   the log has that laptop connected already, for however long. Then it's unplugged and plugged in
   again. With more such rows, their numbers say whether it ends up connected. With no `device`, that
@@ -69,7 +70,8 @@ with an option beside them can be changed.
   none it ends at its booked end, even in an outage, and isn't listed if that leaves too little for a
   meeting. A traced meeting has its own booking's end.
 - The minutes that its laptop stays on for make no walk-in, and are no look in the next slot. They
-  do hold its organizer's own next booking, with or without motion.
+  do hold its organizer's own next booking, with or without motion, and are a walk-in if that was
+  released or canceled after its first minute.
 
 **Changeovers**
 - The signs are a lull, a rush and a new laptop, from 15 minutes before the next booking to 30
